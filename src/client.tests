@@ -1,0 +1,32 @@
+// Helpers for scenes, which run the real main on a simulated network, disk and clock.
+import server/scenarios { run_command, start, write_bytes, write_bytes_until }
+
+// Adds the users ann and bob, and starts the server.
+pub fn start_office() {
+  for user in ["ann", "bob"] {
+    expect run_command("set-password {user}", input: "{user}'s secret\n").exit_code == 0
+  }
+
+  start(["serve", "--listen", "127.0.0.1:8090"])
+}
+
+// Sends bytes on the named connection, and returns what arrives, with LF for each CR LF.
+pub fn send(connection: Str, bytes: [u8]) -> Text {
+  write_bytes(connection, bytes, 1s).bytes().utf8_lossy().replace("\r\n", "\n")
+}
+
+// Sends a command with the tag "t", and returns all of the response, with LF between its lines.
+pub fn ask(connection: Str, command: Str) -> Text {
+  reply = write_bytes_until(connection, "t {command}\r\n", 1m, so_far => {
+    so_far.bytes().utf8_lossy().lines().last() is some(line) and line.starts_with("t ")
+  })
+
+  reply.bytes().utf8_lossy().replace("\r\n", "\n").trim_suffix("\n")
+}
+
+pub fn connect(connection: Str) { expect send(connection, "").starts_with("* OK ") }
+
+pub fn sign_in(connection: Str, user: Str = "ann") {
+  connect(connection)
+  expect ask(connection, "LOGIN {user} \"{user}'s secret\"") == "t OK Done"
+}

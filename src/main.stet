@@ -1,0 +1,73 @@
+// mailroom serve --listen HOST:PORT [--data DIR]
+// mailroom set-password USER [--data DIR]
+//
+// A small IMAP server. README.md lists the commands that it knows.
+import cli
+import io
+import net
+import system
+import tasks
+import server/account
+import server/listener
+import server/rules
+import server/saved_state
+import server/saved_state_disk
+import ./state { database, UserName }
+import ./talk
+
+// A small IMAP server.
+data Options {
+  data: cli.File?,  // the folder that holds the mail (data by default)
+  action: Action,
+}
+
+Options is cli.Cli { action as "COMMAND" }
+
+type Action =
+  | serve(ServeOptions)           // serve mail clients
+  | set_password(user: UserName)  // add a user or change their password, read from standard input
+
+data ServeOptions {
+  listen: net.Address,  // where clients connect
+}
+
+// The exit code is 2 for a bad option, 3 if the data is in use, 4 if it's damaged, and 1 for any
+// other failure.
+fn main() {
+  system.private_file_modes()  // so that this machine's other users can't read the mail
+  options = cli.read<Options>("mailroom")
+  data: Path = options.data?.path() else "data"
+  account.reserve_hash_memory()
+  with saved_state.Store = saved_state_disk.open_in(database, data) {
+    match options.action {
+      :serve(serve_options) => serve(serve_options)
+      :set_password(user) => set_password(user)
+    }
+  }
+}
+
+fn serve(options: ServeOptions) {
+  var recent_logins = account.MemoryLoginCache.new()
+  with account.LoginCache = edit recent_logins {
+    database.upkeep().run(() => {
+      has_listened = listener.serve(
+        options.listen.host,
+        options.listen.port,
+        talk.options,
+        port => Console.line("listening on {options.listen.line_with_port(port)}"),
+        connection => talk.handle_connection(edit connection),
+        talk.send_goodbye,
+      )
+      if not has_listened { tasks.quit(1) }
+    })
+  }
+}
+
+fn set_password(user: UserName) {
+  password_rules = account.PasswordRules {}
+  line = io.read_stdin_line(password_rules.max_bytes)
+    else fail cli.invalid("mailroom", "no password was given")
+  password = line.utf8() else fail cli.invalid("mailroom", "the password isn't UTF-8")
+  hash = account.check_and_hash(password, password_rules)
+  database.change(rules.no_caller(), (state, _) => state.set_password(user, hash))
+}

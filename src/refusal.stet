@@ -1,0 +1,11 @@
+// The two ways that a command is refused.
+
+// A command that's malformed or out of place, which gets BAD. The reason never quotes the client.
+pub data Bad { reason: Text }
+
+// A command that can't be carried out, which gets NO. The codes are from RFC 5530.
+pub table No     | text: Str {
+  wrong_password | "[AUTHENTICATIONFAILED] Wrong name or password"
+  try_later      | "[UNAVAILABLE] Try again later"
+  unsupported    | "[CANNOT] This server doesn't support that command"
+}

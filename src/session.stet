@@ -1,0 +1,61 @@
+// What the server knows of one client, and the commands that it carries out for it.
+import server/account
+import server/credentials
+import server/listener { Connection }
+import ./command { Command }
+import ./refusal { No }
+import ./state { database }
+import ./syntax { bad }
+
+pub const capabilities = "IMAP4rev1"
+
+pub type Session { user: Text? = none, pub readonly is_over: Bool = false }
+
+pub fn Session.new() -> Session { Session {} }
+
+pub fn Session.is_signed_in(self) -> Bool { @user is not none }
+
+// Sends the command's untagged responses, and returns the text for its OK.
+pub fn Session.run(edit self, edit connection: Connection, command: Command) -> Text {
+  match command {
+    :capability => connection.send("* CAPABILITY {capabilities}\r\n")
+    :noop => {}
+    :logout => @end(edit connection, "Signing out")
+    :login(user, password) => @sign_in(edit connection, user, password)
+    :unsupported => fail No.unsupported
+  }
+
+  "Done"
+}
+
+// The connection closes once the current command has been answered.
+pub fn Session.end(edit self, edit connection: Connection, reason: Str) {
+  @is_over = true
+  connection.send("* BYE {reason}\r\n")
+}
+
+fn Session.sign_in(edit self, edit connection: Connection, user: Str, password: [u8]) {
+  if @is_signed_in() { fail bad("Already signed in") }
+  connection.flush()
+  outcome = account.authenticate_conn(
+    connection.socket,
+    credentials.wrap_password(user, password),
+    name => {
+      stored_name = name.lower_ascii()
+      hash = try database.state().password_hash(stored_name)
+      (stored_name, hash, 0)
+    },
+  )
+
+  match outcome {
+    :known(caller) => {
+      @user = caller.caller_id
+      connection.idle_timeout = 35m  // RFC 3501 asks for at least 30 minutes.
+    }
+    :down | :failed(_) => fail No.try_later
+    :unknown | :bad | :expired | :bad_with_reason(_) => {
+      @is_over = true
+      fail No.wrong_password
+    }
+  }
+}

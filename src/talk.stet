@@ -1,0 +1,59 @@
+// Handles one connection: it reads each command, has the session run it, and sends the result.
+import net
+import server/listener { Connection, EndReason }
+import ./command
+import ./refusal { Bad, No }
+import ./session { capabilities, Session }
+import ./syntax { Reader }
+
+const max_command_size = 64 << 10
+
+pub const options: listener.Options = listener.Options {
+  idle_timeout: 1m,  // A client gets longer once it has signed in.
+  read_timeout: 1m,
+  shutdown_timeout: 10s,
+  files_per_connection: 0,
+}
+
+pub fn handle_connection(edit connection: Connection) {
+  var session = Session()
+  connection.send("* OK [CAPABILITY {capabilities}] Ready\r\n")
+  while not session.is_over {
+    connection.mark_idle()  // A shutdown doesn't wait for a connection that is between commands.
+    request = connection.read_line(max_command_size)
+    answer(edit session, edit connection, request)
+  }
+}
+
+fn answer(edit session: Session, edit connection: Connection, request: [u8]) {
+  var reader = Reader(request), tag = "*"
+  status: Text = {
+    tag = reader.tag()
+    "OK {session.run(edit connection, command.parse(edit reader))}"
+  } catch e {
+    match e {
+      No(refusal) => "NO {refusal.text}"
+      Bad(mistake) => {
+        // A stranger may be speaking another protocol, so its later lines mustn't run as commands.
+        if not session.is_signed_in() { session.end(edit connection, "Sign in first") }
+        "BAD {mistake.reason}"
+      }
+      EndReason(reason) => fail reason
+    }
+  }
+
+  connection.send("{tag} {status}\r\n")
+}
+
+// The listener calls this whenever a connection ends, unless handle_connection returned normally.
+pub fn send_goodbye(socket: net.Conn, reason: EndReason) {
+  text = match reason {
+    :full => "[UNAVAILABLE] The server is busy"
+    :draining => "[UNAVAILABLE] The server is shutting down"
+    :idle => "Idle for too long"
+    :too_long => "[TOOBIG] That command is too long"
+    :stopped(_) | :closed | :aborted => return
+  }
+
+  _ = Net.write(socket, "* BYE {text}\r\n")
+}

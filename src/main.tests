@@ -79,3 +79,22 @@ test "a shutdown doesn't wait for an idle client" {
     expect send("a", "") == "* BYE [UNAVAILABLE] The server is shutting down\n"
   })
 }
+
+test "a command may hold literals, with or without a wait for the go-ahead" {
+  with_server(() => {
+    connect("a")
+    expect send("a", "t LOGIN \{3}\r\n") == "+ Go ahead\n"
+    expect send("a", "ann \{12+}\r\nann's secret\r\n") == "t OK Done\n"
+  })
+}
+
+test "a literal that's too large is refused, and is never run as commands" {
+  with_server(() => {
+    size = each("65536", "99999999999999999999999")
+    connect("a")
+    expect ask("a", "LOGIN \{{size}}") == "t NO [TOOBIG] That's too large"
+
+    reply = write_bytes("a", "t LOGIN \{{size}+}\r\nu NOOP\r\n", 1s)
+    expect reply.bytes() == "* BYE [TOOBIG] That command is too long\r\n" and reply.is_closed()
+  })
+}

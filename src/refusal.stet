@@ -7,5 +7,6 @@ pub data Bad { reason: Text }
 pub table No     | text: Str {
   wrong_password | "[AUTHENTICATIONFAILED] Wrong name or password"
   try_later      | "[UNAVAILABLE] Try again later"
+  too_big        | "[TOOBIG] That's too large"
   unsupported    | "[CANNOT] This server doesn't support that command"
 }

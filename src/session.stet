@@ -7,7 +7,7 @@ import ./refusal { No }
 import ./state { database }
 import ./syntax { bad }
 
-pub const capabilities = "IMAP4rev1"
+pub const capabilities = "IMAP4rev1 LITERAL+"
 
 pub type Session { user: Text? = none, pub readonly is_over: Bool = false }
 

@@ -1,11 +1,26 @@
 // IMAP's words and strings (RFC 3501, section 9).
 import ./refusal { Bad }
 
+const digits = ascii_set("0123456789")
 const atom_chars = ascii_set_where(c => c is '!'..='~' and not `(){%*"\]`.has(c))
 const astring_chars = ascii_set_where(c => atom_chars.has(c) or c == ']')
 const tag_chars = ascii_set_where(c => astring_chars.has(c) and c != '+')
 
 pub fn bad(reason: Str) -> Bad { Bad { reason } }
+
+// `{5}` announces a literal and waits for the go-ahead, and `{5+}` doesn't wait (RFC 7888).
+pub data LiteralStart { size: Int, client_waits: Bool } where size >= 0
+
+pub fn literal_announced_by(line: [u8]) -> LiteralStart? {
+  (_, inside) = (try line.strip_suffix("}")).cut_last('{')
+  announcement = try inside
+  number = announcement.strip_suffix("+") else announcement
+  if number.is_empty() or not number.all(byte => byte.is_digit()) { return none }
+
+  // A size that's too large to parse is too large to accept, like any other that's over the limit.
+  size = number.to_int() else Int.max_value()
+  LiteralStart { size, client_waits: number.size == announcement.size }
+}
 
 // Reads a command from its start to its end.
 pub type Reader { rest: [u8] }
@@ -47,10 +62,26 @@ pub fn Reader.tag(edit self) -> Text { @run_of(tag_chars, "a tag") }
 // Reads an atom, and returns it in upper case.
 pub fn Reader.keyword(edit self) -> Text { @run_of(atom_chars, "a word").upper_ascii() }
 
+pub fn Reader.number(edit self) -> u32 {
+  number = @run_of(digits, "a number").to_int() else fail bad("A number is too large")
+  u32.of(number) else fail bad("A number is too large")
+}
+
 // Reads a string, which needs no quotes if it's one plain word.
 pub fn Reader.astring(edit self) -> List<u8> {
   if @eat('"') { return @rest_of_quoted() }
+  if @is_at('{') { return @literal() }
   @run_of(astring_chars, "a string").into_bytes()
+}
+
+pub fn Reader.literal(edit self) -> List<u8> {
+  @skip('{')
+  size = Int(@number())
+  _ = @eat('+')
+  after = @rest.strip_prefix("}\r\n") else fail bad("Expected a literal")
+  value = after.slice(0, size) else fail bad("A literal is cut short")
+  @rest = after[size..]
+  copy value
 }
 
 fn Reader.rest_of_quoted(edit self) -> List<u8> {

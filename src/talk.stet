@@ -3,10 +3,9 @@ import net
 import server/listener { Connection, EndReason }
 import ./command
 import ./refusal { Bad, No }
+import ./requests { Request }
 import ./session { capabilities, Session }
 import ./syntax { Reader }
-
-const max_command_size = 64 << 10
 
 pub const options: listener.Options = listener.Options {
   idle_timeout: 1m,  // A client gets longer once it has signed in.
@@ -20,15 +19,16 @@ pub fn handle_connection(edit connection: Connection) {
   connection.send("* OK [CAPABILITY {capabilities}] Ready\r\n")
   while not session.is_over {
     connection.mark_idle()  // A shutdown doesn't wait for a connection that is between commands.
-    request = connection.read_line(max_command_size)
+    request = requests.read(edit connection)
     answer(edit session, edit connection, request)
   }
 }
 
-fn answer(edit session: Session, edit connection: Connection, request: [u8]) {
-  var reader = Reader(request), tag = "*"
+fn answer(edit session: Session, edit connection: Connection, request: Request) {
+  var reader = Reader(request.bytes), tag = "*"
   status: Text = {
     tag = reader.tag()
+    if not request.is_whole { fail No.too_big }
     "OK {session.run(edit connection, command.parse(edit reader))}"
   } catch e {
     match e {

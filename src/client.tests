@@ -1,13 +1,17 @@
 // Helpers for scenes, which run the real main on a simulated network, disk and clock.
 import server/scenarios { run_command, start, write_bytes, write_bytes_until }
+import ./main
 
-// Adds the users ann and bob, and starts the server.
-pub fn start_office() {
-  for user in ["ann", "bob"] {
-    expect run_command("set-password {user}", input: "{user}'s secret\n").exit_code == 0
-  }
+// Runs a scene against a server whose users are ann and bob.
+pub fn with_office(scene: fn()) {
+  scenarios.run(main.main, autostart: false, () => {
+    for user in ["ann", "bob"] {
+      expect run_command("set-password {user}", input: "{user}'s secret\n").exit_code == 0
+    }
 
-  start(["serve", "--listen", "127.0.0.1:8090"])
+    start(["serve", "--listen", "127.0.0.1:8090"])
+    scene()
+  })
 }
 
 // Sends bytes on the named connection, and returns what arrives, with LF for each CR LF.

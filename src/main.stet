@@ -33,7 +33,7 @@ data ServeOptions {
 
 // The exit code is 2 for a bad option, 3 if the data is in use, 4 if it's damaged, and 1 for any
 // other failure.
-fn main() {
+pub fn main() {
   system.private_file_modes()  // so that this machine's other users can't read the mail
   options = cli.read<Options>("mailroom")
   data: Path = options.data?.path() else "data"

@@ -1,18 +1,11 @@
 // Scenes about connecting, signing in and stopping.
 import server/scenarios { checkpoint, run_command, send_sigterm, start, wait, write_bytes }
-import ./client { ask, connect, send, sign_in, start_office }
+import ./client { ask, connect, send, sign_in, with_office }
 
 with scenarios
 
-fn with_server(scene: fn()) {
-  scenarios.run(main, autostart: false, () => {
-    start_office()
-    scene()
-  })
-}
-
 test "a client signs in and out" {
-  with_server(() => {
+  with_office(() => {
     connect("a")
     expect ask("a", "capability").starts_with("* CAPABILITY IMAP4rev1")
     expect ask("a", "STARTTLS").starts_with("t NO [CANNOT]")
@@ -27,7 +20,7 @@ test "a client signs in and out" {
 }
 
 test "a wrong name or password closes the connection" {
-  with_server(() => {
+  with_office(() => {
     for login in [`ann "bob's secret"`, `cy "ann's secret"`, `ann ""`] {
       connect(login)
       reply = write_bytes(login, "t LOGIN {login}\r\nu NOOP\r\n", 5s)
@@ -38,7 +31,7 @@ test "a wrong name or password closes the connection" {
 }
 
 test "a stranger's line that isn't a command closes the connection" {
-  with_server(() => {
+  with_office(() => {
     connect("a")
     reply = write_bytes("a", "EHLO there\r\nt NOOP\r\n", 1s)
     expect reply.bytes() == "* BYE Sign in first\r\nEHLO BAD Unknown command\r\n"
@@ -47,7 +40,7 @@ test "a stranger's line that isn't a command closes the connection" {
 }
 
 test "a new password replaces the old one, and a weak one is refused" {
-  with_server(() => {
+  with_office(() => {
     send_sigterm()
     expect run_command("set-password ann", input: "short\n").exit_code != 0
     expect run_command("set-password Ann", input: "another secret\n").exit_code == 2
@@ -60,7 +53,7 @@ test "a new password replaces the old one, and a weak one is refused" {
 }
 
 test "a stranger may be silent for a minute, and a user for over half an hour" {
-  with_server(() => {
+  with_office(() => {
     connect("stranger")
     sign_in("user")
     wait(31m, jumps: 10)
@@ -70,7 +63,7 @@ test "a stranger may be silent for a minute, and a user for over half an hour" {
 }
 
 test "a shutdown doesn't wait for an idle client" {
-  with_server(() => {
+  with_office(() => {
     sign_in("a")
     since = checkpoint()
     send_sigterm()
@@ -81,7 +74,7 @@ test "a shutdown doesn't wait for an idle client" {
 }
 
 test "a command may hold literals, with or without a wait for the go-ahead" {
-  with_server(() => {
+  with_office(() => {
     connect("a")
     expect send("a", "t LOGIN \{3}\r\n") == "+ Go ahead\n"
     expect send("a", "ann \{12+}\r\nann's secret\r\n") == "t OK Done\n"
@@ -89,7 +82,7 @@ test "a command may hold literals, with or without a wait for the go-ahead" {
 }
 
 test "a literal that's too large is refused, and is never run as commands" {
-  with_server(() => {
+  with_office(() => {
     size = each("65536", "99999999999999999999999")
     connect("a")
     expect ask("a", "LOGIN \{{size}}") == "t NO [TOOBIG] That's too large"

@@ -4,9 +4,13 @@
 pub data Bad { reason: Text }
 
 // A command that can't be carried out, which gets NO. The codes are from RFC 5530.
-pub table No     | text: Str {
-  wrong_password | "[AUTHENTICATIONFAILED] Wrong name or password"
-  try_later      | "[UNAVAILABLE] Try again later"
-  too_big        | "[TOOBIG] That's too large"
-  unsupported    | "[CANNOT] This server doesn't support that command"
+pub table No      | text: Str {
+  wrong_password  | "[AUTHENTICATIONFAILED] Wrong name or password"
+  try_later       | "[UNAVAILABLE] Try again later"
+  too_big         | "[TOOBIG] That's too large"
+  over_quota      | "[OVERQUOTA] There's no room for that"
+  no_such_folder  | "[NONEXISTENT] There's no such folder"
+  folder_exists   | "[ALREADYEXISTS] That folder already exists"
+  bad_folder_name | "[CANNOT] A folder can't have that name"
+  unsupported     | "[CANNOT] This server doesn't support that command"
 }

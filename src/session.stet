@@ -3,6 +3,7 @@ import server/account
 import server/credentials
 import server/listener { Connection }
 import ./command { Command }
+import ./folders
 import ./refusal { No }
 import ./state { database }
 import ./syntax { bad }
@@ -15,6 +16,8 @@ pub fn Session.new() -> Session { Session {} }
 
 pub fn Session.is_signed_in(self) -> Bool { @user is not none }
 
+fn Session.signed_in_user(self) -> Text { @user else fail bad("Not signed in") }
+
 // Sends the command's untagged responses, and returns the text for its OK.
 pub fn Session.run(edit self, edit connection: Connection, command: Command) -> Text {
   match command {
@@ -23,6 +26,7 @@ pub fn Session.run(edit self, edit connection: Connection, command: Command) -> 
     :logout => @end(edit connection, "Signing out")
     :login(user, password) => @sign_in(edit connection, user, password)
     :unsupported => fail No.unsupported
+    :for_user(action) => return folders.run(edit connection, @signed_in_user(), action)
   }
 
   "Done"

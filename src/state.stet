@@ -1,6 +1,10 @@
 // The stored data, and the rules that every change to it has to follow.
 import server/saved_state
 import server/store
+import ./folder_names
+import ./refusal { No }
+
+const max_folders = 2_000  // for each user
 
 const name_chars = ascii_set("abcdefghijklmnopqrstuvwxyz0123456789._-@")
 
@@ -10,7 +14,23 @@ pub type UserName = Text
 
 data Account { password_hash: Text }
 
-pub type State { accounts: store.Table<Text, Account> = store.Table() }
+// Folders are numbered from 1, across all users, and are never removed.
+pub type FolderId = distinct Int
+
+pub data Folder { owner: Text, name: Text, is_subscribed: Bool = true }
+
+data FolderIndexes { name: store.Index<(Text, Text)> }
+
+FolderIndexes is store.Indexes<FolderId, Folder> {
+  fn add_keys(edit self, _id: FolderId, folder: Folder) {
+    @name.add_unique((folder.owner, folder.name))
+  }
+}
+
+pub type State {
+  accounts: store.Table<Text, Account> = store.Table(),
+  folders: store.Table<FolderId, Folder, store.InMemory, FolderIndexes> = store.Table(),
+}
 
 pub State is store.Tables
 
@@ -26,6 +46,38 @@ pub State is saved_state.Stored {
 // Adds the user if they're new.
 pub fn State.set_password(edit self, user: UserName, password_hash: Str) {
   @accounts.put(user, Account { password_hash })
+  @add_folder_if_new(user, folder_names.inbox)
 }
 
 pub fn State.password_hash(self, user: Str) -> Text? { @accounts.get(user)?.password_hash }
+
+// ## Folders
+
+// A client can only reach a folder through this, which looks among its own user's.
+pub fn State.find_folder(self, user: Str, name: Str) -> FolderId? {
+  (id, _) = try @folders.find(it => it.name, (user, name))
+  id
+}
+
+// They're in the order of their names.
+pub fn State.folders_of(self, user: Str) -> List<Folder> {
+  @folders.all_by(it => it.name).under(user).values()
+}
+
+// Also creates any of its parents that are missing.
+pub fn State.create_folder(edit self, user: Str, name: Str) {
+  if not folder_names.is_valid(name) { fail No.bad_folder_name }
+  if @find_folder(user, name) is not none { fail No.folder_exists }
+  for level in folder_names.with_parents(name) { @add_folder_if_new(user, level) }
+  if @folders.all_by(it => it.name).under(user).count() > max_folders { fail No.over_quota }
+}
+
+fn State.add_folder_if_new(edit self, user: Str, name: Str) {
+  if @find_folder(user, name) is not none { return }
+  @folders.insert(FolderId(@folders.size() + 1), Folder { owner: user, name })
+}
+
+pub fn State.subscribe(edit self, user: Str, name: Str, is_subscribed: Bool) {
+  id = @find_folder(user, name) else fail No.no_such_folder
+  _ = @folders.update(id, folder => { folder.is_subscribed = is_subscribed })
+}

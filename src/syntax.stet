@@ -4,6 +4,7 @@ import ./refusal { Bad }
 const digits = ascii_set("0123456789")
 const atom_chars = ascii_set_where(c => c is '!'..='~' and not `(){%*"\]`.has(c))
 const astring_chars = ascii_set_where(c => atom_chars.has(c) or c == ']')
+const pattern_chars = ascii_set_where(c => astring_chars.has(c) or c is '*' | '%')
 const tag_chars = ascii_set_where(c => astring_chars.has(c) and c != '+')
 
 pub fn bad(reason: Str) -> Bad { Bad { reason } }
@@ -74,6 +75,15 @@ pub fn Reader.astring(edit self) -> List<u8> {
   @run_of(astring_chars, "a string").into_bytes()
 }
 
+// Like `astring`, but a plain word may have wildcards.
+pub fn Reader.pattern(edit self) -> Text {
+  if @is_at('"') or @is_at('{') {
+    @astring().utf8_lossy()
+  } else {
+    @run_of(pattern_chars, "a name")
+  }
+}
+
 pub fn Reader.literal(edit self) -> List<u8> {
   @skip('{')
   size = Int(@number())
@@ -98,4 +108,13 @@ fn Reader.rest_of_quoted(edit self) -> List<u8> {
   }
 
   value
+}
+
+// ## Writing
+
+// Returns a string as a response has it: in quotes if it can be, and otherwise as a literal.
+pub fn quoted(text: Str) -> Text {
+  if not text.bytes.all(byte => byte is ' '..='~') { return "\{{text.size}}\r\n{text}" }
+  escaped = text.replace(`\`, `\\`).replace(`"`, `\"`)
+  "\"{escaped}\""
 }

@@ -22,3 +22,7 @@ test "only a size in braces at the end of a line announces a literal" {
   expect literal_announced_by(`a {0+}`) == LiteralStart { size: 0, client_waits: false }
   expect literal_announced_by(each(`{}`, `{+}`, `{-1}`, `{1} `, `1}`, `"{1}"`)) is none
 }
+
+test "any text reads back as it was written" (text: Text) {
+  expect astring_of(quoted(text)) == text
+}

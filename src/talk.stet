@@ -1,4 +1,5 @@
 // Handles one connection: it reads each command, has the session run it, and sends the result.
+import error
 import net
 import server/listener { Connection, EndReason }
 import ./command
@@ -37,6 +38,16 @@ fn answer(edit session: Session, edit connection: Connection, request: Request) 
         // A stranger may be speaking another protocol, so its later lines mustn't run as commands.
         if not session.is_signed_in() { session.end(edit connection, "Sign in first") }
         "BAD {mistake.reason}"
+      }
+      error.Error(failure) => {
+        Log.line("the store failed: {failure}")
+
+        // NO would say that nothing was saved, so the client has to reconnect and look.
+        if not failure.had_no_effect() {
+          return session.end(edit connection, "[UNAVAILABLE] That may or may not have been saved")
+        }
+
+        "NO {No.try_later.text}"
       }
       EndReason(reason) => fail reason
     }

@@ -34,3 +34,11 @@ pub fn sign_in(connection: Str, user: Str = "ann") {
   connect(connection)
   expect ask(connection, "LOGIN {user} \"{user}'s secret\"") == "t OK Done"
 }
+
+// `options` is flags or a time, and ends with a space. Returns the message's permanent number.
+pub fn append(connection: Str, message: Str, options: Str = "", folder: Str = "INBOX") -> Int {
+  response = ask(connection, "APPEND {folder} {options}\{{message.size}+}\r\n{message}")
+  ["t", "OK", "[APPENDUID", _, uid, "Done"] = (response.lines().last() else "").words().list()
+    else panic("the message wasn't accepted: {response}")
+  uid.trim_suffix("]").to_int() else panic("APPENDUID has no number")
+}

@@ -1,5 +1,9 @@
 // The commands that a client may send, and their parser.
+import ./dates { DateTime }
+import ./flags { Flags }
 import ./folder_names
+import ./messages { max_message_size }
+import ./refusal { No }
 import ./syntax { bad, Reader }
 
 pub type Command =
@@ -15,6 +19,13 @@ pub type UserCommand =
   | create(folder: Text)
   | subscribe(folder: Text, is_subscribed: Bool)
   | list(pattern: Text, only_subscribed: Bool)
+  | status(folder: Text, items: List<StatusItem>)
+  | append(Append)
+
+pub type StatusItem = messages | recent | uidnext | uidvalidity | unseen
+
+pub data Append { folder: Text, flags: Flags, received: DateTime?, bytes: List<u8> }
+  where bytes.size <= max_message_size
 
 // Parses all that follows a command's tag.
 pub fn parse(edit reader: Reader) -> Command {
@@ -29,6 +40,8 @@ pub fn parse(edit reader: Reader) -> Command {
     "UNSUBSCRIBE" => :for_user(:subscribe(parse_folder(edit reader), false))
     "LIST" => :for_user(:list(parse_pattern(edit reader), false))
     "LSUB" => :for_user(:list(parse_pattern(edit reader), true))
+    "STATUS" => :for_user(:status(parse_folder(edit reader), parse_status_items(edit reader)))
+    "APPEND" => :for_user(:append(parse_append(edit reader)))
 
     // Clients may try these, and can do without them.
     "AUTHENTICATE" | "STARTTLS" | "ID" | "DELETE" | "RENAME" => return :unsupported
@@ -64,4 +77,36 @@ fn parse_pattern(edit reader: Reader) -> Text {
   }
 
   if pattern.is_empty() { "" } else { folder_names.canonical(reference + pattern) }
+}
+
+fn parse_status_items(edit reader: Reader) -> List<StatusItem> {
+  var items = List<StatusItem>()
+  reader.space()
+  reader.skip('(')
+  loop {
+    item = StatusItem.from_name(reader.keyword().lower_ascii()) else fail bad("Unknown status item")
+    items.push_unique(item)
+    if reader.eat(')') { return items }
+    reader.space()
+  }
+}
+
+fn parse_append(edit reader: Reader) -> Append {
+  folder = parse_folder(edit reader)
+  var first_flags = Flags {}
+  var received: DateTime? = none
+  reader.space()
+  if reader.is_at('(') {
+    first_flags = flags.parse(edit reader)
+    reader.space()
+  }
+
+  if reader.is_at('"') {
+    received = dates.parse_date_time(edit reader)
+    reader.space()
+  }
+
+  bytes = reader.literal()
+  if bytes.size > max_message_size { fail No.too_big }
+  Append { folder, flags: first_flags, received, bytes }
 }

@@ -1,8 +1,11 @@
 // The commands that a signed-in user may send without opening a folder.
 import server/listener { Connection }
 import server/rules
-import ./command { UserCommand }
+import ./command { Append, StatusItem, UserCommand }
+import ./dates { DateTime }
 import ./folder_names
+import ./messages { Facts }
+import ./refusal { No }
 import ./state { database }
 import ./syntax { quoted }
 
@@ -16,6 +19,8 @@ pub fn run(edit connection: Connection, user: Str, command: UserCommand) -> Text
       database.change(rules.no_caller(), (state, _) => state.subscribe(user, name, is_subscribed))
     }
     :list(pattern, only_subscribed) => connection.send(list(user, pattern, only_subscribed))
+    :status(name, items) => connection.send(status(user, name, items))
+    :append(mail) => return add_mail(user, mail)
   }
 
   "Done"
@@ -36,4 +41,31 @@ fn list(user: Str, pattern: Str, only_subscribed: Bool) -> Text {
   }
 
   lines
+}
+
+fn status(user: Str, name: Str, items: [StatusItem]) -> Text {
+  state = database.state()
+  id = state.find_folder(user, name) else fail No.no_such_folder
+  pairs = items.map(item => {
+    value: Int = match item {
+      :messages => state.messages_in(id).count()
+      :recent => 0
+      :uidnext => state.next_uid(id)
+      :uidvalidity => state.validity()
+      :unseen => state.messages_in(id).values().count(message => not message.flags.has(:seen))
+    }
+
+    "{item.name.upper_ascii()} {value}"
+  })
+
+  "* STATUS {quoted(name)} ({pairs.join(" ")})\r\n"
+}
+
+fn add_mail(user: Str, mail: Append) -> Text {
+  facts = Facts.of(mail.bytes, mail.received else DateTime.in_utc(Clock.now()))
+  database.change(rules.no_caller(), (state, _) => {
+    id = state.find_folder(user, mail.folder) else fail No.create_first
+    uid = state.append(id, mail.bytes, facts, mail.flags)
+    "[APPENDUID {state.validity()} {uid}] Done"
+  })
 }

@@ -1,5 +1,6 @@
-import server/scenarios
-import ./client { ask, connect, sign_in, with_office }
+import tasks
+import server/scenarios { power_loss, start, wait }
+import ./client { append, ask, connect, send, sign_in, with_office }
 
 with scenarios
 
@@ -42,5 +43,51 @@ test "a user's folders are hidden from other users and from strangers" {
     expect ask("bob", `LIST "" *`) == `* LIST () "/" "INBOX"` + "\nt OK Done"
     connect("stranger")
     expect ask("stranger", `LIST "" *`) == "* BYE Sign in first\nt BAD Not signed in"
+  })
+}
+
+test "each folder numbers its own messages, and STATUS counts them" {
+  with_office(() => {
+    sign_in("a")
+    expect ask("a", "CREATE Old") == "t OK Done"
+    expect append("a", "one") == 1
+    expect append("a", "two", `(\Seen) " 7-Feb-2026 09:30:00 +0100" `) == 2
+    expect append("a", "three", folder: "Old") == 1
+    expect ask("a", "STATUS inbox (MESSAGES UNSEEN RECENT UIDNEXT)")
+      == "* STATUS \"INBOX\" (MESSAGES 2 UNSEEN 1 RECENT 0 UIDNEXT 3)\nt OK Done"
+    expect ask("a", "STATUS Missing (MESSAGES)").starts_with("t NO [NONEXISTENT]")
+    expect ask("a", "APPEND Missing \{1+}\r\nx").starts_with("t NO [TRYCREATE]")
+  })
+}
+
+test "only a user's APPEND may have a large literal" {
+  with_office(() => {
+    connect("stranger")
+    expect ask("stranger", "APPEND INBOX \{100000}").starts_with("t NO [TOOBIG]")
+    sign_in("a")
+    expect ask("a", "CREATE \{100000}").starts_with("t NO [TOOBIG]")
+    expect ask("a", "APPEND INBOX \{60000000}").starts_with("t NO [TOOBIG]")
+    expect send("a", "t append INBOX \{100000}\r\n") == "+ Go ahead\n"
+  })
+}
+
+test "clients that append at once get different numbers" {
+  with_office(() => {
+    for client in 0..3 { sign_in("{client}") }
+    uids = simulate(only: [], () => tasks.map_index(3, client => append("{client}", "mail")))
+    expect uids.sorted() == [1, 2, 3]
+  })
+}
+
+test "a power failure keeps the mail and its numbering" {
+  with_office(() => {
+    sign_in("before")
+    expect append("before", "one") == 1
+    before = ask("before", "STATUS INBOX (MESSAGES UIDNEXT UIDVALIDITY)")
+    power_loss()
+    wait(5s)
+    start([])
+    sign_in("after")
+    expect ask("after", "STATUS INBOX (MESSAGES UIDNEXT UIDVALIDITY)") == before
   })
 }

@@ -47,6 +47,7 @@ pub fn main() {
 }
 
 fn serve(options: ServeOptions) {
+  database.change(rules.no_caller(), (state, tx) => state.begin_numbering(tx.now))
   var recent_logins = account.MemoryLoginCache.new()
   with account.LoginCache = edit recent_logins {
     database.upkeep().run(() => {

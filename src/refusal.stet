@@ -9,6 +9,8 @@ pub table No      | text: Str {
   try_later       | "[UNAVAILABLE] Try again later"
   too_big         | "[TOOBIG] That's too large"
   over_quota      | "[OVERQUOTA] There's no room for that"
+  out_of_numbers  | "[LIMIT] That folder has used up its message numbers"
+  create_first    | "[TRYCREATE] There's no such folder"
   no_such_folder  | "[NONEXISTENT] There's no such folder"
   folder_exists   | "[ALREADYEXISTS] That folder already exists"
   bad_folder_name | "[CANNOT] A folder can't have that name"

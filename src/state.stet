@@ -2,9 +2,17 @@
 import server/saved_state
 import server/store
 import ./folder_names
+import ./flags { Flags }
+import ./messages { ContentId, Facts, Message, Uid }
 import ./refusal { No }
 
-const max_folders = 2_000  // for each user
+// Each user's quotas.
+const max_folders = 2_000
+const max_messages = 500_000
+const max_bytes = 50 << 30
+
+// A message's bytes are saved in pieces, so that reading a header or a range doesn't read the rest.
+const max_piece_size = 64 << 10
 
 const name_chars = ascii_set("abcdefghijklmnopqrstuvwxyz0123456789._-@")
 
@@ -12,12 +20,18 @@ pub type UserName = Text
   where 1 <= it.size <= 255 and it.bytes.all(byte => name_chars.has(byte)),
     "a user's name has up to 255 of a-z, 0-9, and . _ - @"
 
-data Account { password_hash: Text }
+data Account { password_hash: Text, message_count: Int = 0, byte_count: Int = 0 }
 
 // Folders are numbered from 1, across all users, and are never removed.
 pub type FolderId = distinct Int
 
-pub data Folder { owner: Text, name: Text, is_subscribed: Bool = true }
+pub data Folder {
+  owner: Text,
+  name: Text,
+  is_subscribed: Bool = true,
+  next_uid: Uid = 1,
+  revision: Int = 0,  // This rises whenever the folder's messages change.
+}
 
 data FolderIndexes { name: store.Index<(Text, Text)> }
 
@@ -27,9 +41,22 @@ FolderIndexes is store.Indexes<FolderId, Folder> {
   }
 }
 
+pub type MessageKey = (FolderId, Uid)
+
+data Piece { bytes: List<u8> }
+
 pub type State {
   accounts: store.Table<Text, Account> = store.Table(),
   folders: store.Table<FolderId, Folder, store.InMemory, FolderIndexes> = store.Table(),
+  messages: store.Table<MessageKey, Message> = store.Table(),
+
+  // Each piece is under the offset at which it ends.
+  pieces: store.Table<(ContentId, Int), Piece, store.OnDisk> = store.Table(),
+  contents_added: Int = 0,
+
+  // This has one row. A backup that's restored would give out numbers for a second time, so it
+  // loses the row and gets a new UIDVALIDITY, which tells clients to forget the numbers they know.
+  uid_validity: store.Table<Int, u32> = store.Table(clear_in_copies: true),
 }
 
 pub State is store.Tables
@@ -38,20 +65,79 @@ pub const database = saved_state.Database<State>.new()
 
 pub State is saved_state.Stored {
   // This runs after every change, and nothing is saved if a rule is broken.
-  fn rules(_before: State, _after: State, edit _tx: saved_state.Tx) {}
+  fn rules(before: State, after: State, edit tx: saved_state.Tx) {
+    numbers_rise = after.folders.all_changes(before.folders, (_, earlier, later) => {
+      was = earlier else return true
+      later is some(now) and now.next_uid >= was.next_uid
+    })
+
+    kept_numbers_rise =
+      tx.keeps_rule("a folder stays, and its next number never falls", numbers_rise)
+    proved require kept_numbers_rise
+
+    numbers_are_fresh = after.messages.all_changes(before.messages, ((id, uid), earlier, _) => {
+      earlier is not none or before.next_uid(id) <= uid < after.next_uid(id)
+    })
+
+    kept_numbers_are_fresh = tx.keeps_rule("a new message gets a fresh number", numbers_are_fresh)
+    proved require kept_numbers_are_fresh
+
+    mail_stays = after.messages.all_changes(before.messages, (_, earlier, later) => {
+      was = earlier else return true
+      now = later else return was.flags.has(:deleted)
+      now.content == was.content and now.facts == was.facts
+    })
+
+    kept_mail_stays = tx.keeps_rule("only flags change, and only deleted mail goes", mail_stays)
+    proved require kept_mail_stays
+
+    // A session only looks for news when the revision has moved.
+    changes_show = after.messages.all_changes(before.messages, ((id, _), _, _) => {
+      after.revision(id) > before.revision(id)
+    })
+
+    kept_changes_show = tx.keeps_rule("a change to a message raises the revision", changes_show)
+    proved require kept_changes_show
+  }
 }
+
+// A folder that hasn't been created yet counts as a new one.
+pub fn State.next_uid(self, id: FolderId) -> Uid { @folders.get(id)?.next_uid else 1 }
+pub fn State.revision(self, id: FolderId) -> Int { @folders.get(id)?.revision else 0 }
+
+// Call this before serving clients.
+pub fn State.begin_numbering(edit self, now: Moment) {
+  if @uid_validity.has(0) { return }
+  @uid_validity.put(0, u32.of(now.seconds()) else panic("the clock isn't between 1970 and 2106"))
+}
+
+pub fn State.validity(self) -> u32 { @uid_validity.get(0) else panic("numbering hasn't begun") }
 
 // ## Accounts
 
 // Adds the user if they're new.
 pub fn State.set_password(edit self, user: UserName, password_hash: Str) {
-  @accounts.put(user, Account { password_hash })
+  if @accounts.update(user, account => { account.password_hash = password_hash }) { return }
+  @accounts.insert(user, Account { password_hash })
   @add_folder_if_new(user, folder_names.inbox)
 }
 
 pub fn State.password_hash(self, user: Str) -> Text? { @accounts.get(user)?.password_hash }
 
+// Both amounts are negative for mail that's removed.
+fn State.charge(edit self, user: Str, message_count: Int, byte_count: Int) {
+  var account = @accounts.get(user) else panic("every folder's owner has an account")
+  account.message_count += message_count
+  account.byte_count += byte_count
+  if account.message_count > max_messages or account.byte_count > max_bytes { fail No.over_quota }
+  @accounts.put(user, account)
+}
+
 // ## Folders
+
+fn State.folder(self, id: FolderId) -> Folder {
+  @folders.get(id) else panic("a folder is never removed")
+}
 
 // A client can only reach a folder through this, which looks among its own user's.
 pub fn State.find_folder(self, user: Str, name: Str) -> FolderId? {
@@ -80,4 +166,37 @@ fn State.add_folder_if_new(edit self, user: Str, name: Str) {
 pub fn State.subscribe(edit self, user: Str, name: Str, is_subscribed: Bool) {
   id = @find_folder(user, name) else fail No.no_such_folder
   _ = @folders.update(id, folder => { folder.is_subscribed = is_subscribed })
+}
+
+// ## Messages
+
+pub fn State.messages_in(self, id: FolderId) -> store.Iter<MessageKey, Message> {
+  @messages.all().under(id)
+}
+
+pub fn State.append(edit self, id: FolderId, bytes: [u8], facts: Facts, flags: Flags) -> Uid {
+  require bytes.size == facts.size
+
+  @contents_added += 1
+  content = ContentId(@contents_added)
+  var end = 0
+  for part in [bytes[..facts.header_size], bytes[facts.header_size..]] {
+    for piece in part.chunks(max_piece_size) {
+      end += piece.size
+      @pieces.insert((content, end), Piece { bytes: piece })
+    }
+  }
+
+  @add_message(id, Message { flags, content, facts })
+}
+
+fn State.add_message(edit self, id: FolderId, message: Message) -> Uid {
+  var folder = @folder(id)
+  uid = folder.next_uid
+  folder.next_uid = Uid.of(uid + 1) else fail No.out_of_numbers
+  folder.revision += 1
+  @charge(folder.owner, 1, message.facts.size)
+  @folders.put(id, folder)
+  @messages.insert((id, uid), message)
+  uid
 }

@@ -1,3 +1,5 @@
+import ./dates { DateTime }
+
 fn office() -> State {
   var state = State {}
   for user in ["ann", "bob"] { state.set_password(user, "hash") }
@@ -16,4 +18,57 @@ test "each user has a quota of folders" {
   for number in 1..max_folders { state.create_folder("ann", "{number}") }
   expect state.create_folder("ann", "last") fails No.over_quota
   state.create_folder("bob", "last")
+}
+
+const anns_inbox = FolderId(1)
+
+fn State.add_mail(edit self, text: Str, flags: Flags = Flags {}) -> Uid {
+  @append(anns_inbox, text, Facts.of(text, DateTime.in_utc(Moment.epoch())), flags)
+}
+
+test "each user has a quota of messages and of bytes" {
+  var state = office()
+  (message_count, byte_count) = each((max_messages - 1, 0), (0, max_bytes - 4))
+  state.charge("ann", message_count, byte_count)
+  expect state.add_mail("fits") == 1
+  expect state.add_mail("x") fails No.over_quota
+}
+
+test "a folder that has used up its numbers takes no more mail" {
+  var state = office()
+  _ = state.folders.update(anns_inbox, folder => { folder.next_uid = (1 << 32) - 2 })
+  expect state.add_mail("last") == (1 << 32) - 2
+  expect state.add_mail("x") fails No.out_of_numbers
+}
+
+// Returns the rule that this edit breaks, starting from an inbox that has only message 2.
+fn rule_broken_by(make_edit: fn(edit State, Message)) -> Text? {
+  var before = office()
+  _ = before.folders.update(anns_inbox, folder => { folder.next_uid = 2 })
+  uid = before.add_mail("mail") catch _ { panic("there's room") }
+
+  var after = copy before, tx = saved_state.fake_tx("", Moment.epoch())
+  make_edit(edit after, before.messages.get((anns_inbox, uid)) else panic("it was just added"))
+  saved_state.run_rules(before, after, edit tx)
+  tx.broken_rule.map(rule => "{rule}")
+}
+
+// The commands never do any of these.
+test "the rules refuse a bad change" {
+  expect rule_broken_by((_, _) => {}) is none
+  expect rule_broken_by((state, _) => {
+    _ = state.folders.update(anns_inbox, folder => { folder.next_uid = 2 })
+  }) == "a folder stays, and its next number never falls"
+
+  expect rule_broken_by((state, message) => state.messages.put((anns_inbox, each(1, 3)), message))
+    == "a new message gets a fresh number"
+  expect rule_broken_by((state, _) => state.messages.remove((anns_inbox, 2)))
+    == "only flags change, and only deleted mail goes"
+  expect rule_broken_by((state, message) => {
+    state.messages.put((anns_inbox, 2), Message { ..message, content: ContentId(9) })
+  }) == "only flags change, and only deleted mail goes"
+
+  expect rule_broken_by((state, message) => {
+    state.messages.put((anns_inbox, 2), Message { ..message, flags: Flags.of(:seen) })
+  }) == "a change to a message raises the revision"
 }

@@ -20,7 +20,7 @@ pub fn handle_connection(edit connection: Connection) {
   connection.send("* OK [CAPABILITY {capabilities}] Ready\r\n")
   while not session.is_over {
     connection.mark_idle()  // A shutdown doesn't wait for a connection that is between commands.
-    request = requests.read(edit connection)
+    request = requests.read(edit connection, session.is_signed_in())
     answer(edit session, edit connection, request)
   }
 }

@@ -12,6 +12,9 @@ pub type Command =
   | logout
   | login(user: Text, password: List<u8>)
   | unsupported
+  | select(folder: Text, is_read_only: Bool)
+  | unselect
+  | check
   | for_user(UserCommand)
 
 // These need a user who has signed in.
@@ -35,6 +38,10 @@ pub fn parse(edit reader: Reader) -> Command {
     "NOOP" => :noop
     "LOGOUT" => :logout
     "LOGIN" => parse_login(edit reader)
+    "SELECT" => :select(parse_folder(edit reader), false)
+    "EXAMINE" => :select(parse_folder(edit reader), true)
+    "UNSELECT" => :unselect
+    "CHECK" => :check
     "CREATE" => :for_user(:create(parse_folder(edit reader).trim_suffix("/")))
     "SUBSCRIBE" => :for_user(:subscribe(parse_folder(edit reader), true))
     "UNSUBSCRIBE" => :for_user(:subscribe(parse_folder(edit reader), false))

@@ -52,7 +52,7 @@ fn status(user: Str, name: Str, items: [StatusItem]) -> Text {
       :recent => 0
       :uidnext => state.next_uid(id)
       :uidvalidity => state.validity()
-      :unseen => state.messages_in(id).values().count(message => not message.flags.has(:seen))
+      :unseen => state.list(id).count(entry => not entry.flags.has(:seen))
     }
 
     "{item.name.upper_ascii()} {value}"

@@ -75,7 +75,7 @@ pub fn between(known: [Entry], current: [Entry]) -> List<Notice> {
 // ## What a client does, by RFC 3501
 
 // It's none if a notice makes no sense to the client.
-spec fn picture_after(known: [Entry], notices: [Notice], current: [Entry]) -> [Entry]? {
+pub spec fn picture_after(known: [Entry], notices: [Notice], current: [Entry]) -> [Entry]? {
   last = notices.last() else return known
   picture = try picture_after(known, notices[..notices.size - 1], current)
   match last {

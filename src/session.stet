@@ -4,19 +4,29 @@ import server/credentials
 import server/listener { Connection }
 import ./command { Command }
 import ./folders
-import ./refusal { No }
+import ./refusal { Bad, No }
+import ./selection { Selection }
 import ./state { database }
 import ./syntax { bad }
 
-pub const capabilities = "IMAP4rev1 LITERAL+"
+pub const capabilities = "IMAP4rev1 LITERAL+ UNSELECT"
 
-pub type Session { user: Text? = none, pub readonly is_over: Bool = false }
+pub type Session {
+  user: Text? = none,
+  selection: Selection? = none,
+  pub readonly is_over: Bool = false,
+}
 
 pub fn Session.new() -> Session { Session {} }
 
 pub fn Session.is_signed_in(self) -> Bool { @user is not none }
 
 fn Session.signed_in_user(self) -> Text { @user else fail bad("Not signed in") }
+
+fn Session.open_folder(edit self) -> edit Selection fails Bad {
+  edit selection = @selection else fail bad("No folder is open")
+  selection
+}
 
 // Sends the command's untagged responses, and returns the text for its OK.
 pub fn Session.run(edit self, edit connection: Connection, command: Command) -> Text {
@@ -26,10 +36,25 @@ pub fn Session.run(edit self, edit connection: Connection, command: Command) -> 
     :logout => @end(edit connection, "Signing out")
     :login(user, password) => @sign_in(edit connection, user, password)
     :unsupported => fail No.unsupported
+    :select(name, is_read_only) => return @select(edit connection, name, is_read_only)
+    :unselect => {
+      _ = @open_folder()
+      @selection = none
+    }
+    :check => _ = @open_folder()  // Every change is already on disk.
     :for_user(action) => return folders.run(edit connection, @signed_in_user(), action)
   }
 
   "Done"
+}
+
+// Tells the client how its open folder has changed. Call it just before a command's result.
+pub fn Session.send_news(edit self, edit connection: Connection, may_shift: Bool) {
+  if @is_over { return }
+  edit selection = @selection else return
+  var lines = ""
+  for notice in selection.catch_up(database.state(), may_shift) { lines.add(notice.line()) }
+  if not lines.is_empty() { connection.send(lines) }
 }
 
 // The connection closes once the current command has been answered.
@@ -62,4 +87,14 @@ fn Session.sign_in(edit self, edit connection: Connection, user: Str, password: 
       fail No.wrong_password
     }
   }
+}
+
+fn Session.select(edit self, edit connection: Connection, name: Str, is_read_only: Bool) -> Text {
+  @selection = none
+  state = database.state()
+  folder = state.find_folder(@signed_in_user(), name) else fail No.no_such_folder
+  selection = Selection(state, folder, is_read_only)
+  connection.send(selection.description(state))
+  @selection = selection
+  if is_read_only { "[READ-ONLY] Done" } else { "[READ-WRITE] Done" }
 }

@@ -4,6 +4,7 @@ import server/store
 import ./folder_names
 import ./flags { Flags }
 import ./messages { ContentId, Facts, Message, Uid }
+import ./notices { Entry }
 import ./refusal { No }
 
 // Each user's quotas.
@@ -172,6 +173,11 @@ pub fn State.subscribe(edit self, user: Str, name: Str, is_subscribed: Bool) {
 
 pub fn State.messages_in(self, id: FolderId) -> store.Iter<MessageKey, Message> {
   @messages.all().under(id)
+}
+
+// The folder's messages, in the order of their numbers.
+pub fn State.list(self, id: FolderId) -> List<Entry> {
+  @messages_in(id).map(row => Entry { uid: row.key().1, flags: row.value().flags })
 }
 
 pub fn State.append(edit self, id: FolderId, bytes: [u8], facts: Facts, flags: Flags) -> Uid {

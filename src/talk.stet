@@ -26,11 +26,13 @@ pub fn handle_connection(edit connection: Connection) {
 }
 
 fn answer(edit session: Session, edit connection: Connection, request: Request) {
-  var reader = Reader(request.bytes), tag = "*"
+  var reader = Reader(request.bytes), tag = "*", may_shift = false
   status: Text = {
     tag = reader.tag()
     if not request.is_whole { fail No.too_big }
-    "OK {session.run(edit connection, command.parse(edit reader))}"
+    parsed = command.parse(edit reader)
+    may_shift = true
+    "OK {session.run(edit connection, parsed)}"
   } catch e {
     match e {
       No(refusal) => "NO {refusal.text}"
@@ -53,6 +55,7 @@ fn answer(edit session: Session, edit connection: Connection, request: Request) 
     }
   }
 
+  session.send_news(edit connection, may_shift)
   connection.send("{tag} {status}\r\n")
 }
 

@@ -1,9 +1,12 @@
 // The commands that a client may send, and their parser.
 import ./dates { DateTime }
+import ./fetch
 import ./flags { Flags }
 import ./folder_names
 import ./messages { max_message_size }
+import ./number_sets
 import ./refusal { No }
+import ./selection { Numbering, Targets }
 import ./syntax { bad, Reader }
 
 pub type Command =
@@ -16,6 +19,7 @@ pub type Command =
   | unselect
   | check
   | for_user(UserCommand)
+  | in_folder(FolderCommand)
 
 // These need a user who has signed in.
 pub type UserCommand =
@@ -25,6 +29,18 @@ pub type UserCommand =
   | status(folder: Text, items: List<StatusItem>)
   | append(Append)
 
+// These need a folder that's open.
+pub type FolderCommand = fetch(Targets, List<fetch.Item>)
+
+// Whether purges may be announced in the response. A client can send several commands that use
+// positions without waiting, so those mustn't shift between them (RFC 3501, section 7.4.1).
+pub fn Command.lets_positions_shift(self) -> Bool {
+  :in_folder(action) = self else return true
+  match action {
+    :fetch(targets, _) => targets.by is :uid
+  }
+}
+
 pub type StatusItem = messages | recent | uidnext | uidvalidity | unseen
 
 pub data Append { folder: Text, flags: Flags, received: DateTime?, bytes: List<u8> }
@@ -33,7 +49,8 @@ pub data Append { folder: Text, flags: Flags, received: DateTime?, bytes: List<u
 // Parses all that follows a command's tag.
 pub fn parse(edit reader: Reader) -> Command {
   reader.space()
-  command: Command = match reader.keyword() {
+  name = reader.keyword()
+  command: Command = match name {
     "CAPABILITY" => :capability
     "NOOP" => :noop
     "LOGOUT" => :logout
@@ -52,7 +69,11 @@ pub fn parse(edit reader: Reader) -> Command {
 
     // Clients may try these, and can do without them.
     "AUTHENTICATE" | "STARTTLS" | "ID" | "DELETE" | "RENAME" => return :unsupported
-    else => fail bad("Unknown command")
+    "UID" => {
+      reader.space()
+      :in_folder(parse_folder_command(reader.keyword(), :uid, edit reader))
+    }
+    else => :in_folder(parse_folder_command(name, :position, edit reader))
   }
 
   reader.end()
@@ -60,6 +81,22 @@ pub fn parse(edit reader: Reader) -> Command {
 }
 
 // Each of the functions below begins at the space before its first argument.
+
+fn parse_folder_command(name: Str, by: Numbering, edit reader: Reader) -> FolderCommand {
+  match name {
+    "FETCH" => {
+      targets = parse_targets(edit reader, by)
+      reader.space()
+      :fetch(targets, fetch.parse_items(edit reader))
+    }
+    else => fail bad("Unknown command")
+  }
+}
+
+fn parse_targets(edit reader: Reader, by: Numbering) -> Targets {
+  reader.space()
+  Targets { set: number_sets.parse(edit reader), by }
+}
 
 fn parse_login(edit reader: Reader) -> Command {
   reader.space()

@@ -12,6 +12,7 @@ pub table No      | text: Str {
   out_of_numbers  | "[LIMIT] That folder has used up its message numbers"
   create_first    | "[TRYCREATE] There's no such folder"
   no_such_folder  | "[NONEXISTENT] There's no such folder"
+  already_purged  | "[EXPUNGEISSUED] Some of those messages have been purged"
   folder_exists   | "[ALREADYEXISTS] That folder already exists"
   bad_folder_name | "[CANNOT] A folder can't have that name"
   unsupported     | "[CANNOT] This server doesn't support that command"

@@ -2,7 +2,14 @@
 // looked up in that picture, and never in the folder itself, which other clients may have changed.
 import ./flags { all_flags, Flags }
 import ./notices { Entry, Notice }
+import ./number_sets { NumberSet, Span }
 import ./state { FolderId, State }
+import ./syntax { bad }
+
+// Whether a command names messages by their positions or, after UID, by their permanent numbers.
+pub type Numbering = position | uid
+
+pub data Targets { set: NumberSet, by: Numbering }
 
 pub type Selection {
   pub readonly folder: FolderId,
@@ -28,6 +35,42 @@ pub fn Selection.description(self, state: State) -> Text {
   lines.add("* OK [UIDVALIDITY {state.validity()}] Numbers are valid\r\n")
   lines.add("* OK [UIDNEXT {state.next_uid(@folder)}] Next number\r\n")
   lines
+}
+
+// Returns the set's numbers, with * as the last message that the client knows of.
+fn Selection.spans_of(self, targets: Targets) -> List<Span> {
+  match targets.by {
+    :position => targets.set.spans(@picture.size)
+    :uid => targets.set.spans(@picture.last()?.uid else 0)
+  }
+}
+
+// Returns where the targets are in the picture, in order.
+pub fn Selection.indexes_of(self, targets: Targets) -> List<Size> {
+  var indexes = List<Size>()
+  for span in @spans_of(targets) {
+    match targets.by {
+      :position => {
+        if span.low < 1 or span.high > @picture.size {
+          fail bad("There's no message at that position")
+        }
+
+        for position in span.low..=span.high { indexes.push(position - 1) }
+      }
+      :uid => {
+        start = @picture.partition_point(entry => entry.uid < span.low)
+        end = @picture.partition_point(entry => entry.uid <= span.high)
+        for index in start..end { indexes.push(index) }
+      }
+    }
+  }
+
+  indexes
+}
+
+// Records what the client now takes a message's flags to be.
+pub fn Selection.record_flags(edit self, index: Size, flags: Flags) {
+  @picture[index].flags = flags
 }
 
 // Brings the picture up to date, and returns the notices that do the same for the client. If it

@@ -5,6 +5,7 @@ import server/listener { Connection }
 import ./command { Command }
 import ./folders
 import ./refusal { Bad, No }
+import ./selected
 import ./selection { Selection }
 import ./state { database }
 import ./syntax { bad }
@@ -43,6 +44,7 @@ pub fn Session.run(edit self, edit connection: Connection, command: Command) -> 
     }
     :check => _ = @open_folder()  // Every change is already on disk.
     :for_user(action) => return folders.run(edit connection, @signed_in_user(), action)
+    :in_folder(action) => return selected.run(edit connection, edit @open_folder(), action)
   }
 
   "Done"

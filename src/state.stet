@@ -171,6 +171,8 @@ pub fn State.subscribe(edit self, user: Str, name: Str, is_subscribed: Bool) {
 
 // ## Messages
 
+pub fn State.message(self, id: FolderId, uid: Uid) -> Message? { @messages.get((id, uid)) }
+
 pub fn State.messages_in(self, id: FolderId) -> store.Iter<MessageKey, Message> {
   @messages.all().under(id)
 }

@@ -31,7 +31,7 @@ fn answer(edit session: Session, edit connection: Connection, request: Request) 
     tag = reader.tag()
     if not request.is_whole { fail No.too_big }
     parsed = command.parse(edit reader)
-    may_shift = true
+    may_shift = parsed.lets_positions_shift()
     "OK {session.run(edit connection, parsed)}"
   } catch e {
     match e {

@@ -1,7 +1,7 @@
 // The commands that a client may send, and their parser.
 import ./dates { DateTime }
 import ./fetch
-import ./flags { Flags }
+import ./flags { FlagChange, Flags }
 import ./folder_names
 import ./messages { max_message_size }
 import ./number_sets
@@ -30,14 +30,16 @@ pub type UserCommand =
   | append(Append)
 
 // These need a folder that's open.
-pub type FolderCommand = fetch(Targets, List<fetch.Item>)
+pub type FolderCommand =
+  | fetch(Targets, List<fetch.Item>)
+  | store(targets: Targets, change: FlagChange, is_silent: Bool)
 
 // Whether purges may be announced in the response. A client can send several commands that use
 // positions without waiting, so those mustn't shift between them (RFC 3501, section 7.4.1).
 pub fn Command.lets_positions_shift(self) -> Bool {
   :in_folder(action) = self else return true
   match action {
-    :fetch(targets, _) => targets.by is :uid
+    :fetch(targets, _) | :store(targets, _, _) => targets.by is :uid
   }
 }
 
@@ -89,8 +91,25 @@ fn parse_folder_command(name: Str, by: Numbering, edit reader: Reader) -> Folder
       reader.space()
       :fetch(targets, fetch.parse_items(edit reader))
     }
+    "STORE" => parse_store(edit reader, by)
     else => fail bad("Unknown command")
   }
+}
+
+fn parse_store(edit reader: Reader, by: Numbering) -> FolderCommand {
+  targets = parse_targets(edit reader, by)
+  reader.space()
+  item = reader.keyword()
+  reader.space()
+  named = flags.parse(edit reader)
+  change: FlagChange = match item.trim_suffix(".SILENT") {
+    "FLAGS" => :replace(named)
+    "+FLAGS" => :add(named)
+    "-FLAGS" => :remove(named)
+    else => fail bad("Only flags can be stored")
+  }
+
+  :store(targets, change, item.ends_with(".SILENT"))
 }
 
 fn parse_targets(edit reader: Reader, by: Numbering) -> Targets {

@@ -13,6 +13,7 @@ pub table No      | text: Str {
   create_first    | "[TRYCREATE] There's no such folder"
   no_such_folder  | "[NONEXISTENT] There's no such folder"
   already_purged  | "[EXPUNGEISSUED] Some of those messages have been purged"
+  read_only       | "[READ-ONLY] The folder is open only for reading"
   folder_exists   | "[ALREADYEXISTS] That folder already exists"
   bad_folder_name | "[CANNOT] A folder can't have that name"
   unsupported     | "[CANNOT] This server doesn't support that command"

@@ -1,7 +1,10 @@
 // The commands that work on the messages in the open folder.
 import server/listener { Connection }
+import server/rules
+import server/saved_state
 import ./command { FolderCommand }
 import ./fetch { Item }
+import ./flags { FlagChange }
 import ./refusal { No }
 import ./selection { Selection, Targets }
 import ./state { database }
@@ -9,13 +12,40 @@ import ./state { database }
 // A long response is sent whenever this much of it is ready.
 const send_size = 64 << 10
 
+// Every other writer waits for a change, so a long command makes one for each of these batches.
+const batch_size = 2_000
+
 // Sends the command's untagged responses, and returns the text for its OK.
 pub fn run(edit connection: Connection, edit selection: Selection, command: FolderCommand) -> Text {
+  // **Reading.** In a folder that's open only for reading, nothing is saved.
+  claim if old selection.is_read_only { saved_state.Database.change never called }
+
   match command {
     :fetch(targets, items) => fetch_all(edit connection, edit selection, targets, items)
+    :store(targets, change, is_silent) => {
+      store(edit selection, targets, change, is_silent)
+      if not is_silent {
+        fetch_all(edit connection, edit selection, targets, [:flags])
+      }
+    }
   }
 
   "Done"
+}
+
+fn store(edit selection: Selection, targets: Targets, change: FlagChange, is_silent: Bool) {
+  writable = selection.writable() else fail No.read_only
+  indexes = selection.indexes_of(targets)
+  for batch in selection.uids_at(indexes).chunks(batch_size) {
+    database.change(rules.no_caller(), (state, _) => state.change_flags(writable, batch, change))
+  }
+
+  // The client then makes the change itself, and only needs to hear of other clients' changes.
+  if is_silent {
+    for index in indexes {
+      selection.record_flags(index, selection.picture[index].flags.after(change))
+    }
+  }
 }
 
 fn fetch_all(

@@ -1,3 +1,4 @@
+import tasks
 import server/scenarios
 import ./client { append, ask, sign_in, with_office }
 
@@ -49,5 +50,57 @@ test "a star is the last message that the client knows of" {
   with_inbox(() => {
     _ = append("b", "new")
     expect ask("a", "FETCH * UID") == "* 5 FETCH (UID 5)\n* 6 EXISTS\nt OK Done"
+  })
+}
+
+test "STORE adds, removes and replaces flags, and other clients hear of it" {
+  with_inbox(() => {
+    expect ask("a", `STORE 1:2 +FLAGS (\Seen \Flagged)`).lines()
+      == [`* 1 FETCH (FLAGS (\Flagged \Seen))`, `* 2 FETCH (FLAGS (\Flagged \Seen))`, "t OK Done"]
+    expect ask("a", `UID STORE 1 -FLAGS \Seen`).lines()
+      == [`* 1 FETCH (UID 1 FLAGS (\Flagged))`, "t OK Done"]
+    expect ask("a", `STORE 2 flags.silent (\Draft)`) == "t OK Done"
+    expect ask("b", "NOOP").lines()
+      == [`* 1 FETCH (UID 1 FLAGS (\Flagged))`, `* 2 FETCH (UID 2 FLAGS (\Draft))`, "t OK Done"]
+    expect ask("a", `STORE 5:6 +FLAGS \Seen`).starts_with("t BAD ")
+    expect ask("b", "NOOP") == "t OK Done"
+  })
+}
+
+test "a silent STORE still reports what another client changed" {
+  with_inbox(() => {
+    _ = ask("b", `STORE 1 +FLAGS \Flagged`)
+    expect ask("a", `STORE 1 +FLAGS.SILENT \Seen`).lines()
+      == [`* 1 FETCH (UID 1 FLAGS (\Flagged \Seen))`, "t OK Done"]
+  })
+}
+
+test "STORE 1:* leaves alone a message that the client hasn't heard of" {
+  with_inbox(() => {
+    _ = append("b", "new")
+    store_all = each("STORE", "UID STORE") + ` 1:* +FLAGS.SILENT \Deleted`
+    expect ask("a", store_all) == "* 6 EXISTS\nt OK Done"
+    expect ask("a", "FETCH 6 FLAGS") == "* 6 FETCH (FLAGS ())\nt OK Done"
+  })
+}
+
+test "flags that clients add at once are all kept" {
+  with_inbox(() => {
+    _ = simulate(
+      only: [],
+      () => tasks.all(
+        () => ask("a", `STORE 1 +FLAGS \Seen`),
+        () => ask("b", `STORE 1 +FLAGS \Draft`),
+      ),
+    )
+    expect ask("a", "FETCH 1 FLAGS") == `* 1 FETCH (FLAGS (\Seen \Draft))` + "\nt OK Done"
+  })
+}
+
+test "STORE is refused in a folder that's open only for reading" {
+  with_inbox(() => {
+    _ = ask("a", "EXAMINE INBOX")
+    expect ask("a", each("STORE", "UID STORE") + ` 1 +FLAGS \Seen`).starts_with("t NO [READ-ONLY]")
+    expect ask("b", "NOOP") == "t OK Done"
   })
 }

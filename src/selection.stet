@@ -1,6 +1,7 @@
 // The folder that a session has open, and its client's picture of it. Positions in commands are
 // looked up in that picture, and never in the folder itself, which other clients may have changed.
 import ./flags { all_flags, Flags }
+import ./messages { Uid }
 import ./notices { Entry, Notice }
 import ./number_sets { NumberSet, Span }
 import ./state { FolderId, State }
@@ -21,6 +22,19 @@ pub type Selection {
 
 pub fn Selection.new(state: State, folder: FolderId, is_read_only: Bool) -> Selection {
   Selection { folder, is_read_only, picture: state.list(folder), revision: state.revision(folder) }
+}
+
+// Changing flags and purging both take one of these, and only `writable` makes one.
+pub check Writable { pub folder: FolderId }
+
+pub fn Selection.writable(self) -> Writable? {
+  claim if result is some(allowed) {
+    not @is_read_only and allowed.folder == @folder
+  } else {
+    @is_read_only
+  }
+
+  if @is_read_only { none } else { Writable { folder: @folder } }
 }
 
 // The untagged responses to SELECT or EXAMINE. Pass the state that the selection was made from.
@@ -66,6 +80,10 @@ pub fn Selection.indexes_of(self, targets: Targets) -> List<Size> {
   }
 
   indexes
+}
+
+pub fn Selection.uids_at(self, indexes: [Size]) -> List<Uid> {
+  indexes.map(index => @picture[index].uid)
 }
 
 // Records what the client now takes a message's flags to be.

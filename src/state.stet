@@ -2,10 +2,11 @@
 import server/saved_state
 import server/store
 import ./folder_names
-import ./flags { Flags }
+import ./flags { FlagChange, Flags }
 import ./messages { ContentId, Facts, Message, Uid }
 import ./notices { Entry }
 import ./refusal { No }
+import ./selection { Writable }
 
 // Each user's quotas.
 const max_folders = 2_000
@@ -105,6 +106,19 @@ pub State is saved_state.Stored {
 // A folder that hasn't been created yet counts as a new one.
 pub fn State.next_uid(self, id: FolderId) -> Uid { @folders.get(id)?.next_uid else 1 }
 pub fn State.revision(self, id: FolderId) -> Int { @folders.get(id)?.revision else 0 }
+
+// For the invariants of the loops that edit messages.
+spec fn State.folders_follow(self, before: State) -> Bool {
+  every id: FolderId {
+    if before.folders.row(id) is some(was) {
+      @folders.row(id) is some(now)
+        and now.next_uid >= was.next_uid
+        and now.revision >= was.revision
+    } else {
+      @folders.row(id) is none
+    }
+  }
+}
 
 // Call this before serving clients.
 pub fn State.begin_numbering(edit self, now: Moment) {
@@ -207,4 +221,30 @@ fn State.add_message(edit self, id: FolderId, message: Message) -> Uid {
   @folders.put(id, folder)
   @messages.insert((id, uid), message)
   uid
+}
+
+// Messages that have been purged are passed over.
+pub fn State.change_flags(edit self, writable: Writable, uids: [Uid], change: FlagChange) {
+  for uid in uids {
+    invariant @folders_follow(old self)
+    invariant every key: MessageKey {
+      @messages.row(key) == (old self).messages.row(key)
+        or (@revision(key.0) > (old self).revision(key.0)
+          and (old self).messages.row(key) is some(was)
+          and @messages.row(key) is some(now)
+          and now.content == was.content
+          and now.facts == was.facts)
+    }
+
+    message = @message(writable.folder, uid) else continue
+    flags = message.flags.after(change)
+    if flags == message.flags { continue }
+    @raise_revision(writable.folder)
+    @messages.put((writable.folder, uid), Message { ..message, flags })
+  }
+}
+
+fn State.raise_revision(edit self, id: FolderId) {
+  folder = @folder(id)
+  @folders.put(id, Folder { ..folder, revision: folder.revision + 1 })
 }

@@ -17,6 +17,7 @@ pub type Command =
   | unsupported
   | select(folder: Text, is_read_only: Bool)
   | unselect
+  | close
   | check
   | for_user(UserCommand)
   | in_folder(FolderCommand)
@@ -33,6 +34,7 @@ pub type UserCommand =
 pub type FolderCommand =
   | fetch(Targets, List<fetch.Item>)
   | store(targets: Targets, change: FlagChange, is_silent: Bool)
+  | expunge(only: Targets?)
 
 // Whether purges may be announced in the response. A client can send several commands that use
 // positions without waiting, so those mustn't shift between them (RFC 3501, section 7.4.1).
@@ -40,6 +42,7 @@ pub fn Command.lets_positions_shift(self) -> Bool {
   :in_folder(action) = self else return true
   match action {
     :fetch(targets, _) | :store(targets, _, _) => targets.by is :uid
+    :expunge(_) => true
   }
 }
 
@@ -60,6 +63,7 @@ pub fn parse(edit reader: Reader) -> Command {
     "SELECT" => :select(parse_folder(edit reader), false)
     "EXAMINE" => :select(parse_folder(edit reader), true)
     "UNSELECT" => :unselect
+    "CLOSE" => :close
     "CHECK" => :check
     "CREATE" => :for_user(:create(parse_folder(edit reader).trim_suffix("/")))
     "SUBSCRIBE" => :for_user(:subscribe(parse_folder(edit reader), true))
@@ -92,6 +96,7 @@ fn parse_folder_command(name: Str, by: Numbering, edit reader: Reader) -> Folder
       :fetch(targets, fetch.parse_items(edit reader))
     }
     "STORE" => parse_store(edit reader, by)
+    "EXPUNGE" => :expunge(if by is :uid { parse_targets(edit reader, by) } else { none })
     else => fail bad("Unknown command")
   }
 }

@@ -5,15 +5,17 @@ import server/saved_state
 import ./command { FolderCommand }
 import ./fetch { Item }
 import ./flags { FlagChange }
+import ./messages { Uid }
 import ./refusal { No }
 import ./selection { Selection, Targets }
-import ./state { database }
+import ./state { database, State }
 
 // A long response is sent whenever this much of it is ready.
 const send_size = 64 << 10
 
 // Every other writer waits for a change, so a long command makes one for each of these batches.
 const batch_size = 2_000
+const batch_bytes = 16 << 20  // of mail that's purged
 
 // Sends the command's untagged responses, and returns the text for its OK.
 pub fn run(edit connection: Connection, edit selection: Selection, command: FolderCommand) -> Text {
@@ -28,6 +30,7 @@ pub fn run(edit connection: Connection, edit selection: Selection, command: Fold
         fetch_all(edit connection, edit selection, targets, [:flags])
       }
     }
+    :expunge(only) => expunge(selection, only)
   }
 
   "Done"
@@ -37,7 +40,10 @@ fn store(edit selection: Selection, targets: Targets, change: FlagChange, is_sil
   writable = selection.writable() else fail No.read_only
   indexes = selection.indexes_of(targets)
   for batch in selection.uids_at(indexes).chunks(batch_size) {
-    database.change(rules.no_caller(), (state, _) => state.change_flags(writable, batch, change))
+    database.change(rules.no_caller(), (state, tx) => {
+      tx.allow_when_full()  // Making room begins with marking mail deleted.
+      state.change_flags(writable, batch, change)
+    })
   }
 
   // The client then makes the change itself, and only needs to hear of other clients' changes.
@@ -46,6 +52,39 @@ fn store(edit selection: Selection, targets: Targets, change: FlagChange, is_sil
       selection.record_flags(index, selection.picture[index].flags.after(change))
     }
   }
+}
+
+// The client hears of its own purges as it does of anyone's, from `Selection.catch_up`.
+fn expunge(selection: Selection, only: Targets?) {
+  writable = selection.writable() else fail No.read_only
+  for batch in batches_to_purge(database.state(), selection, only) {
+    database.change(rules.no_caller(), (state, tx) => {
+      tx.allow_when_full()
+      state.purge(writable, batch)
+    })
+  }
+}
+
+fn batches_to_purge(state: State, selection: Selection, only: Targets?) -> List<List<Uid>> {
+  uids = match only {
+    some(targets) => selection.uids_at(selection.indexes_of(targets))
+    none => state.list(selection.folder).map(entry => entry.uid)
+  }
+
+  var batches = List<List<Uid>>(), batch = List<Uid>(), bytes = 0
+  for uid in uids {
+    message = state.message(selection.folder, uid) else continue
+    if not message.flags.has(:deleted) { continue }
+    batch.push(uid)
+    bytes += message.facts.size
+    if batch.size == batch_size or bytes >= batch_bytes {
+      batches.push(replace(edit batch, []))
+      bytes = 0
+    }
+  }
+
+  if not batch.is_empty() { batches.push(batch) }
+  batches
 }
 
 fn fetch_all(

@@ -1,5 +1,5 @@
 import tasks
-import server/scenarios
+import server/scenarios { power_loss, start }
 import ./client { append, ask, sign_in, with_office }
 
 with scenarios
@@ -102,5 +102,72 @@ test "STORE is refused in a folder that's open only for reading" {
     _ = ask("a", "EXAMINE INBOX")
     expect ask("a", each("STORE", "UID STORE") + ` 1 +FLAGS \Seen`).starts_with("t NO [READ-ONLY]")
     expect ask("b", "NOOP") == "t OK Done"
+  })
+}
+
+test "EXPUNGE purges what's marked deleted, and each client hears as positions shift" {
+  with_inbox(() => {
+    _ = ask("a", `STORE 2:3,5 +FLAGS \Deleted`)
+    notices = "* 2 EXPUNGE\n* 2 EXPUNGE\n* 3 EXPUNGE\nt OK Done"
+    expect ask("a", "EXPUNGE") == notices
+    expect ask("b", "NOOP") == notices
+    expect ask("b", "FETCH 1:* UID") == "* 1 FETCH (UID 1)\n* 2 FETCH (UID 4)\nt OK Done"
+  })
+}
+
+test "UID EXPUNGE purges only the deleted messages that it names" {
+  with_inbox(() => {
+    _ = ask("a", `STORE 1:2 +FLAGS \Deleted`)
+    expect ask("a", "UID EXPUNGE 2:4") == "* 2 EXPUNGE\nt OK Done"
+  })
+}
+
+test "positions keep their meaning until the client can be told of a purge" {
+  with_inbox(() => {
+    _ = ask("b", `STORE 1 +FLAGS \Deleted`)
+    _ = ask("b", "EXPUNGE")
+
+    purged = "t NO [EXPUNGEISSUED] Some of those messages have been purged"
+    expect ask("a", "FETCH 1:2 UID") == "* 2 FETCH (UID 2)\n{purged}"
+    expect ask("a", `STORE 1 +FLAGS \Seen`) == purged
+    expect ask("a", `STORE 3 +FLAGS.SILENT \Deleted`) == "t OK Done"
+    expect ask("a", "FETCH 1") == "t BAD Expected ' '"
+    expect ask("a", "UID FETCH 1:2 UID") == "* 2 FETCH (UID 2)\n* 1 EXPUNGE\nt OK Done"
+    expect ask("b", "NOOP") == `* 2 FETCH (UID 3 FLAGS (\Deleted))` + "\nt OK Done"
+  })
+}
+
+test "CLOSE purges silently, and nothing purges a folder that's open only for reading" {
+  with_inbox(() => {
+    _ = ask("b", `STORE 1 +FLAGS \Deleted`)
+    _ = ask("a", "EXAMINE INBOX")
+    for command in ["EXPUNGE", "UID EXPUNGE 1"] {
+      expect ask("a", command).starts_with("t NO [READ-ONLY]")
+    }
+
+    expect ask("a", "CLOSE") == "t OK Done"
+    for command in ["SELECT INBOX", "UNSELECT", "SELECT INBOX"] { _ = ask("a", command) }
+    expect ask("b", "NOOP") == "t OK Done"
+    expect ask("a", "CLOSE") == "t OK Done"
+    expect ask("b", "NOOP") == "* 1 EXPUNGE\nt OK Done"
+  })
+}
+
+test "when two clients purge at once, each hears of every message once" {
+  with_inbox(() => {
+    _ = ask("a", `STORE 1,4 +FLAGS \Deleted`)
+    responses = simulate(only: [], () => tasks.map(["a", "b"], client => ask(client, "EXPUNGE")))
+    expect responses.all(response => response == "* 1 EXPUNGE\n* 3 EXPUNGE\nt OK Done")
+  })
+}
+
+test "a number isn't used again, even after the folder is emptied and the power fails" {
+  with_inbox(() => {
+    _ = ask("a", `STORE 1:* +FLAGS \Deleted`)
+    _ = ask("a", "EXPUNGE")
+    power_loss()
+    start([])
+    sign_in("later")
+    expect append("later", "new") == 6
   })
 }

@@ -42,6 +42,14 @@ pub fn Session.run(edit self, edit connection: Connection, command: Command) -> 
       _ = @open_folder()
       @selection = none
     }
+    :close => {
+      edit selection = @open_folder()
+      if not selection.is_read_only {
+        _ = selected.run(edit connection, edit selection, :expunge(none))
+      }
+
+      @selection = none  // So no notices are sent.
+    }
     :check => _ = @open_folder()  // Every change is already on disk.
     :for_user(action) => return folders.run(edit connection, @signed_in_user(), action)
     :in_folder(action) => return selected.run(edit connection, edit @open_folder(), action)

@@ -144,7 +144,8 @@ fn State.charge(edit self, user: Str, message_count: Int, byte_count: Int) {
   var account = @accounts.get(user) else panic("every folder's owner has an account")
   account.message_count += message_count
   account.byte_count += byte_count
-  if account.message_count > max_messages or account.byte_count > max_bytes { fail No.over_quota }
+  is_over_quota = account.message_count > max_messages or account.byte_count > max_bytes
+  if is_over_quota and message_count > 0 { fail No.over_quota }
   @accounts.put(user, account)
 }
 
@@ -242,6 +243,31 @@ pub fn State.change_flags(edit self, writable: Writable, uids: [Uid], change: Fl
     @raise_revision(writable.folder)
     @messages.put((writable.folder, uid), Message { ..message, flags })
   }
+}
+
+// Removes those of the messages that are still marked deleted.
+pub fn State.purge(edit self, writable: Writable, uids: [Uid]) {
+  for uid in uids {
+    invariant @folders_follow(old self)
+    invariant every key: MessageKey {
+      @messages.row(key) == (old self).messages.row(key)
+        or (@revision(key.0) > (old self).revision(key.0)
+          and (old self).messages.row(key) is some(was)
+          and was.flags.has(:deleted)
+          and @messages.row(key) is none)
+    }
+
+    message = @message(writable.folder, uid) else continue
+    if not message.flags.has(:deleted) { continue }
+    @raise_revision(writable.folder)
+    @charge(@folder(writable.folder).owner, -1, -message.facts.size)
+    @messages.remove((writable.folder, uid))
+    @remove_content(message.content)
+  }
+}
+
+fn State.remove_content(edit self, content: ContentId) {
+  for key in @pieces.all().under(content).keys() { @pieces.remove(key) }
 }
 
 fn State.raise_revision(edit self, id: FolderId) {

@@ -1,8 +1,18 @@
 // The items that FETCH can ask for, and how each is written.
-import ./messages { Message, Uid }
+import ./messages { Facts, Message, Uid }
+import ./sections { ByteRange, Excerpt, Section }
 import ./syntax { bad, Reader }
 
-pub type Item = uid | flags | received | size
+pub type Item = uid | flags | received | size | body(BodyItem)
+
+pub data BodyItem {
+  label: Text,  // its name in the response
+  section: Section,
+  partial: ByteRange? = none,
+  marks_seen: Bool,
+}
+
+// ## Parsing
 
 const name_chars = ascii_set_where(c => c.is_letter() or c.is_digit() or c == '.')
 
@@ -23,16 +33,57 @@ fn parse_item_or_macro(edit reader: Reader) -> List<Item> {
     "FLAGS" => [:flags]
     "INTERNALDATE" => [:received]
     "RFC822.SIZE" => [:size]
+    "RFC822" => [:body(BodyItem { label: "RFC822", section: :whole, marks_seen: true })]
+    "RFC822.HEADER" => [
+      :body(BodyItem { label: "RFC822.HEADER", section: :header, marks_seen: false }),
+    ]
+    "RFC822.TEXT" => [:body(BodyItem { label: "RFC822.TEXT", section: :text, marks_seen: true })]
+    "BODY" => [parse_body(edit reader, marks_seen: true)]
+    "BODY.PEEK" => [parse_body(edit reader, marks_seen: false)]
     else => fail bad("Unknown item to fetch")
   }
 }
 
+fn parse_body(edit reader: Reader, marks_seen: Bool) -> Item {
+  reader.skip('[')
+  section = sections.parse(edit reader)
+  reader.skip(']')
+  partial = sections.parse_partial(edit reader)
+  origin = partial.map(range => "<{range.start}>") else ""
+  :body(BodyItem { label: "BODY[{section.label()}]{origin}", section, partial, marks_seen })
+}
+
+// ## Responding
+
+pub fn Item.marks_seen(self) -> Bool { self is :body(body) and body.marks_seen }
+
+fn Item.source(self, facts: Facts) -> ByteRange? {
+  match self {
+    :uid | :flags | :received | :size => none
+    :body(body) => body.section.source(body.partial, facts)
+  }
+}
+
+// The stretch of a message that has to be read from the disk for these items, if any does.
+pub fn source_of(items: [Item], facts: Facts) -> ByteRange? {
+  ranges = items.filter_map(item => item.source(facts))
+  ByteRange {
+    start: try ranges.map(range => range.start).min(),
+    end: try ranges.map(range => range.end).max(),
+  }
+}
+
 // Adds the item's name and value to a response.
-pub fn Item.write(self, edit out: List<u8>, uid: Uid, message: Message) {
+pub fn Item.write(self, edit out: List<u8>, uid: Uid, message: Message, excerpt: Excerpt) {
   match self {
     :uid => out.extend("UID {uid}")
     :flags => out.extend("FLAGS {message.flags.listed()}")
     :received => out.extend("INTERNALDATE {message.facts.received.quoted()}")
     :size => out.extend("RFC822.SIZE {message.facts.size}")
+    :body(body) => {
+      bytes = body.section.bytes(body.partial, message.facts, excerpt)
+      out.extend("{body.label} \{{bytes.size}}\r\n")
+      out.extend(bytes)
+    }
   }
 }

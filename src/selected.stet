@@ -1,14 +1,17 @@
 // The commands that work on the messages in the open folder.
+import error
 import server/listener { Connection }
 import server/rules
 import server/saved_state
+import server/store
 import ./command { FolderCommand }
 import ./fetch { Item }
-import ./flags { FlagChange }
-import ./messages { Uid }
+import ./flags { FlagChange, Flags }
+import ./messages { Message, Uid }
 import ./refusal { No }
+import ./sections { Excerpt }
 import ./selection { Selection, Targets }
-import ./state { database, State }
+import ./state { database, FolderId, State }
 
 // A long response is sent whenever this much of it is ready.
 const send_size = 64 << 10
@@ -25,7 +28,7 @@ pub fn run(edit connection: Connection, edit selection: Selection, command: Fold
   match command {
     :fetch(targets, items) => fetch_all(edit connection, edit selection, targets, items)
     :store(targets, change, is_silent) => {
-      store(edit selection, targets, change, is_silent)
+      set_flags(edit selection, targets, change, is_silent)
       if not is_silent {
         fetch_all(edit connection, edit selection, targets, [:flags])
       }
@@ -36,7 +39,7 @@ pub fn run(edit connection: Connection, edit selection: Selection, command: Fold
   "Done"
 }
 
-fn store(edit selection: Selection, targets: Targets, change: FlagChange, is_silent: Bool) {
+fn set_flags(edit selection: Selection, targets: Targets, change: FlagChange, is_silent: Bool) {
   writable = selection.writable() else fail No.read_only
   indexes = selection.indexes_of(targets)
   for batch in selection.uids_at(indexes).chunks(batch_size) {
@@ -96,29 +99,76 @@ fn fetch_all(
   var items = copy asked, out = List<u8>(), missed_any = false
   if targets.by is :uid and not items.has(:uid) { items.insert(0, :uid) }
   for index in selection.indexes_of(targets) {
-    uid = selection.picture[index].uid
-    message = database.state().message(selection.folder, uid) else {
-      missed_any = true
-      continue
+    was_found = fetch_one(
+      edit connection,
+      edit out,
+      edit selection,
+      index,
+      items,
+    ) catch error.Error(e) {
+      connection.send(out)  // The picture counts on the client's getting the earlier messages.
+      fail e
     }
 
-    out.extend("* {index + 1} FETCH (")
-    for at, item in items {
-      if at > 0 { out.push(' ') }
-      item.write(edit out, uid, message)
-    }
-
-    out.extend(")\r\n")
-    if items.has(:flags) { selection.record_flags(index, message.flags) }
-    if out.size >= send_size { connection.send(replace(edit out, [])) }
+    if not was_found { missed_any = true }
   }
 
   connection.send(out)
-  check_none_missed(targets, missed_any)
+
+  // A position can name a message that another client has purged (RFC 2180). A permanent number
+  // that names nothing is just ignored.
+  if missed_any and targets.by is :position { fail No.already_purged }
 }
 
-// A position can name a message that another client has purged (RFC 2180). A permanent number that
-// names nothing is just ignored.
-fn check_none_missed(targets: Targets, missed_any: Bool) {
-  if missed_any and targets.by is :position { fail No.already_purged }
+// `out` is the output that hasn't been sent yet. Returns false if the message has been purged.
+fn fetch_one(
+  edit connection: Connection,
+  edit out: List<u8>,
+  edit selection: Selection,
+  index: Size,
+  asked: [Item],
+) -> Bool {
+  uid = selection.picture[index].uid
+  (found, excerpt) = load(edit connection, selection.folder, uid, asked) else return false
+  var message = copy found, items = copy asked
+  if items.any(item => item.marks_seen())
+      and not message.flags.has(:seen)
+      and selection.writable() is some(writable) {
+    seen = FlagChange.add(Flags.of(:seen))
+    database.change(rules.no_caller(), (state, tx) => {
+      tx.allow_when_full()
+      state.change_flags(writable, [uid], seen)
+    })
+
+    message.flags = message.flags.after(seen)
+    if not items.has(:flags) { items.insert(0, :flags) }
+  }
+
+  out.extend("* {index + 1} FETCH (")
+  for at, item in items {
+    if at > 0 { out.push(' ') }
+    item.write(edit out, uid, message, excerpt)
+    if out.size >= send_size { connection.send(replace(edit out, [])) }
+  }
+
+  out.extend(")\r\n")
+  if items.has(:flags) { selection.record_flags(index, message.flags) }
+  true
+}
+
+// Returns the message and as many of its bytes as the items need, both from one version of the
+// state, so a purge can't come between them.
+fn load(
+  edit connection: Connection,
+  folder: FolderId,
+  uid: Uid,
+  items: [Item],
+) -> (Message, Excerpt)? {
+  snapshot = database.state()
+  message = try snapshot.message(folder, uid)
+  range = fetch.source_of(items, message.facts) else return (message, Excerpt {})
+
+  // The bytes are in the excerpt, in an item and in the output.
+  connection.reserve_memory(3 * (range.end - range.start))
+  (message, store.read_state(snapshot, state => state.excerpt(message.content, range)))
 }

@@ -6,6 +6,7 @@ import ./flags { FlagChange, Flags }
 import ./messages { ContentId, Facts, Message, Uid }
 import ./notices { Entry }
 import ./refusal { No }
+import ./sections { ByteRange, Excerpt }
 import ./selection { Writable }
 
 // Each user's quotas.
@@ -195,6 +196,21 @@ pub fn State.messages_in(self, id: FolderId) -> store.Iter<MessageKey, Message> 
 // The folder's messages, in the order of their numbers.
 pub fn State.list(self, id: FolderId) -> List<Entry> {
   @messages_in(id).map(row => Entry { uid: row.key().1, flags: row.value().flags })
+}
+
+// This may wait for the disk, so call it inside `store.read_state`.
+pub fn State.excerpt(self, content: ContentId, range: ByteRange) -> Excerpt {
+  var bytes = List<u8>()
+  bytes.reserve(range.end - range.start)
+  for row in @pieces.all().under(content).after((content, range.start)) {
+    (piece, piece_end) = (row.value().bytes, row.key().1)
+    piece_start = piece_end - piece.size
+    bytes.extend(piece[max(range.start - piece_start, 0)..min(range.end, piece_end) - piece_start])
+    if piece_end >= range.end { break }
+  }
+
+  if bytes.size != range.end - range.start { panic("a message has lost some of its pieces") }
+  Excerpt { start: range.start, bytes }
 }
 
 pub fn State.append(edit self, id: FolderId, bytes: [u8], facts: Facts, flags: Flags) -> Uid {

@@ -72,3 +72,18 @@ test "the rules refuse a bad change" {
     state.messages.put((anns_inbox, 2), Message { ..message, flags: Flags.of(:seen) })
   }) == "a change to a message raises the revision"
 }
+
+test "any range of a message reads back, wherever its pieces were cut" {
+  var state = office(), text = "Subject: long\r\n\r\n"
+  for number in 0..30_000 { text.add("{number} ") }
+  uids = [state.add_mail("before"), state.add_mail(text), state.add_mail("after")]
+  message = state.message(anns_inbox, uids[1]) else panic("it was just added")
+  cut = message.facts.header_size + max_piece_size
+  edges = [0, 1, 16, 17, 18, cut - 1, cut, cut + 1, text.size - 1, text.size]
+  for at, start in edges {
+    for end in edges[at..] {
+      expect state.excerpt(message.content, ByteRange { start, end }).bytes
+        == text.bytes[start..end]
+    }
+  }
+}

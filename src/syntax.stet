@@ -118,3 +118,9 @@ pub fn quoted(text: Str) -> Text {
   escaped = text.replace(`\`, `\\`).replace(`"`, `\"`)
   "\"{escaped}\""
 }
+
+// Like `quoted`, but leaves one plain word as it is.
+pub fn astring(text: Str) -> Text {
+  is_atom = not text.is_empty() and text.bytes.all(byte => atom_chars.has(byte))
+  if is_atom { text } else { quoted(text) }
+}

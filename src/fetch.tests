@@ -1,0 +1,74 @@
+import server/scenarios
+import ./client { append, ask, sign_in, with_office }
+
+with scenarios
+
+const letter =
+  "From: Cy <cy@example.com>\r\nSubject: Lunch\r\n at noon\r\nTo: ann\r\n\r\nHello, Ann\r\n"
+
+fn with_message(message: Str, scene: fn()) {
+  with_office(() => {
+    sign_in("a")
+    _ = append("a", message)
+    _ = ask("a", "SELECT INBOX")
+    scene()
+  })
+}
+
+// Returns what's in the parentheses of the response, with LF for each CR LF.
+fn fetched(items: Str) -> Text {
+  response = ask("a", "FETCH 1 {items}")
+  response.strip_prefix("* 1 FETCH (")?.strip_suffix(")\nt OK Done") else panic("got {response}")
+}
+
+test "a client fetches the header, some of its fields or the text" {
+  with_message(letter, () => {
+    expect fetched("RFC822.HEADER")
+      == "RFC822.HEADER \{64}\nFrom: Cy <cy@example.com>\nSubject: Lunch\n at noon\nTo: ann\n\n"
+    expect fetched(`body.peek[header.fields (subject "X Y")]`)
+      == "BODY[HEADER.FIELDS (subject \"X Y\")] \{28}\nSubject: Lunch\n at noon\n\n"
+    expect fetched("(BODY.PEEK[HEADER.FIELDS.NOT (FROM SUBJECT)] BODY.PEEK[TEXT])")
+      == "BODY[HEADER.FIELDS.NOT (FROM SUBJECT)] \{11}\nTo: ann\n\n BODY[TEXT] \{12}\nHello, Ann\n"
+  })
+}
+
+test "a byte range counts from its section's start, and stops at its end" {
+  with_message(letter, () => {
+    expect fetched("BODY.PEEK[]<6.2>") == "BODY[]<6> \{2}\nCy"
+    expect fetched("BODY.PEEK[TEXT]<7.4294967295>") == "BODY[TEXT]<7> \{5}\nAnn\n"
+    expect fetched("BODY.PEEK[HEADER]<62.9>") == "BODY[HEADER]<62> \{2}\n\n"
+    expect fetched("BODY.PEEK[HEADER.FIELDS (TO)]<4.3>") == "BODY[HEADER.FIELDS (TO)]<4> \{3}\nann"
+    expect fetched("BODY.PEEK[]<4294967295.1>") == "BODY[]<4294967295> \{0}\n"
+    for item in [
+      "BODY[]<1.0>",
+      "BODY[]<1>",
+      "BODY[FOOTER]",
+      "BODY.PEEK",
+      "BODY[HEADER.FIELDS ()]",
+    ] {
+      expect ask("a", "FETCH 1 {item}").starts_with("t BAD ")
+    }
+  })
+}
+
+test "a message may be empty, or be a header with no line ending" {
+  (message, fields) = each(("", "\{2}\n\n"), ("To: ann", "\{11}\nTo: ann\n\n"))
+  with_message(message, () => {
+    expect fetched("(BODY.PEEK[] BODY.PEEK[TEXT] BODY.PEEK[HEADER.FIELDS (TO)])")
+      == "BODY[] \{{message.size}}\n{message} BODY[TEXT] \{0}\n BODY[HEADER.FIELDS (TO)] {fields}"
+  })
+}
+
+test "reading a message marks it seen, but not if the folder is open only for reading" {
+  item = each("BODY[]", "BODY[HEADER]<0.1>", "RFC822", "RFC822.TEXT")
+  with_message(letter, () => {
+    _ = ask("a", "EXAMINE INBOX")
+    expect not fetched(item).contains("FLAGS")
+    _ = ask("a", "SELECT INBOX")
+    _ = fetched("(BODY.PEEK[] RFC822.HEADER)")
+    expect fetched("FLAGS") == "FLAGS ()"
+    expect fetched(item).starts_with(`FLAGS (\Seen) `)
+    expect not fetched(item).contains("FLAGS")
+    expect fetched("FLAGS") == `FLAGS (\Seen)`
+  })
+}

@@ -1,0 +1,121 @@
+// The sections of a message that a client can fetch, such as [HEADER] or []<0.4096>.
+import extra/mime
+import ./messages { Facts }
+import ./syntax { bad, Reader }
+
+pub type Section = whole | header | text | fields(names: List<Text>, are_excluded: Bool)
+
+// The bytes at start..end.
+pub data ByteRange { start: Size, end: Size } where start <= end
+
+// The stretch of a message that has been read from the disk.
+pub data Excerpt { start: Size = 0, bytes: List<u8> = [] }
+
+pub fn Excerpt.at(self, range: ByteRange) -> [u8] {
+  @bytes[range.start - @start..range.end - @start]
+}
+
+// Returns the bytes of `range` that a partial fetch asks for, which it counts from the range's
+// start.
+pub fn ByteRange.narrowed(self, partial: ByteRange?) -> ByteRange {
+  // A partial fetch gets every byte that it names and the section has, and no other.
+  claim if partial is some(wanted) {
+    every at: Int {
+      (result.start <= at < result.end) == (at < @end and wanted.start <= at - @start < wanted.end)
+    }
+  } else {
+    result == self
+  }
+
+  wanted = partial else return self
+  ByteRange { start: min(@start + wanted.start, @end), end: min(@start + wanted.end, @end) }
+}
+
+// ## Parsing
+
+const name_chars = ascii_set_where(c => c.is_letter() or c == '.')
+
+// Reads what's between the square brackets.
+pub fn parse(edit reader: Reader) -> Section {
+  if reader.is_at(']') { return :whole }
+  match reader.run_of(name_chars, "a section").upper_ascii() {
+    "HEADER" => :header
+    "TEXT" => :text
+    "HEADER.FIELDS" => :fields(parse_field_names(edit reader), false)
+    "HEADER.FIELDS.NOT" => :fields(parse_field_names(edit reader), true)
+    else => fail bad("Unknown section")
+  }
+}
+
+fn parse_field_names(edit reader: Reader) -> List<Text> {
+  var names = List<Text>()
+  reader.space()
+  reader.skip('(')
+  loop {
+    names.push(reader.astring().utf8_lossy())
+    if reader.eat(')') { return names }
+    reader.space()
+  }
+}
+
+// Reads <START.COUNT> if it's there.
+pub fn parse_partial(edit reader: Reader) -> ByteRange? {
+  if not reader.eat('<') { return none }
+  start = Int(reader.number())
+  reader.skip('.')
+  count = reader.number()
+  reader.skip('>')
+  if count == 0 { fail bad("A range needs at least one byte") }
+  ByteRange { start, end: start + count }
+}
+
+// ## Fetching
+
+// What a response has between the square brackets.
+pub fn Section.label(self) -> Text {
+  match self {
+    :whole => ""
+    :header => "HEADER"
+    :text => "TEXT"
+    :fields(names, are_excluded) => {
+      listed = names.map(name => syntax.astring(name)).join(" ")
+      if are_excluded { "HEADER.FIELDS.NOT ({listed})" } else { "HEADER.FIELDS ({listed})" }
+    }
+  }
+}
+
+// The stretch of the message that `bytes` needs.
+pub fn Section.source(self, partial: ByteRange?, facts: Facts) -> ByteRange {
+  header = ByteRange { start: 0, end: facts.header_size }
+  match self {
+    :whole => ByteRange { start: 0, end: facts.size }.narrowed(partial)
+    :header => header.narrowed(partial)
+    :text => ByteRange { start: facts.header_size, end: facts.size }.narrowed(partial)
+    :fields(_, _) => header
+  }
+}
+
+pub fn Section.bytes(self, partial: ByteRange?, facts: Facts, excerpt: Excerpt) -> List<u8> {
+  source = excerpt.at(@source(partial, facts))
+  :fields(names, are_excluded) = self else return copy source
+  part_of(chosen_fields(mime.Headers.parse(source), names, are_excluded), partial)
+}
+
+fn part_of(bytes: [u8], partial: ByteRange?) -> List<u8> {
+  range = ByteRange { start: 0, end: bytes.size }.narrowed(partial)
+  copy bytes[range.start..range.end]
+}
+
+// The fields are as they were sent, and a blank line follows them.
+fn chosen_fields(headers: mime.Headers, names: [Text], are_excluded: Bool) -> List<u8> {
+  listed = Set.of(names.map(name => name.lower_ascii()))
+  var out = List<u8>()
+  for field in headers.fields() {
+    if listed.has(field.name.lower_ascii()) == are_excluded { continue }
+    out.extend(field.raw)
+    if not field.raw.ends_with("\n") { out.extend("\r\n") }
+  }
+
+  out.extend("\r\n")
+  out
+}

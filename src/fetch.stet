@@ -33,15 +33,17 @@ fn parse_item_or_macro(edit reader: Reader) -> List<Item> {
     "FLAGS" => [:flags]
     "INTERNALDATE" => [:received]
     "RFC822.SIZE" => [:size]
-    "RFC822" => [:body(BodyItem { label: "RFC822", section: :whole, marks_seen: true })]
-    "RFC822.HEADER" => [
-      :body(BodyItem { label: "RFC822.HEADER", section: :header, marks_seen: false }),
-    ]
-    "RFC822.TEXT" => [:body(BodyItem { label: "RFC822.TEXT", section: :text, marks_seen: true })]
+    "RFC822" => [older_item("RFC822", :whole, marks_seen: true)]
+    "RFC822.HEADER" => [older_item("RFC822.HEADER", :header, marks_seen: false)]
+    "RFC822.TEXT" => [older_item("RFC822.TEXT", :text, marks_seen: true)]
     "BODY" => [parse_body(edit reader, marks_seen: true)]
     "BODY.PEEK" => [parse_body(edit reader, marks_seen: false)]
     else => fail bad("Unknown item to fetch")
   }
+}
+
+fn older_item(label: Str, kind: sections.Kind, marks_seen: Bool) -> Item {
+  :body(BodyItem { label, section: Section { kind }, marks_seen })
 }
 
 fn parse_body(edit reader: Reader, marks_seen: Bool) -> Item {
@@ -82,6 +84,7 @@ pub fn Item.write(self, edit out: List<u8>, uid: Uid, message: Message, excerpt:
     :size => out.extend("RFC822.SIZE {message.facts.size}")
     :body(body) => {
       bytes = body.section.bytes(body.partial, message.facts, excerpt)
+        else return out.extend("{body.label} NIL")
       out.extend("{body.label} \{{bytes.size}}\r\n")
       out.extend(bytes)
     }

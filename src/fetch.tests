@@ -72,3 +72,50 @@ test "reading a message marks it seen, but not if the folder is open only for re
     expect fetched("FLAGS") == `FLAGS (\Seen)`
   })
 }
+
+const parcel = [
+  "From: Cy <cy@example.com>",
+  "Content-Type: multipart/mixed; boundary=outer",
+  "",
+  "--outer",
+  "",
+  "See these.",
+  "--outer",
+  "Content-Type: application/pdf",
+  "Content-Transfer-Encoding: base64",
+  `Content-Disposition: attachment; filename="bill.pdf"`,
+  "",
+  "JVBERg==",
+  "--outer",
+  "Content-Type: message/rfc822",
+  "",
+  "Subject: Inner",
+  "",
+  "Forwarded",
+  "--outer--",
+  "",
+].join("\r\n")
+
+test "a client fetches one part of a message, or of a message that's attached" {
+  with_message(parcel, () => {
+    expect fetched("BODY.PEEK[1]") == "BODY[1] \{10}\nSee these."
+    expect fetched("BODY.PEEK[2]<4.99>") == "BODY[2]<4> \{4}\nRg=="
+    expect fetched("BODY.PEEK[3.MIME]") == "BODY[3.MIME] \{32}\nContent-Type: message/rfc822\n\n"
+    expect fetched("BODY.PEEK[3.HEADER]") == "BODY[3.HEADER] \{18}\nSubject: Inner\n\n"
+    expect fetched("(BODY.PEEK[3.TEXT] BODY.PEEK[3.1])")
+      == "BODY[3.TEXT] \{9}\nForwarded BODY[3.1] \{9}\nForwarded"
+    for missing in ["4", "1.1", "1.HEADER", "3.2"] {
+      expect fetched("BODY.PEEK[{missing}]") == "BODY[{missing}] NIL"
+    }
+
+    for malformed in ["0", "1.", "MIME", "1TEXT"] {
+      expect ask("a", "FETCH 1 BODY[{malformed}]").starts_with("t BAD ")
+    }
+  })
+}
+
+test "a plain message's text is its part 1" {
+  with_message(letter, () => {
+    expect fetched("(BODY.PEEK[1] BODY.PEEK[2])") == "BODY[1] \{12}\nHello, Ann\n BODY[2] NIL"
+  })
+}

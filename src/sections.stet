@@ -1,9 +1,12 @@
-// The sections of a message that a client can fetch, such as [HEADER] or []<0.4096>.
+// The sections of a message that a client can fetch, such as [HEADER], [2.1] or []<0.4096>.
 import extra/mime
 import ./messages { Facts }
 import ./syntax { bad, Reader }
 
-pub type Section = whole | header | text | fields(names: List<Text>, are_excluded: Bool)
+// `path` is the numbers that lead to a MIME part, and is empty for the message itself.
+pub data Section { path: List<Int> = [], kind: Kind }
+
+pub type Kind = whole | header | text | fields(names: List<Text>, are_excluded: Bool) | mime_header
 
 // The bytes at start..end.
 pub data ByteRange { start: Size, end: Size } where start <= end
@@ -37,14 +40,25 @@ const name_chars = ascii_set_where(c => c.is_letter() or c == '.')
 
 // Reads what's between the square brackets.
 pub fn parse(edit reader: Reader) -> Section {
-  if reader.is_at(']') { return :whole }
-  match reader.run_of(name_chars, "a section").upper_ascii() {
+  if reader.is_at(']') { return Section { kind: :whole } }
+  var path = List<Int>()
+  while reader.is_at_digit() {
+    number = reader.number()
+    if number == 0 { fail bad("Parts are numbered from 1") }
+    path.push(number)
+    if not reader.eat('.') { return Section { path, kind: :whole } }
+  }
+
+  kind: Kind = match reader.run_of(name_chars, "a section").upper_ascii() {
     "HEADER" => :header
     "TEXT" => :text
     "HEADER.FIELDS" => :fields(parse_field_names(edit reader), false)
     "HEADER.FIELDS.NOT" => :fields(parse_field_names(edit reader), true)
+    "MIME" if not path.is_empty() => :mime_header
     else => fail bad("Unknown section")
   }
+
+  Section { path, kind }
 }
 
 fn parse_field_names(edit reader: Reader) -> List<Text> {
@@ -73,35 +87,77 @@ pub fn parse_partial(edit reader: Reader) -> ByteRange? {
 
 // What a response has between the square brackets.
 pub fn Section.label(self) -> Text {
-  match self {
-    :whole => ""
-    :header => "HEADER"
-    :text => "TEXT"
+  var words = @path.map(number => "{number}")
+  match @kind {
+    :whole => {}
+    :header => words.push("HEADER")
+    :text => words.push("TEXT")
+    :mime_header => words.push("MIME")
     :fields(names, are_excluded) => {
       listed = names.map(name => syntax.astring(name)).join(" ")
-      if are_excluded { "HEADER.FIELDS.NOT ({listed})" } else { "HEADER.FIELDS ({listed})" }
+      words.push("HEADER.FIELDS{if are_excluded { ".NOT" } else { "" }} ({listed})")
     }
   }
+
+  words.join(".")
 }
 
 // The stretch of the message that `bytes` needs.
 pub fn Section.source(self, partial: ByteRange?, facts: Facts) -> ByteRange {
+  whole = ByteRange { start: 0, end: facts.size }
   header = ByteRange { start: 0, end: facts.header_size }
-  match self {
-    :whole => ByteRange { start: 0, end: facts.size }.narrowed(partial)
-    :header => header.narrowed(partial)
+  if not @path.is_empty() { return whole }
+  match @kind {
+    :whole => whole.narrowed(partial)
+    :header | :mime_header => header.narrowed(partial)
     :text => ByteRange { start: facts.header_size, end: facts.size }.narrowed(partial)
     :fields(_, _) => header
   }
 }
 
-pub fn Section.bytes(self, partial: ByteRange?, facts: Facts, excerpt: Excerpt) -> List<u8> {
+// It's none if the message has no such part.
+pub fn Section.bytes(self, partial: ByteRange?, facts: Facts, excerpt: Excerpt) -> List<u8>? {
   source = excerpt.at(@source(partial, facts))
-  :fields(names, are_excluded) = self else return copy source
-  part_of(chosen_fields(mime.Headers.parse(source), names, are_excluded), partial)
+  if not @path.is_empty() { return @bytes_in_part(source, partial) }
+  :fields(names, are_excluded) = @kind else return copy source
+  cut_to(chosen_fields(mime.Headers.parse(source), names, are_excluded), partial)
 }
 
-fn part_of(bytes: [u8], partial: ByteRange?) -> List<u8> {
+fn Section.bytes_in_part(self, message: [u8], partial: ByteRange?) -> List<u8>? {
+  // A malformed message is served as far as it can be read.
+  (root, _) = mime.parse(message, mime.Limits {})
+  part = try part_of_message(root, @path)
+  match @kind {
+    :whole => cut_to(part.body, partial)
+    :mime_header => cut_to(part.headers.raw, partial)
+    :header => cut_to((try attached_message(part)).headers.raw, partial)
+    :text => cut_to((try attached_message(part)).body, partial)
+    :fields(names, are_excluded) => {
+      cut_to(chosen_fields((try attached_message(part)).headers, names, are_excluded), partial)
+    }
+  }
+}
+
+// A message that isn't a multipart has its body as part 1.
+fn part_of_message(message: mime.Part, path: [Int]) -> read mime.Part? {
+  if message.is_multipart { return part_within(message, path) }
+  if path.first() == 1 { part_within(message, path[1..]) } else { none }
+}
+
+fn part_within(part: mime.Part, path: [Int]) -> read mime.Part? {
+  number = path.first() else return part
+  if part.is_multipart {
+    return part_within(try part.parts.get(number - 1), path[1..])
+  }
+
+  part_of_message(try attached_message(part), path)
+}
+
+pub fn attached_message(part: mime.Part) -> read mime.Part? {
+  if part.is_multipart { none } else { part.parts.first() }
+}
+
+fn cut_to(bytes: [u8], partial: ByteRange?) -> List<u8> {
   range = ByteRange { start: 0, end: bytes.size }.narrowed(partial)
   copy bytes[range.start..range.end]
 }

@@ -36,6 +36,8 @@ pub fn Reader.end(self) {
 
 pub fn Reader.is_at(self, byte: u8) -> Bool { @rest.first() == byte }
 
+pub fn Reader.is_at_digit(self) -> Bool { @rest.first() is some(byte) and byte.is_digit() }
+
 // Skips this byte if it comes next, and returns whether it did.
 pub fn Reader.eat(edit self, byte: u8) -> Bool {
   if not @is_at(byte) { return false }

@@ -1,9 +1,18 @@
 // The items that FETCH can ask for, and how each is written.
+import extra/mime
 import ./messages { Facts, Message, Uid }
 import ./sections { ByteRange, Excerpt, Section }
+import ./structure
 import ./syntax { bad, Reader }
 
-pub type Item = uid | flags | received | size | body(BodyItem)
+pub type Item =
+  | uid
+  | flags
+  | received
+  | size
+  | envelope
+  | structure(is_extended: Bool)
+  | body(BodyItem)
 
 pub data BodyItem {
   label: Text,  // its name in the response
@@ -29,10 +38,15 @@ pub fn parse_items(edit reader: Reader) -> List<Item> {
 fn parse_item_or_macro(edit reader: Reader) -> List<Item> {
   match reader.run_of(name_chars, "an item to fetch").upper_ascii() {
     "FAST" => [:flags, :received, :size]
+    "ALL" => [:flags, :received, :size, :envelope]
+    "FULL" => [:flags, :received, :size, :envelope, :structure(false)]
     "UID" => [:uid]
     "FLAGS" => [:flags]
     "INTERNALDATE" => [:received]
     "RFC822.SIZE" => [:size]
+    "ENVELOPE" => [:envelope]
+    "BODYSTRUCTURE" => [:structure(true)]
+    "BODY" if not reader.is_at('[') => [:structure(false)]
     "RFC822" => [older_item("RFC822", :whole, marks_seen: true)]
     "RFC822.HEADER" => [older_item("RFC822.HEADER", :header, marks_seen: false)]
     "RFC822.TEXT" => [older_item("RFC822.TEXT", :text, marks_seen: true)]
@@ -62,6 +76,8 @@ pub fn Item.marks_seen(self) -> Bool { self is :body(body) and body.marks_seen }
 fn Item.source(self, facts: Facts) -> ByteRange? {
   match self {
     :uid | :flags | :received | :size => none
+    :envelope => ByteRange { start: 0, end: facts.header_size }
+    :structure(_) => ByteRange { start: 0, end: facts.size }
     :body(body) => body.section.source(body.partial, facts)
   }
 }
@@ -82,6 +98,15 @@ pub fn Item.write(self, edit out: List<u8>, uid: Uid, message: Message, excerpt:
     :flags => out.extend("FLAGS {message.flags.listed()}")
     :received => out.extend("INTERNALDATE {message.facts.received.quoted()}")
     :size => out.extend("RFC822.SIZE {message.facts.size}")
+    :envelope => {
+      header = excerpt.at(ByteRange { start: 0, end: message.facts.header_size })
+      out.extend("ENVELOPE {structure.envelope(mime.Headers.parse(header))}")
+    }
+    :structure(is_extended) => {
+      whole = excerpt.at(ByteRange { start: 0, end: message.facts.size })
+      out.extend(if is_extended { "BODYSTRUCTURE " } else { "BODY " })
+      out.extend(structure.of_message(whole, is_extended))
+    }
     :body(body) => {
       bytes = body.section.bytes(body.partial, message.facts, excerpt)
         else return out.extend("{body.label} NIL")

@@ -119,3 +119,20 @@ test "a plain message's text is its part 1" {
     expect fetched("(BODY.PEEK[1] BODY.PEEK[2])") == "BODY[1] \{12}\nHello, Ann\n BODY[2] NIL"
   })
 }
+
+test "a client learns a message's parts without marking it seen" {
+  with_message(parcel, () => {
+    expect fetched("BODYSTRUCTURE")
+      == [
+        `BODYSTRUCTURE (("text" "plain" NIL NIL NIL "7bit" 10 1 NIL NIL NIL NIL)`,
+        `("application" "pdf" NIL NIL NIL "base64" 8 NIL ("attachment" ("filename" "bill.pdf")) NIL NIL)`,
+        `("message" "rfc822" NIL NIL NIL "7bit" 27 (NIL "Inner" NIL NIL NIL NIL NIL NIL NIL NIL)`,
+        ` ("text" "plain" NIL NIL NIL "7bit" 9 1 NIL NIL NIL NIL) 3 NIL NIL NIL NIL)`,
+        ` "mixed" ("boundary" "outer") NIL NIL NIL)`,
+      ].join("")
+
+    full = fetched("FULL")
+    expect full.starts_with("FLAGS () INTERNALDATE ") and full.ends_with(` 9 1) 3) "mixed")`)
+    expect full.contains(` ENVELOPE (NIL NIL (("Cy" NIL "cy" "example.com")) `)
+  })
+}

@@ -1,0 +1,144 @@
+// ENVELOPE and BODYSTRUCTURE, with which a client lists a message without fetching all of it.
+import codec
+import extra/mime
+import ./sections { attached_message }
+import ./syntax { quoted }
+
+// ## Envelopes
+
+pub fn envelope(headers: mime.Headers) -> Text {
+  from = addresses(headers, "from")
+  fields = [
+    field(headers, "date"),
+    field(headers, "subject"),
+    from else "NIL",
+    addresses(headers, "sender") else from else "NIL",
+    addresses(headers, "reply-to") else from else "NIL",
+    addresses(headers, "to") else "NIL",
+    addresses(headers, "cc") else "NIL",
+    addresses(headers, "bcc") else "NIL",
+    field(headers, "in-reply-to"),
+    field(headers, "message-id"),
+  ]
+
+  "({fields.join(" ")})"
+}
+
+fn addresses(headers: mime.Headers, name: Str) -> Text? {
+  var listed = ""
+  for group in mime.parse_groups_lossy(try headers.get(name)) {
+    // A group is marked by two addresses that have no host.
+    if group.name is some(title) { listed.add("(NIL NIL {display_text(title)} NIL)") }
+    for mailbox in group.mailboxes {
+      (local_part, host) = mailbox.address.cut_last('@')
+      person = if mailbox.name.is_empty() { "NIL" } else { display_text(mailbox.name) }
+      listed.add("({person} NIL {quoted(local_part)} {quoted(host else "")})")
+    }
+
+    if group.name is not none { listed.add("(NIL NIL NIL NIL)") }
+  }
+
+  if listed.is_empty() { none } else { "({listed})" }
+}
+
+// ## Bodies
+
+// BODYSTRUCTURE is extended with each part's disposition and so on, and BODY isn't.
+pub fn of_message(message: [u8], is_extended: Bool) -> Text {
+  // A malformed message is described as far as it can be read.
+  (root, _) = mime.parse(message, mime.Limits {})
+  of_part(root, is_extended)
+}
+
+fn of_part(part: mime.Part, is_extended: Bool) -> Text {
+  headers = part.headers
+  full_type = described_type(part)
+  (main_type, subtype) = full_type.cut('/')
+  var fields = List<Text>()
+  if main_type == "multipart" {
+    fields.push(part.parts.map(inner => of_part(inner, is_extended)).join(""))
+    fields.push(quoted(subtype else ""))
+    if is_extended { fields.push(parameters(headers, "content-type")) }
+  } else {
+    fields.append([
+      quoted(main_type),
+      quoted(subtype else ""),
+      parameters(headers, "content-type"),
+      field(headers, "content-id"),
+      field(headers, "content-description"),
+      quoted(first_word(headers, "content-transfer-encoding") else "7bit"),
+      "{part.body.size}",
+    ])
+
+    if full_type == "message/rfc822" and attached_message(part) is some(inner) {
+      fields.append([envelope(inner.headers), of_part(inner, is_extended)])
+    }
+
+    if full_type == "message/rfc822" or main_type == "text" {
+      fields.push("{line_count(part.body)}")
+    }
+
+    if is_extended { fields.push(field(headers, "content-md5")) }
+  }
+
+  if is_extended {
+    fields.append([
+      disposition(headers),
+      field(headers, "content-language"),
+      field(headers, "content-location"),
+    ])
+  }
+
+  "({fields.join(" ")})"
+}
+
+// IMAP can't describe a container whose contents couldn't be read, so that's offered as a file.
+fn described_type(part: mime.Part) -> Text {
+  declared = part.headers.content_type()
+  is_container = declared.starts_with("multipart/") or declared == "message/rfc822"
+  if is_container and part.parts.is_empty() { "application/octet-stream" } else { declared }
+}
+
+fn line_count(body: [u8]) -> Int {
+  has_unended_line = not body.is_empty() and not body.ends_with("\n")
+  body.count(byte => byte == '\n') + if has_unended_line { 1 } else { 0 }
+}
+
+fn disposition(headers: mime.Headers) -> Text {
+  kind = first_word(headers, "content-disposition") else return "NIL"
+  "({quoted(kind)} {parameters(headers, "content-disposition")})"
+}
+
+fn parameters(headers: mime.Headers, name: Str) -> Text {
+  pairs = headers.params(name).map(((key, value)) => "{quoted(key)} {display_text(value)}")
+  if pairs.is_empty() { "NIL" } else { "({pairs.join(" ")})" }
+}
+
+// ## Values
+
+fn first_word(headers: mime.Headers, name: Str) -> Text? {
+  value = (try headers.get(name)).utf8_lossy()
+  word: Text = try value.cut(';').0.words().first()
+  word.lower_ascii()
+}
+
+// A field is passed on as it was sent, unless it has bytes that a header isn't meant to.
+fn field(headers: mime.Headers, name: Str) -> Text {
+  value = headers.get(name) else return "NIL"
+  display_text(if is_plain(value) { value.utf8_lossy() } else { mime.decode_header_text(value) })
+}
+
+fn is_plain(text: [u8]) -> Bool { text.all(byte => byte is ' '..='~' | '\t') }
+
+// Clients expect ASCII, so other text is sent as encoded words (RFC 2047).
+fn display_text(text: Str) -> Text {
+  if is_plain(text) { return quoted(text) }
+  var words = List<Text>(), rest = text[..]
+  while not rest.is_empty() {
+    word = rest.first_bytes(45)  // so that an encoded word has no more than 75 characters
+    words.push("=?utf-8?B?{codec.base64(word)}?=")
+    rest = rest[word.size..]
+  }
+
+  quoted(words.join(" "))
+}

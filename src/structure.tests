@@ -1,0 +1,43 @@
+fn envelope_of(lines: [Str]) -> Text { envelope(mime.Headers.parse(lines.join("\r\n"))) }
+
+test "an envelope has the sender's address in place of those that are missing" {
+  cy = `(("Cy \"C\" Lee" NIL "cy" "example.com"))`
+  expect envelope_of([
+    "Date: Sat, 7 Feb 2026 09:30:00 +0100",
+    "Subject: =?utf-8?Q?caf=C3=A9?=",
+    `From: "Cy \"C\" Lee" <cy@example.com>`,
+    "Reply-To:",
+    "To: Team: ann@example.com;, root",
+    "Message-ID: <1@example.com>",
+  ])
+    == `("Sat, 7 Feb 2026 09:30:00 +0100" "=?utf-8?Q?caf=C3=A9?=" `
+      + "{cy} {cy} {cy} "
+      + `((NIL NIL "Team" NIL)(NIL NIL "ann" "example.com")(NIL NIL NIL NIL)(NIL NIL "root" "")) `
+      + `NIL NIL NIL "<1@example.com>")`
+}
+
+test "text that isn't ASCII is sent as encoded words" {
+  expect envelope_of(["Subject: café"]) == `(NIL "=?utf-8?B?Y2Fmw6k=?="` + " NIL".repeat(8) + ")"
+  long = "é€".repeat(30)
+  expect mime.decode_header_text(display_text(long).trim_chars(`"`)) == long
+}
+
+test "a message with no MIME fields is plain text" {
+  expect of_message("To: ann\r\n\r\none\r\ntwo", false) == `("text" "plain" NIL NIL NIL "7bit" 8 2)`
+}
+
+test "a container that can't be read is described as a file" {
+  header = each(
+    "Content-Type: multipart/mixed",
+    "Content-Type: multipart/mixed; boundary=absent",
+    "Content-Type: message/rfc822\r\nContent-Transfer-Encoding: base64",
+  )
+  expect of_message("{header}\r\n\r\nYQ==", true).starts_with(`("application" "octet-stream" `)
+}
+
+test "any bytes can be described" (lines: List<List<u8>>) {
+  message =
+    concat(["Content-Type: multipart/mixed; boundary=b\r\nFrom: ", lines.join("\r\n--b\r\n")])
+  expect of_message(message, true).starts_with("(")
+  expect envelope(mime.Headers.parse(message)).starts_with("(")
+}

@@ -14,6 +14,7 @@ pub table No      | text: Str {
   no_such_folder  | "[NONEXISTENT] There's no such folder"
   already_purged  | "[EXPUNGEISSUED] Some of those messages have been purged"
   read_only       | "[READ-ONLY] The folder is open only for reading"
+  bad_charset     | "[BADCHARSET (US-ASCII UTF-8)] That charset isn't supported"
   folder_exists   | "[ALREADYEXISTS] That folder already exists"
   bad_folder_name | "[CANNOT] A folder can't have that name"
   unsupported     | "[CANNOT] This server doesn't support that command"

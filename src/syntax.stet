@@ -45,6 +45,13 @@ pub fn Reader.eat(edit self, byte: u8) -> Bool {
   true
 }
 
+// Like `eat`, for several bytes in any case.
+pub fn Reader.eat_word(edit self, word: Str) -> Bool {
+  if not @rest.first_items(word.size).equals_no_case_ascii(word) { return false }
+  @rest = @rest[word.size..]
+  true
+}
+
 pub fn Reader.skip(edit self, byte: u8) {
   if not @eat(byte) { fail bad("Expected '{Char(byte)}'") }
 }

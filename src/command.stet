@@ -1,4 +1,5 @@
 // The commands that a client may send, and their parser.
+import ./conditions { Query }
 import ./dates { DateTime }
 import ./fetch
 import ./flags { FlagChange, Flags }
@@ -34,6 +35,7 @@ pub type UserCommand =
 pub type FolderCommand =
   | fetch(Targets, List<fetch.Item>)
   | store(targets: Targets, change: FlagChange, is_silent: Bool)
+  | search(query: Query, answer_by: Numbering)
   | expunge(only: Targets?)
 
 // Whether purges may be announced in the response. A client can send several commands that use
@@ -42,6 +44,7 @@ pub fn Command.lets_positions_shift(self) -> Bool {
   :in_folder(action) = self else return true
   match action {
     :fetch(targets, _) | :store(targets, _, _) => targets.by is :uid
+    :search(_, by) => by is :uid
     :expunge(_) => true
   }
 }
@@ -96,6 +99,10 @@ fn parse_folder_command(name: Str, by: Numbering, edit reader: Reader) -> Folder
       :fetch(targets, fetch.parse_items(edit reader))
     }
     "STORE" => parse_store(edit reader, by)
+    "SEARCH" => {
+      reader.space()
+      :search(conditions.parse(edit reader), by)
+    }
     "EXPUNGE" => :expunge(if by is :uid { parse_targets(edit reader, by) } else { none })
     else => fail bad("Unknown command")
   }

@@ -50,3 +50,8 @@ pub fn NumberSet.spans(self, last: Int) -> List<Span> {
 
   merged
 }
+
+// `spans` is from `NumberSet.spans`.
+pub fn has(spans: [Span], number: Int) -> Bool {
+  spans.get(spans.partition_point(span => span.high < number)) is some(span) and span.low <= number
+}

@@ -21,6 +21,7 @@ test "each number in a set is in just one span" (ranges: List<(Small, Small)>) {
   expect spans.map(span => span.low).is_sorted()
   for number in 0..=13 {
     is_named = ranges.any(((from, to)) => from <= number <= to or to <= number <= from)
+    expect has(spans, number) == is_named
     expect spans.count(span => span.low <= number <= span.high) == if is_named { 1 } else { 0 }
   }
 }

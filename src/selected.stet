@@ -5,18 +5,21 @@ import server/rules
 import server/saved_state
 import server/store
 import ./command { FolderCommand }
+import ./conditions { Query }
 import ./fetch { Item }
 import ./flags { FlagChange, Flags }
 import ./messages { Message, Uid }
 import ./refusal { No }
+import ./search { Search }
 import ./sections { Excerpt }
-import ./selection { Selection, Targets }
+import ./selection { Numbering, Selection, Targets }
 import ./state { database, FolderId, State }
 
 // A long response is sent whenever this much of it is ready.
 const send_size = 64 << 10
 
-// Every other writer waits for a change, so a long command makes one for each of these batches.
+// A long command works in batches, since other writers wait for a change, and a read keeps an old
+// version of the state alive.
 const batch_size = 2_000
 const batch_bytes = 16 << 20  // of mail that's purged
 
@@ -33,10 +36,26 @@ pub fn run(edit connection: Connection, edit selection: Selection, command: Fold
         fetch_all(edit connection, edit selection, targets, [:flags])
       }
     }
+    :search(query, by) => connection.send(search_all(selection, query, by))
     :expunge(only) => expunge(selection, only)
   }
 
   "Done"
+}
+
+fn search_all(selection: Selection, query: Query, by: Numbering) -> Text {
+  search = Search(query, selection)
+  var line = "* SEARCH"
+  for start in 0..selection.picture.size by batch_size {
+    end = min(start + batch_size, selection.picture.size)
+    matches =
+      store.read_state(database.state(), state => search.matches_in(state, selection, start, end))
+    for index in matches {
+      line.add(if by is :uid { " {selection.picture[index].uid}" } else { " {index + 1}" })
+    }
+  }
+
+  line + "\r\n"
 }
 
 fn set_flags(edit selection: Selection, targets: Targets, change: FlagChange, is_silent: Bool) {

@@ -171,3 +171,15 @@ test "a number isn't used again, even after the folder is emptied and the power 
     expect append("later", "new") == 6
   })
 }
+
+test "SEARCH answers with the client's positions, and leaves out what has been purged" {
+  with_inbox(() => {
+    expect ask("a", "SEARCH LARGER 5") == "* SEARCH\nt OK Done"
+    _ = ask("b", `STORE 2 +FLAGS \Deleted`)
+    _ = ask("b", "EXPUNGE")
+    expect ask("a", "SEARCH BODY x SMALLER 5") == "* SEARCH 1 3 4\nt OK Done"
+    expect ask("a", "UID SEARCH 3:9") == "* SEARCH 3 4 5\n* 2 EXPUNGE\nt OK Done"
+    expect ask("a", "UID SEARCH 3:9") == "* SEARCH 4 5\nt OK Done"
+    expect ask("a", "SEARCH OR UID 2:3 UID *") == "* SEARCH 2 4\nt OK Done"
+  })
+}

@@ -52,7 +52,7 @@ pub fn Selection.description(self, state: State) -> Text {
 }
 
 // Returns the set's numbers, with * as the last message that the client knows of.
-fn Selection.spans_of(self, targets: Targets) -> List<Span> {
+pub fn Selection.spans_of(self, targets: Targets) -> List<Span> {
   match targets.by {
     :position => targets.set.spans(@picture.size)
     :uid => targets.set.spans(@picture.last()?.uid else 0)

@@ -36,6 +36,7 @@ pub type FolderCommand =
   | fetch(Targets, List<fetch.Item>)
   | store(targets: Targets, change: FlagChange, is_silent: Bool)
   | search(query: Query, answer_by: Numbering)
+  | copy_to(targets: Targets, folder: Text)
   | expunge(only: Targets?)
 
 // Whether purges may be announced in the response. A client can send several commands that use
@@ -45,7 +46,7 @@ pub fn Command.lets_positions_shift(self) -> Bool {
   match action {
     :fetch(targets, _) | :store(targets, _, _) => targets.by is :uid
     :search(_, by) => by is :uid
-    :expunge(_) => true
+    :expunge(_) | :copy_to(_, _) => true
   }
 }
 
@@ -103,6 +104,7 @@ fn parse_folder_command(name: Str, by: Numbering, edit reader: Reader) -> Folder
       reader.space()
       :search(conditions.parse(edit reader), by)
     }
+    "COPY" => :copy_to(parse_targets(edit reader, by), parse_folder(edit reader))
     "EXPUNGE" => :expunge(if by is :uid { parse_targets(edit reader, by) } else { none })
     else => fail bad("Unknown command")
   }

@@ -55,3 +55,19 @@ pub fn NumberSet.spans(self, last: Int) -> List<Span> {
 pub fn has(spans: [Span], number: Int) -> Bool {
   spans.get(spans.partition_point(span => span.high < number)) is some(span) and span.low <= number
 }
+
+// Writes numbers that are in order as a set, such as 2:4,7.
+pub fn written(numbers: [Int]) -> Text {
+  var spans = List<Span>()
+  for number in numbers {
+    if edit spans.last() is some(previous) and number == previous.high + 1 {
+      previous.high = number
+    } else {
+      spans.push(Span { low: number, high: number })
+    }
+  }
+
+  spans
+    .map(span => if span.low == span.high { "{span.low}" } else { "{span.low}:{span.high}" })
+    .join(",")
+}

@@ -25,3 +25,5 @@ test "each number in a set is in just one span" (ranges: List<(Small, Small)>) {
     expect spans.count(span => span.low <= number <= span.high) == if is_named { 1 } else { 0 }
   }
 }
+
+expect written([1, 3, 4, 5, 7, 8]) == "1,3:5,7:8"

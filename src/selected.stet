@@ -9,6 +9,7 @@ import ./conditions { Query }
 import ./fetch { Item }
 import ./flags { FlagChange, Flags }
 import ./messages { Message, Uid }
+import ./number_sets
 import ./refusal { No }
 import ./search { Search }
 import ./sections { Excerpt }
@@ -24,9 +25,16 @@ const batch_size = 2_000
 const batch_bytes = 16 << 20  // of mail that's purged
 
 // Sends the command's untagged responses, and returns the text for its OK.
-pub fn run(edit connection: Connection, edit selection: Selection, command: FolderCommand) -> Text {
-  // **Reading.** In a folder that's open only for reading, nothing is saved.
-  claim if old selection.is_read_only { saved_state.Database.change never called }
+pub fn run(
+  edit connection: Connection,
+  user: Str,
+  edit selection: Selection,
+  command: FolderCommand,
+) -> Text {
+  // **Reading.** In a folder that's open only for reading, nothing is saved but a COPY's copies.
+  claim if old selection.is_read_only and command is not :copy_to(_, _) {
+    saved_state.Database.change never called
+  }
 
   match command {
     :fetch(targets, items) => fetch_all(edit connection, edit selection, targets, items)
@@ -37,6 +45,7 @@ pub fn run(edit connection: Connection, edit selection: Selection, command: Fold
       }
     }
     :search(query, by) => connection.send(search_all(selection, query, by))
+    :copy_to(targets, name) => return copy_all(user, selection, targets, name)
     :expunge(only) => expunge(selection, only)
   }
 
@@ -74,6 +83,24 @@ fn set_flags(edit selection: Selection, targets: Targets, change: FlagChange, is
       selection.record_flags(index, selection.picture[index].flags.after(change))
     }
   }
+}
+
+// A COPY that fails has to leave nothing behind, so it's one change however many messages it has.
+fn copy_all(user: Str, selection: Selection, targets: Targets, name: Str) -> Text {
+  claim never uses State.change_flags
+  claim never uses State.purge
+
+  uids = selection.uids_at(selection.indexes_of(targets))
+  database.change(rules.no_caller(), (state, _) => {
+    to = state.find_folder(user, name) else fail No.create_first
+    pairs = state.copy_messages(selection.folder, uids, to)
+    if pairs.size < uids.size and targets.by is :position { fail No.already_purged }
+    if pairs.is_empty() { return "Done" }
+
+    originals = number_sets.written(pairs.map(pair => Int(pair.0)))
+    copies = number_sets.written(pairs.map(pair => Int(pair.1)))
+    "[COPYUID {state.validity()} {originals} {copies}] Done"
+  })
 }
 
 // The client hears of its own purges as it does of anyone's, from `Selection.catch_up`.

@@ -183,3 +183,32 @@ test "SEARCH answers with the client's positions, and leaves out what has been p
     expect ask("a", "SEARCH OR UID 2:3 UID *") == "* SEARCH 2 4\nt OK Done"
   })
 }
+
+test "a copy keeps its flags and its bytes, and outlives the original" {
+  with_inbox(() => {
+    _ = ask("a", "CREATE Old")
+    _ = ask("a", `STORE 2:3 +FLAGS \Deleted`)
+    expect ask("a", "COPY 1,3:4 Old").ends_with(" 1,3:4 1:3] Done")
+    _ = ask("a", "CLOSE")
+    _ = ask("a", "EXAMINE Old")
+    expect ask("a", "FETCH 2 (FLAGS BODY[])").lines()
+      == [`* 2 FETCH (FLAGS (\Deleted) BODY[] {3}`, "xxx)", "t OK Done"]
+
+    // A folder that's open only for reading can be copied from.
+    expect ask("a", "UID COPY 3 INBOX").ends_with(" 3 6] Done")
+    expect ask("a", "UID COPY 9 INBOX") == "t OK Done"
+  })
+}
+
+test "a COPY that's refused copies nothing" {
+  with_inbox(() => {
+    sign_in("bob", user: "bob")
+    _ = ask("bob", "CREATE Bobs")
+    expect ask("a", "COPY 1 Bobs").starts_with("t NO [TRYCREATE]")
+
+    _ = ask("b", `STORE 5 +FLAGS \Deleted`)
+    _ = ask("b", "EXPUNGE")
+    expect ask("a", "COPY 4:5 INBOX").starts_with("* 5 EXPUNGE\nt NO [EXPUNGEISSUED]")
+    expect ask("b", "NOOP") == "t OK Done"
+  })
+}

@@ -2,7 +2,7 @@
 import server/account
 import server/credentials
 import server/listener { Connection }
-import ./command { Command }
+import ./command { Command, FolderCommand }
 import ./folders
 import ./refusal { Bad, No }
 import ./selected
@@ -10,7 +10,7 @@ import ./selection { Selection }
 import ./state { database }
 import ./syntax { bad }
 
-pub const capabilities = "IMAP4rev1 LITERAL+ UNSELECT"
+pub const capabilities = "IMAP4rev1 LITERAL+ UIDPLUS UNSELECT"
 
 pub type Session {
   user: Text? = none,
@@ -43,19 +43,20 @@ pub fn Session.run(edit self, edit connection: Connection, command: Command) -> 
       @selection = none
     }
     :close => {
-      edit selection = @open_folder()
-      if not selection.is_read_only {
-        _ = selected.run(edit connection, edit selection, :expunge(none))
-      }
-
+      if not @open_folder().is_read_only { _ = @run_in_folder(edit connection, :expunge(none)) }
       @selection = none  // So no notices are sent.
     }
     :check => _ = @open_folder()  // Every change is already on disk.
     :for_user(action) => return folders.run(edit connection, @signed_in_user(), action)
-    :in_folder(action) => return selected.run(edit connection, edit @open_folder(), action)
+    :in_folder(action) => return @run_in_folder(edit connection, action)
   }
 
   "Done"
+}
+
+fn Session.run_in_folder(edit self, edit connection: Connection, command: FolderCommand) -> Text {
+  user = @signed_in_user()
+  selected.run(edit connection, user, edit @open_folder(), command)
 }
 
 // Tells the client how its open folder has changed. Call it just before a command's result.

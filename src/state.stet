@@ -46,12 +46,18 @@ FolderIndexes is store.Indexes<FolderId, Folder> {
 
 pub type MessageKey = (FolderId, Uid)
 
+data MessageIndexes { content: store.Index<ContentId> }
+
+MessageIndexes is store.Indexes<MessageKey, Message> {
+  fn add_keys(edit self, _key: MessageKey, message: Message) { @content.add(message.content) }
+}
+
 data Piece { bytes: List<u8> }
 
 pub type State {
   accounts: store.Table<Text, Account> = store.Table(),
   folders: store.Table<FolderId, Folder, store.InMemory, FolderIndexes> = store.Table(),
-  messages: store.Table<MessageKey, Message> = store.Table(),
+  messages: store.Table<MessageKey, Message, store.InMemory, MessageIndexes> = store.Table(),
 
   // Each piece is under the offset at which it ends.
   pieces: store.Table<(ContentId, Int), Piece, store.OnDisk> = store.Table(),
@@ -95,6 +101,12 @@ pub State is saved_state.Stored {
 
     kept_mail_stays = tx.keeps_rule("only flags change, and only deleted mail goes", mail_stays)
     proved require kept_mail_stays
+
+    bytes_stay = after.pieces.all_changes(before.pieces, ((content, _), earlier, _) => {
+      earlier is none or not after.is_in_use(content)
+    })
+
+    tx.guard_rule("a message's bytes stay as they are until its last copy goes", bytes_stay)
 
     // A session only looks for news when the revision has moved.
     changes_show = after.messages.all_changes(before.messages, ((id, _), _, _) => {
@@ -231,6 +243,37 @@ pub fn State.append(edit self, id: FolderId, bytes: [u8], facts: Facts, flags: F
   @add_message(id, Message { flags, content, facts })
 }
 
+// Returns each message's number and its copy's. Messages that have been purged are passed over.
+pub fn State.copy_messages(
+  edit self,
+  from: FolderId,
+  uids: [Uid],
+  to: FolderId,
+) -> List<(Uid, Uid)> {
+  // The messages that are already there keep their flags, so this needs no `Writable`.
+  claim every key: MessageKey {
+    if (old self).messages.row(key) is not none {
+      @messages.row(key) == (old self).messages.row(key)
+    }
+  }
+
+  var pairs = List<(Uid, Uid)>()
+  for uid in uids {
+    invariant @folders_follow(old self)
+    invariant every key: MessageKey {
+      @messages.row(key) == (old self).messages.row(key)
+        or (@revision(key.0) > (old self).revision(key.0)
+          and (old self).messages.row(key) is none
+          and (old self).next_uid(key.0) <= key.1 < @next_uid(key.0))
+    }
+
+    message = @message(from, uid) else continue
+    pairs.push((uid, @add_message(to, message)))
+  }
+
+  pairs
+}
+
 fn State.add_message(edit self, id: FolderId, message: Message) -> Uid {
   var folder = @folder(id)
   uid = folder.next_uid
@@ -280,8 +323,12 @@ pub fn State.purge(edit self, writable: Writable, uids: [Uid]) {
     @raise_revision(writable.folder)
     @charge(@folder(writable.folder).owner, -1, -message.facts.size)
     @messages.remove((writable.folder, uid))
-    @remove_content(message.content)
+    if not @is_in_use(message.content) { @remove_content(message.content) }
   }
+}
+
+fn State.is_in_use(self, content: ContentId) -> Bool {
+  @messages.count_by(it => it.content, content) > 0
 }
 
 fn State.remove_content(edit self, content: ContentId) {

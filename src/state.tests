@@ -1,4 +1,5 @@
 import ./dates { DateTime }
+import ./selection { Selection }
 
 fn office() -> State {
   var state = State {}
@@ -41,6 +42,19 @@ test "a folder that has used up its numbers takes no more mail" {
   expect state.add_mail("x") fails No.out_of_numbers
 }
 
+test "purging a message's last copy frees its bytes and its quota" {
+  var state = office()
+  uid = state.add_mail("Subject: old\r\n\r\nmail", Flags.of(:deleted))
+  expect state.copy_messages(anns_inbox, [uid], anns_inbox) == [(1, 2)]
+  writable =
+    Selection(state, anns_inbox, is_read_only: false).writable() else panic("it's writable")
+  state.purge(writable, [1])
+  expect state.pieces.size() == 2
+  state.purge(writable, [1, 2])
+  expect state.pieces.size() == 0
+  expect state.accounts.get("ann") == Account { password_hash: "hash" }
+}
+
 // Returns the rule that this edit breaks, starting from an inbox that has only message 2.
 fn rule_broken_by(make_edit: fn(edit State, Message)) -> Text? {
   var before = office()
@@ -56,6 +70,8 @@ fn rule_broken_by(make_edit: fn(edit State, Message)) -> Text? {
 // The commands never do any of these.
 test "the rules refuse a bad change" {
   expect rule_broken_by((_, _) => {}) is none
+  expect rule_broken_by((state, message) => state.remove_content(message.content))
+    == "a message's bytes stay as they are until its last copy goes"
   expect rule_broken_by((state, _) => {
     _ = state.folders.update(anns_inbox, folder => { folder.next_uid = 2 })
   }) == "a folder stays, and its next number never falls"

@@ -13,7 +13,7 @@ import ./number_sets
 import ./refusal { No }
 import ./search { Search }
 import ./sections { Excerpt }
-import ./selection { Numbering, Selection, Targets }
+import ./selection { Numbering, Selection, Targets, Writable }
 import ./state { database, FolderId, State }
 
 // A long response is sent whenever this much of it is ready.
@@ -70,12 +70,7 @@ fn search_all(selection: Selection, query: Query, by: Numbering) -> Text {
 fn set_flags(edit selection: Selection, targets: Targets, change: FlagChange, is_silent: Bool) {
   writable = selection.writable() else fail No.read_only
   indexes = selection.indexes_of(targets)
-  for batch in selection.uids_at(indexes).chunks(batch_size) {
-    database.change(rules.no_caller(), (state, tx) => {
-      tx.allow_when_full()  // Making room begins with marking mail deleted.
-      state.change_flags(writable, batch, change)
-    })
-  }
+  for batch in selection.uids_at(indexes).chunks(batch_size) { save_flags(writable, batch, change) }
 
   // The client then makes the change itself, and only needs to hear of other clients' changes.
   if is_silent {
@@ -83,6 +78,13 @@ fn set_flags(edit selection: Selection, targets: Targets, change: FlagChange, is
       selection.record_flags(index, selection.picture[index].flags.after(change))
     }
   }
+}
+
+fn save_flags(writable: Writable, uids: [Uid], change: FlagChange) {
+  database.change(rules.no_caller(), (state, tx) => {
+    tx.allow_when_full()  // Making room begins with marking mail deleted.
+    state.change_flags(writable, uids, change)
+  })
 }
 
 // A COPY that fails has to leave nothing behind, so it's one change however many messages it has.
@@ -177,16 +179,9 @@ fn fetch_one(
   uid = selection.picture[index].uid
   (found, excerpt) = load(edit connection, selection.folder, uid, asked) else return false
   var message = copy found, items = copy asked
-  if items.any(item => item.marks_seen())
-      and not message.flags.has(:seen)
-      and selection.writable() is some(writable) {
-    seen = FlagChange.add(Flags.of(:seen))
-    database.change(rules.no_caller(), (state, tx) => {
-      tx.allow_when_full()
-      state.change_flags(writable, [uid], seen)
-    })
-
-    message.flags = message.flags.after(seen)
+  is_first_reading = items.any(item => item.marks_seen()) and not message.flags.has(:seen)
+  if is_first_reading and mark_seen(selection, uid) {
+    message.flags = message.flags.after(add_seen)
     if not items.has(:flags) { items.insert(0, :flags) }
   }
 
@@ -199,6 +194,20 @@ fn fetch_one(
 
   out.extend(")\r\n")
   if items.has(:flags) { selection.record_flags(index, message.flags) }
+  true
+}
+
+const add_seen = FlagChange.add(Flags.of(:seen))
+
+// Returns whether it did. Mail can still be read while the disk is full, and then stays unseen.
+fn mark_seen(selection: Selection, uid: Uid) -> Bool {
+  writable = selection.writable() else return false
+  save_flags(writable, [uid], add_seen) catch e {
+    if not e.had_no_effect() { fail e }
+    Log.line("can't mark a message seen: {e}")
+    return false
+  }
+
   true
 }
 

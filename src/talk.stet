@@ -49,7 +49,13 @@ fn answer(edit session: Session, edit connection: Connection, request: Request) 
           return session.end(edit connection, "[UNAVAILABLE] That may or may not have been saved")
         }
 
-        "NO {No.try_later.text}"
+        refusal: No = match failure.status {
+          413 => :too_big
+          507 => :over_quota
+          else => :try_later
+        }
+
+        "NO {refusal.text}"
       }
       EndReason(reason) => fail reason
     }

@@ -1,0 +1,146 @@
+// Three clients share a folder, and each keeps its picture of it only from what the server says.
+// Those pictures are compared with a plain model of the folder.
+import random
+import server/scenarios
+import ./client { append, ask, sign_in, with_office }
+
+with scenarios
+
+data Mail { uid: Int, is_deleted: Bool = false, is_seen: Bool = false }
+
+data Client { name: Text, is_read_only: Bool, picture: List<Mail> = [] }
+
+// Returns whether the command got OK.
+fn Client.request(edit self, command: Str) -> Bool {
+  response = ask(@name, command)
+  @apply(command, response)
+  response.lines().last()?.starts_with("t OK") == true
+}
+
+// Applies a response's lines to the picture in order, and then fetches any new messages.
+fn Client.apply(edit self, command: Str, response: Str) {
+  var count: Int = @picture.size
+  for line in response.lines() {
+    ["*", number, kind, ..] = line.words().list() else continue
+    position = number.to_int() else continue
+    match kind {
+      "EXPUNGE" => {
+        expect not ["FETCH", "STORE", "SEARCH"].any(name => command.starts_with(name))
+        _ = @picture.remove(position - 1)
+        count -= 1
+      }
+      "EXISTS" => {
+        expect position >= count
+        count = position
+      }
+      "FETCH" => @note_fetch(position, line)
+      else => {}
+    }
+  }
+
+  if count > @picture.size {
+    expect @request("FETCH {@picture.size + 1}:{count} (UID FLAGS)")
+  }
+}
+
+fn Client.note_fetch(edit self, position: Int, line: Str) {
+  if line.cut_text("UID ").1?.words().first()?.to_int() is some(uid) {
+    if position == @picture.size + 1 { @picture.push(Mail { uid }) }
+    expect @picture[position - 1].uid == uid
+  }
+
+  if line.contains("FLAGS") {
+    @picture[position - 1].is_deleted = line.contains(`\Deleted`)
+    @picture[position - 1].is_seen = line.contains(`\Seen`)
+  }
+}
+
+type Model { mail: List<Mail> = [], last_uid: Int = 0 }
+
+fn Model.add(edit self, like: Mail) {
+  @last_uid += 1
+  @mail.push(Mail { ..like, uid: @last_uid })
+}
+
+type Action = deliver | poll | purge | delete | undelete | read_text | duplicate | find_deleted
+
+fn take_step(edit model: Model, edit client: Client, action: Action, edit rng: random.Rng) {
+  may_write = not client.is_read_only
+  match action {
+    :deliver => {
+      model.add(Mail { uid: 0 })
+      expect append("courier", "mail") == model.last_uid
+    }
+    :poll => {
+      expect client.request("NOOP")
+      expect client.picture == model.mail
+    }
+    :purge => {
+      expect client.request("EXPUNGE") == may_write
+      if may_write { model.mail.retain(mail => not mail.is_deleted) }
+      expect client.picture == model.mail
+    }
+    :find_deleted => {
+      var expected = "* SEARCH"
+      for index, known in client.picture {
+        if model.mail.any(mail => mail.uid == known.uid and mail.is_deleted) {
+          expected.add(" {index + 1}")
+        }
+      }
+
+      found = ask(client.name, "SEARCH DELETED")
+      expect found.lines().first() == expected
+      client.apply("SEARCH", found)
+    }
+    :delete | :undelete | :read_text | :duplicate => {
+      if client.picture.is_empty() { return }
+      act_on(edit model, edit client, action, 1 + rng.below(client.picture.size), rng.below(2) == 0)
+    }
+  }
+}
+
+// The model acts on the message that the client believes is at this position.
+fn act_on(edit model: Model, edit client: Client, action: Action, position: Int, is_silent: Bool) {
+  may_write = not client.is_read_only
+  uid = client.picture[position - 1].uid
+  index = model.mail.find_where(mail => mail.uid == uid)
+  exists = index is not none
+  if action is :duplicate {
+    expect client.request("COPY {position} INBOX") == exists
+    if index is some(at) { model.add(model.mail[at]) }
+    expect client.picture == model.mail
+  } else if action is :read_text {
+    expect client.request("FETCH {position} BODY[TEXT]") == exists
+    if may_write and index is some(at) { model.mail[at].is_seen = true }
+  } else {
+    is_deleted = action is :delete
+    item = "{if is_deleted { "+" } else { "-" }}FLAGS{if is_silent { ".SILENT" } else { "" }}"
+    if may_write and is_silent { client.picture[position - 1].is_deleted = is_deleted }
+    expect client.request("STORE {position} {item} \\Deleted")
+      == (may_write and (exists or is_silent))
+    if may_write and index is some(at) { model.mail[at].is_deleted = is_deleted }
+  }
+}
+
+test "each client's picture follows the folder, whatever the others do" {
+  set_time_limit(120s)
+  var rng = random.new(each(1, 2, 3, 4))
+  with_office(() => {
+    var model = Model {}
+    var clients = ["a", "b", "reader"].map(name => Client { name, is_read_only: name == "reader" })
+    sign_in("courier")
+    for edit client in clients {
+      sign_in(client.name)
+      expect client.request(if client.is_read_only { "EXAMINE INBOX" } else { "SELECT INBOX" })
+    }
+
+    for _ in 0..400 {
+      // Deleting is likelier than the rest, which keeps the folder small and its purges many.
+      action = Action.all.get(rng.below(Action.all.size + 2)) else :delete
+      take_step(edit model, edit clients[rng.below(clients.size)], action, edit rng)
+    }
+
+    for edit client in clients { take_step(edit model, edit client, :poll, edit rng) }
+    expect model.last_uid > model.mail.size + 20
+  })
+}

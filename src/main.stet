@@ -1,4 +1,4 @@
-// mailroom serve --listen HOST:PORT [--data DIR]
+// mailroom serve --listen HOST:PORT [--certificate FILE --key FILE] [--data DIR]
 // mailroom set-password USER [--data DIR]
 //
 // A small IMAP server. README.md lists the commands that it knows.
@@ -7,7 +7,9 @@ import io
 import net
 import system
 import tasks
+import tls { Tls }
 import server/account
+import server/config
 import server/listener
 import server/rules
 import server/saved_state
@@ -28,8 +30,10 @@ type Action =
   | set_password(user: UserName)  // add a user or change their password, read from standard input
 
 data ServeOptions {
-  listen: net.Address,  // where clients connect
-}
+  listen: net.Address,     // where clients connect
+  certificate: cli.File?,  // a PEM certificate chain, with which every connection uses TLS
+  key: cli.File?,          // the certificate's private key
+} where (certificate is none) == (key is none), "--certificate and --key go together"
 
 // The exit code is 2 for a bad option, 3 if the data is in use, 4 if it's damaged, and 1 for any
 // other failure.
@@ -47,6 +51,7 @@ pub fn main() {
 }
 
 fn serve(options: ServeOptions) {
+  identity = load_identity(options)
   database.change(rules.no_caller(), (state, tx) => state.begin_numbering(tx.now))
   var recent_logins = account.MemoryLoginCache.new()
   with account.LoginCache = edit recent_logins {
@@ -56,12 +61,22 @@ fn serve(options: ServeOptions) {
         options.listen.port,
         talk.options,
         port => Console.line("listening on {options.listen.line_with_port(port)}"),
-        connection => talk.handle_connection(edit connection),
+        connection => {
+          if identity is some(ours) {
+            connection.start_tls(socket => Tls.accept(socket, ours, [], none) is :secured)
+          }
+
+          talk.handle_connection(edit connection)
+        },
         talk.send_goodbye,
       )
       if not has_listened { tasks.quit(1) }
     })
   }
+}
+
+fn load_identity(options: ServeOptions) -> tls.Identity? {
+  config.load_identity((try options.certificate).path(), (try options.key).path())
 }
 
 fn set_password(user: UserName) {

@@ -1,5 +1,6 @@
 // mailroom serve --listen HOST:PORT [--certificate FILE --key FILE] [--data DIR]
 // mailroom set-password USER [--data DIR]
+// mailroom restored [--data DIR]
 //
 // A small IMAP server. README.md lists the commands that it knows.
 import cli
@@ -28,6 +29,7 @@ Options is cli.Cli { action as "COMMAND" }
 type Action =
   | serve(ServeOptions)           // serve mail clients
   | set_password(user: UserName)  // add a user or change their password, read from standard input
+  | restored                      // run this after you put back an older copy of the data
 
 data ServeOptions {
   listen: net.Address,     // where clients connect
@@ -46,6 +48,7 @@ pub fn main() {
     match options.action {
       :serve(serve_options) => serve(serve_options)
       :set_password(user) => set_password(user)
+      :restored => database.change(rules.no_caller(), (state, tx) => state.renew_validity(tx.now))
     }
   }
 }

@@ -63,8 +63,9 @@ pub type State {
   pieces: store.Table<(ContentId, Int), Piece, store.OnDisk> = store.Table(),
   contents_added: Int = 0,
 
-  // This has one row. A backup that's restored would give out numbers for a second time, so it
-  // loses the row and gets a new UIDVALIDITY, which tells clients to forget the numbers they know.
+  // This has one row. A backup would give out numbers for a second time, so it needs a new
+  // UIDVALIDITY, which tells clients to forget those that they know. The store drops the row from
+  // its own backups, but can't recognize a plain copy of its folder.
   uid_validity: store.Table<Int, u32> = store.Table(clear_in_copies: true),
 }
 
@@ -137,8 +138,12 @@ spec fn State.folders_follow(self, before: State) -> Bool {
 
 // Call this before serving clients.
 pub fn State.begin_numbering(edit self, now: Moment) {
-  if @uid_validity.has(0) { return }
-  @uid_validity.put(0, u32.of(now.seconds()) else panic("the clock isn't between 1970 and 2106"))
+  if not @uid_validity.has(0) { @renew_validity(now) }
+}
+
+pub fn State.renew_validity(edit self, now: Moment) {
+  next = max(now.seconds(), Int(@uid_validity.get(0) else 0) + 1)
+  @uid_validity.put(0, u32.of(next) else panic("the clock is past the year 2106"))
 }
 
 pub fn State.validity(self) -> u32 { @uid_validity.get(0) else panic("numbering hasn't begun") }

@@ -3,12 +3,13 @@
 import email.message
 import email.policy
 import imaplib
+import shutil
 import ssl
 import subprocess
 import sys
 
 sys.dont_write_bytecode = True
-from office import add_ann, ok, serving, signed_in
+from office import PROGRAM, add_ann, ok, serving, signed_in
 
 
 def letter(sender, subject):
@@ -17,6 +18,11 @@ def letter(sender, subject):
     message.set_content("Grüße")
     message.add_attachment(bytes(range(256)), "application", "pdf", filename="bill.pdf")
     return message.as_bytes()
+
+
+def validity(*options):
+    with serving(*options) as server, signed_in(server) as client:
+        return ok(client.status("INBOX", "(UIDVALIDITY)"))
 
 
 add_ann()
@@ -38,6 +44,12 @@ with serving() as server, signed_in(server) as client, signed_in(server) as watc
     assert ok(client.expunge()) == [b"1", b"2"]
     ok(watcher.noop())
     assert watcher.response("EXPUNGE")[1] == [b"1", b"2"]
+
+# A restart keeps the permanent numbers valid, but a restored copy may have lost some of them.
+original = validity()
+shutil.copytree("data", "backup")
+subprocess.run([PROGRAM, "restored", "--data", "backup"], check=True)
+assert validity() == original != validity("--data", "backup")
 
 subprocess.run(
     "openssl req -x509 -newkey ec -pkeyopt ec_paramgen_curve:P-256 -nodes -subj /CN=mail"

@@ -1,0 +1,98 @@
+#!/usr/bin/env python3
+"""Runs the largest message, folder and commands through the built server, and prints the times."""
+import contextlib
+import imaplib
+import sys
+import threading
+import time
+
+sys.dont_write_bytecode = True
+from office import add_ann, ok, serving, signed_in
+
+MAX_MESSAGE_SIZE = 50 << 20
+COUNT = int(sys.argv[1]) if len(sys.argv) > 1 else 50_000  # A full account has 500,000.
+imaplib._MAXLINE = 1 << 24
+
+
+@contextlib.contextmanager
+def timed(what):
+    start = time.monotonic()
+    yield
+    print(f"{time.monotonic() - start:7.2f} s  {what}", flush=True)
+
+
+def largest_message(client):
+    mail = b"Subject: large\r\n\r\n" + (b"x" * 76 + b"\r\n") * (MAX_MESSAGE_SIZE // 78)
+    mail = mail[: MAX_MESSAGE_SIZE - 6].rstrip(b"\r").ljust(MAX_MESSAGE_SIZE - 6) + b"needle"
+    with timed("append the largest message"):
+        ok(client.append("INBOX", None, None, mail))
+    assert client.append("INBOX", None, None, mail + b"x")[0] == "NO"
+
+    ok(client.select())
+    with timed("fetch it"):
+        assert ok(client.fetch("1", "BODY[]"))[0][1] == mail
+    with timed("fetch it in ranges of 64 KB"):
+        for start in range(0, len(mail), 1 << 16):
+            piece = ok(client.fetch("1", f"BODY[]<{start}.65536>"))[0][1]
+            assert piece == mail[start : start + 65536]
+    with timed("describe it"):
+        assert b'"text" "plain"' in ok(client.fetch("1", "BODYSTRUCTURE"))[0]
+    with timed("search it"):
+        assert ok(client.search(None, "BODY NEEDLE")) == [b"1"]
+    with timed("purge it"):
+        ok(client.store("1", "+FLAGS", r"\Deleted"))
+        assert ok(client.expunge()) == [b"1"]
+
+
+def largest_folder(client, watcher):
+    ok(client.append("INBOX", None, None, b"From: cy@example.com\r\n\r\nHello\r\n"))
+    with timed(f"copy it until there are {COUNT}"):
+        count = 1
+        while count < COUNT:
+            ok(client.copy(f"1:{min(count, COUNT - count)}", "INBOX"))
+            count += min(count, COUNT - count)
+    with timed("open the folder"):
+        assert ok(watcher.select(readonly=True)) == [b"%d" % COUNT]
+    with timed("fetch every message's flags"):
+        assert len(ok(client.uid("FETCH", "1:*", "FLAGS"))) == COUNT
+    with timed("fetch every envelope"):
+        assert len(ok(client.fetch("1:*", "ENVELOPE"))) == COUNT
+    with timed("search by sender"):
+        assert len(ok(client.search(None, "FROM cy"))[0].split()) == COUNT
+    with timed("search by the longest set"):
+        odd = ",".join(str(position) for position in range(1, 20_000, 2))
+        assert len(ok(client.search(None, odd))[0].split()) == 10_000
+    with timed("flag 20 messages, one at a time"):
+        for position in range(1, 21):
+            ok(client.store(str(position), "+FLAGS", r"\Flagged"))
+    with timed("mark them all deleted"):
+        ok(client.store("2:*", "+FLAGS.SILENT", r"\Deleted"))
+    with timed("purge them"):
+        assert ok(client.expunge()) == [b"2"] * (COUNT - 1)
+    ok(watcher.noop())
+    assert watcher.response("EXPUNGE")[1] == [b"2"] * (COUNT - 1)
+
+
+def many_clients(server):
+    answers = []
+
+    def deliver():
+        with signed_in(server) as client:
+            ok(client.select())
+            for _ in range(10):
+                answers.append(ok(client.append("INBOX", None, None, b"mail"))[0])
+
+    with timed("100 clients append at once"):
+        threads = [threading.Thread(target=deliver) for _ in range(100)]
+        for thread in threads:
+            thread.start()
+        for thread in threads:
+            thread.join()
+    assert len(set(answers)) == 1000
+
+
+add_ann()
+with serving() as server, signed_in(server) as client, signed_in(server) as watcher:
+    largest_message(client)
+    largest_folder(client, watcher)
+    many_clients(server)

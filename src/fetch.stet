@@ -73,6 +73,14 @@ fn parse_body(edit reader: Reader, marks_seen: Bool) -> Item {
 
 pub fn Item.marks_seen(self) -> Bool { self is :body(body) and body.marks_seen }
 
+pub fn Item.needs_parsing(self) -> Bool {
+  match self {
+    :uid | :flags | :received | :size => false
+    :envelope | :structure(_) => true
+    :body(body) => not body.section.path.is_empty() or body.section.kind is :fields(_, _)
+  }
+}
+
 fn Item.source(self, facts: Facts) -> ByteRange? {
   match self {
     :uid | :flags | :received | :size => none

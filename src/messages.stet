@@ -4,8 +4,10 @@ import zone
 import extra/mime
 import ./dates { DateTime }
 import ./flags { Flags }
+import ./refusal { No }
 
 pub const max_message_size = 50 << 20
+const max_header_size = 1 << 20  // A header's addresses take far more memory than its bytes.
 
 // A message's permanent number.
 pub type Uid = Int where 1 <= it < 1 << 32
@@ -29,6 +31,7 @@ pub fn Facts.of(bytes: [u8], received: DateTime) -> Facts {
   require bytes.size <= max_message_size
 
   headers = mime.Headers.parse(bytes)
+  if headers.raw.size > max_header_size { fail No.too_big }
   sent = zone.parse_email_date(headers.get_text("date") else "")
   Facts {
     size: bytes.size,

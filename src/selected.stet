@@ -1,6 +1,8 @@
 // The commands that work on the messages in the open folder.
+import cores
 import error
-import server/listener { Connection }
+import tasks
+import server/listener { Connection, EndReason }
 import server/rules
 import server/saved_state
 import server/store
@@ -188,13 +190,32 @@ fn fetch_one(
   out.extend("* {index + 1} FETCH (")
   for at, item in items {
     if at > 0 { out.push(' ') }
-    item.write(edit out, uid, message, excerpt)
-    if out.size >= send_size { connection.send(replace(edit out, [])) }
+    write_item(edit out, item, uid, message, excerpt)
+    if out.size >= send_size {
+      connection.send(replace(edit out, []))
+      if not tasks.yield_now() { fail EndReason.aborted }
+    }
   }
 
   out.extend(")\r\n")
   if items.has(:flags) { selection.record_flags(index, message.flags) }
   true
+}
+
+// Parsing a large message takes long enough to hold up other clients, so another core does it.
+fn write_item(edit out: List<u8>, item: Item, uid: Uid, message: Message, excerpt: Excerpt) {
+  if excerpt.bytes.size < 16 << 10 or not item.needs_parsing() {
+    return item.write(edit out, uid, message, excerpt)
+  }
+
+  written = cores.compute(() => {
+    var bytes = List<u8>()
+    item.write(edit bytes, uid, message, excerpt)
+    bytes
+  })
+
+  // It's too late for NO, since part of the response may have been sent.
+  out.append(written else fail EndReason.aborted)
 }
 
 const add_seen = FlagChange.add(Flags.of(:seen))

@@ -13,6 +13,7 @@ pub const options: listener.Options = listener.Options {
   read_timeout: 1m,
   shutdown_timeout: 10s,
   files_per_connection: 0,
+  memory_per_connection: 256 << 10,  // That allows for the picture of a folder of 10,000 messages.
 }
 
 pub fn handle_connection(edit connection: Connection) {

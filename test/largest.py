@@ -27,6 +27,7 @@ def largest_message(client):
     with timed("append the largest message"):
         ok(client.append("INBOX", None, None, mail))
     assert client.append("INBOX", None, None, mail + b"x")[0] == "NO"
+    assert client.append("INBOX", None, None, b"To: " + b"a@b," * (1 << 18))[0] == "NO"
 
     ok(client.select())
     with timed("fetch it"):

@@ -20,3 +20,33 @@
 5. Mail that the server has accepted stays, byte for byte, until it's marked deleted and purged.
 6. Nobody sees or changes my mail without my password.
 7. A search finds exactly the messages that meet its conditions.
+
+## Other rules
+- News of a folder comes at the end of a command. A command only acts on messages that its client
+  has been told of, so `STORE 1:*` can't mark mail that has just arrived. But EXPUNGE and CLOSE purge
+  all that's marked deleted, whoever marked it.
+- While a purge can't be announced (in FETCH, STORE and SEARCH without UID), all other news of the
+  folder waits with it.
+- If a position names a message that another client has purged, SEARCH leaves it out, and a silent
+  STORE ignores it. FETCH and STORE do the other messages and end with NO, and COPY copies nothing.
+- A position past the end gets BAD, except in SEARCH. A permanent number that names nothing is
+  ignored.
+- A COPY happens whole or not at all. A long STORE or EXPUNGE that fails may be partly done.
+- If the server can't tell whether a change was saved, it says BYE and gives no result.
+- Only the five standard flags are kept. Keywords such as `$Junk` are ignored, and no message is
+  ever `\Recent`.
+- While the disk is full, mail can still be read, but stays unseen.
+- A message is kept exactly as it was appended, even if its lines end in a bare LF.
+- A part that a message doesn't have is fetched as NIL.
+- A search for text ignores case but not accents, and looks at decoded text. BODY covers text parts
+  and attached messages, but not other files.
+- A search by date goes by the date as it was written, in its own zone. Mail that's appended with no
+  time gets the time in UTC, and mail with no readable Date counts as sent on the day it arrived.
+- A user's name ignores case at sign-in. A password needs 8 characters, and can't be a common one.
+- A wrong password closes the connection, and so does a BAD command before sign-in.
+- A client may be silent for a minute before it signs in, and for 35 minutes after.
+- A folder's name has up to 512 printable ASCII characters other than `*` and `%`, with `/` between
+  its levels. Only INBOX ignores case. CREATE adds missing parents, and a new folder is subscribed.
+- A message may have 50 MiB, and its header 1 MiB. The rest of a command may have 64 KiB, a LIST
+  pattern 1 KiB, and a search 1,000 levels. A line that's too long closes the connection.
+- Each user may have 2,000 folders, 500,000 messages and 50 GiB. Each copy counts in full.

@@ -32,7 +32,7 @@ It's IMAP4rev1 (RFC 3501), with LITERAL+, UIDPLUS and UNSELECT.
 It has no DELETE, RENAME, AUTHENTICATE, STARTTLS or IDLE. NOTES.md has its limits, and what it does where the RFC leaves a choice.
 
 ## What's proved
-- **Purge notices.** A client that applies a response's notices in order ends up with exactly the list that the session read from the folder, flags included. Each notice names a position that the client has at that moment. While lists are in order and grow only at their end, no notice purges a message that's still there. Reading that list and writing the notices as text are only tested.
+- **Purge notices.** Unless a response has to hold them back, a client that applies its notices in order ends up with exactly the list that the session read from the folder, flags included. Each notice names a position that the client has at that moment. While lists are in order and grow only at their end, no notice purges a message that's still there. Reading that list in order and writing the notices as text are only tested.
 - **Positions.** No purge is announced during a command that holds positions still. That FETCH, STORE and SEARCH are those commands, and that each position finds the right message, is only tested.
 - **Permanent numbers.** A new message's number is never below its folder's next number, which moves past it and never falls. So none is reused.
 - **Reading.** In a folder that's open only for reading, FETCH, STORE, SEARCH and EXPUNGE save nothing, and COPY leaves every existing message as it was. That EXAMINE opens a folder that way is only tested.

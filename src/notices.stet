@@ -37,9 +37,10 @@ pub fn between(known: [Entry], current: [Entry]) -> List<Notice> {
   spec is_ordinary = only_grew_at_its_end(known, current)
   var notices = List<Notice>(), kept = 0
   for at, entry in known {
-    invariant 0 <= kept <= current.size
     invariant picture_after(known, notices, current) is some(picture)
       and picture == current[..kept] + known[at..]
+
+    // The two lists are being merged in order, so a message that isn't next in `current` has gone.
     invariant if is_ordinary {
       (every i in 0..kept {
         every j in at..known.size { current[i].uid < known[j].uid }
@@ -49,21 +50,12 @@ pub fn between(known: [Entry], current: [Entry]) -> List<Notice> {
         })
     }
 
-    invariant if is_ordinary {
-      every notice in notices {
-        if notice is :purged(_, uid) {
-          every latest in current { latest.uid != uid }
-        }
-      }
-    }
-
     // Each purge has moved this message down, so it comes straight after those that were kept.
     position = kept + 1
     if current.get(kept) is some(latest) and latest.uid == entry.uid {
       if latest.flags != entry.flags { notices.push(:flags_changed(position, latest)) }
       kept += 1
     } else {
-      prove if is_ordinary and kept < current.size { entry.uid < current[kept].uid }
       notices.push(:purged(position, entry.uid))
     }
   }

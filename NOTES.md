@@ -44,6 +44,9 @@
   time gets the time in UTC, and mail with no readable Date counts as sent on the day it arrived.
 - A user's name ignores case at sign-in. A password needs 8 characters, and can't be a common one.
 - A wrong password closes the connection, and so does a BAD command before sign-in.
+- After five wrong passwords for a name from one address, that address gets one try at the name
+  every 1.5 s, and after about 30, one every 30 s. In between, even the right password gets
+  `NO [UNAVAILABLE]`, and the connection stays open. That's so for a name that nobody has, too.
 - A client may be silent for a minute before it signs in, and for 35 minutes after.
 - A folder's name has up to 512 printable ASCII characters other than `*` and `%`, with `/` between
   its levels. Only INBOX ignores case. CREATE adds missing parents, and a new folder is subscribed.

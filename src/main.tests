@@ -1,5 +1,6 @@
 // Scenes about connecting, signing in and stopping.
-import server/scenarios { checkpoint, run_command, send_sigterm, start, wait, write_bytes }
+import tasks
+import server/scenarios { checkpoint, close, run_command, send_sigterm, start, wait, write_bytes }
 import ./client { ask, connect, send, sign_in, with_office }
 
 with scenarios
@@ -27,6 +28,72 @@ test "a wrong name or password closes the connection" {
       expect reply.bytes() == "t NO [AUTHENTICATIONFAILED] Wrong name or password\r\n"
       expect reply.is_closed()
     }
+  })
+}
+
+const wrong_password = "t NO [AUTHENTICATIONFAILED] Wrong name or password"
+const try_later = "t NO [UNAVAILABLE] Try again later"
+
+// Tries a name and a password on a new connection.
+fn guess(login: Str, connection: Str = "guesser") -> Text {
+  response = ask(connection, "LOGIN {login}")
+  close(connection)
+  response.lines().last() else ""
+}
+
+fn guess_wrong_five_times() {
+  for name in ["ann", "Ann", "ANN", "aNn", "anN"] {
+    expect guess("{name} not-{name}") == wrong_password
+  }
+}
+
+test "after five wrong passwords, even the right one has to wait" {
+  with_office(() => {
+    // The server remembers a recent sign-in, which mustn't give a guesser a way round the limit.
+    if each(false, true) { sign_in("earlier") }
+    guess_wrong_five_times()
+
+    connect("a")
+    expect ask("a", `LOGIN ann "ann's secret"`) == try_later
+    expect ask("a", "LOGIN ann another") == try_later
+    wait(2s)
+    expect ask("a", `LOGIN ann "ann's secret"`) == "t OK Done"
+  })
+}
+
+test "a guesser doesn't hold up other users, or a client that has signed in" {
+  with_office(() => {
+    sign_in("ann")
+    guess_wrong_five_times()
+    sign_in("bob", user: "bob")
+    expect ask("ann", "SUBSCRIBE INBOX") == "t OK Done"
+  })
+}
+
+test "after about 30 wrong passwords a guesser gets one in 30 s, whether or not the user exists" {
+  name = each("ann", "nobody")
+  with_office(() => {
+    var tried = List<Int>()
+    for turn in 0..80 {
+      response = guess("{name} guess{turn}")
+      if response != try_later {
+        expect response == wrong_password
+        tried.push(turn)
+      }
+
+      wait(2s)
+    }
+
+    expect tried[..30] == List.filled_by(30, turn => turn)
+    expect tried.count(turn => turn >= 40) == 3  // Those turns take a minute and a half.
+  })
+}
+
+test "guesses that are made at once count too" {
+  with_office(() => {
+    responses = tasks.map_index(20, number => guess("ann guess{number}", "{number}"))
+    expect responses.count(response => response == wrong_password) == 5
+    expect responses.count(response => response == try_later) == 15
   })
 }
 

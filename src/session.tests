@@ -17,6 +17,27 @@ fn Client.request(edit self, command: Str) -> Bool {
   response.lines().last()?.starts_with("t OK") == true
 }
 
+fn Client.open(edit self) {
+  @picture = []
+  expect @request(if @is_read_only { "EXAMINE INBOX" } else { "SELECT INBOX" })
+}
+
+// Returns how a command begins if it's about the message at this position.
+fn Client.aim(self, verb: Str, position: Int, is_by_uid: Bool) -> Text {
+  if is_by_uid { "UID {verb} {@picture[position - 1].uid}" } else { "{verb} {position}" }
+}
+
+// Two of them may write.
+fn three_clients() -> List<Client> {
+  var clients = ["a", "b", "reader"].map(name => Client { name, is_read_only: name == "reader" })
+  for edit client in clients {
+    sign_in(client.name)
+    client.open()
+  }
+
+  clients
+}
+
 // Applies a response's lines to the picture in order, and then fetches any new messages.
 fn Client.apply(edit self, command: Str, response: Str) {
   var count: Int = @picture.size
@@ -62,10 +83,21 @@ fn Model.add(edit self, like: Mail) {
   @mail.push(Mail { ..like, uid: @last_uid })
 }
 
-type Action = deliver | poll | purge | delete | undelete | read_text | duplicate | find_deleted
+type Action =
+  | deliver
+  | poll
+  | purge
+  | reopen
+  | find_deleted
+  | purge_one
+  | delete
+  | undelete
+  | read_text
+  | duplicate
 
 fn take_step(edit model: Model, edit client: Client, action: Action, edit rng: random.Rng) {
   may_write = not client.is_read_only
+  is_by_uid = rng.below(3) == 0 or action is :purge_one
   match action {
     :deliver => {
       model.add(Mail { uid: 0 })
@@ -80,44 +112,67 @@ fn take_step(edit model: Model, edit client: Client, action: Action, edit rng: r
       if may_write { model.mail.retain(mail => not mail.is_deleted) }
       expect client.picture == model.mail
     }
+    :reopen => {
+      expect ask(client.name, "CLOSE") == "t OK Done"
+      if may_write { model.mail.retain(mail => not mail.is_deleted) }
+      client.open()
+      expect client.picture == model.mail
+    }
     :find_deleted => {
       var expected = "* SEARCH"
       for index, known in client.picture {
         if model.mail.any(mail => mail.uid == known.uid and mail.is_deleted) {
-          expected.add(" {index + 1}")
+          expected.add(" {if is_by_uid { known.uid } else { index + 1 }}")
         }
       }
 
-      found = ask(client.name, "SEARCH DELETED")
+      command = if is_by_uid { "UID SEARCH DELETED" } else { "SEARCH DELETED" }
+      found = ask(client.name, command)
       expect found.lines().first() == expected
-      client.apply("SEARCH", found)
+      client.apply(command, found)
     }
-    :delete | :undelete | :read_text | :duplicate => {
+    :purge_one | :delete | :undelete | :read_text | :duplicate => {
       if client.picture.is_empty() { return }
-      act_on(edit model, edit client, action, 1 + rng.below(client.picture.size), rng.below(2) == 0)
+      position = 1 + rng.below(client.picture.size)
+      act_on(edit model, edit client, action, position, is_by_uid, is_silent: rng.below(2) == 0)
     }
   }
+
+  // No news is held back from a command that goes by permanent numbers.
+  if is_by_uid and action is not :deliver { expect client.picture == model.mail }
 }
 
 // The model acts on the message that the client believes is at this position.
-fn act_on(edit model: Model, edit client: Client, action: Action, position: Int, is_silent: Bool) {
+fn act_on(
+  edit model: Model,
+  edit client: Client,
+  action: Action,
+  position: Int,
+  is_by_uid: Bool,
+  is_silent: Bool,
+) {
   may_write = not client.is_read_only
   uid = client.picture[position - 1].uid
   index = model.mail.find_where(mail => mail.uid == uid)
-  exists = index is not none
-  if action is :duplicate {
-    expect client.request("COPY {position} INBOX") == exists
+  is_accepted = index is not none or is_by_uid
+  if action is :purge_one {
+    expect client.request("UID EXPUNGE {uid}") == may_write
+    if may_write {
+      model.mail.retain(mail => mail.uid != uid or not mail.is_deleted)
+    }
+  } else if action is :duplicate {
+    expect client.request("{client.aim("COPY", position, is_by_uid)} INBOX") == is_accepted
     if index is some(at) { model.add(model.mail[at]) }
     expect client.picture == model.mail
   } else if action is :read_text {
-    expect client.request("FETCH {position} BODY[TEXT]") == exists
+    expect client.request("{client.aim("FETCH", position, is_by_uid)} BODY[TEXT]") == is_accepted
     if may_write and index is some(at) { model.mail[at].is_seen = true }
   } else {
     is_deleted = action is :delete
     item = "{if is_deleted { "+" } else { "-" }}FLAGS{if is_silent { ".SILENT" } else { "" }}"
     if may_write and is_silent { client.picture[position - 1].is_deleted = is_deleted }
-    expect client.request("STORE {position} {item} \\Deleted")
-      == (may_write and (exists or is_silent))
+    expect client.request("{client.aim("STORE", position, is_by_uid)} {item} \\Deleted")
+      == (may_write and (is_accepted or is_silent))
     if may_write and index is some(at) { model.mail[at].is_deleted = is_deleted }
   }
 }
@@ -126,15 +181,9 @@ test "each client's picture follows the folder, whatever the others do" {
   set_time_limit(120s)
   var rng = random.new(each(1, 2, 3, 4))
   with_office(() => {
-    var model = Model {}
-    var clients = ["a", "b", "reader"].map(name => Client { name, is_read_only: name == "reader" })
     sign_in("courier")
-    for edit client in clients {
-      sign_in(client.name)
-      expect client.request(if client.is_read_only { "EXAMINE INBOX" } else { "SELECT INBOX" })
-    }
-
-    for _ in 0..400 {
+    var model = Model {}, clients = three_clients()
+    for _ in 0..600 {
       // Deleting is likelier than the rest, which keeps the folder small and its purges many.
       action = Action.all.get(rng.below(Action.all.size + 2)) else :delete
       take_step(edit model, edit clients[rng.below(clients.size)], action, edit rng)

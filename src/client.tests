@@ -20,9 +20,13 @@ pub fn send(connection: Str, bytes: [u8]) -> Text {
 }
 
 // Sends a command with the tag "t", and returns all of the response, with LF between its lines.
-pub fn ask(connection: Str, command: Str) -> Text {
-  reply = write_bytes_until(connection, "t {command}\r\n", 1m, so_far => {
-    so_far.bytes().utf8_lossy().lines().last() is some(line) and line.starts_with("t ")
+pub fn ask(connection: Str, command: Str) -> Text { ask_together(connection, [command]) }
+
+// Like `ask`, but sends several commands without waiting between them.
+pub fn ask_together(connection: Str, commands: [Text]) -> Text {
+  request = commands.map(command => "t {command}\r\n").join("")
+  reply = write_bytes_until(connection, request, 1m, so_far => {
+    so_far.bytes().utf8_lossy().lines().count(line => line.starts_with("t ")) >= commands.size
   })
 
   reply.bytes().utf8_lossy().replace("\r\n", "\n").trim_suffix("\n")
@@ -37,7 +41,10 @@ pub fn sign_in(connection: Str, user: Str = "ann") {
 
 // `options` is flags or a time, and ends with a space. Returns the message's permanent number.
 pub fn append(connection: Str, message: Str, options: Str = "", folder: Str = "INBOX") -> Int {
-  response = ask(connection, "APPEND {folder} {options}\{{message.size}+}\r\n{message}")
+  appended_uid(ask(connection, "APPEND {folder} {options}\{{message.size}+}\r\n{message}"))
+}
+
+pub fn appended_uid(response: Str) -> Int {
   ["t", "OK", "[APPENDUID", _, uid, "Done"] = (response.lines().last() else "").words().list()
     else panic("the message wasn't accepted: {response}")
   uid.trim_suffix("]").to_int() else panic("APPENDUID has no number")

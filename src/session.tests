@@ -1,14 +1,22 @@
 // Three clients share a folder, and each keeps its picture of it only from what the server says.
 // Those pictures are compared with a plain model of the folder.
 import random
-import server/scenarios
-import ./client { append, ask, sign_in, with_office }
+import tasks
+import server/scenarios { set_disk_fault, wait }
+import ./client { append, appended_uid, ask, ask_together, sign_in, with_office }
 
 with scenarios
 
 data Mail { uid: Int, is_deleted: Bool = false, is_seen: Bool = false }
 
-data Client { name: Text, is_read_only: Bool, picture: List<Mail> = [] }
+const unfetched = Mail { uid: 0 }
+
+data Client {
+  name: Text,
+  is_read_only: Bool,
+  is_racing: Bool = false,  // whether others may act between two of its commands
+  picture: List<Mail> = [],
+}
 
 // Returns whether the command got OK.
 fn Client.request(edit self, command: Str) -> Bool {
@@ -38,9 +46,20 @@ fn three_clients() -> List<Client> {
   clients
 }
 
-// Applies a response's lines to the picture in order, and then fetches any new messages.
+// Applies a response to the picture, and then fetches any new messages.
 fn Client.apply(edit self, command: Str, response: Str) {
-  var count: Int = @picture.size
+  @note_lines(command, response)
+  while @picture.find(unfetched) is some(index) {
+    fetched = ask(@name, "FETCH {index + 1}:{@picture.size} (UID FLAGS)")
+    @note_lines("FETCH", fetched)
+    if not fetched.ends_with("t OK Done") {
+      expect @is_racing and fetched.contains("t NO [EXPUNGEISSUED]")
+      @note_lines("NOOP", ask(@name, "NOOP"))
+    }
+  }
+}
+
+fn Client.note_lines(edit self, command: Str, response: Str) {
   for line in response.lines() {
     ["*", number, kind, ..] = line.words().list() else continue
     position = number.to_int() else continue
@@ -48,25 +67,20 @@ fn Client.apply(edit self, command: Str, response: Str) {
       "EXPUNGE" => {
         expect not ["FETCH", "STORE", "SEARCH"].any(name => command.starts_with(name))
         _ = @picture.remove(position - 1)
-        count -= 1
       }
       "EXISTS" => {
-        expect position >= count
-        count = position
+        expect position >= @picture.size
+        @picture.grow_to(position, unfetched)
       }
       "FETCH" => @note_fetch(position, line)
       else => {}
     }
   }
-
-  if count > @picture.size {
-    expect @request("FETCH {@picture.size + 1}:{count} (UID FLAGS)")
-  }
 }
 
 fn Client.note_fetch(edit self, position: Int, line: Str) {
   if line.cut_text("UID ").1?.words().first()?.to_int() is some(uid) {
-    if position == @picture.size + 1 { @picture.push(Mail { uid }) }
+    if @picture[position - 1] == unfetched { @picture[position - 1].uid = uid }
     expect @picture[position - 1].uid == uid
   }
 
@@ -191,5 +205,78 @@ test "each client's picture follows the folder, whatever the others do" {
 
     for edit client in clients { take_step(edit model, edit client, :poll, edit rng) }
     expect model.last_uid > model.mail.size + 20
+  })
+}
+
+// ## Clients that act at once
+
+// What the clients meant to do, by permanent numbers. No step undoes another, so the folder has to
+// end up the same in whatever order the server takes them.
+data Intents { delivered: List<Int> = [], deleted: List<Int> = [], seen: List<Int> = [] }
+
+fn Client.work(edit self, seed: Int) -> Intents {
+  var rng = random.new(seed), intents = Intents {}
+  for _ in 0..80 {
+    wait(Duration.from_ms(1 + rng.below(100)))
+    match if @picture.is_empty() { 0 } else { rng.below(9) } {
+      0..=2 => {
+        response = ask(@name, "APPEND INBOX \{4+}\r\nmail")
+        intents.delivered.push(appended_uid(response))
+        @apply("APPEND", response)
+      }
+      3 | 4 => expect @request("EXPUNGE") != @is_read_only
+      5 => {
+        expect ask(@name, "CLOSE") == "t OK Done"
+        @open()
+      }
+      else => @delete_and_read(edit intents, edit rng)
+    }
+  }
+
+  intents
+}
+
+// Sends its commands together, so they all go by the picture as it was before the first.
+fn Client.delete_and_read(edit self, edit intents: Intents, edit rng: random.Rng) {
+  (to_delete, to_read) = (1 + rng.below(@picture.size), 1 + rng.below(@picture.size))
+  commands: List<Text> = [
+    "STORE {to_delete} +FLAGS.SILENT \\Deleted",
+    "SEARCH DELETED",
+    "FETCH {to_read} (UID BODY[TEXT])",
+  ]
+
+  if not @is_read_only {
+    @picture[to_delete - 1].is_deleted = true
+    intents.deleted.push(@picture[to_delete - 1].uid)
+    intents.seen.push(@picture[to_read - 1].uid)
+  }
+
+  @apply("STORE", ask_together(@name, commands))
+}
+
+test "clients that act at once change just the messages that they meant to" {
+  set_time_limit(120s)
+  seed = each(10, 20, 30, 40)
+  with_office(() => {
+    var clients = three_clients()
+    for edit client in clients { client.is_racing = true }
+    set_disk_fault(:slow(40ms))  // So that commands begin and end while others are being saved.
+    outcomes = tasks.map_index(3, at => {
+      var client = copy clients[at]
+      intents = client.work(seed + at)
+      (client, intents)
+    })
+
+    delivered = outcomes.flat_map(((_, intents)) => intents.delivered).sorted()
+    deleted = outcomes.flat_map(((_, intents)) => intents.deleted)
+    seen = outcomes.flat_map(((_, intents)) => intents.seen)
+    expect delivered == List.filled_by(delivered.size, index => index + 1) and deleted.size > 20
+
+    kept = delivered.filter(uid => not deleted.has(uid))
+    clients = outcomes.map(((client, _)) => client)
+    for edit client in clients {
+      expect client.request(if client.is_read_only { "NOOP" } else { "EXPUNGE" })
+      expect client.picture == kept.map(uid => Mail { uid, is_seen: seen.has(uid) })
+    }
   })
 }

@@ -100,7 +100,7 @@ spec fn only_grew_at_its_end(known: [Entry], current: [Entry]) -> Bool {
   }
 }
 
-spec fn is_ascending(entries: [Entry]) -> Bool {
+pub spec fn is_ascending(entries: [Entry]) -> Bool {
   every i in 0..entries.size {
     every j in i + 1..entries.size { entries[i].uid < entries[j].uid }
   }

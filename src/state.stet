@@ -1,4 +1,6 @@
 // The stored data, and the rules that every change to it has to follow.
+part history
+
 import server/saved_state
 import server/store
 import ./folder_names
@@ -116,6 +118,11 @@ pub State is saved_state.Stored {
 
     kept_changes_show = tx.keeps_rule("a change to a message raises the revision", changes_show)
     proved require kept_changes_show
+
+    if not tx.skips_proof {
+      proved require after.follows(before)
+      proved require if before.is_valid() { after.is_valid() }
+    }
   }
 }
 
@@ -212,9 +219,44 @@ pub fn State.messages_in(self, id: FolderId) -> store.Iter<MessageKey, Message> 
   @messages.all().under(id)
 }
 
-// The folder's messages, in the order of their numbers.
+// Whether these are the numbers of all the folder's messages, in order.
+pub spec fn State.has_numbers(self, id: FolderId, entries: [Entry]) -> Bool {
+  notices.is_ascending(entries)
+    and (every entry in entries { @messages.row((id, entry.uid)) is not none })
+    and every uid: Uid {
+      @messages.row((id, uid)) is none or any entry in entries { entry.uid == uid }
+    }
+}
+
+// Whether they are, and each has its message's flags too.
+pub spec fn State.has_list(self, id: FolderId, entries: [Entry]) -> Bool {
+  @has_numbers(id, entries)
+    and every entry in entries { @messages.row((id, entry.uid))?.flags == entry.flags }
+}
+
 pub fn State.list(self, id: FolderId) -> List<Entry> {
-  @messages_in(id).map(row => Entry { uid: row.key().1, flags: row.value().flags })
+  claim @has_list(id, result)
+
+  var entries = List<Entry>()
+  for row in @messages_in(id) {
+    invariant notices.is_ascending(entries)
+    invariant every entry in entries { @messages.row((id, entry.uid))?.flags == entry.flags }
+    invariant every key: MessageKey {
+      if _rest.rows_left().get(key) is not none {
+        key.0 == id and every entry in entries { entry.uid < key.1 }
+      }
+    }
+
+    invariant every uid: Uid {
+      @messages.row((id, uid)) is none
+        or _rest.rows_left().get((id, uid)) is not none
+        or any entry in entries { entry.uid == uid }
+    }
+
+    entries.push(Entry { uid: row.key().1, flags: row.value().flags })
+  }
+
+  entries
 }
 
 // This may wait for the disk, so call it inside `store.read_state`.

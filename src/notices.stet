@@ -34,11 +34,17 @@ pub fn between(known: [Entry], current: [Entry]) -> List<Notice> {
     }
   }
 
+  // Nothing but a purge moves a message.
+  claim (any notice in result { notice is :purged(_, _) }) or keeps_positions(known, current)
+
   spec is_ordinary = only_grew_at_its_end(known, current)
   var notices = List<Notice>(), kept = 0
   for at, entry in known {
     invariant picture_after(known, notices, current) is some(picture)
       and picture == current[..kept] + known[at..]
+
+    invariant (any notice in notices { notice is :purged(_, _) })
+      or (kept == at and keeps_positions(known[..at], current))
 
     // The two lists are being merged in order, so a message that isn't next in `current` has gone.
     invariant if is_ordinary {
@@ -91,13 +97,17 @@ pub spec fn picture_after(known: [Entry], notices: [Notice], current: [Entry]) -
   }
 }
 
-// Both lists are in order, and new messages have higher numbers than the known ones. The rules in
-// state.stet see to that.
+// Both lists are in order, and new messages have higher numbers than the known ones.
 spec fn only_grew_at_its_end(known: [Entry], current: [Entry]) -> Bool {
   is_ascending(known) and is_ascending(current) and every entry in current {
     (any earlier in known { earlier.uid == entry.uid })
       or (every earlier in known { earlier.uid < entry.uid })
   }
+}
+
+// Whether each of the earlier messages is still at the same position.
+pub spec fn keeps_positions(earlier: [Entry], later: [Entry]) -> Bool {
+  earlier.size <= later.size and every i in 0..earlier.size { later[i].uid == earlier[i].uid }
 }
 
 pub spec fn is_ascending(entries: [Entry]) -> Bool {

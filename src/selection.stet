@@ -15,13 +15,36 @@ pub data Targets { set: NumberSet, by: Numbering }
 pub type Selection {
   pub readonly folder: FolderId,
   pub readonly is_read_only: Bool,
-  pub readonly picture: List<Entry>,  // what the client has been told
-  revision: Int,                      // the folder's, when the picture was last brought up to date
+  pub readonly picture: List<Entry>,         // what the client has been told
+  pub readonly read_from: ProofOnly<State>,  // the version that the picture was last read from
+
+  // The folder's revision in that version, or none if flags in the picture have changed since.
+  revision: Int?,
   is_holding_purges: Bool = false,
 }
+  claim @read_from.has_numbers(@folder, @picture)
+  claim if @revision is some(revision) {
+    revision == @read_from.revision(@folder) and @read_from.has_list(@folder, @picture)
+  }
+
+  // A message only moves, comes or goes along with a notice.
+  claim every method except [catch_up] {
+    identical(@read_from, old @read_from)
+      and @picture.size == old @picture.size
+      and notices.keeps_positions(old @picture, @picture)
+  }
 
 pub fn Selection.new(state: State, folder: FolderId, is_read_only: Bool) -> Selection {
-  Selection { folder, is_read_only, picture: state.list(folder), revision: state.revision(folder) }
+  claim result.folder == folder and result.is_read_only == is_read_only
+  claim state.has_list(folder, result.picture) and identical(result.read_from, state)
+
+  Selection {
+    folder,
+    is_read_only,
+    picture: state.list(folder),
+    read_from: proof_only(state),
+    revision: state.revision(folder),
+  }
 }
 
 // Changing flags and purging both take one of these, and only `writable` makes one.
@@ -88,6 +111,8 @@ pub fn Selection.uids_at(self, indexes: [Size]) -> List<Uid> {
 
 // Records what the client now takes a message's flags to be.
 pub fn Selection.record_flags(edit self, index: Size, flags: Flags) {
+  if @picture[index].flags == flags { return }
+  @revision = none
   @picture[index].flags = flags
 }
 
@@ -100,19 +125,29 @@ pub fn Selection.catch_up(edit self, state: State, may_shift: Bool) -> List<Noti
 
   // **Positions.** No purge is announced while the client relies on them.
   claim may_shift or every notice in result { notice is not :purged(_, _) }
+  claim may_shift or notices.keeps_positions(old @picture, @picture)
 
-  // Otherwise, any change to the folder is.
-  claim if may_shift and state.revision(@folder) != old @revision {
-    @picture == state.list(@folder)
+  // Otherwise the picture ends up as the server's list, with any news that was held back.
+  claim if may_shift and state.follows(old @read_from) { state.has_list(@folder, @picture) }
+
+  // `state` is always a later version, so each call meets that condition in its turn.
+  claim identical(@read_from, state) or identical(@read_from, old @read_from)
+
+  // The client is never told that a message has gone while it's still in the folder.
+  claim if (old @read_from).is_valid() and state.follows(old @read_from) {
+    every notice in result {
+      if notice is :purged(_, uid) { state.message(@folder, uid) is none }
+    }
   }
 
-  if state.revision(@folder) == @revision or (@is_holding_purges and not may_shift) { return [] }
+  if @revision == state.revision(@folder) or (@is_holding_purges and not may_shift) { return [] }
   current = state.list(@folder)
   news = notices.between(@picture, current)
   @is_holding_purges = not may_shift and news.any(notice => notice is :purged(_, _))
   if @is_holding_purges { return [] }
 
   @picture = current
+  @read_from = proof_only(state)
   @revision = state.revision(@folder)
   news
 }

@@ -32,15 +32,48 @@ fn Bound.value(self, last: Int) -> Int {
 // Both ends are included.
 pub data Span { low: Int, high: Int }
 
-// Returns spans that are in order and don't overlap. `last` is what * stands for.
+// Whether the set has this number, by RFC 3501. `last` is what * stands for.
+pub spec fn NumberSet.names(self, number: Int, last: Int) -> Bool {
+  any (from, to) in @ranges {
+    a = if from is :number(written) { Int(written) } else { last }
+    b = if to is :number(written) { Int(written) } else { last }
+    a <= number <= b or b <= number <= a
+  }
+}
+
+pub spec fn cover(spans: [Span], number: Int) -> Bool {
+  any span in spans { span.low <= number <= span.high }
+}
+
+// They're in order, and don't overlap.
+pub spec fn are_apart(spans: [Span]) -> Bool {
+  every i in 0..spans.size {
+    spans[i].low <= spans[i].high and every j in i + 1..spans.size { spans[i].high < spans[j].low }
+  }
+}
+
 pub fn NumberSet.spans(self, last: Int) -> List<Span> {
+  claim are_apart(result)
+  claim every number: Int { cover(result, number) == @names(number, last) }
+
   spans = @ranges.map(((from, to)) => Span {
     low: min(from.value(last), to.value(last)),
     high: max(from.value(last), to.value(last)),
   })
 
+  spec unsorted = spans
+  prove every number: Int { cover(unsorted, number) == @names(number, last) }
+  sorted = spans.sorted_by(span => span.low)
+  prove every number: Int { cover(sorted, number) == cover(unsorted, number) }
   var merged = List<Span>()
-  for span in spans.sorted_by(span => span.low) {
+  for at, span in sorted {
+    invariant are_apart(merged)
+    invariant every i in 0..merged.size {
+      every j in at..sorted.size { merged[i].low <= sorted[j].low }
+    }
+
+    invariant every number: Int { cover(merged, number) == cover(sorted[..at], number) }
+
     if edit merged.last() is some(previous) and span.low <= previous.high {
       previous.high = max(previous.high, span.high)
     } else {
@@ -51,8 +84,9 @@ pub fn NumberSet.spans(self, last: Int) -> List<Span> {
   merged
 }
 
-// `spans` is from `NumberSet.spans`.
 pub fn has(spans: [Span], number: Int) -> Bool {
+  claim if are_apart(spans) { result == cover(spans, number) }
+
   spans.get(spans.partition_point(span => span.high < number)) is some(span) and span.low <= number
 }
 

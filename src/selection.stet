@@ -74,6 +74,15 @@ pub fn Selection.description(self, state: State) -> Text {
   lines
 }
 
+// Whether the targets include the message at this index of the client's picture. A star is the last
+// message that the client knows of.
+pub spec fn Targets.include(self, picture: [Entry], index: Int) -> Bool {
+  0 <= index < picture.size and match @by {
+    :position => @set.names(index + 1, picture.size)
+    :uid => @set.names(picture[index].uid, picture[picture.size - 1].uid)
+  }
+}
+
 // Returns the set's numbers, with * as the last message that the client knows of.
 pub fn Selection.spans_of(self, targets: Targets) -> List<Span> {
   match targets.by {
@@ -82,27 +91,94 @@ pub fn Selection.spans_of(self, targets: Targets) -> List<Span> {
   }
 }
 
-// Returns where the targets are in the picture, in order.
+// Returns where the targets are in the picture.
 pub fn Selection.indexes_of(self, targets: Targets) -> List<Size> {
-  var indexes = List<Size>()
-  for span in @spans_of(targets) {
-    match targets.by {
-      :position => {
-        if span.low < 1 or span.high > @picture.size {
-          fail bad("There's no message at that position")
-        }
+  // **Positions.** It finds just the messages that the client means, each once and in order.
+  claim if succeeds {
+    every index: Size { result.has(index) == targets.include(@picture, index) }
+  }
 
-        for position in span.low..=span.high { indexes.push(position - 1) }
+  claim if succeeds { is_rising(result) }
+
+  // Only a position that the client doesn't have is refused.
+  claim fails
+    == (targets.by is :position and any position: Int {
+      targets.set.names(position, @picture.size) and not (1 <= position <= @picture.size)
+    })
+
+  var indexes = List<Size>()
+  spans = @spans_of(targets)
+  for at, span in spans {
+    invariant every index: Size {
+      indexes.has(index)
+        == (index < @picture.size and number_sets.cover(spans[..at], @number_at(index, targets.by)))
+    }
+
+    invariant is_rising(indexes)
+    invariant every index in indexes {
+      index < @picture.size
+        and every j in at..spans.size { @number_at(index, targets.by) < spans[j].low }
+    }
+
+    invariant targets.by is :uid
+      or every j in 0..at { 1 <= spans[j].low and spans[j].high <= @picture.size }
+
+    prove number_sets.cover(spans, span.low) and number_sets.cover(spans, span.high)
+    prove targets.by is :uid
+      or (targets.set.names(span.low, @picture.size)
+        and targets.set.names(span.high, @picture.size))
+    (start, end) = @stretch_of(span, targets.by)
+    spec earlier = indexes
+    for index in start..end {
+      invariant indexes.size == earlier.size + index - start
+      invariant every i in 0..indexes.size {
+        indexes[i] == if i < earlier.size { earlier[i] } else { start + i - earlier.size }
       }
-      :uid => {
-        start = @picture.partition_point(entry => entry.uid < span.low)
-        end = @picture.partition_point(entry => entry.uid <= span.high)
-        for index in start..end { indexes.push(index) }
+
+      invariant every other: Size {
+        indexes.has(other) == (earlier.has(other) or start <= other < index)
       }
+
+      indexes.push(index)
     }
   }
 
   indexes
+}
+
+// Returns the indexes at which the span's messages start and end.
+fn Selection.stretch_of(self, span: Span, by: Numbering) -> (Size, Size) {
+  proved require span.low <= span.high
+  claim fails == (by is :position and (span.low < 1 or span.high > @picture.size))
+  claim if succeeds {
+    result.0 <= result.1 <= @picture.size and every index in 0..@picture.size {
+      (result.0 <= index < result.1) == (span.low <= @number_at(index, by) <= span.high)
+    }
+  }
+
+  match by {
+    :position => {
+      if span.low < 1 or span.high > @picture.size {
+        fail bad("There's no message at that position")
+      }
+
+      (span.low - 1, span.high)
+    }
+    :uid => (
+      @picture.partition_point(entry => entry.uid < span.low),
+      @picture.partition_point(entry => entry.uid <= span.high),
+    )
+  }
+}
+
+spec fn Selection.number_at(self, index: Int, by: Numbering) -> Int {
+  if by is :uid and @picture.get(index) is some(entry) { entry.uid } else { index + 1 }
+}
+
+pub spec fn is_rising(indexes: [Size]) -> Bool {
+  every i in 0..indexes.size {
+    every j in i + 1..indexes.size { indexes[i] < indexes[j] }
+  }
 }
 
 pub fn Selection.uids_at(self, indexes: [Size]) -> List<Uid> {

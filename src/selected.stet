@@ -70,9 +70,28 @@ fn search_all(selection: Selection, query: Query, by: Numbering) -> Text {
 }
 
 fn set_flags(edit selection: Selection, targets: Targets, change: FlagChange, is_silent: Bool) {
+  // **Positions.** STORE makes its change to just the messages that the client means.
+  claim before State.change_flags(_, writable, changed, made) {
+    writable.folder == old selection.folder
+      and made == change
+      and every uid in changed { (old selection).means(targets, uid) }
+  }
+
+  claim if succeeds {
+    every uid: Uid { not (old selection).means(targets, uid) or was_saved(uid) }
+  }
+
   writable = selection.writable() else fail No.read_only
   indexes = selection.indexes_of(targets)
-  for batch in selection.uids_at(indexes).chunks(batch_size) { save_flags(writable, batch, change) }
+  uids = selection.uids_at(indexes)
+  prove every uid: Uid { not selection.means(targets, uid) or uids.has(uid) }
+  for batch in uids.chunks(batch_size) {
+    invariant every uid in uids {
+      was_saved(uid) or any later in _rest.remaining() { later.has(uid) }
+    }
+
+    save_flags(writable, batch, change)
+  }
 
   // The client then makes the change itself, and only needs to hear of other clients' changes.
   if is_silent {
@@ -82,7 +101,15 @@ fn set_flags(edit selection: Selection, targets: Targets, change: FlagChange, is
   }
 }
 
+spec fn was_saved(uid: Uid) -> Bool {
+  any save_flags(_, uids, _) returned _ { uids.has(uid) }
+}
+
 fn save_flags(writable: Writable, uids: [Uid], change: FlagChange) {
+  claim if succeeds {
+    any State.change_flags(_, _, changed, _) returned _ { changed == uids }
+  }
+
   database.change(rules.no_caller(), (state, tx) => {
     tx.allow_when_full()  // Making room begins with marking mail deleted.
     state.change_flags(writable, uids, change)
@@ -93,8 +120,11 @@ fn save_flags(writable: Writable, uids: [Uid], change: FlagChange) {
 fn copy_all(user: Str, selection: Selection, targets: Targets, name: Str) -> Text {
   claim never uses State.change_flags
   claim never uses State.purge
+  claim before State.copy_messages(_, from, uids, _) {
+    from == selection.folder and every uid: Uid { uids.has(uid) == selection.means(targets, uid) }
+  }
 
-  uids = selection.uids_at(selection.indexes_of(targets))
+  uids = selection.uids_of(targets)
   database.change(rules.no_caller(), (state, _) => {
     to = state.find_folder(user, name) else fail No.create_first
     pairs = state.copy_messages(selection.folder, uids, to)
@@ -109,6 +139,14 @@ fn copy_all(user: Str, selection: Selection, targets: Targets, name: Str) -> Tex
 
 // The client hears of its own purges as it does of anyone's, from `Selection.catch_up`.
 fn expunge(selection: Selection, only: Targets?) {
+  // UID EXPUNGE spares the messages that it doesn't name.
+  claim before State.purge(_, writable, uids) {
+    writable.folder == selection.folder
+      and if only is some(targets) {
+        every uid in uids { selection.means(targets, uid) }
+      }
+  }
+
   writable = selection.writable() else fail No.read_only
   for batch in batches_to_purge(database.state(), selection, only) {
     database.change(rules.no_caller(), (state, tx) => {
@@ -119,8 +157,14 @@ fn expunge(selection: Selection, only: Targets?) {
 }
 
 fn batches_to_purge(state: State, selection: Selection, only: Targets?) -> List<List<Uid>> {
+  claim if succeeds and only is some(targets) {
+    every batch in result {
+      every uid in batch { selection.means(targets, uid) }
+    }
+  }
+
   uids = match only {
-    some(targets) => selection.uids_at(selection.indexes_of(targets))
+    some(targets) => selection.uids_of(targets)
     none => state.list(selection.folder).map(entry => entry.uid)
   }
 
@@ -146,6 +190,18 @@ fn fetch_all(
   targets: Targets,
   asked: [Item],
 ) {
+  // FETCH goes through just the positions that the client means.
+  claim before fetch_one(_, _, now, index, _) {
+    targets.include(old selection.picture, index)
+      and now.picture[index].uid == (old selection.picture)[index].uid
+  }
+
+  claim if succeeds {
+    every index: Size {
+      not targets.include(old selection.picture, index) or fetch_one(index: index) returned _
+    }
+  }
+
   var items = copy asked, out = List<u8>(), missed_any = false
   if targets.by is :uid and not items.has(:uid) { items.insert(0, :uid) }
   for index in selection.indexes_of(targets) {
@@ -178,6 +234,15 @@ fn fetch_one(
   index: Size,
   asked: [Item],
 ) -> Bool {
+  // What it reads and marks seen is the message that the client has at that position.
+  claim before State.message(_, folder, uid) {
+    folder == old selection.folder and (old selection.picture).get(index)?.uid == uid
+  }
+
+  claim before State.change_flags(_, _, uids, _) {
+    every uid in uids { (old selection.picture).get(index)?.uid == uid }
+  }
+
   uid = selection.picture[index].uid
   (found, excerpt) = load(edit connection, selection.folder, uid, asked) else return false
   var message = copy found, items = copy asked

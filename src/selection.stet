@@ -181,8 +181,26 @@ pub spec fn is_rising(indexes: [Size]) -> Bool {
   }
 }
 
+// Whether the client takes the targets to include the message that has this number.
+pub spec fn Selection.means(self, targets: Targets, uid: Uid) -> Bool {
+  any index in 0..@picture.size {
+    @picture[index].uid == uid and targets.include(@picture, index)
+  }
+}
+
 pub fn Selection.uids_at(self, indexes: [Size]) -> List<Uid> {
+  claim result.size == indexes.size
+  claim every at in 0..indexes.size { @picture.get(indexes[at])?.uid == result[at] }
+
   indexes.map(index => @picture[index].uid)
+}
+
+pub fn Selection.uids_of(self, targets: Targets) -> List<Uid> {
+  claim if succeeds {
+    every uid: Uid { result.has(uid) == @means(targets, uid) }
+  }
+
+  @uids_at(@indexes_of(targets))
 }
 
 // Records what the client now takes a message's flags to be.

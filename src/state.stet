@@ -334,7 +334,26 @@ fn State.add_message(edit self, id: FolderId, message: Message) -> Uid {
 
 // Messages that have been purged are passed over.
 pub fn State.change_flags(edit self, writable: Writable, uids: [Uid], change: FlagChange) {
-  for uid in uids {
+  // It changes the flags of just these messages.
+  claim every key: MessageKey {
+    was = (old self).messages.row(key)
+    if key.0 == writable.folder and uids.has(key.1) and was is some(message) {
+      @messages.row(key)?.flags == message.flags.after(change)
+    } else {
+      @messages.row(key) == was
+    }
+  }
+
+  for at, uid in uids {
+    invariant every key: MessageKey {
+      was = (old self).messages.row(key)
+      if key.0 == writable.folder and uids[..at].has(key.1) and was is some(message) {
+        @messages.row(key)?.flags == message.flags.after(change)
+      } else {
+        @messages.row(key) == was
+      }
+    }
+
     invariant @folders_follow(old self)
     invariant every key: MessageKey {
       @messages.row(key) == (old self).messages.row(key)
@@ -355,7 +374,22 @@ pub fn State.change_flags(edit self, writable: Writable, uids: [Uid], change: Fl
 
 // Removes those of the messages that are still marked deleted.
 pub fn State.purge(edit self, writable: Writable, uids: [Uid]) {
-  for uid in uids {
+  claim if succeeds {
+    every key: MessageKey {
+      was = (old self).messages.row(key)
+      is_due = key.0 == writable.folder and uids.has(key.1) and was?.flags.has(:deleted) == true
+      @messages.row(key) == if is_due { none } else { was }
+    }
+  }
+
+  for at, uid in uids {
+    invariant every key: MessageKey {
+      was = (old self).messages.row(key)
+      is_due =
+        key.0 == writable.folder and uids[..at].has(key.1) and was?.flags.has(:deleted) == true
+      @messages.row(key) == if is_due { none } else { was }
+    }
+
     invariant @folders_follow(old self)
     invariant every key: MessageKey {
       @messages.row(key) == (old self).messages.row(key)

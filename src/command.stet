@@ -58,7 +58,16 @@ pub data Append { folder: Text, flags: Flags, received: DateTime?, bytes: List<u
 // Parses all that follows a command's tag.
 pub fn parse(edit reader: Reader) -> Command {
   reader.space()
-  name = reader.keyword()
+  parse_named(reader.keyword(), edit reader)
+}
+
+// Parses all that follows a command's first word.
+fn parse_named(name: Str, edit reader: Reader) -> Command {
+  // **Positions.** These three hold positions still. No other command holds news.
+  claim if succeeds {
+    result.lets_positions_shift() == (name is not "FETCH" | "STORE" | "SEARCH")
+  }
+
   command: Command = match name {
     "CAPABILITY" => :capability
     "NOOP" => :noop

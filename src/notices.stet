@@ -20,6 +20,14 @@ pub fn Notice.line(self) -> Text {
   }
 }
 
+pub fn text_of(notices: [Notice]) -> Text {
+  claim result.bytes == notices.flat_map(notice => notice.line().bytes)
+
+  var text = ""
+  for notice in notices { text.add(notice.line()) }
+  text
+}
+
 pub fn between(known: [Entry], current: [Entry]) -> List<Notice> {
   // **Purge notices.** Applying the notices in order leaves the client with exactly the server's
   // list, and each names a position that the client has at that moment.

@@ -4,6 +4,7 @@ import server/credentials
 import server/listener { Connection }
 import ./command { Command, FolderCommand }
 import ./folders
+import ./notices
 import ./refusal { Bad, No }
 import ./selected
 import ./selection { Selection }
@@ -61,11 +62,23 @@ fn Session.run_in_folder(edit self, edit connection: Connection, command: Folder
 
 // Tells the client how its open folder has changed. Call it just before a command's result.
 pub fn Session.send_news(edit self, edit connection: Connection, may_shift: Bool) {
+  claim if not old @is_over and old @selection is not none { Selection.catch_up called }
+
+  // **Purge notices.** The client is sent every notice, in order, and nothing else.
+  claim before Connection.send(_, bytes) {
+    not Connection.send called
+      and last Selection.catch_up returned news
+      and bytes == notices.text_of(news)
+  }
+
+  claim after Selection.catch_up(_, _, _) returned news {
+    news.is_empty() or Connection.send called
+  }
+
   if @is_over { return }
   edit selection = @selection else return
-  var lines = ""
-  for notice in selection.catch_up(database.state(), may_shift) { lines.add(notice.line()) }
-  if not lines.is_empty() { connection.send(lines) }
+  news = selection.catch_up(database.state(), may_shift)
+  if not news.is_empty() { connection.send(notices.text_of(news)) }
 }
 
 // The connection closes once the current command has been answered.

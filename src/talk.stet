@@ -5,6 +5,7 @@ import server/listener { Connection, EndReason }
 import ./command
 import ./refusal { Bad, No }
 import ./requests { Request }
+import ./selection { Selection }
 import ./session { capabilities, Session }
 import ./syntax { Reader }
 
@@ -27,6 +28,19 @@ pub fn handle_connection(edit connection: Connection) {
 }
 
 fn answer(edit session: Session, edit connection: Connection, request: Request) {
+  // The command that's run is the one that was parsed, and it decides whether positions may shift.
+  // One that can't be parsed might have been a FETCH, so it holds them too.
+  claim before Session.run(_, _, run) {
+    last command.parse returned parsed and identical(parsed, run)
+  }
+
+  claim before Selection.catch_up(_, _, shifts) {
+    shifts == any command.parse(_) returned parsed { parsed.lets_positions_shift() }
+  }
+
+  // Every response ends with the news.
+  claim if succeeds { session.is_over or Session.send_news returned _ }
+
   var reader = Reader(request.bytes), tag = "*", may_shift = false
   status: Text = {
     tag = reader.tag()

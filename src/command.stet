@@ -68,6 +68,10 @@ fn parse_named(name: Str, edit reader: Reader) -> Command {
     result.lets_positions_shift() == (name is not "FETCH" | "STORE" | "SEARCH")
   }
 
+  // **Reading.** EXAMINE opens a folder only for reading, and only SELECT opens one for writing.
+  claim if succeeds { (result is :select(_, true)) == (name == "EXAMINE") }
+  claim if succeeds { (result is :select(_, false)) == (name == "SELECT") }
+
   command: Command = match name {
     "CAPABILITY" => :capability
     "NOOP" => :noop

@@ -27,6 +27,10 @@ pub type Selection {
     revision == @read_from.revision(@folder) and @read_from.has_list(@folder, @picture)
   }
 
+  claim every method {
+    @folder == old @folder and @is_read_only == old @is_read_only
+  }
+
   // A message only moves, comes or goes along with a notice.
   claim every method except [catch_up] {
     identical(@read_from, old @read_from)

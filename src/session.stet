@@ -2,13 +2,14 @@
 import server/account
 import server/credentials
 import server/listener { Connection }
+import server/saved_state
 import ./command { Command, FolderCommand }
 import ./folders
 import ./notices
 import ./refusal { Bad, No }
 import ./selected
 import ./selection { Selection }
-import ./state { database }
+import ./state { database, FolderId, State }
 import ./syntax { bad }
 
 pub const capabilities = "IMAP4rev1 LITERAL+ UIDPLUS UNSELECT"
@@ -18,6 +19,18 @@ pub type Session {
   selection: Selection? = none,
   pub readonly is_over: Bool = false,
 }
+  // Only SELECT and EXAMINE open a folder, and it stays open in the same way until it's closed.
+  claim every method except [run, select, open_folder] {
+    @opened() is none or @opened() == (old self).opened()
+  }
+
+// The folder that's open, and whether that's only for reading.
+spec fn Session.opened(self) -> (FolderId, Bool)? {
+  selection = try @selection
+  (selection.folder, selection.is_read_only)
+}
+
+spec fn Session.may_write(self) -> Bool { @opened() is some((_, false)) }
 
 pub fn Session.new() -> Session { Session {} }
 
@@ -32,6 +45,22 @@ fn Session.open_folder(edit self) -> edit Selection fails Bad {
 
 // Sends the command's untagged responses, and returns the text for its OK.
 pub fn Session.run(edit self, edit connection: Connection, command: Command) -> Text {
+  claim if command is :select(_, is_read_only) {
+    if succeeds { @opened() is some((_, mode)) and mode == is_read_only } else { @opened() is none }
+  } else {
+    @opened() is none or @opened() == (old self).opened()
+  }
+
+  // **Reading.** Unless a folder is open for writing, no flag is changed and nothing is purged.
+  claim before State.change_flags(_, _, _, _) { (old self).may_write() }
+  claim before State.purge(_, _, _) { (old self).may_write() }
+
+  // All that's saved then is a new folder, a subscription or new mail. Opening saves nothing.
+  claim before saved_state.Database.change(_, _, _) {
+    command is :for_user(:create(_) | :subscribe(_, _) | :append(_)) | :in_folder(:copy_to(_, _))
+      or ((old self).may_write() and command is :in_folder(_) | :close)
+  }
+
   match command {
     :capability => connection.send("* CAPABILITY {capabilities}\r\n")
     :noop => {}

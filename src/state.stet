@@ -143,6 +143,13 @@ spec fn State.folders_follow(self, before: State) -> Bool {
   }
 }
 
+// Whether every message that was there is as it was. A change that claims this needs no `Writable`.
+spec fn State.keeps_mail_of(self, before: State) -> Bool {
+  every key: MessageKey {
+    before.messages.row(key) is none or @messages.row(key) == before.messages.row(key)
+  }
+}
+
 // Call this before serving clients.
 pub fn State.begin_numbering(edit self, now: Moment) {
   if not @uid_validity.has(0) { @renew_validity(now) }
@@ -195,6 +202,8 @@ pub fn State.folders_of(self, user: Str) -> List<Folder> {
 
 // Also creates any of its parents that are missing.
 pub fn State.create_folder(edit self, user: Str, name: Str) {
+  claim @keeps_mail_of(old self)
+
   if not folder_names.is_valid(name) { fail No.bad_folder_name }
   if @find_folder(user, name) is not none { fail No.folder_exists }
   for level in folder_names.with_parents(name) { @add_folder_if_new(user, level) }
@@ -207,6 +216,8 @@ fn State.add_folder_if_new(edit self, user: Str, name: Str) {
 }
 
 pub fn State.subscribe(edit self, user: Str, name: Str, is_subscribed: Bool) {
+  claim @keeps_mail_of(old self)
+
   id = @find_folder(user, name) else fail No.no_such_folder
   _ = @folders.update(id, folder => { folder.is_subscribed = is_subscribed })
 }
@@ -276,6 +287,7 @@ pub fn State.excerpt(self, content: ContentId, range: ByteRange) -> Excerpt {
 
 pub fn State.append(edit self, id: FolderId, bytes: [u8], facts: Facts, flags: Flags) -> Uid {
   require bytes.size == facts.size
+  claim @keeps_mail_of(old self)
 
   @contents_added += 1
   content = ContentId(@contents_added)
@@ -297,12 +309,7 @@ pub fn State.copy_messages(
   uids: [Uid],
   to: FolderId,
 ) -> List<(Uid, Uid)> {
-  // The messages that are already there keep their flags, so this needs no `Writable`.
-  claim every key: MessageKey {
-    if (old self).messages.row(key) is not none {
-      @messages.row(key) == (old self).messages.row(key)
-    }
-  }
+  claim @keeps_mail_of(old self)
 
   var pairs = List<(Uid, Uid)>()
   for uid in uids {

@@ -2,6 +2,7 @@
 import error
 import net
 import server/listener { Connection, EndReason }
+import server/saved_state
 import ./command
 import ./refusal { Bad, No }
 import ./requests { Request }
@@ -18,6 +19,9 @@ pub const options: listener.Options = listener.Options {
 }
 
 pub fn handle_connection(edit connection: Connection) {
+  // Nothing is saved between commands, or as a client leaves.
+  claim never uses saved_state.Database.change except [Session.run]
+
   var session = Session()
   connection.send("* OK [CAPABILITY {capabilities}] Ready\r\n")
   while not session.is_over {

@@ -1,22 +1,21 @@
 // The commands that a signed-in user may send without opening a folder.
 import server/listener { Connection }
-import server/rules
 import ./command { Append, StatusItem, UserCommand }
 import ./dates { DateTime }
 import ./folder_names
 import ./messages { Facts }
 import ./refusal { No }
-import ./state { database }
+import ./state { change_for, database }
 import ./syntax { quoted }
 
 // Sends the command's untagged responses, and returns the text for its OK.
 pub fn run(edit connection: Connection, user: Str, command: UserCommand) -> Text {
   match command {
     :create(name) => {
-      database.change(rules.no_caller(), (state, _) => state.create_folder(user, name))
+      change_for(user, (state, _) => state.create_folder(user, name))
     }
     :subscribe(name, is_subscribed) => {
-      database.change(rules.no_caller(), (state, _) => state.subscribe(user, name, is_subscribed))
+      change_for(user, (state, _) => state.subscribe(user, name, is_subscribed))
     }
     :list(pattern, only_subscribed) => connection.send(list(user, pattern, only_subscribed))
     :status(name, items) => connection.send(status(user, name, items))
@@ -63,7 +62,7 @@ fn status(user: Str, name: Str, items: [StatusItem]) -> Text {
 
 fn add_mail(user: Str, mail: Append) -> Text {
   facts = Facts.of(mail.bytes, mail.received else DateTime.in_utc(Clock.now()))
-  database.change(rules.no_caller(), (state, _) => {
+  change_for(user, (state, _) => {
     id = state.find_folder(user, mail.folder) else fail No.create_first
     uid = state.append(id, mail.bytes, facts, mail.flags)
     "[APPENDUID {state.validity()} {uid}] Done"

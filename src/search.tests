@@ -22,7 +22,7 @@ const inbox = state.FolderId(1)
 
 fn positions_found(state: State, text: Str) -> List<Int> {
   var reader = Reader(text)
-  selection = Selection(state, inbox, is_read_only: true)
+  selection = Selection(state, "ann", inbox, is_read_only: true)
   search = Search(conditions.parse(edit reader), selection)
   reader.end()
   search.matches_in(state, selection, 0, selection.picture.size).map(index => index + 1)

@@ -3,7 +3,6 @@ import cores
 import error
 import tasks
 import server/listener { Connection, EndReason }
-import server/rules
 import server/saved_state
 import server/store
 import ./command { FolderCommand }
@@ -16,7 +15,7 @@ import ./refusal { No }
 import ./search { Search }
 import ./sections { Excerpt }
 import ./selection { Numbering, Selection, Targets, Writable }
-import ./state { database, FolderId, State }
+import ./state { change_for, database, FolderId, State }
 
 // A long response is sent whenever this much of it is ready.
 const send_size = 64 << 10
@@ -27,12 +26,7 @@ const batch_size = 2_000
 const batch_bytes = 16 << 20  // of mail that's purged
 
 // Sends the command's untagged responses, and returns the text for its OK.
-pub fn run(
-  edit connection: Connection,
-  user: Str,
-  edit selection: Selection,
-  command: FolderCommand,
-) -> Text {
+pub fn run(edit connection: Connection, edit selection: Selection, command: FolderCommand) -> Text {
   // **Reading.** In a folder that's open only for reading, nothing is saved but a COPY's copies.
   claim if old selection.is_read_only and command is not :copy_to(_, _) {
     saved_state.Database.change never called
@@ -47,7 +41,7 @@ pub fn run(
       }
     }
     :search(query, by) => connection.send(search_all(selection, query, by))
-    :copy_to(targets, name) => return copy_all(user, selection, targets, name)
+    :copy_to(targets, name) => return copy_all(selection, targets, name)
     :expunge(only) => expunge(selection, only)
   }
 
@@ -110,14 +104,14 @@ fn save_flags(writable: Writable, uids: [Uid], change: FlagChange) {
     any State.change_flags(_, _, changed, _) returned _ { changed == uids }
   }
 
-  database.change(rules.no_caller(), (state, tx) => {
+  change_for(writable.user, (state, tx) => {
     tx.allow_when_full()  // Making room begins with marking mail deleted.
     state.change_flags(writable, uids, change)
   })
 }
 
 // A COPY that fails has to leave nothing behind, so it's one change however many messages it has.
-fn copy_all(user: Str, selection: Selection, targets: Targets, name: Str) -> Text {
+fn copy_all(selection: Selection, targets: Targets, name: Str) -> Text {
   claim never uses State.change_flags
   claim never uses State.purge
   claim before State.copy_messages(_, from, uids, _) {
@@ -125,8 +119,8 @@ fn copy_all(user: Str, selection: Selection, targets: Targets, name: Str) -> Tex
   }
 
   uids = selection.uids_of(targets)
-  database.change(rules.no_caller(), (state, _) => {
-    to = state.find_folder(user, name) else fail No.create_first
+  change_for(selection.user, (state, _) => {
+    to = state.find_folder(selection.user, name) else fail No.create_first
     pairs = state.copy_messages(selection.folder, uids, to)
     if pairs.size < uids.size and targets.by is :position { fail No.already_purged }
     if pairs.is_empty() { return "Done" }
@@ -149,7 +143,7 @@ fn expunge(selection: Selection, only: Targets?) {
 
   writable = selection.writable() else fail No.read_only
   for batch in batches_to_purge(database.state(), selection, only) {
-    database.change(rules.no_caller(), (state, tx) => {
+    change_for(writable.user, (state, tx) => {
       tx.allow_when_full()
       state.purge(writable, batch)
     })

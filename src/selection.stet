@@ -13,6 +13,7 @@ pub type Numbering = position | uid
 pub data Targets { set: NumberSet, by: Numbering }
 
 pub type Selection {
+  pub readonly user: Text,  // the folder's owner
   pub readonly folder: FolderId,
   pub readonly is_read_only: Bool,
   pub readonly picture: List<Entry>,         // what the client has been told
@@ -28,7 +29,7 @@ pub type Selection {
   }
 
   claim every method {
-    @folder == old @folder and @is_read_only == old @is_read_only
+    @user == old @user and @folder == old @folder and @is_read_only == old @is_read_only
   }
 
   // A message only moves, comes or goes along with a notice.
@@ -38,11 +39,13 @@ pub type Selection {
       and notices.keeps_positions(old @picture, @picture)
   }
 
-pub fn Selection.new(state: State, folder: FolderId, is_read_only: Bool) -> Selection {
-  claim result.folder == folder and result.is_read_only == is_read_only
+pub fn Selection.new(state: State, user: Str, folder: FolderId, is_read_only: Bool) -> Selection {
+  proved require state.owner(folder) == user
+  claim result.user == user and result.folder == folder and result.is_read_only == is_read_only
   claim state.has_list(folder, result.picture) and identical(result.read_from, state)
 
   Selection {
+    user,
     folder,
     is_read_only,
     picture: state.list(folder),
@@ -52,16 +55,16 @@ pub fn Selection.new(state: State, folder: FolderId, is_read_only: Bool) -> Sele
 }
 
 // Changing flags and purging both take one of these, and only `writable` makes one.
-pub check Writable { pub folder: FolderId }
+pub check Writable { pub user: Text, pub folder: FolderId }
 
 pub fn Selection.writable(self) -> Writable? {
   claim if result is some(allowed) {
-    not @is_read_only and allowed.folder == @folder
+    not @is_read_only and allowed.user == @user and allowed.folder == @folder
   } else {
     @is_read_only
   }
 
-  if @is_read_only { none } else { Writable { folder: @folder } }
+  if @is_read_only { none } else { Writable { user: @user, folder: @folder } }
 }
 
 // The untagged responses to SELECT or EXAMINE. Pass the state that the selection was made from.

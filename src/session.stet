@@ -85,8 +85,8 @@ pub fn Session.run(edit self, edit connection: Connection, command: Command) -> 
 }
 
 fn Session.run_in_folder(edit self, edit connection: Connection, command: FolderCommand) -> Text {
-  user = @signed_in_user()
-  selected.run(edit connection, user, edit @open_folder(), command)
+  _ = @signed_in_user()
+  selected.run(edit connection, edit @open_folder(), command)
 }
 
 // Tells the client how its open folder has changed. Call it just before a command's result.
@@ -144,9 +144,9 @@ fn Session.sign_in(edit self, edit connection: Connection, user: Str, password: 
 
 fn Session.select(edit self, edit connection: Connection, name: Str, is_read_only: Bool) -> Text {
   @selection = none
-  state = database.state()
-  folder = state.find_folder(@signed_in_user(), name) else fail No.no_such_folder
-  selection = Selection(state, folder, is_read_only)
+  (state, user) = (database.state(), @signed_in_user())
+  folder = state.find_folder(user, name) else fail No.no_such_folder
+  selection = Selection(state, user, folder, is_read_only)
   connection.send(selection.description(state))
   @selection = selection
   if is_read_only { "[READ-ONLY] Done" } else { "[READ-WRITE] Done" }

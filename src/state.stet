@@ -1,6 +1,7 @@
 // The stored data, and the rules that every change to it has to follow.
-part history
+part history, owners
 
+import server/rules
 import server/saved_state
 import server/store
 import ./folder_names
@@ -88,6 +89,14 @@ pub State is saved_state.Stored {
     kept_numbers_rise =
       tx.keeps_rule("a folder stays, and its next number never falls", numbers_rise)
     proved require kept_numbers_rise
+
+    owners_stay = after.folders.all_changes(before.folders, (_, earlier, later) => {
+      was = earlier else return true
+      later is some(now) and now.owner == was.owner
+    })
+
+    kept_owners_stay = tx.keeps_rule("a folder keeps its owner", owners_stay)
+    proved require kept_owners_stay
 
     numbers_are_fresh = after.messages.all_changes(before.messages, ((id, uid), earlier, _) => {
       earlier is not none or before.next_uid(id) <= uid < after.next_uid(id)
@@ -191,6 +200,11 @@ fn State.folder(self, id: FolderId) -> Folder {
 
 // A client can only reach a folder through this, which looks among its own user's.
 pub fn State.find_folder(self, user: Str, name: Str) -> FolderId? {
+  claim if result is some(id) { @owner(id) == user and @folders.row(id)?.name == name }
+  claim if result is none {
+    every id: FolderId { not (@owner(id) == user and @folders.row(id)?.name == name) }
+  }
+
   (id, _) = try @folders.find(it => it.name, (user, name))
   id
 }

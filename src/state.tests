@@ -1,3 +1,6 @@
+import error
+import server/saved_state_disk
+import server/scenarios
 import ./dates { DateTime }
 import ./selection { Selection }
 
@@ -47,7 +50,7 @@ test "purging a message's last copy frees its bytes and its quota" {
   uid = state.add_mail("Subject: old\r\n\r\nmail", Flags.of(:deleted))
   expect state.copy_messages(anns_inbox, [uid], anns_inbox) == [(1, 2)]
   writable =
-    Selection(state, anns_inbox, is_read_only: false).writable() else panic("it's writable")
+    Selection(state, "ann", anns_inbox, is_read_only: false).writable() else panic("it's writable")
   state.purge(writable, [1])
   expect state.pieces.size() == 2
   state.purge(writable, [1, 2])
@@ -76,6 +79,10 @@ test "the rules refuse a bad change" {
     _ = state.folders.update(anns_inbox, folder => { folder.next_uid = 2 })
   }) == "a folder stays, and its next number never falls"
 
+  expect rule_broken_by((state, _) => {
+    _ = state.folders.update(anns_inbox, folder => { folder.owner = "cy" })
+  }) == "a folder keeps its owner"
+
   expect rule_broken_by((state, message) => state.messages.put((anns_inbox, each(1, 3)), message))
     == "a new message gets a fresh number"
   expect rule_broken_by((state, _) => state.messages.remove((anns_inbox, 2)))
@@ -87,6 +94,56 @@ test "the rules refuse a bad change" {
   expect rule_broken_by((state, message) => {
     state.messages.put((anns_inbox, 2), Message { ..message, flags: Flags.of(:seen) })
   }) == "a change to a message raises the revision"
+}
+
+type Meddling = add_mail | mark_mail | create_folder | unsubscribe | use_quota | set_password
+
+// The commands never do any of these to another user.
+test "a change is kept only if it's made for the user whose data it edits" {
+  var before = office()
+  uid = before.add_mail("mail")
+  writable =
+    Selection(before, "ann", anns_inbox, is_read_only: false).writable() else panic("it's writable")
+
+  var after = copy before
+  meddling = each(Meddling.all)
+  match meddling {
+    :add_mail => _ = after.add_mail("more")
+    :mark_mail => after.change_flags(writable, [uid], :add(Flags.of(:seen)))
+    :create_folder => after.create_folder("ann", "New")
+    :unsubscribe => after.subscribe("ann", "INBOX", false)
+    :use_quota => after.charge("ann", 1, 0)
+    :set_password => after.set_password("ann", "another")
+  }
+
+  expect not after.changes_only_for("bob", before)
+
+  // Only the operator sets passwords.
+  expect after.changes_only_for("ann", before) == (meddling is not :set_password)
+}
+
+fn create_anns_folders() {
+  with saved_state.Store = saved_state_disk.open_in(database, "data") {
+    database.change(rules.no_caller(), (state, _) => state.set_password("ann", "hash"))
+    for user in ["ann", "bob"] {
+      change_for(user, (state, _) => state.create_folder("ann", "by {user}")) catch error.Error(_) {
+        Console.print("{user} was refused")
+      }
+    }
+
+    Console.print(database.state().folders_of("ann").map(folder => folder.name).join(", "))
+  }
+}
+
+fn meddling_main() -> u8 {
+  create_anns_folders() catch _ { return 1 }
+  0
+}
+
+test "the store saves nothing of a change that edits another user's data" with scenarios {
+  scenarios.run(meddling_main, autostart: false, () => {
+    expect scenarios.run_command("").stdout == "bob was refused\nINBOX, by ann\n"
+  })
 }
 
 test "any range of a message reads back, wherever its pieces were cut" {

@@ -8,6 +8,7 @@ import ./refusal { Bad, No }
 import ./requests { Request }
 import ./selection { Selection }
 import ./session { capabilities, Session }
+import ./state
 import ./syntax { Reader }
 
 pub const options: listener.Options = listener.Options {
@@ -21,6 +22,7 @@ pub const options: listener.Options = listener.Options {
 pub fn handle_connection(edit connection: Connection) {
   // Nothing is saved between commands, or as a client leaves.
   claim never uses saved_state.Database.change except [Session.run]
+  claim never uses saved_state.Database.change except [state.change_for]
 
   var session = Session()
   connection.send("* OK [CAPABILITY {capabilities}] Ready\r\n")

@@ -32,6 +32,9 @@ pub fn run(edit connection: Connection, edit selection: Selection, command: Fold
     saved_state.Database.change never called
   }
 
+  // **Users.** It reads messages only in the open folder.
+  claim before State.message(_, id, _) { id == old selection.folder }
+
   match command {
     :fetch(targets, items) => fetch_all(edit connection, edit selection, targets, items)
     :store(targets, change, is_silent) => {

@@ -9,7 +9,7 @@ import ./notices
 import ./refusal { Bad, No }
 import ./selected
 import ./selection { Selection }
-import ./state { database, FolderId, State }
+import ./state { change_for, database, FolderId, State }
 import ./syntax { bad }
 
 pub const capabilities = "IMAP4rev1 LITERAL+ UIDPLUS UNSELECT"
@@ -19,15 +19,21 @@ pub type Session {
   selection: Selection? = none,
   pub readonly is_over: Bool = false,
 }
+  claim if @selection is some(selection) { @user == selection.user }
+  claim every method except [run, sign_in] { @user == old @user }
+
   // Only SELECT and EXAMINE open a folder, and it stays open in the same way until it's closed.
-  claim every method except [run, select, open_folder] {
-    @opened() is none or @opened() == (old self).opened()
-  }
+  claim every method except [run, select] { @opened() is none or @opened() == (old self).opened() }
 
 // The folder that's open, and whether that's only for reading.
 spec fn Session.opened(self) -> (FolderId, Bool)? {
   selection = try @selection
   (selection.folder, selection.is_read_only)
+}
+
+// Whether the folder is open, or this command has found it among the user's.
+spec fn Session.may_look_in(self, id: FolderId) -> Bool {
+  @selection?.folder == id or any State.find_folder(_, _, _) returned found { found == id }
 }
 
 spec fn Session.may_write(self) -> Bool { @opened() is some((_, false)) }
@@ -38,13 +44,27 @@ pub fn Session.is_signed_in(self) -> Bool { @user is not none }
 
 fn Session.signed_in_user(self) -> Text { @user else fail bad("Not signed in") }
 
-fn Session.open_folder(edit self) -> edit Selection fails Bad {
-  edit selection = @selection else fail bad("No folder is open")
-  selection
-}
+fn Session.open_folder(self) -> read Selection { @selection else fail no_open_folder() }
+
+fn no_open_folder() -> Bad { bad("No folder is open") }
 
 // Sends the command's untagged responses, and returns the text for its OK.
 pub fn Session.run(edit self, edit connection: Connection, command: Command) -> Text {
+  // **Users.** A session gets its user once, from a password that passed.
+  claim @user == old @user
+    or (old @user is none
+      and any account.authenticate_conn returned :known(caller) { @user == caller.caller_id })
+
+  // Until then, nothing but that check reads the stored data.
+  claim before saved_state.Database.state(_) { old @user is not none or command is :login(_, _) }
+
+  // Afterward, it acts as that user, and looks only in their folders.
+  claim before change_for(user, _) { old @user == user }
+  claim before State.find_folder(_, user, _) { old @user == user }
+  claim before State.folders_of(_, user) { old @user == user }
+  claim before State.messages_in(_, id) { (old self).may_look_in(id) }
+  claim before State.message(_, id, _) { (old self).may_look_in(id) }
+
   claim if command is :select(_, is_read_only) {
     if succeeds { @opened() is some((_, mode)) and mode == is_read_only } else { @opened() is none }
   } else {
@@ -85,12 +105,16 @@ pub fn Session.run(edit self, edit connection: Connection, command: Command) -> 
 }
 
 fn Session.run_in_folder(edit self, edit connection: Connection, command: FolderCommand) -> Text {
+  claim before State.message(_, id, _) { (old @selection)?.folder == id }
+
   _ = @signed_in_user()
-  selected.run(edit connection, edit @open_folder(), command)
+  edit selection = @selection else fail no_open_folder()
+  selected.run(edit connection, edit selection, command)
 }
 
 // Tells the client how its open folder has changed. Call it just before a command's result.
 pub fn Session.send_news(edit self, edit connection: Connection, may_shift: Bool) {
+  claim before State.messages_in(_, id) { (old @selection)?.folder == id }
   claim if not old @is_over and old @selection is not none { Selection.catch_up called }
 
   // **Purge notices.** The client is sent every notice, in order, and nothing else.
@@ -123,6 +147,11 @@ fn Session.sign_in(edit self, edit connection: Connection, user: Str, password: 
     connection.socket,
     credentials.wrap_password(user, password),
     name => {
+      // The password is compared with the hash of the user that the session would become.
+      claim if succeeds and result is some((id, stored_hash, _)) {
+        any State.password_hash(_, owner) returned found { owner == id and found == stored_hash }
+      }
+
       stored_name = name.lower_ascii()
       hash = try database.state().password_hash(stored_name)
       (stored_name, hash, 0)
@@ -144,7 +173,8 @@ fn Session.sign_in(edit self, edit connection: Connection, user: Str, password: 
 
 fn Session.select(edit self, edit connection: Connection, name: Str, is_read_only: Bool) -> Text {
   @selection = none
-  (state, user) = (database.state(), @signed_in_user())
+  user = @signed_in_user()
+  state = database.state()
   folder = state.find_folder(user, name) else fail No.no_such_folder
   selection = Selection(state, user, folder, is_read_only)
   connection.send(selection.description(state))

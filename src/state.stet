@@ -211,6 +211,8 @@ pub fn State.find_folder(self, user: Str, name: Str) -> FolderId? {
 
 // They're in the order of their names.
 pub fn State.folders_of(self, user: Str) -> List<Folder> {
+  claim every folder in result { folder.owner == user }
+
   @folders.all_by(it => it.name).under(user).values()
 }
 

@@ -5,7 +5,7 @@ import ./dates { DateTime }
 import ./folder_names
 import ./messages { Facts }
 import ./refusal { No }
-import ./state { change_for, database }
+import ./state { change_for, database, State }
 import ./syntax { quoted }
 
 // Sends the command's untagged responses, and returns the text for its OK.
@@ -17,22 +17,23 @@ pub fn run(edit connection: Connection, user: Str, command: UserCommand) -> Text
     :subscribe(name, is_subscribed) => {
       change_for(user, (state, _) => state.subscribe(user, name, is_subscribed))
     }
-    :list(pattern, only_subscribed) => connection.send(list(user, pattern, only_subscribed))
-    :status(name, items) => connection.send(status(user, name, items))
+    :list(pattern, only_subscribed) =>
+      connection.send(list(database.state(), user, pattern, only_subscribed))
+    :status(name, items) => connection.send(status(database.state(), user, name, items))
     :append(mail) => return add_mail(user, mail)
   }
 
   "Done"
 }
 
-fn list(user: Str, pattern: Str, only_subscribed: Bool) -> Text {
+pub fn list(state: State, user: Str, pattern: Str, only_subscribed: Bool) -> Text {
   word = if only_subscribed { "LSUB" } else { "LIST" }
 
   // That's how a client asks what separates a name's levels.
   if pattern.is_empty() { return "* {word} (\\Noselect) \"/\" \"\"\r\n" }
 
   var lines = ""
-  for folder in database.state().folders_of(user) {
+  for folder in state.folders_of(user) {
     if (folder.is_subscribed or not only_subscribed)
         and folder_names.matches(pattern, folder.name) {
       lines.add("* {word} () \"/\" {quoted(folder.name)}\r\n")
@@ -42,8 +43,7 @@ fn list(user: Str, pattern: Str, only_subscribed: Bool) -> Text {
   lines
 }
 
-fn status(user: Str, name: Str, items: [StatusItem]) -> Text {
-  state = database.state()
+pub fn status(state: State, user: Str, name: Str, items: [StatusItem]) -> Text {
   id = state.find_folder(user, name) else fail No.no_such_folder
   pairs = items.map(item => {
     value: Int = match item {

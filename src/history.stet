@@ -38,3 +38,15 @@ pub proof fn purged_number_stays_unused(
 
   claim third.message(key.0, key.1) is none
 }
+
+// So a picture that `has_list` describes is exactly the server's list.
+pub proof fn list_is_unique(state: State, id: FolderId, one: [Entry], other: [Entry]) {
+  require state.has_list(id, one), state.has_list(id, other)
+
+  claim one == other
+
+  prove every entry in one { other.has(entry) }
+  prove every entry in other { one.has(entry) }
+
+  same_members_sorted(one, other, (a, b) => a.uid < b.uid)
+}

@@ -15,6 +15,7 @@ import server/listener
 import server/rules
 import server/saved_state
 import server/saved_state_disk
+import ./privacy
 import ./state { database, UserName }
 import ./talk
 

@@ -1,7 +1,18 @@
-// Keeps one user's commands from changing another user's mail.
+// Keeps users apart. privacy.stet proves that replies depend only on what `agrees_for` compares.
 part of state
 
 pub spec fn State.owner(self, id: FolderId) -> Text? { @folders.row(id)?.owner }
+
+// Whether the user has the same folders and messages in both, whatever other users have.
+pub spec fn State.agrees_for(self, other: State, user: Str) -> Bool {
+  @uid_validity.row(0) == other.uid_validity.row(0)
+    and (every id: FolderId {
+      (@owner(id) != user and other.owner(id) != user) or @folders.row(id) == other.folders.row(id)
+    })
+    and every key: MessageKey {
+      @owner(key.0) != user or @messages.row(key) == other.messages.row(key)
+    }
+}
 
 // A connection makes every change through this, which saves nothing if another user's data would
 // change.
@@ -19,8 +30,20 @@ pub inline fn change_for<T: Copy + Owned, E: Copy + Owned>(
 
 // It needn't look at the messages, since a change to one raises its folder's revision.
 fn State.changes_only_for(self, user: Str, before: State) -> Bool {
-  @folders.all_changes(before.folders, (_, _, later) => later?.owner == user)
+  claim if result and @follows(before) and @is_draft_of(before) {
+    every other: Text { other == user or @agrees_for(before, other) }
+  }
+
+  @uid_validity.all_changes(before.uid_validity, (_, _, _) => false)
+    and @folders.all_changes(before.folders, (_, earlier, later) => {
+      later?.owner == user and (earlier is none or earlier?.owner == user)
+    })
     and @accounts.all_changes(before.accounts, (name, earlier, later) => {
       name == user and later?.password_hash == earlier?.password_hash
     })
+}
+
+// Whether both are from the same change, as they are in `change_for`.
+spec fn State.is_draft_of(self, before: State) -> Bool {
+  @folders.has_same_origin(before.folders) and @uid_validity.has_same_origin(before.uid_validity)
 }

@@ -209,9 +209,17 @@ pub fn State.find_folder(self, user: Str, name: Str) -> FolderId? {
   id
 }
 
-// They're in the order of their names.
 pub fn State.folders_of(self, user: Str) -> List<Folder> {
-  claim every folder in result { folder.owner == user }
+  // They're just the user's own, in the order of their names.
+  claim every folder in result {
+    folder.owner == user and any id: FolderId { @folders.row(id) == folder }
+  }
+
+  claim every id: FolderId {
+    if @folders.row(id) is some(folder) and folder.owner == user { result.has(folder) }
+  }
+
+  claim every i in 1..result.size { result[i - 1].name <= result[i].name }
 
   @folders.all_by(it => it.name).under(user).values()
 }

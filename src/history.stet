@@ -14,9 +14,10 @@ pub spec fn State.follows(self, earlier: State) -> Bool {
     }
 }
 
-// Every message's number is below its folder's next one.
+// No number or id that's still to be given out is in use.
 pub spec fn State.is_valid(self) -> Bool {
-  every key: MessageKey { @messages.row(key) is none or key.1 < @next_uid(key.0) }
+  @has_only_used_ids()
+    and every key: MessageKey { @messages.row(key) is none or key.1 < @next_uid(key.0) }
 }
 
 pub proof fn new_state_is_valid() { claim State {}.is_valid() }

@@ -1,5 +1,5 @@
 // The stored data, and the rules that every change to it has to follow.
-part history, owners
+part contents, history, owners
 
 import server/rules
 import server/saved_state
@@ -16,9 +16,6 @@ import ./selection { Writable }
 const max_folders = 2_000
 const max_messages = 500_000
 const max_bytes = 50 << 30
-
-// A message's bytes are saved in pieces, so that reading a header or a range doesn't read the rest.
-const max_piece_size = 64 << 10
 
 const name_chars = ascii_set("abcdefghijklmnopqrstuvwxyz0123456789._-@")
 
@@ -115,7 +112,7 @@ pub State is saved_state.Stored {
     proved require kept_mail_stays
 
     bytes_stay = after.pieces.all_changes(before.pieces, ((content, _), earlier, _) => {
-      earlier is none or not after.is_in_use(content)
+      not if earlier is none { before.is_in_use(content) } else { after.is_in_use(content) }
     })
 
     tx.guard_rule("a message's bytes stay as they are until its last copy goes", bytes_stay)
@@ -294,35 +291,17 @@ pub fn State.list(self, id: FolderId) -> List<Entry> {
   entries
 }
 
-// This may wait for the disk, so call it inside `store.read_state`.
-pub fn State.excerpt(self, content: ContentId, range: ByteRange) -> Excerpt {
-  var bytes = List<u8>()
-  bytes.reserve(range.end - range.start)
-  for row in @pieces.all().under(content).after((content, range.start)) {
-    (piece, piece_end) = (row.value().bytes, row.key().1)
-    piece_start = piece_end - piece.size
-    bytes.extend(piece[max(range.start - piece_start, 0)..min(range.end, piece_end) - piece_start])
-    if piece_end >= range.end { break }
-  }
-
-  if bytes.size != range.end - range.start { panic("a message has lost some of its pieces") }
-  Excerpt { start: range.start, bytes }
-}
-
 pub fn State.append(edit self, id: FolderId, bytes: [u8], facts: Facts, flags: Flags) -> Uid {
   require bytes.size == facts.size
   claim @keeps_mail_of(old self)
-
-  @contents_added += 1
-  content = ContentId(@contents_added)
-  var end = 0
-  for part in [bytes[..facts.header_size], bytes[facts.header_size..]] {
-    for piece in part.chunks(max_piece_size) {
-      end += piece.size
-      @pieces.insert((content, end), Piece { bytes: piece })
-    }
+  claim if succeeds and (old self).is_valid() {
+    @messages.row((id, result)) is some(message)
+      and message.flags == flags
+      and message.facts == facts
+      and @holds(message.content, bytes)
   }
 
+  content = @add_content(bytes, facts.header_size)
   @add_message(id, Message { flags, content, facts })
 }
 
@@ -414,6 +393,7 @@ pub fn State.purge(edit self, writable: Writable, uids: [Uid]) {
   }
 
   for at, uid in uids {
+    invariant if (old self).has_only_used_ids() { @has_only_used_ids() }
     invariant every key: MessageKey {
       was = (old self).messages.row(key)
       is_due =
@@ -437,14 +417,6 @@ pub fn State.purge(edit self, writable: Writable, uids: [Uid]) {
     @messages.remove((writable.folder, uid))
     if not @is_in_use(message.content) { @remove_content(message.content) }
   }
-}
-
-fn State.is_in_use(self, content: ContentId) -> Bool {
-  @messages.count_by(it => it.content, content) > 0
-}
-
-fn State.remove_content(edit self, content: ContentId) {
-  for key in @pieces.all().under(content).keys() { @pieces.remove(key) }
 }
 
 fn State.raise_revision(edit self, id: FolderId) {

@@ -75,6 +75,10 @@ test "the rules refuse a bad change" {
   expect rule_broken_by((_, _) => {}) is none
   expect rule_broken_by((state, message) => state.remove_content(message.content))
     == "a message's bytes stay as they are until its last copy goes"
+  expect rule_broken_by((state, message) => {
+    state.pieces.insert((message.content, 1), Piece { bytes: ['x'] })
+  }) == "a message's bytes stay as they are until its last copy goes"
+
   expect rule_broken_by((state, _) => {
     _ = state.folders.update(anns_inbox, folder => { folder.next_uid = 2 })
   }) == "a folder stays, and its next number never falls"

@@ -1,49 +1,102 @@
 // Finds the messages that meet a search's conditions.
+part matching
+
 import time
 import unicode
 import extra/mime
 import ./conditions { Condition, Period, Query }
-import ./messages { Message, Uid }
+import ./messages { Facts, Message, Uid }
+import ./notices { Entry }
 import ./number_sets { Span }
 import ./sections { ByteRange }
-import ./selection { Numbering, Selection }
+import ./selection { is_rising, Numbering, Selection, Targets }
 import ./state { State }
 
 // A query whose stars have been replaced by numbers.
-pub type Search { condition: Condition, sets: List<(Numbering, List<Span>)> }
+pub type Search {
+  pub readonly query: Query,
+  pub readonly selection: read Selection,
+  sets: List<(Numbering, List<Span>)>,
+}
+  claim @sets.size == @query.sets.size and every at in 0..@sets.size {
+    (by, spans) = @sets[at]
+    number_sets.are_apart(spans) and every index in 0..@selection.picture.size {
+      number_sets.cover(spans, if by is :uid { @selection.picture[index].uid } else { index + 1 })
+        == @query.sets[at].include(@selection.picture, index)
+    }
+  }
 
 pub fn Search.new(query: Query, selection: Selection) -> Search {
+  claim identical(result.query, query) and identical(result.selection, selection)
+
   Search {
-    condition: query.condition,
+    query,
+    selection,
     sets: query.sets.map(targets => (targets.by, selection.spans_of(targets))),
   }
 }
 
-// Returns the matches in start..end of the client's picture. A message that has been purged matches
-// nothing. This may wait for the disk, so call it inside `store.read_state`.
-pub fn Search.matches_in(
-  self,
-  state: State,
-  selection: Selection,
-  start: Size,
-  end: Size,
-) -> List<Size> {
+// Returns the matches in start..end of the client's picture. This may wait for the disk, so call it
+// inside `store.read_state`.
+pub fn Search.matches_in(self, state: State, start: Size, end: Size) -> List<Size> {
+  // It tests each of those messages, and returns the ones that match, each once and in order.
+  claim every index in start..end { Search.is_match(index: index) returned _ }
+  claim every index: Size {
+    result.has(index) == (Search.is_match(index: index) returned true)
+  }
+
+  claim is_rising(result) and every index in result { start <= index < end }
+
   var matches = List<Size>()
-  for index in start..end {
-    uid = selection.picture[index].uid
-    message = state.message(selection.folder, uid) else continue
-    var candidate = Candidate { state, position: index + 1, uid, message }
-    if @is_met(@condition, edit candidate) { matches.push(index) }
+  for next in start..end {
+    invariant every index in start..next { Search.is_match(index: index) returned _ }
+    invariant every index: Size {
+      matches.has(index) == (Search.is_match(index: index) returned true)
+    }
+
+    invariant is_rising(matches) and every index in matches { start <= index < next }
+
+    if @is_match(state, next) { matches.push(next) }
   }
 
   matches
 }
 
+fn Search.is_match(self, state: State, index: Size) -> Bool {
+  // **Searching.** A message is found exactly if it's still there, and meets the conditions.
+  claim if state.message(@selection.folder, @selection.picture[index].uid) is some(message) {
+    every bytes: List<u8> {
+      if state.holds(message.content, bytes) and texts_of(bytes, message.facts) returns texts {
+        subject = Subject { picture: @selection.picture, index, message, texts }
+        result == subject.meets(@query.condition, @query.sets)
+      }
+    }
+  } else {
+    not result
+  }
+
+  uid = @selection.picture[index].uid
+  message = state.message(@selection.folder, uid) else return false
+  var candidate = Candidate { state, position: index + 1, uid, message }
+  @is_met(@query.condition, edit candidate)
+}
+
 fn Search.is_met(self, condition: Condition, edit candidate: Candidate) -> Bool {
+  proved require @selection.picture.get(candidate.position - 1)?.uid == candidate.uid
+  claim candidate.is_like(old candidate)
+  claim every bytes: List<u8> {
+    if texts_of(bytes, old candidate.message.facts) returns texts
+        and (old candidate).fits(bytes, texts) {
+      candidate.fits(bytes, texts)
+        and result
+          == (old candidate).subject(@selection.picture, texts).meets(condition, @query.sets)
+    }
+  }
+
   facts = candidate.message.facts
   match condition {
-    :all_of(parts) => parts.all(part => @is_met(part, edit candidate))
-    :any_of(parts) => parts.any(part => @is_met(part, edit candidate))
+    :all_of(parts) => not @any_gives(false, parts, edit candidate)
+    :any_of(parts) => @any_gives(true, parts, edit candidate)
     :negated(inner) => not @is_met(inner, edit candidate)
     :has_flag(flag) => candidate.message.flags.has(flag)
     :in_set(index) => match @sets[index] {
@@ -58,6 +111,36 @@ fn Search.is_met(self, condition: Condition, edit candidate: Candidate) -> Bool 
     :body_has(text) => candidate.body_has(text)
     :message_has(text) => candidate.header_has(text) or candidate.body_has(text)
   }
+}
+
+// Whether any of the conditions gives this answer. It stops at the first that does.
+fn Search.any_gives(self, answer: Bool, parts: [Condition], edit candidate: Candidate) -> Bool {
+  proved require @selection.picture.get(candidate.position - 1)?.uid == candidate.uid
+  claim candidate.is_like(old candidate)
+  claim every bytes: List<u8> {
+    if texts_of(bytes, old candidate.message.facts) returns texts
+        and (old candidate).fits(bytes, texts) {
+      subject = (old candidate).subject(@selection.picture, texts)
+      candidate.fits(bytes, texts)
+        and result == any part in parts { subject.meets(part, @query.sets) == answer }
+    }
+  }
+
+  for at, part in parts {
+    invariant candidate.is_like(old candidate)
+    invariant every bytes: List<u8> {
+      if texts_of(bytes, old candidate.message.facts) returns texts
+          and (old candidate).fits(bytes, texts) {
+        subject = (old candidate).subject(@selection.picture, texts)
+        candidate.fits(bytes, texts)
+          and every i in 0..at { subject.meets(parts[i], @query.sets) != answer }
+      }
+    }
+
+    if @is_met(part, edit candidate) == answer { return true }
+  }
+
+  false
 }
 
 fn is_in(period: Period, date: time.Date) -> Bool {
@@ -94,28 +177,35 @@ fn Candidate.read_headers(edit self) -> edit mime.Headers {
 }
 
 fn Candidate.field_has(edit self, name: Str, text: Str) -> Bool {
-  @read_headers().get_all(name).any(value => {
-    unicode.fold_full(mime.decode_header_text(value)).contains(text)
-  })
+  field_has(@read_headers(), name, text)
 }
 
 fn Candidate.header_has(edit self, text: Str) -> Bool {
-  if @header_text is none { @header_text = unicode.fold_full(decoded(@read_headers())) }
+  if @header_text is none { @header_text = header_text_of(@read_headers()) }
   @header_text is some(header) and header.contains(text)
 }
 
 fn Candidate.body_has(edit self, text: Str) -> Bool {
-  if @body_text is none {
-    bytes = @first_bytes(@message.facts.size)
-
-    // A malformed message is searched as far as it can be read.
-    (root, _) = mime.parse(bytes, mime.Limits {})
-    var all_text = ""
-    add_text_of(root, edit all_text)
-    @body_text = unicode.fold_full(all_text)
-  }
-
+  if @body_text is none { @body_text = body_text_of(@first_bytes(@message.facts.size)) }
   @body_text is some(body) and body.contains(text)
+}
+
+// ## A message's text, decoded and case-folded
+
+fn field_has(headers: mime.Headers, name: Str, text: Str) -> Bool {
+  headers.get_all(name).any(value => {
+    unicode.fold_full(mime.decode_header_text(value)).contains(text)
+  })
+}
+
+fn header_text_of(headers: mime.Headers) -> Text { unicode.fold_full(decoded(headers)) }
+
+fn body_text_of(bytes: [u8]) -> Text {
+  // A malformed message is searched as far as it can be read.
+  (root, _) = mime.parse(bytes, mime.Limits {})
+  var all_text = ""
+  add_text_of(root, edit all_text)
+  unicode.fold_full(all_text)
 }
 
 fn decoded(headers: mime.Headers) -> Text {

@@ -20,16 +20,18 @@ fn inbox_of(mail: [(Text, Int, Flags)]) -> State {
 
 const inbox = state.FolderId(1)
 
-fn positions_found(state: State, text: Str) -> List<Int> {
+fn opened(state: State) -> Selection { Selection(state, "ann", inbox, is_read_only: false) }
+
+fn positions_found(state: State, selection: Selection, text: Str) -> List<Int> {
   var reader = Reader(text)
-  selection = Selection(state, "ann", inbox, is_read_only: true)
   search = Search(conditions.parse(edit reader), selection)
   reader.end()
-  search.matches_in(state, selection, 0, selection.picture.size).map(index => index + 1)
+  search.matches_in(state, 0, selection.picture.size).map(index => index + 1)
 }
 
 fn is_found(lines: [Str], text: Str) -> Bool {
-  positions_found(inbox_of([(lines.join("\r\n"), 1, Flags {})]), text) == [1]
+  state = inbox_of([(lines.join("\r\n"), 1, Flags {})])
+  positions_found(state, opened(state), text) == [1]
 }
 
 test "text is found in any case, however it was encoded" {
@@ -86,18 +88,53 @@ test "a message with no readable Date counts as sent on the day that it arrived"
   expect is_found([each("Date: soon", "To: ann")], "SENTON 1-Feb-2026")
 }
 
+test "the deepest conditions that can be parsed can be tested too" {
+  expect is_found(["To: ann"], "(".repeat(990) + "TO ann" + ")".repeat(990))
+  expect is_found(["To: ann"], "OR SEEN ".repeat(990) + "TO ann")
+}
+
 // ## A plain model
 
 type Few = Int where 1 <= it <= 4
 type Person = ann | bob | cy
 type Comparison = less | equal | at_least
 
-data Letter { sender: Person, arrived: Few, written: Few, padding: Few, flags: Flags }
+// A purge that the client has heard of leaves a gap in the permanent numbers. One that it hasn't
+// leaves a position that matches nothing.
+type Fate = kept | purged_earlier | purged_unannounced
+
+data Letter {
+  sender: Person,
+  greeted: Person,
+  arrived: Few,
+  written: Few,
+  padding: Few,
+  flags: Flags,
+  fate: Fate,
+}
+
+// One end of a range, where 0 is a star.
+type End = Int where 0 <= it <= 8
+type Ranges = List<(End, End)> where 1 <= it.size <= 3
+
+fn spelled_set(ranges: Ranges) -> Text {
+  ranges
+    .map(((from, to)) => if from == to { "{from}" } else { "{from}:{to}" })
+    .join(",")
+    .replace("0", "*")
+}
+
+fn is_in_set(ranges: Ranges, number: Int, last: Int) -> Bool {
+  ranges.any(((from, to)) => {
+    ends = [from, to].map(end => if end == 0 { last } else { Int(end) })
+    ends.any(end => end <= number) and ends.any(end => end >= number)
+  })
+}
 
 // It has 100 bytes, and then its padding.
 fn Letter.source(self) -> Text {
   header = "From: <{@sender.name}@x.org>\r\nDate: {@written} Feb 2026 00:30 +0900\r\n\r\n"
-  header.pad_end(100 + @padding)
+  "{header}Dear {@greeted.name}@".pad_end(100 + @padding)
 }
 
 type Formula =
@@ -111,7 +148,10 @@ type Formula =
   | shorter(Few)
   | marked(Flag)
   | unmarked(Flag)
-  | from_position(Few)
+  | greets(Person)
+  | mentions(Person)
+  | at_positions(Ranges)
+  | numbered(Ranges)
 
 fn Comparison.key(self) -> Str { ["BEFORE", "ON", "SINCE"][Int(self)] }
 fn Comparison.holds(self, a: Int, b: Int) -> Bool { [a < b, a == b, a >= b][Int(self)] }
@@ -128,12 +168,16 @@ fn Formula.spelled(self) -> Text {
     :shorter(padding) => "SMALLER {100 + padding}"
     :marked(flag) => flag.name
     :unmarked(flag) => "un{flag.name}"
-    :from_position(first) => "{first}:*"
+    :greets(person) => "BODY {person.name}@"
+    :mentions(person) => "TEXT {person.name}@"
+    :at_positions(ranges) => spelled_set(ranges)
+    :numbered(ranges) => "UID {spelled_set(ranges)}"
   }
 }
 
-fn Formula.holds(self, letters: [Letter], position: Int) -> Bool {
-  letter = letters[position - 1]
+// `letters` is those that the client knows of, each with its permanent number.
+fn Formula.holds(self, letters: [(Int, Letter)], position: Int) -> Bool {
+  (uid, letter) = letters[position - 1]
   match self {
     :both(a, b) => a.holds(letters, position) and b.holds(letters, position)
     :either(a, b) => a.holds(letters, position) or b.holds(letters, position)
@@ -145,13 +189,33 @@ fn Formula.holds(self, letters: [Letter], position: Int) -> Bool {
     :shorter(padding) => letter.padding < padding
     :marked(flag) => letter.flags.has(flag)
     :unmarked(flag) => not letter.flags.has(flag)
-    :from_position(first) => position >= first or position == letters.size
+    :greets(person) => letter.greeted == person
+    :mentions(person) => letter.greeted == person or letter.sender == person
+    :at_positions(ranges) => is_in_set(ranges, position, letters.size)
+    :numbered(ranges) => is_in_set(ranges, uid, letters[letters.size - 1].0)
   }
 }
 
-test "a search finds what a plain model does" (letters: List<Letter>, formula: Formula) {
-  state = inbox_of(letters.map(letter => (letter.source(), Int(letter.arrived), letter.flags)))
-  positions = List.filled_by(letters.size, index => index + 1)
-  expect positions_found(state, formula.spelled())
-    == positions.filter(position => formula.holds(letters, position))
+fn purge_all(edit state: State, letters: [(Int, Letter)], fate: Fate) {
+  writable = opened(state).writable() else panic("it's writable")
+  uids = letters.filter(((_, letter)) => letter.fate == fate).map(((uid, _)) => Uid(uid))
+  state.change_flags(writable, uids, :add(Flags.of(:deleted)))
+  state.purge(writable, uids)
+}
+
+test "a search finds what a plain model does" (letters: List<Letter>, formulas: List<Formula>) {
+  var state = inbox_of(letters.map(letter => (letter.source(), Int(letter.arrived), letter.flags)))
+  numbered = List.filled_by(letters.size, index => (index + 1, letters[index]))
+  purge_all(edit state, numbered, :purged_earlier)
+  selection = opened(state)
+  purge_all(edit state, numbered, :purged_unannounced)
+
+  known = numbered.filter(((_, letter)) => letter.fate is not :purged_earlier)
+  positions = List
+    .filled_by(known.size, index => index + 1)
+    .filter(position => known[position - 1].1.fate is :kept)
+  for formula in formulas {
+    expect positions_found(state, selection, formula.spelled())
+      == positions.filter(position => formula.holds(known, position))
+  }
 }

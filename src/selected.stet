@@ -56,8 +56,7 @@ fn search_all(selection: Selection, query: Query, by: Numbering) -> Text {
   var line = "* SEARCH"
   for start in 0..selection.picture.size by batch_size {
     end = min(start + batch_size, selection.picture.size)
-    matches =
-      store.read_state(database.state(), state => search.matches_in(state, selection, start, end))
+    matches = store.read_state(database.state(), state => search.matches_in(state, start, end))
     for index in matches {
       line.add(if by is :uid { " {selection.picture[index].uid}" } else { " {index + 1}" })
     }

@@ -212,3 +212,20 @@ test "a COPY that's refused copies nothing" {
     expect ask("b", "NOOP") == "t OK Done"
   })
 }
+
+test "no message is missed or repeated where one batch ends and the next begins" {
+  with_inbox(() => {
+    count = 2 * batch_size + 1
+    var copied = 5
+    while copied < count {
+      more = min(copied, count - copied)
+      _ = ask("a", "COPY 1:{more} INBOX")
+      copied += more
+    }
+
+    everything = "* SEARCH {List.filled_by(count, index => "{index + 1}").join(" ")}\nt OK Done"
+    expect ask("a", `STORE 1:* +FLAGS.SILENT \Deleted`) == "t OK Done"
+    for search in ["SEARCH", "UID SEARCH"] { expect ask("a", "{search} DELETED") == everything }
+    expect ask("a", "EXPUNGE") == "* 1 EXPUNGE\n".repeat(count) + "t OK Done"
+  })
+}

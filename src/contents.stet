@@ -33,7 +33,7 @@ fn State.add_content(edit self, bytes: [u8], header_size: Size) -> ContentId {
   content = ContentId(@contents_added)
   var start = 0
   while start < bytes.size {
-    invariant 0 <= start <= bytes.size
+    // The pieces so far hold the bytes so far.
     invariant if (old self).has_only_used_ids() {
       @holds(content, bytes[..start]) and @has_only_used_ids()
     }

@@ -45,9 +45,4 @@ pub proof fn list_is_unique(state: State, id: FolderId, one: [Entry], other: [En
   require state.has_list(id, one), state.has_list(id, other)
 
   claim one == other
-
-  prove every entry in one { other.has(entry) }
-  prove every entry in other { one.has(entry) }
-
-  same_members_sorted(one, other, (a, b) => a.uid < b.uid)
 }

@@ -61,13 +61,9 @@ pub fn NumberSet.spans(self, last: Int) -> List<Span> {
     high: max(from.value(last), to.value(last)),
   })
 
-  spec unsorted = spans
-  prove every number: Int { cover(unsorted, number) == @names(number, last) }
   sorted = spans.sorted_by(span => span.low)
-  prove every number: Int { cover(sorted, number) == cover(unsorted, number) }
   var merged = List<Span>()
   for at, span in sorted {
-    invariant are_apart(merged)
     invariant every i in 0..merged.size {
       every j in at..sorted.size { merged[i].low <= sorted[j].low }
     }

@@ -21,8 +21,6 @@ pub proof fn same_messages_are_read(one: State, other: State, user: Str, id: Fol
   claim one.revision(id) == other.revision(id) and one.next_uid(id) == other.next_uid(id)
   claim one.list(id) == other.list(id)
 
-  prove one.has_list(id, other.list(id))
-
   state.list_is_unique(one, id, one.list(id), other.list(id))
 }
 

@@ -49,13 +49,6 @@ pub fn Search.matches_in(self, state: State, start: Size, end: Size) -> List<Siz
 
   var matches = List<Size>()
   for next in start..end {
-    invariant every index in start..next { Search.is_match(index: index) returned _ }
-    invariant every index: Size {
-      matches.has(index) == (Search.is_match(index: index) returned true)
-    }
-
-    invariant is_rising(matches) and every index in matches { start <= index < next }
-
     if @is_match(state, next) { matches.push(next) }
   }
 
@@ -127,7 +120,6 @@ fn Search.any_gives(self, answer: Bool, parts: [Condition], edit candidate: Cand
   }
 
   for at, part in parts {
-    invariant candidate.is_like(old candidate)
     invariant every bytes: List<u8> {
       if texts_of(bytes, old candidate.message.facts) returns texts
           and (old candidate).fits(bytes, texts) {

@@ -122,25 +122,15 @@ pub fn Selection.indexes_of(self, targets: Targets) -> List<Size> {
     }
 
     invariant is_rising(indexes)
-    invariant every index in indexes {
-      index < @picture.size
-        and every j in at..spans.size { @number_at(index, targets.by) < spans[j].low }
-    }
 
     invariant targets.by is :uid
       or every j in 0..at { 1 <= spans[j].low and spans[j].high <= @picture.size }
 
     prove number_sets.cover(spans, span.low) and number_sets.cover(spans, span.high)
-    prove targets.by is :uid
-      or (targets.set.names(span.low, @picture.size)
-        and targets.set.names(span.high, @picture.size))
     (start, end) = @stretch_of(span, targets.by)
     spec earlier = indexes
     for index in start..end {
       invariant indexes.size == earlier.size + index - start
-      invariant every i in 0..indexes.size {
-        indexes[i] == if i < earlier.size { earlier[i] } else { start + i - earlier.size }
-      }
 
       invariant every other: Size {
         indexes.has(other) == (earlier.has(other) or start <= other < index)

@@ -38,7 +38,11 @@ spec fn Session.may_look_in(self, id: FolderId) -> Bool {
 
 spec fn Session.may_write(self) -> Bool { @opened() is some((_, false)) }
 
-pub fn Session.new() -> Session { Session {} }
+pub fn Session.new() -> Session {
+  claim not result.is_signed_in()
+
+  Session {}
+}
 
 pub fn Session.is_signed_in(self) -> Bool { @user is not none }
 

@@ -200,6 +200,19 @@ test "a copy keeps its flags and its bytes, and outlives the original" {
   })
 }
 
+test "a client moves a message whose number it learned on another connection" {
+  with_inbox(() => {
+    _ = ask("a", "CREATE Old")
+    uid = append("b", "new")
+    for command in ["COPY {uid} Old", "STORE {uid} +FLAGS.SILENT \\Deleted", "EXPUNGE {uid}"] {
+      expect ask("a", "UID {command}").contains("t OK ")
+    }
+
+    _ = ask("a", "EXAMINE Old")
+    expect ask("a", "UID FETCH 1:* BODY[]") == "* 1 FETCH (UID 1 BODY[] \{3}\nnew)\nt OK Done"
+  })
+}
+
 test "a COPY that's refused copies nothing" {
   with_inbox(() => {
     sign_in("bob", user: "bob")

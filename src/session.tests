@@ -30,9 +30,13 @@ fn Client.open(edit self) {
   expect @request(if @is_read_only { "EXAMINE INBOX" } else { "SELECT INBOX" })
 }
 
-// Returns how a command begins if it's about the message at this position.
-fn Client.aim(self, verb: Str, position: Int, is_by_uid: Bool) -> Text {
-  if is_by_uid { "UID {verb} {@picture[position - 1].uid}" } else { "{verb} {position}" }
+fn Client.index_of(self, uid: Int) -> Size? { @picture.find_where(mail => mail.uid == uid) }
+
+// Returns how a command begins if it's about this message.
+fn Client.aim(self, verb: Str, uid: Int, is_by_uid: Bool) -> Text {
+  if is_by_uid { return "UID {verb} {uid}" }
+  index = @index_of(uid) else panic("the client has no position for it")
+  "{verb} {index + 1}"
 }
 
 // Two of them may write.
@@ -146,9 +150,10 @@ fn take_step(edit model: Model, edit client: Client, action: Action, edit rng: r
       client.apply(command, found)
     }
     :purge_one | :delete | :undelete | :read_text | :duplicate => {
-      if client.picture.is_empty() { return }
-      position = 1 + rng.below(client.picture.size)
-      act_on(edit model, edit client, action, position, is_by_uid, is_silent: rng.below(2) == 0)
+      // A client may have learned the latest number on another of its connections.
+      is_hearsay = is_by_uid and model.last_uid > 0 and rng.below(3) == 0
+      uid = if is_hearsay { model.last_uid } else { rng.choice(client.picture)?.uid else return }
+      act_on(edit model, edit client, action, uid, is_by_uid, is_silent: rng.below(2) == 0)
     }
   }
 
@@ -156,17 +161,16 @@ fn take_step(edit model: Model, edit client: Client, action: Action, edit rng: r
   if is_by_uid and action is not :deliver { expect client.picture == model.mail }
 }
 
-// The model acts on the message that the client believes is at this position.
+// The model acts on the message that the client means.
 fn act_on(
   edit model: Model,
   edit client: Client,
   action: Action,
-  position: Int,
+  uid: Int,
   is_by_uid: Bool,
   is_silent: Bool,
 ) {
   may_write = not client.is_read_only
-  uid = client.picture[position - 1].uid
   index = model.mail.find_where(mail => mail.uid == uid)
   is_accepted = index is not none or is_by_uid
   if action is :purge_one {
@@ -175,17 +179,20 @@ fn act_on(
       model.mail.retain(mail => mail.uid != uid or not mail.is_deleted)
     }
   } else if action is :duplicate {
-    expect client.request("{client.aim("COPY", position, is_by_uid)} INBOX") == is_accepted
+    expect client.request("{client.aim("COPY", uid, is_by_uid)} INBOX") == is_accepted
     if index is some(at) { model.add(model.mail[at]) }
     expect client.picture == model.mail
   } else if action is :read_text {
-    expect client.request("{client.aim("FETCH", position, is_by_uid)} BODY[TEXT]") == is_accepted
+    expect client.request("{client.aim("FETCH", uid, is_by_uid)} BODY[TEXT]") == is_accepted
     if may_write and index is some(at) { model.mail[at].is_seen = true }
   } else {
     is_deleted = action is :delete
     item = "{if is_deleted { "+" } else { "-" }}FLAGS{if is_silent { ".SILENT" } else { "" }}"
-    if may_write and is_silent { client.picture[position - 1].is_deleted = is_deleted }
-    expect client.request("{client.aim("STORE", position, is_by_uid)} {item} \\Deleted")
+    if may_write and is_silent and client.index_of(uid) is some(known) {
+      client.picture[known].is_deleted = is_deleted
+    }
+
+    expect client.request("{client.aim("STORE", uid, is_by_uid)} {item} \\Deleted")
       == (may_write and (is_accepted or is_silent))
     if may_write and index is some(at) { model.mail[at].is_deleted = is_deleted }
   }

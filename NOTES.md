@@ -25,6 +25,9 @@
 - News of a folder comes at the end of a command. A command only acts on messages that its client
   has been told of, so `STORE 1:*` can't mark mail that has just arrived. But EXPUNGE and CLOSE purge
   all that's marked deleted, whoever marked it.
+- The news comes first if a UID command mentions the number of a message that the client hasn't been
+  told of, and has no `*` or position. So a number from another connection works. A silent STORE
+  then reports its flags.
 - While a purge can't be announced (in FETCH, STORE and SEARCH without UID), all other news of the
   folder waits with it.
 - If a position names a message that another client has purged, SEARCH leaves it out, and a silent

@@ -43,10 +43,23 @@ pub type FolderCommand =
 // positions without waiting, so those mustn't shift between them (RFC 3501, section 7.4.1).
 pub fn Command.lets_positions_shift(self) -> Bool {
   :in_folder(action) = self else return true
-  match action {
+  action.lets_positions_shift()
+}
+
+pub fn FolderCommand.lets_positions_shift(self) -> Bool {
+  match self {
     :fetch(targets, _) | :store(targets, _, _) => targets.by is :uid
     :search(_, by) => by is :uid
     :expunge(_) | :copy_to(_, _) => true
+  }
+}
+
+pub fn FolderCommand.sets(self) -> List<Targets> {
+  match self {
+    :fetch(targets, _) | :store(targets, _, _) | :copy_to(targets, _) => [targets]
+    :expunge(some(targets)) => [targets]
+    :expunge(none) => []
+    :search(query, _) => query.sets
   }
 }
 

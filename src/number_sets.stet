@@ -29,6 +29,17 @@ fn Bound.value(self, last: Int) -> Int {
   }
 }
 
+pub fn NumberSet.has_star(self) -> Bool {
+  @ranges.any(((from, to)) => from is :last or to is :last)
+}
+
+// Whether the client wrote one of these numbers, by itself or as an end of a range.
+pub fn NumberSet.mentions(self, span: Span) -> Bool {
+  @ranges.any(((from, to)) => [from, to].any(bound => {
+    bound is :number(number) and span.low <= number <= span.high
+  }))
+}
+
 // Both ends are included.
 pub data Span { low: Int, high: Int }
 

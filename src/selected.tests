@@ -78,7 +78,8 @@ test "a silent STORE still reports what another client changed" {
 test "STORE 1:* leaves alone a message that the client hasn't heard of" {
   with_inbox(() => {
     _ = append("b", "new")
-    store_all = each("STORE", "UID STORE") + ` 1:* +FLAGS.SILENT \Deleted`
+    aim = each("STORE 1:*", "UID STORE 1:*", "UID STORE 6,1:*", "UID STORE 1:4294967295")
+    store_all = aim + ` +FLAGS.SILENT \Deleted`
     expect ask("a", store_all) == "* 6 EXISTS\nt OK Done"
     expect ask("a", "FETCH 6 FLAGS") == "* 6 FETCH (FLAGS ())\nt OK Done"
   })
@@ -210,6 +211,24 @@ test "a client moves a message whose number it learned on another connection" {
 
     _ = ask("a", "EXAMINE Old")
     expect ask("a", "UID FETCH 1:* BODY[]") == "* 1 FETCH (UID 1 BODY[] \{3}\nnew)\nt OK Done"
+  })
+}
+
+test "news comes first if a command mentions new mail, unless it relies on positions" {
+  with_inbox(() => {
+    _ = ask("b", `STORE 1 +FLAGS \Deleted`)
+    _ = ask("b", "EXPUNGE")
+    _ = ask("b", `UID STORE 5 +FLAGS \Draft`)
+    _ = append("b", "new")
+    news = "* 1 EXPUNGE\n* 4 FETCH (UID 5 FLAGS (\\Draft))\n* 5 EXISTS\n"
+    stored = "* 4 FETCH (UID 5 FLAGS (\\Seen \\Draft))\n* 5 FETCH (UID 6 FLAGS (\\Seen))\n"
+    (command, response) = each(
+      ("UID SEARCH UID 5:6", "{news}* SEARCH 5 6\n"),
+      (`UID STORE 5:6 +FLAGS.SILENT \Seen`, "{news}{stored}"),
+      ("UID SEARCH OR 2 UID 6", "* SEARCH 2\n{news}"),
+      ("SEARCH UID 5:6", "* SEARCH 5\n"),
+    )
+    expect ask("a", command) == "{response}t OK Done"
   })
 }
 

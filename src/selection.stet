@@ -98,6 +98,19 @@ pub fn Selection.spans_of(self, targets: Targets) -> List<Span> {
   }
 }
 
+// Whether the sets mention a message that has arrived since the picture was read. The client has
+// then learned its number on another connection, and means that message. It's false if they have a
+// position or a star, since news would change what those stand for.
+pub fn Selection.lags_behind(self, sets: [Targets], state: State) -> Bool {
+  claim if result {
+    every targets in sets { targets.by is :uid and not targets.set.has_star() }
+  }
+
+  untold = Span { low: (@picture.last()?.uid else 0) + 1, high: state.next_uid(@folder) - 1 }
+  sets.all(targets => targets.by is :uid and not targets.set.has_star())
+    and sets.any(targets => targets.set.mentions(untold))
+}
+
 // Returns where the targets are in the picture.
 pub fn Selection.indexes_of(self, targets: Targets) -> List<Size> {
   // **Positions.** It finds just the messages that the client means, each once and in order.

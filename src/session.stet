@@ -112,11 +112,23 @@ fn Session.run_in_folder(edit self, edit connection: Connection, command: Folder
   claim before State.message(_, id, _) { (old @selection)?.folder == id }
 
   _ = @signed_in_user()
+
+  // Otherwise a move would copy nothing, and then purge the message once it had been announced.
+  needs_news_first =
+    command.lets_positions_shift() and @open_folder().lags_behind(command.sets(), database.state())
+  if needs_news_first { @send_news(edit connection, may_shift: true) }
+
   edit selection = @selection else fail no_open_folder()
+
+  // That news may have had flags from before the change, which mustn't be the last word.
+  if needs_news_first and command is :store(targets, change, _) {
+    return selected.run(edit connection, edit selection, :store(targets, change, is_silent: false))
+  }
+
   selected.run(edit connection, edit selection, command)
 }
 
-// Tells the client how its open folder has changed. Call it just before a command's result.
+// Tells the client how its open folder has changed.
 pub fn Session.send_news(edit self, edit connection: Connection, may_shift: Bool) {
   claim before State.messages_in(_, id) { (old @selection)?.folder == id }
   claim if not old @is_over and old @selection is not none { Selection.catch_up called }

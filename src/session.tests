@@ -83,6 +83,9 @@ fn Client.note_lines(edit self, command: Str, response: Str) {
 }
 
 fn Client.note_fetch(edit self, position: Int, line: Str) {
+  // It has yet to learn a new message's flags.
+  if @picture[position - 1] == unfetched and not line.contains("FLAGS") { return }
+
   if line.cut_text("UID ").1?.words().first()?.to_int() is some(uid) {
     if @picture[position - 1] == unfetched { @picture[position - 1].uid = uid }
     expect @picture[position - 1].uid == uid

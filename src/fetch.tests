@@ -136,3 +136,11 @@ test "a client learns a message's parts without marking it seen" {
     expect full.contains(` ENVELOPE (NIL NIL (("Cy" NIL "cy" "example.com")) `)
   })
 }
+
+test "a multipart whose boundary never appears can be fetched as the file that it's described as" {
+  with_message("Content-Type: multipart/mixed; boundary=absent\r\n\r\nHello", () => {
+    expect fetched("BODY")
+      == `BODY ("application" "octet-stream" ("boundary" "absent") NIL NIL "7bit" 5)`
+    expect fetched("BODY.PEEK[1]") == "BODY[1] \{5}\nHello"
+  })
+}

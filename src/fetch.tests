@@ -1,5 +1,9 @@
 import server/scenarios
 import ./client { append, ask, sign_in, with_office }
+import ./dates { DateTime }
+import ./flags { Flags }
+import ./messages { ContentId }
+import ./samples { Shape }
 
 with scenarios
 
@@ -143,4 +147,28 @@ test "a multipart whose boundary never appears can be fetched as the file that i
       == `BODY ("application" "octet-stream" ("boundary" "absent") NIL NIL "7bit" 5)`
     expect fetched("BODY.PEEK[1]") == "BODY[1] \{5}\nHello"
   })
+}
+
+// Like `fetched`, for one item and with no server.
+fn written(item_name: Str, source: Str) -> Text {
+  var reader = Reader(item_name), out = List<u8>()
+  [item] = parse_items(edit reader) else panic("that's one item")
+  facts = Facts.of(source, DateTime.in_utc(Moment.epoch()))
+  message = Message { flags: Flags {}, content: ContentId(1), facts }
+  item.write(edit out, 1, message, Excerpt { bytes: source.bytes })
+  out.utf8_lossy()
+}
+
+test "each part that's described can be fetched, however the mail is damaged" (shape: Shape) {
+  sample = samples.message_of(shape)
+  description = written("BODY", sample.source())
+  expect description.count(`("text" `)
+      + description.count(`("image" `)
+      + description.count(`("application" `)
+    == sample.leaves.size
+  for leaf in sample.leaves {
+    name = "BODY[{leaf.path.map(number => "{number}").join(".")}]"
+    expect description.contains("\" {leaf.body.size}")
+    expect written(name, sample.source()) == "{name} \{{leaf.body.size}}\r\n{leaf.body}"
+  }
 }

@@ -138,9 +138,9 @@ fn Section.bytes_in_part(self, message: [u8], partial: ByteRange?) -> List<u8>? 
   }
 }
 
-// A message that isn't a multipart has its body as part 1.
+// A message that isn't a multipart has its body as part 1, and so does one with no readable parts.
 fn part_of_message(message: mime.Part, path: [Int]) -> read mime.Part? {
-  if message.is_multipart { return part_within(message, path) }
+  if message.is_multipart and not message.parts.is_empty() { return part_within(message, path) }
   if path.first() == 1 { part_within(message, path[1..]) } else { none }
 }
 

@@ -84,6 +84,19 @@ test "a body includes attached messages, but not other files" {
   expect is_found(lines, "BODY inner BODY words NOT BODY pixels NOT SUBJECT inner")
 }
 
+test "text is found in a message that's attached in base64, or in a multipart that's damaged" {
+  lines: List<Str> = each(
+    [
+      "Content-Type: message/rfc822",
+      "Content-Transfer-Encoding: base64",
+      "",
+      "VG86IGN5DQoNCndvcmRz",
+    ],
+    ["Content-Type: multipart/mixed; boundary=absent", "", "words"],
+  )
+  expect is_found(lines, "BODY words")
+}
+
 test "a message with no readable Date counts as sent on the day that it arrived" {
   expect is_found([each("Date: soon", "To: ann")], "SENTON 1-Feb-2026")
 }

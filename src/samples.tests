@@ -13,7 +13,10 @@ pub type Shape =
 // A part that a client sees as having no parts of its own.
 pub data Leaf { path: List<Int>, body: Text }
 
-pub data Sample { header: Text, body: Text, leaves: List<Leaf> }
+// Each word is in the sample once, and only those in files should be hidden from a search.
+pub data Word { text: Text, is_in_file: Bool }
+
+pub data Sample { header: Text, body: Text, leaves: List<Leaf> = [], words: List<Word> = [] }
 
 pub fn Sample.source(self) -> Text { "{@header}\r\n\r\n{@body}" }
 
@@ -30,44 +33,46 @@ fn message_at(shape: Shape, path: [Int], edit count: Int) -> Sample {
 // `count` makes each part's word and boundary different from the rest.
 fn part_at(shape: Shape, path: [Int], edit count: Int) -> Sample {
   count += 1
-  word = "<word{count}>"
+  word = Word { text: "<word{count}>", is_in_file: shape is :file }
   match shape {
-    :text => leaf("text/plain", word, path)
-    :file => leaf("image/png", word, path)
-    :boundary_unnamed => leaf("multipart/mixed", word, path)
-    :boundary_absent => leaf("multipart/mixed; boundary=absent", word, path)
+    :text => leaf("text/plain", word.text, path, [word])
+    :file => leaf("image/png", word.text, path, [word])
+    :boundary_unnamed => leaf("multipart/mixed", word.text, path, [word])
+    :boundary_absent => leaf("multipart/mixed; boundary=absent", word.text, path, [word])
     :multipart(first, others) => multipart_at([first] + others, path, edit count)
     :attached(inner) => {
-      message = message_at(inner, path, edit count)
+      message = with_subject(message_at(inner, path, edit count), word)
       Sample { ..message, header: "Content-Type: message/rfc822", body: message.source() }
     }
     :attached_in_base64(inner) => {
-      message = message_at(inner, path, edit count)
-      leaf(
-        "message/rfc822\r\nContent-Transfer-Encoding: base64",
-        codec.base64(message.source()),
-        path,
-      )
+      message = with_subject(message_at(inner, path, edit count), word)
+      content_type = "message/rfc822\r\nContent-Transfer-Encoding: base64"
+      leaf(content_type, codec.base64(message.source()), path, message.words)
     }
   }
 }
 
-fn leaf(content_type: Str, body: Str, path: [Int]) -> Sample {
-  Sample { header: "Content-Type: {content_type}", body, leaves: [Leaf { path, body }] }
+fn with_subject(message: Sample, word: Word) -> Sample {
+  Sample {
+    ..message,
+    header: "Subject: {word.text}\r\n{message.header}",
+    words: message.words + [word],
+  }
+}
+
+fn leaf(content_type: Str, body: Str, path: [Int], words: [Word]) -> Sample {
+  Sample { header: "Content-Type: {content_type}", body, leaves: [Leaf { path, body }], words }
 }
 
 fn multipart_at(shapes: [Shape], path: [Int], edit count: Int) -> Sample {
   boundary = "b{count}b"
-  var whole = Sample {
-    header: "Content-Type: multipart/mixed; boundary={boundary}",
-    body: "",
-    leaves: [],
-  }
+  var whole = Sample { header: "Content-Type: multipart/mixed; boundary={boundary}", body: "" }
 
   for index, shape in shapes {
     inner = part_at(shape, path + [index + 1], edit count)
     whole.body.add("--{boundary}\r\n{inner.source()}\r\n")
     whole.leaves.append(inner.leaves)
+    whole.words.append(inner.words)
   }
 
   whole.body.add("--{boundary}--")

@@ -1,6 +1,7 @@
 import ./dates { DateTime }
 import ./flags { Flag, Flags }
 import ./messages { Facts }
+import ./samples { Shape }
 import ./syntax { Reader }
 
 fn february(day: Int) -> time.Date { time.Date { year: 2026, month: 2, day } }
@@ -95,6 +96,14 @@ test "text is found in a message that's attached in base64, or in a multipart th
     ["Content-Type: multipart/mixed; boundary=absent", "", "words"],
   )
   expect is_found(lines, "BODY words")
+}
+
+test "in mail of any shape, BODY finds each word that isn't in a file" (shape: Shape) {
+  sample = samples.message_of(shape)
+  state = inbox_of([(sample.source(), 1, Flags {})])
+  for word in sample.words {
+    expect positions_found(state, opened(state), "BODY {word.text}").is_empty() == word.is_in_file
+  }
 }
 
 test "a message with no readable Date counts as sent on the day that it arrived" {

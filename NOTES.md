@@ -42,7 +42,7 @@
 - A message is kept exactly as it was appended, even if its lines end in a bare LF.
 - A part that a message doesn't have is fetched as NIL.
 - A search for text ignores case but not accents, and looks at decoded text. BODY covers text parts
-  and attached messages, but not other files.
+  and attached messages, but not other files. A multipart that can't be split is searched as text.
 - A search by date goes by the date as it was written, in its own zone. Mail that's appended with no
   time gets the time in UTC, and mail with no readable Date counts as sent on the day it arrived.
 - A user's name ignores case at sign-in. A password needs 8 characters, and can't be a common one.

@@ -195,8 +195,23 @@ fn header_text_of(headers: mime.Headers) -> Text { unicode.fold_full(decoded(hea
 fn body_text_of(bytes: [u8]) -> Text {
   // A malformed message is searched as far as it can be read.
   (root, _) = mime.parse(bytes, mime.Limits {})
-  var all_text = ""
-  add_text_of(root, edit all_text)
+  var all_text = "", unopened = List<List<u8>>()
+  add_text_of(root, edit all_text, edit unopened)
+
+  // That's enough for base64 at any depth, since it shrinks at each level. Other encodings needn't.
+  var bytes_left = 4 * bytes.size
+  while unopened.pop() is some(message) {
+    if message.size > bytes_left {
+      all_text.add(message.utf8_lossy())
+      continue
+    }
+
+    bytes_left -= message.size
+    (inner, _) = mime.parse(message, mime.Limits {})
+    all_text.add(decoded(inner.headers))
+    add_text_of(inner, edit all_text, edit unopened)
+  }
+
   unicode.fold_full(all_text)
 }
 
@@ -206,11 +221,17 @@ fn decoded(headers: mime.Headers) -> Text {
     .join("")
 }
 
-// That's every text part, and the headers of attached messages, but not other files.
-fn add_text_of(part: mime.Part, edit out: Text) {
+// That's every text part, and the headers of attached messages, but not other files. An attached
+// message that the parser left whole, as it does if it's encoded, is decoded into `unopened`.
+fn add_text_of(part: mime.Part, edit out: Text, edit unopened: List<List<u8>>) {
   if sections.attached_message(part) is some(inner) { out.add(decoded(inner.headers)) }
-  for inner in part.parts { add_text_of(inner, edit out) }
-  if part.headers.content_type().starts_with("text/") {
+  for inner in part.parts { add_text_of(inner, edit out, edit unopened) }
+  if not part.parts.is_empty() { return }
+
+  content_type = part.headers.content_type()
+  if content_type is "message/rfc822" | "message/global" {
+    unopened.push(part.decoded_body_lossy())
+  } else if content_type.cut('/').0 is "text" | "multipart" {
     out.add(part.text_lossy())
     out.push('\n')
   }

@@ -98,6 +98,12 @@ test "text is found in a message that's attached in base64, or in a multipart th
   expect is_found(lines, "BODY words")
 }
 
+test "attached messages are searched however deeply they nest" {
+  encoding = each("7bit", "quoted-printable", "x-unknown")
+  header = "Content-Type: message/rfc822\r\nContent-Transfer-Encoding: {encoding}\r\n\r\n"
+  expect is_found([header.repeat(5_000), "words"], "BODY words")
+}
+
 test "in mail of any shape, BODY finds each word that isn't in a file" (shape: Shape) {
   sample = samples.message_of(shape)
   state = inbox_of([(sample.source(), 1, Flags {})])

@@ -7,7 +7,7 @@ import ./syntax { Reader }
 fn february(day: Int) -> time.Date { time.Date { year: 2026, month: 2, day } }
 
 // Makes an inbox from each message's text, the day that it arrived and its flags.
-fn inbox_of(mail: [(Text, Int, Flags)]) -> State {
+fn inbox_of(mail: [(List<u8>, Int, Flags)]) -> State {
   var state = State.new()
   state.set_password("ann", "hash")
   for (text, day, flags) in mail {
@@ -31,7 +31,7 @@ fn positions_found(state: State, selection: Selection, text: Str) -> List<Int> {
 }
 
 fn is_found(lines: [Str], text: Str) -> Bool {
-  state = inbox_of([(lines.join("\r\n"), 1, Flags {})])
+  state = inbox_of([(lines.join("\r\n").into_bytes(), 1, Flags {})])
   positions_found(state, opened(state), text) == [1]
 }
 
@@ -63,6 +63,18 @@ test "text is found in any case, however it was encoded" {
   for text in [`TO ""`, `BODY U3Ry`, `BODY second`, `FROM second`, `KEYWORD $Junk`, `RECENT`] {
     expect not is_found(lines, text)
   }
+}
+
+test "an accent may be a character of its own" {
+  lines = ["Subject: cafe\u{301}"]
+  expect is_found(lines, `SUBJECT "café"`)
+  expect not is_found(lines, "SUBJECT cafe")
+}
+
+test "TEXT reads a header in the message's charset, as SUBJECT does" {
+  header = concat(["Content-Type: text/plain; charset=koi8-r\r\nSubject: ", [0xc4, 0xc1]])
+  state = inbox_of([(header, 1, Flags {})])
+  expect positions_found(state, opened(state), each("SUBJECT", "TEXT") + ` "да"`) == [1]
 }
 
 test "a body includes attached messages, but not other files" {
@@ -106,7 +118,7 @@ test "attached messages are searched however deeply they nest" {
 
 test "in mail of any shape, BODY finds each word that isn't in a file" (shape: Shape) {
   sample = samples.message_of(shape)
-  state = inbox_of([(sample.source(), 1, Flags {})])
+  state = inbox_of([(sample.source().into_bytes(), 1, Flags {})])
   for word in sample.words {
     expect positions_found(state, opened(state), "BODY {word.text}").is_empty() == word.is_in_file
   }
@@ -232,7 +244,9 @@ fn purge_all(edit state: State, letters: [(Int, Letter)], fate: Fate) {
 }
 
 test "a search finds what a plain model does" (letters: List<Letter>, formulas: List<Formula>) {
-  var state = inbox_of(letters.map(letter => (letter.source(), Int(letter.arrived), letter.flags)))
+  var state = inbox_of(
+    letters.map(letter => (letter.source().into_bytes(), Int(letter.arrived), letter.flags))
+  )
   numbered = List.filled_by(letters.size, index => (index + 1, letters[index]))
   purge_all(edit state, numbered, :purged_earlier)
   selection = opened(state)

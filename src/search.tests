@@ -77,6 +77,31 @@ test "TEXT reads a header in the message's charset, as SUBJECT does" {
   expect positions_found(state, opened(state), each("SUBJECT", "TEXT") + ` "да"`) == [1]
 }
 
+// The same word, as mail may hold it. The last is in the charset of the message.
+const spellings: List<List<u8>> = [
+  copy "Čaj".bytes,
+  copy "C\u{30c}AJ".bytes,
+  copy "c\u{30c}aj".bytes,
+  [0xc8, 'a', 'j'],
+]
+
+test "every condition on text finds a word, however it's spelled on each side" {
+  (stored, typed) = (each(spellings), each("čaj", "ČAJ", "c\u{30c}aj"))
+  charset = if stored.utf8() is none { "iso-8859-2" } else { "utf-8" }
+  content_type = "Content-Type: text/plain; charset={charset}\r\n"
+  (before, keys): (Text, List<Str>) = each(
+    ("{content_type}From: ", ["FROM", "HEADER From", "TEXT"]),
+    ("{content_type}X-Note: first\r\nX-Note: ", ["HEADER X-Note", "TEXT"]),
+    ("{content_type}\r\n", ["BODY", "TEXT"]),
+    ("Content-Type: message/rfc822\r\n\r\n{content_type}Subject: ", ["BODY", "TEXT"]),
+  )
+
+  state = inbox_of([(concat([before, stored]), 1, Flags {})])
+  for key in keys {
+    expect positions_found(state, opened(state), "{key} \"{typed}\"") == [1]
+  }
+}
+
 test "a body includes attached messages, but not other files" {
   lines = [
     "Content-Type: multipart/mixed; boundary=b",

@@ -8,7 +8,7 @@ import ./refusal { No }
 import ./selection { Numbering, Targets }
 import ./syntax { bad, Reader }
 
-// Each text is case-folded.
+// Each text has been through `folded`.
 pub type Condition =
   | all_of(List<Condition>)
   | any_of(List<Condition>)
@@ -117,5 +117,9 @@ fn parse_with_argument(key: Str, edit reader: Reader) -> Condition {
 }
 
 fn parse_text(edit reader: Reader) -> Text {
-  unicode.fold_full(reader.astring().into_text() else fail bad("Expected UTF-8"))
+  folded(reader.astring().into_text() else fail bad("Expected UTF-8"))
 }
+
+// The form in which texts are compared. It's the same in any case, and whether an accent is part of
+// its letter or follows it.
+pub fn folded(text: Str) -> Text { unicode.nfc(unicode.fold_full(text)) }

@@ -2,9 +2,8 @@
 part matching
 
 import time
-import unicode
 import extra/mime
-import ./conditions { Condition, Period, Query }
+import ./conditions { Condition, folded, Period, Query }
 import ./messages { Facts, Message, Uid }
 import ./notices { Entry }
 import ./number_sets { Span }
@@ -182,15 +181,13 @@ fn Candidate.body_has(edit self, text: Str) -> Bool {
   @body_text is some(body) and body.contains(text)
 }
 
-// ## A message's text, decoded and case-folded
+// ## A message's text, decoded and folded
 
 fn field_has(headers: mime.Headers, name: Str, text: Str) -> Bool {
-  headers.get_all(name).any(value => {
-    unicode.fold_full(mime.decode_header_text(value)).contains(text)
-  })
+  headers.get_all(name).any(value => { folded(mime.decode_header_text(value)).contains(text) })
 }
 
-fn header_text_of(headers: mime.Headers) -> Text { unicode.fold_full(decoded(headers)) }
+fn header_text_of(headers: mime.Headers) -> Text { folded(decoded(headers)) }
 
 fn body_text_of(bytes: [u8]) -> Text {
   // A malformed message is searched as far as it can be read.
@@ -212,14 +209,33 @@ fn body_text_of(bytes: [u8]) -> Text {
     add_text_of(inner, edit all_text, edit unopened)
   }
 
-  unicode.fold_full(all_text)
+  folded(all_text)
 }
 
+// Only a lookup by name converts a value from the message's charset, but each goes through the
+// whole header. So that's done just for the names that may need it, and for no more than this many.
+const max_lookups = 32
+
 fn decoded(headers: mime.Headers) -> Text {
-  headers.fields()
-    .map(field => "{field.name}: {mime.decode_header_text(field.unfolded_value())}\n")
-    .join("")
+  var text = "", looked_up = Set<Text>()
+  for field in headers.fields() {
+    name = field.name.lower_ascii()
+    if looked_up.has(name) { continue }
+    is_plain = field.value.is_ascii() and not field.value.has(escape)
+    values: List<List<u8>> = if is_plain or looked_up.size == max_lookups {
+      [field.unfolded_value()]
+    } else {
+      looked_up.add(name)
+      headers.get_all(name)
+    }
+
+    for value in values { text.add("{field.name}: {mime.decode_header_text(value)}\n") }
+  }
+
+  text
 }
+
+const escape: u8 = 0x1b  // with which ISO-2022-JP leaves ASCII
 
 // That's every text part, and the headers of attached messages, but not other files. An attached
 // message that the parser left whole, as it does if it's encoded, is decoded into `unopened`.

@@ -35,6 +35,16 @@ test "LSUB lists the folders that are subscribed, as a new one is" {
   })
 }
 
+test "LSUB with % leads to a subscribed folder whose parent isn't subscribed" {
+  with_office(() => {
+    sign_in("a")
+    expect ask("a", "CREATE Work/Bills") == "t OK Done"
+    expect ask("a", "UNSUBSCRIBE Work") == "t OK Done"
+    expect ask("a", `LSUB "" %`).lines()
+      == [`* LSUB () "/" "INBOX"`, `* LSUB (\Noselect) "/" "Work"`, "t OK Done"]
+  })
+}
+
 test "a user's folders are hidden from other users and from strangers" {
   with_office(() => {
     sign_in("ann")

@@ -45,6 +45,35 @@ test "LSUB with % leads to a subscribed folder whose parent isn't subscribed" {
   })
 }
 
+// Returns the folders that a client finds with LSUB, going down a level at a time.
+fn subscribed_under(state: State, parent: Str) -> List<Text> {
+  var names = List<Text>()
+  for line in list(state, "ann", "{parent}%", only_subscribed: true).lines() {
+    ["*", "LSUB", attributes, _, name] = line.words().list() else panic("got {line}")
+    if attributes == "()" { names.push(name.trim_chars(`"`)) }
+    below = subscribed_under(state, name.trim_chars(`"`) + "/")
+    expect attributes == "()" or not below.is_empty()
+    names.append(below)
+  }
+
+  names
+}
+
+test "LSUB finds just the subscribed folders, all at once or a level at a time" {
+  var state = State.new(), subscribed = List<Text>()
+  state.set_password("ann", "hash")
+  for name in ["INBOX", "a", "a/b", "a/b/c", "a/d", "ab"] {
+    if name != "INBOX" { state.create_folder("ann", name) }
+    is_subscribed = each(false, true)
+    state.subscribe("ann", name, is_subscribed)
+    if is_subscribed { subscribed.push(name) }
+  }
+
+  expect subscribed_under(state, "") == subscribed
+  expect list(state, "ann", "*", only_subscribed: true)
+    == subscribed.map(name => "* LSUB () \"/\" \"{name}\"\r\n").join("")
+}
+
 test "a user's folders are hidden from other users and from strangers" {
   with_office(() => {
     sign_in("ann")

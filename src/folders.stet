@@ -5,7 +5,7 @@ import ./dates { DateTime }
 import ./folder_names
 import ./messages { Facts }
 import ./refusal { No }
-import ./state { change_for, database, State }
+import ./state { change_for, database, Folder, State }
 import ./syntax { quoted }
 
 // Sends the command's untagged responses, and returns the text for its OK.
@@ -32,15 +32,32 @@ pub fn list(state: State, user: Str, pattern: Str, only_subscribed: Bool) -> Tex
   // That's how a client asks what separates a name's levels.
   if pattern.is_empty() { return "* {word} (\\Noselect) \"/\" \"\"\r\n" }
 
+  folders = state.folders_of(user)
+  parents = if only_subscribed { parents_to_show(folders, pattern) } else { Set<Text>() }
   var lines = ""
-  for folder in state.folders_of(user) {
-    if (folder.is_subscribed or not only_subscribed)
-        and folder_names.matches(pattern, folder.name) {
-      lines.add("* {word} () \"/\" {quoted(folder.name)}\r\n")
+  for folder in folders {
+    is_wanted = folder.is_subscribed or not only_subscribed
+    if (is_wanted or parents.has(folder.name)) and folder_names.matches(pattern, folder.name) {
+      attributes = if is_wanted { "" } else { `\Noselect` }
+      lines.add("* {word} ({attributes}) \"/\" {quoted(folder.name)}\r\n")
     }
   }
 
   lines
+}
+
+// A client that lists its subscriptions a level at a time needs the parents of those further down,
+// even if they aren't subscribed (RFC 3501, section 6.3.9).
+fn parents_to_show(folders: [Folder], pattern: Str) -> Set<Text> {
+  var names = Set<Text>()
+  if not pattern.ends_with("%") { return names }
+  for folder in folders {
+    if folder.is_subscribed and not folder_names.matches(pattern, folder.name) {
+      names.extend(folder_names.with_parents(folder.name))
+    }
+  }
+
+  names
 }
 
 pub fn status(state: State, user: Str, name: Str, items: [StatusItem]) -> Text {

@@ -26,6 +26,12 @@ test "a message with no MIME fields is plain text" {
   expect of_message("To: ann\r\n\r\none\r\ntwo", false) == `("text" "plain" NIL NIL NIL "7bit" 8 2)`
 }
 
+test "an encoding's name doesn't include a comment beside it" {
+  value = each("Base64(a file)", "(a file) base64")
+  expect of_message("Content-Transfer-Encoding: {value}\r\n\r\naGk=", false)
+    == `("text" "plain" NIL NIL NIL "base64" 4 1)`
+}
+
 test "a container that can't be read is described as a file" {
   header = each(
     "Content-Type: multipart/mixed",

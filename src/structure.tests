@@ -32,6 +32,21 @@ test "an encoding's name doesn't include a comment beside it" {
     == `("text" "plain" NIL NIL NIL "base64" 4 1)`
 }
 
+test "comments in a part's fields make no difference to its description" {
+  comments = ["", "(a)", " (a b) ", "(a (b); c)", `(a\) b)`]
+  (before, after) = (each(comments), each(comments))
+  encoding = each("8bit", "quoted-printable")
+  header = [
+    "Content-Type:{before}image/png{after};name=a",
+    "Content-Transfer-Encoding:{before}{encoding}{after}",
+    "Content-Disposition:{before}inline{after};filename=a",
+  ]
+
+  expect of_message(header.join("\r\n"), true)
+    == "(\"image\" \"png\" (\"name\" \"a\") NIL NIL \"{encoding}\" 0"
+      + ` NIL ("inline" ("filename" "a")) NIL NIL)`
+}
+
 test "a container that can't be read is described as a file" {
   header = each(
     "Content-Type: multipart/mixed",

@@ -117,9 +117,29 @@ fn parameters(headers: mime.Headers, name: Str) -> Text {
 // ## Values
 
 fn first_word(headers: mime.Headers, name: Str) -> Text? {
-  value = (try headers.get(name)).utf8_lossy()
+  value = without_comments(try headers.get(name)).utf8_lossy()
   word: Text = try value.cut(';').0.words().first()
   word.lower_ascii()
+}
+
+// A comment is in parentheses, which may nest, and counts as a space.
+fn without_comments(value: [u8]) -> List<u8> {
+  var kept = List<u8>(), depth = 0, is_escaped = false
+  for byte in value {
+    match byte {
+      _ if is_escaped => is_escaped = false
+      '(' => depth += 1
+      _ if depth == 0 => kept.push(byte)
+      '\\' => is_escaped = true
+      ')' => {
+        depth -= 1
+        kept.push(' ')
+      }
+      else => {}
+    }
+  }
+
+  kept
 }
 
 // A field is passed on as it was sent, unless it has bytes that a header isn't meant to.

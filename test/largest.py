@@ -45,6 +45,29 @@ def largest_message(client):
         assert ok(client.expunge()) == [b"1"]
 
 
+def only_message(client, folder, mail):
+    ok(client.create(folder))
+    ok(client.append(folder, None, None, mail))
+    ok(client.select(folder))
+
+
+def seconds_to_download(client, section, expected):
+    start = time.monotonic()
+    for at in range(0, len(expected), 1 << 16):
+        piece = ok(client.fetch("1", f"BODY.PEEK[{section}]<{at}.65536>"))[0][1]
+        assert piece == expected[at : at + 65536]
+        assert time.monotonic() - start < 30, f"BODY[{section}] is taking over 30 s"
+    return time.monotonic() - start
+
+
+def largest_attachment(client):
+    file = b"".join(b"%076d\r\n" % line for line in range(MAX_MESSAGE_SIZE // 80))
+    mail = b"Content-Type: multipart/mixed; boundary=b\r\n\r\n--b\r\n\r\n" + file + b"\r\n--b--"
+    only_message(client, "Attachment", mail)
+    with timed("fetch the largest attachment in ranges of 64 KB"):
+        seconds_to_download(client, "1", file)
+
+
 def largest_folder(client, watcher):
     ok(client.append("INBOX", None, None, b"From: cy@example.com\r\n\r\nHello\r\n"))
     with timed(f"copy it until there are {COUNT}"):
@@ -96,4 +119,5 @@ add_ann()
 with serving() as server, signed_in(server) as client, signed_in(server) as watcher:
     largest_message(client)
     largest_folder(client, watcher)
+    largest_attachment(client)
     many_clients(server)

@@ -68,6 +68,29 @@ def largest_attachment(client):
         seconds_to_download(client, "1", file)
 
 
+def cost_of_ranges(client):
+    """A range costs about the same in any section, however large the rest of the message is."""
+    inner = b"Subject: inner\r\n\r\n" + (b"x" * 76 + b"\r\n") * (MAX_MESSAGE_SIZE // 80)
+    mail = b"Content-Type: multipart/mixed; boundary=b\r\n\r\n--b\r\n\r\nSee this.\r\n--b\r\n"
+    only_message(client, "Ranges", mail + b"Content-Type: message/rfc822\r\n\r\n" + inner + b"\r\n--b--")
+
+    def seconds_for(sections):
+        start = time.monotonic()
+        for at in range(200):
+            items = " ".join(f"BODY.PEEK[{section}]<{at}.10>" for section in sections)
+            ok(client.fetch("1", f"({items})"))
+        return time.monotonic() - start
+
+    allowed = 5 + 5 * seconds_for([""])
+    fields = "HEADER.FIELDS (Subject)"
+    for sections in [
+        ["HEADER"], ["TEXT"], [fields], ["1"], ["2"], ["2.1"], ["2.MIME"], ["2.HEADER"],
+        ["2.TEXT"], [f"2.{fields}"], ["3"], ["1", "2.1"],
+    ]:
+        seconds = seconds_for(sections)
+        assert seconds < allowed, f"200 ranges of {sections} took {seconds:.0f} s"
+
+
 def largest_folder(client, watcher):
     ok(client.append("INBOX", None, None, b"From: cy@example.com\r\n\r\nHello\r\n"))
     with timed(f"copy it until there are {COUNT}"):
@@ -119,5 +142,6 @@ add_ann()
 with serving() as server, signed_in(server) as client, signed_in(server) as watcher:
     largest_message(client)
     largest_folder(client, watcher)
+    cost_of_ranges(client)
     largest_attachment(client)
     many_clients(server)

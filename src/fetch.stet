@@ -1,6 +1,7 @@
 // The items that FETCH can ask for, and how each is written.
 import extra/mime
 import ./messages { Facts, Message, Uid }
+import ./outlines { Outline }
 import ./sections { ByteRange, Excerpt, Section }
 import ./structure
 import ./syntax { bad, Reader }
@@ -73,34 +74,40 @@ fn parse_body(edit reader: Reader, marks_seen: Bool) -> Item {
 
 pub fn Item.marks_seen(self) -> Bool { self is :body(body) and body.marks_seen }
 
+pub fn Item.needs_outline(self) -> Bool { self is :body(body) and not body.section.path.is_empty() }
+
 pub fn Item.needs_parsing(self) -> Bool {
   match self {
     :uid | :flags | :received | :size => false
     :envelope | :structure(_) => true
-    :body(body) => not body.section.path.is_empty() or body.section.kind is :fields(_, _)
+    :body(body) => body.section.kind is :fields(_, _)
   }
 }
 
-fn Item.source(self, facts: Facts) -> ByteRange? {
+fn Item.source(self, facts: Facts, outline: Outline?) -> ByteRange? {
   match self {
     :uid | :flags | :received | :size => none
     :envelope => ByteRange { start: 0, end: facts.header_size }
     :structure(_) => ByteRange { start: 0, end: facts.size }
-    :body(body) => body.section.source(body.partial, facts)
+    :body(body) => body.section.source(body.partial, facts, outline)
   }
 }
 
 // The stretch of a message that has to be read from the disk for these items, if any does.
-pub fn source_of(items: [Item], facts: Facts) -> ByteRange? {
-  ranges = items.filter_map(item => item.source(facts))
+pub fn source_of(items: [Item], facts: Facts, outline: Outline?) -> ByteRange? {
+  ranges = items.filter_map(item => item.source(facts, outline))
   ByteRange {
     start: try ranges.map(range => range.start).min(),
     end: try ranges.map(range => range.end).max(),
   }
 }
 
+// What has been read of a message's bytes, for some items.
+pub data Loaded { excerpt: Excerpt = Excerpt {}, outline: Outline? = none }
+
 // Adds the item's name and value to a response.
-pub fn Item.write(self, edit out: List<u8>, uid: Uid, message: Message, excerpt: Excerpt) {
+pub fn Item.write(self, edit out: List<u8>, uid: Uid, message: Message, loaded: Loaded) {
+  excerpt = loaded.excerpt
   match self {
     :uid => out.extend("UID {uid}")
     :flags => out.extend("FLAGS {message.flags.listed()}")
@@ -116,8 +123,8 @@ pub fn Item.write(self, edit out: List<u8>, uid: Uid, message: Message, excerpt:
       out.extend(structure.of_message(whole, is_extended))
     }
     :body(body) => {
-      bytes = body.section.bytes(body.partial, message.facts, excerpt)
-        else return out.extend("{body.label} NIL")
+      source = @source(message.facts, loaded.outline) else return out.extend("{body.label} NIL")
+      bytes = body.section.bytes(body.partial, excerpt.at(source))
       out.extend("{body.label} \{{bytes.size}}\r\n")
       out.extend(bytes)
     }

@@ -118,6 +118,21 @@ test "a client fetches one part of a message, or of a message that's attached" {
   })
 }
 
+test "a part comes from its own message, whichever was read before" {
+  with_message(parcel, () => {
+    _ = append("a", letter)
+    for _ in 0..2 {
+      expect ask("a", "FETCH 1:2 BODY.PEEK[1]<0.5>").lines() == [
+        "* 1 FETCH (BODY[1]<0> \{5}",
+        "See t)",
+        "* 2 FETCH (BODY[1]<0> \{5}",
+        "Hello)",
+        "t OK Done",
+      ]
+    }
+  })
+}
+
 test "a plain message's text is its part 1" {
   with_message(letter, () => {
     expect fetched("(BODY.PEEK[1] BODY.PEEK[2])") == "BODY[1] \{12}\nHello, Ann\n BODY[2] NIL"
@@ -155,7 +170,8 @@ fn written(item_name: Str, source: Str) -> Text {
   [item] = parse_items(edit reader) else panic("that's one item")
   facts = Facts.of(source, DateTime.in_utc(Moment.epoch()))
   message = Message { flags: Flags {}, content: ContentId(1), facts }
-  item.write(edit out, 1, message, Excerpt { bytes: source.bytes })
+  loaded = Loaded { excerpt: Excerpt { bytes: source.bytes }, outline: Outline.of(source) }
+  item.write(edit out, 1, message, loaded)
   out.utf8_lossy()
 }
 

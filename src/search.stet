@@ -7,6 +7,7 @@ import ./conditions { Condition, folded, Period, Query }
 import ./messages { Facts, Message, Uid }
 import ./notices { Entry }
 import ./number_sets { Span }
+import ./outlines { attached_message }
 import ./sections { ByteRange }
 import ./selection { is_rising, Numbering, Selection, Targets }
 import ./state { State }
@@ -240,7 +241,7 @@ const escape: u8 = 0x1b  // with which ISO-2022-JP leaves ASCII
 // That's every text part, and the headers of attached messages, but not other files. An attached
 // message that the parser left whole, as it does if it's encoded, is decoded into `unopened`.
 fn add_text_of(part: mime.Part, edit out: Text, edit unopened: List<List<u8>>) {
-  if sections.attached_message(part) is some(inner) { out.add(decoded(inner.headers)) }
+  if attached_message(part) is some(inner) { out.add(decoded(inner.headers)) }
   for inner in part.parts { add_text_of(inner, edit out, edit unopened) }
   if not part.parts.is_empty() { return }
 

@@ -1,6 +1,7 @@
 // The sections of a message that a client can fetch, such as [HEADER], [2.1] or []<0.4096>.
 import extra/mime
 import ./messages { Facts }
+import ./outlines { Outline }
 import ./syntax { bad, Reader }
 
 // `path` is the numbers that lead to a MIME part, and is empty for the message itself.
@@ -102,59 +103,40 @@ pub fn Section.label(self) -> Text {
   words.join(".")
 }
 
-// The stretch of the message that `bytes` needs.
-pub fn Section.source(self, partial: ByteRange?, facts: Facts) -> ByteRange {
-  whole = ByteRange { start: 0, end: facts.size }
-  header = ByteRange { start: 0, end: facts.header_size }
-  if not @path.is_empty() { return whole }
+// The stretch of the message that `bytes` needs, or none if the message has no such part. Only a
+// section with a path needs the outline.
+pub fn Section.source(self, partial: ByteRange?, facts: Facts, outline: Outline?) -> ByteRange? {
+  range = if @path.is_empty() {
+    @range_in_message(facts)
+  } else {
+    try @range_in_part(outline else panic("the message's parts haven't been found"))
+  }
+
+  if @kind is :fields(_, _) { range } else { range.narrowed(partial) }
+}
+
+fn Section.range_in_message(self, facts: Facts) -> ByteRange {
   match @kind {
-    :whole => whole.narrowed(partial)
-    :header | :mime_header => header.narrowed(partial)
-    :text => ByteRange { start: facts.header_size, end: facts.size }.narrowed(partial)
-    :fields(_, _) => header
+    :whole => ByteRange { start: 0, end: facts.size }
+    :header | :mime_header | :fields(_, _) => ByteRange { start: 0, end: facts.header_size }
+    :text => ByteRange { start: facts.header_size, end: facts.size }
   }
 }
 
-// It's none if the message has no such part.
-pub fn Section.bytes(self, partial: ByteRange?, facts: Facts, excerpt: Excerpt) -> List<u8>? {
-  source = excerpt.at(@source(partial, facts))
-  if not @path.is_empty() { return @bytes_in_part(source, partial) }
+fn Section.range_in_part(self, message: Outline) -> ByteRange? {
+  part = try message.part_at(@path)
+  match @kind {
+    :whole => part.body
+    :mime_header => part.header
+    :header | :fields(_, _) => (try part.attached()).header
+    :text => (try part.attached()).body
+  }
+}
+
+// Returns what to send, given the bytes at `source`.
+pub fn Section.bytes(self, partial: ByteRange?, source: [u8]) -> List<u8> {
   :fields(names, are_excluded) = @kind else return copy source
   cut_to(chosen_fields(mime.Headers.parse(source), names, are_excluded), partial)
-}
-
-fn Section.bytes_in_part(self, message: [u8], partial: ByteRange?) -> List<u8>? {
-  // A malformed message is served as far as it can be read.
-  (root, _) = mime.parse(message, mime.Limits {})
-  part = try part_of_message(root, @path)
-  match @kind {
-    :whole => cut_to(part.body, partial)
-    :mime_header => cut_to(part.headers.raw, partial)
-    :header => cut_to((try attached_message(part)).headers.raw, partial)
-    :text => cut_to((try attached_message(part)).body, partial)
-    :fields(names, are_excluded) => {
-      cut_to(chosen_fields((try attached_message(part)).headers, names, are_excluded), partial)
-    }
-  }
-}
-
-// A message that isn't a multipart has its body as part 1, and so does one with no readable parts.
-fn part_of_message(message: mime.Part, path: [Int]) -> read mime.Part? {
-  if message.is_multipart and not message.parts.is_empty() { return part_within(message, path) }
-  if path.first() == 1 { part_within(message, path[1..]) } else { none }
-}
-
-fn part_within(part: mime.Part, path: [Int]) -> read mime.Part? {
-  number = path.first() else return part
-  if part.is_multipart {
-    return part_within(try part.parts.get(number - 1), path[1..])
-  }
-
-  part_of_message(try attached_message(part), path)
-}
-
-pub fn attached_message(part: mime.Part) -> read mime.Part? {
-  if part.is_multipart { none } else { part.parts.first() }
 }
 
 fn cut_to(bytes: [u8], partial: ByteRange?) -> List<u8> {

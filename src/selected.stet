@@ -7,13 +7,14 @@ import server/saved_state
 import server/store
 import ./command { FolderCommand }
 import ./conditions { Query }
-import ./fetch { Item }
+import ./fetch { Item, Loaded }
 import ./flags { FlagChange, Flags }
-import ./messages { Message, Uid }
+import ./messages { ContentId, Message, Uid }
 import ./number_sets
+import ./outlines { Outline }
 import ./refusal { No }
 import ./search { Search }
-import ./sections { Excerpt }
+import ./sections { ByteRange, Excerpt }
 import ./selection { Numbering, Selection, Targets, Writable }
 import ./state { change_for, database, FolderId, State }
 
@@ -240,7 +241,7 @@ fn fetch_one(
   }
 
   uid = selection.picture[index].uid
-  (found, excerpt) = load(edit connection, selection.folder, uid, asked) else return false
+  (found, loaded) = load(edit connection, edit selection, uid, asked) else return false
   var message = copy found, items = copy asked
   is_first_reading = items.any(item => item.marks_seen()) and not message.flags.has(:seen)
   if is_first_reading and mark_seen(selection, uid) {
@@ -251,7 +252,7 @@ fn fetch_one(
   out.extend("* {index + 1} FETCH (")
   for at, item in items {
     if at > 0 { out.push(' ') }
-    write_item(edit out, item, uid, message, excerpt)
+    write_item(edit out, item, uid, message, loaded)
     if out.size >= send_size {
       connection.send(replace(edit out, []))
       if not tasks.yield_now() { fail EndReason.aborted }
@@ -263,20 +264,27 @@ fn fetch_one(
   true
 }
 
-// Parsing a large message takes long enough to hold up other clients, so another core does it.
-fn write_item(edit out: List<u8>, item: Item, uid: Uid, message: Message, excerpt: Excerpt) {
-  if excerpt.bytes.size < 16 << 10 or not item.needs_parsing() {
-    return item.write(edit out, uid, message, excerpt)
+// Parsing this much takes long enough to hold up other clients, so another core does it.
+const slow_size = 16 << 10
+
+fn write_item(edit out: List<u8>, item: Item, uid: Uid, message: Message, loaded: Loaded) {
+  if loaded.excerpt.bytes.size < slow_size or not item.needs_parsing() {
+    return item.write(edit out, uid, message, loaded)
   }
 
   written = cores.compute(() => {
     var bytes = List<u8>()
-    item.write(edit bytes, uid, message, excerpt)
+    item.write(edit bytes, uid, message, loaded)
     bytes
   })
 
   // It's too late for NO, since part of the response may have been sent.
   out.append(written else fail EndReason.aborted)
+}
+
+fn find_outline(message: [u8]) -> Outline {
+  if message.size < slow_size { return Outline.of(message) }
+  cores.compute(() => Outline.of(message)) else fail EndReason.aborted
 }
 
 const add_seen = FlagChange.add(Flags.of(:seen))
@@ -297,15 +305,33 @@ fn mark_seen(selection: Selection, uid: Uid) -> Bool {
 // state, so a purge can't come between them.
 fn load(
   edit connection: Connection,
-  folder: FolderId,
+  edit selection: Selection,
   uid: Uid,
   items: [Item],
-) -> (Message, Excerpt)? {
+) -> (Message, Loaded)? {
   snapshot = database.state()
-  message = try snapshot.message(folder, uid)
-  range = fetch.source_of(items, message.facts) else return (message, Excerpt {})
+  message = try snapshot.message(selection.folder, uid)
+  outline = selection.outline_of(message.content)
+  if outline is none and items.any(item => item.needs_outline()) {
+    whole = ByteRange { start: 0, end: message.facts.size }
+    excerpt = read_excerpt(edit connection, snapshot, message.content, whole)
+    found = find_outline(excerpt.bytes)
+    selection.keep_outline(message.content, found)
+    return (message, Loaded { excerpt, outline: found })
+  }
 
+  range = fetch.source_of(items, message.facts, outline) else return (message, Loaded { outline })
+  excerpt = read_excerpt(edit connection, snapshot, message.content, range)
+  (message, Loaded { excerpt, outline })
+}
+
+fn read_excerpt(
+  edit connection: Connection,
+  snapshot: Frozen<State>,
+  content: ContentId,
+  range: ByteRange,
+) -> Excerpt {
   // The bytes are in the excerpt, in an item and in the output.
   connection.reserve_memory(3 * (range.end - range.start))
-  (message, store.read_state(snapshot, state => state.excerpt(message.content, range)))
+  store.read_state(snapshot, state => state.excerpt(content, range))
 }

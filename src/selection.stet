@@ -1,9 +1,10 @@
 // The folder that a session has open, and its client's picture of it. Positions in commands are
 // looked up in that picture, and never in the folder itself, which other clients may have changed.
 import ./flags { all_flags, Flags }
-import ./messages { Uid }
+import ./messages { ContentId, Uid }
 import ./notices { Entry, Notice }
 import ./number_sets { NumberSet, Span }
+import ./outlines { Outline }
 import ./state { FolderId, State }
 import ./syntax { bad }
 
@@ -22,6 +23,10 @@ pub type Selection {
   // The folder's revision in that version, or none if flags in the picture have changed since.
   revision: Int?,
   is_holding_purges: Bool = false,
+
+  // A client downloads a large part a range at a time, and finding it means reading all of its
+  // message. So the latest outline is kept. It can't go stale, since a content never changes.
+  latest_outline: (ContentId, Outline)? = none,
 }
   claim @read_from.has_numbers(@folder, @picture)
   claim if @revision is some(revision) {
@@ -218,6 +223,15 @@ pub fn Selection.record_flags(edit self, index: Size, flags: Flags) {
   if @picture[index].flags == flags { return }
   @revision = none
   @picture[index].flags = flags
+}
+
+pub fn Selection.outline_of(self, content: ContentId) -> Outline? {
+  (known, outline) = try @latest_outline
+  if known == content { outline } else { none }
+}
+
+pub fn Selection.keep_outline(edit self, content: ContentId, outline: Outline) {
+  @latest_outline = (content, outline)
 }
 
 // Brings the picture up to date, and returns the notices that do the same for the client. If it

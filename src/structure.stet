@@ -1,7 +1,7 @@
 // ENVELOPE and BODYSTRUCTURE, with which a client lists a message without fetching all of it.
 import codec
 import extra/mime
-import ./sections { attached_message }
+import ./outlines { attached_message }
 import ./syntax { quoted }
 
 // ## Envelopes

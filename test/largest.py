@@ -11,7 +11,7 @@ from office import add_ann, ok, serving, signed_in
 
 MAX_MESSAGE_SIZE = 50 << 20
 COUNT = int(sys.argv[1]) if len(sys.argv) > 1 else 50_000  # A full account has 500,000.
-imaplib._MAXLINE = 1 << 24
+imaplib._MAXLINE = 1 << 30
 
 
 @contextlib.contextmanager
@@ -91,6 +91,23 @@ def cost_of_ranges(client):
         assert seconds < allowed, f"200 ranges of {sections} took {seconds:.0f} s"
 
 
+def description_size(client, folder, mail):
+    only_message(client, folder, mail)
+    return len(ok(client.fetch("1", "BODYSTRUCTURE"))[0])
+
+
+def digest_of(letters):
+    parts = b"".join(b"--b\r\n\r\n" + letter + b"\r\n" for letter in letters)
+    return b"Content-Type: multipart/digest; boundary=b\r\n\r\n" + parts + b"--b--"
+
+
+def crowd_of_senders(client):
+    letter = b"From: " + b"a," * 100_000 + b"\r\n\r\n"
+    with timed("describe attached messages that have millions of senders"):
+        size = description_size(client, "Senders", digest_of([letter] * 40))
+    assert size < MAX_MESSAGE_SIZE, f"its description has {size} bytes"
+
+
 def largest_folder(client, watcher):
     ok(client.append("INBOX", None, None, b"From: cy@example.com\r\n\r\nHello\r\n"))
     with timed(f"copy it until there are {COUNT}"):
@@ -144,4 +161,5 @@ with serving() as server, signed_in(server) as client, signed_in(server) as watc
     largest_folder(client, watcher)
     cost_of_ranges(client)
     largest_attachment(client)
+    crowd_of_senders(client)
     many_clients(server)

@@ -108,6 +108,33 @@ def crowd_of_senders(client):
     assert size < MAX_MESSAGE_SIZE, f"its description has {size} bytes"
 
 
+def size_of_descriptions(client):
+    """No description is larger than the largest message, whichever field it comes from."""
+    text = b"\x80" * 200_000
+    fields = [
+        b"To: " + b"a:;" * 70_000,
+        b"Subject: " + text,
+        b"Content-Type: text/plain; name=" + text,
+        b"Content-Disposition: inline; filename=" + text,
+        b"Content-Description: " + text,
+    ]
+    for number, field in enumerate(fields):
+        size = description_size(client, f"Field{number}", digest_of([field + b"\r\n\r\n"] * 70))
+        assert size < MAX_MESSAGE_SIZE, f"{field[:20]} gave {size} bytes"
+
+    nested = b"".join(
+        b"Content-Type: multipart/mixed; boundary=%db; name=%s\r\n\r\n--%db\r\n" % (n, text, n)
+        for n in range(70)
+    )
+    assert description_size(client, "Nested", nested) < MAX_MESSAGE_SIZE
+
+    # But the longest digest of ordinary letters is described in full.
+    people = b", ".join([b"Ann Lee <ann.lee@example.com>"] * 10)
+    letter = b"From: Cy <cy@example.com>\r\nTo: %s\r\nSubject: %s\r\n\r\nHi" % (people, b"s" * 200)
+    only_message(client, "Digest", digest_of([letter] * 4_900))
+    assert ok(client.fetch("1", "BODYSTRUCTURE"))[0].count(b'("text" "plain"') == 4_900
+
+
 def largest_folder(client, watcher):
     ok(client.append("INBOX", None, None, b"From: cy@example.com\r\n\r\nHello\r\n"))
     with timed(f"copy it until there are {COUNT}"):
@@ -161,5 +188,6 @@ with serving() as server, signed_in(server) as client, signed_in(server) as watc
     largest_folder(client, watcher)
     cost_of_ranges(client)
     largest_attachment(client)
+    size_of_descriptions(client)
     crowd_of_senders(client)
     many_clients(server)

@@ -55,4 +55,6 @@
   its levels. Only INBOX ignores case. CREATE adds missing parents, and a new folder is subscribed.
 - A message may have 50 MiB, and its header 1 MiB. The rest of a command may have 64 KiB, a LIST
   pattern 1 KiB, and a search 1,000 levels. A line that's too long closes the connection.
+- A message is split into no more than 10,000 parts, and a search doesn't see those that are left.
+  Once its BODYSTRUCTURE has reached 8 MiB, each further part is described as a plain file.
 - Each user may have 2,000 folders, 500,000 messages and 50 GiB. Each copy counts in full.

@@ -43,65 +43,102 @@ fn addresses(headers: mime.Headers, name: Str) -> Text? {
 
 // ## Bodies
 
+// A header's description can be 24 times its size, and a message can be all headers. So after this
+// many bytes, each part that's left is described as a file.
+const max_detail_size = 8 << 20
+
 // BODYSTRUCTURE is extended with each part's disposition and so on, and BODY isn't.
 pub fn of_message(message: [u8], is_extended: Bool) -> Text {
   // A malformed message is described as far as it can be read.
   (root, _) = mime.parse(message, mime.Limits {})
-  of_part(root, is_extended)
+  var room = max_detail_size
+  of_part(root, is_extended, edit room)
 }
 
-fn of_part(part: mime.Part, is_extended: Bool) -> Text {
-  headers = part.headers
+fn of_part(part: mime.Part, is_extended: Bool, edit room: Int) -> Text {
+  if room <= 0 {
+    return "(\"application\" \"octet-stream\" NIL NIL NIL {encoding(part)} {part.body.size})"
+  }
+
   full_type = described_type(part)
+  var fields = leading_fields(part, full_type)
+  trailing = trailing_fields(part, full_type, is_extended)
+  room -= fields.sum(text => text.size) + trailing.sum(text => text.size)
+  if is_container(full_type) {
+    fields.push(part.parts.map(inner => of_part(inner, is_extended, edit room)).join(""))
+  }
+
+  fields.append(trailing)
+  "({fields.join(" ")})"
+}
+
+// The fields that come before those of the parts within it.
+fn leading_fields(part: mime.Part, full_type: Str) -> List<Text> {
+  (main_type, subtype) = full_type.cut('/')
+  if main_type == "multipart" { return [] }
+  var fields: List<Text> = [
+    quoted(main_type),
+    quoted(subtype else ""),
+    parameters(part.headers, "content-type"),
+    field(part.headers, "content-id"),
+    field(part.headers, "content-description"),
+    encoding(part),
+    "{part.body.size}",
+  ]
+
+  if full_type == "message/rfc822" and attached_message(part) is some(inner) {
+    fields.push(envelope(inner.headers))
+  }
+
+  fields
+}
+
+fn trailing_fields(part: mime.Part, full_type: Str, is_extended: Bool) -> List<Text> {
+  headers = part.headers
   (main_type, subtype) = full_type.cut('/')
   var fields = List<Text>()
-  if main_type == "multipart" {
-    fields.push(part.parts.map(inner => of_part(inner, is_extended)).join(""))
-    fields.push(quoted(subtype else ""))
-    if is_extended { fields.push(parameters(headers, "content-type")) }
-  } else {
-    fields.append([
-      quoted(main_type),
-      quoted(subtype else ""),
-      parameters(headers, "content-type"),
-      field(headers, "content-id"),
-      field(headers, "content-description"),
-      quoted(first_word(headers, "content-transfer-encoding") else "7bit"),
-      "{part.body.size}",
-    ])
-
-    if full_type == "message/rfc822" and attached_message(part) is some(inner) {
-      fields.append([envelope(inner.headers), of_part(inner, is_extended)])
-    }
-
-    if full_type == "message/rfc822" or main_type == "text" {
-      fields.push("{line_count(part.body)}")
-    }
-
-    if is_extended { fields.push(field(headers, "content-md5")) }
-  }
+  if main_type == "multipart" { fields.push(quoted(subtype else "")) }
+  if full_type == "message/rfc822" or main_type == "text" { fields.push("{line_count(part.body)}") }
 
   if is_extended {
     fields.append([
+      if main_type == "multipart" {
+        parameters(headers, "content-type")
+      } else {
+        field(headers, "content-md5")
+      },
       disposition(headers),
       field(headers, "content-language"),
       field(headers, "content-location"),
     ])
   }
 
-  "({fields.join(" ")})"
+  fields
+}
+
+fn is_container(full_type: Str) -> Bool {
+  full_type.starts_with("multipart/") or full_type == "message/rfc822"
 }
 
 // IMAP can't describe a container whose contents couldn't be read, so that's offered as a file.
 fn described_type(part: mime.Part) -> Text {
   declared = part.headers.content_type()
-  is_container = declared.starts_with("multipart/") or declared == "message/rfc822"
-  if is_container and part.parts.is_empty() { "application/octet-stream" } else { declared }
+  if is_container(declared) and part.parts.is_empty() {
+    "application/octet-stream"
+  } else {
+    declared
+  }
 }
 
 fn line_count(body: [u8]) -> Int {
   has_unended_line = not body.is_empty() and not body.ends_with("\n")
   body.count(byte => byte == '\n') + if has_unended_line { 1 } else { 0 }
+}
+
+// A name that's longer than any real one is cut short, since a part with no room has this too.
+fn encoding(part: mime.Part) -> Text {
+  name = first_word(part.headers, "content-transfer-encoding") else "7bit"
+  quoted(name.first_bytes(100))
 }
 
 fn disposition(headers: mime.Headers) -> Text {

@@ -75,6 +75,12 @@ pub fn Session.run(edit self, edit connection: Connection, command: Command) -> 
     @opened() is none or @opened() == (old self).opened()
   }
 
+  // **Positions.** No news comes before a command whose meaning it could change.
+  claim before Selection.catch_up(_, _, _) {
+    command is :in_folder(action)
+      and every targets in action.sets() { targets.by is :uid and not targets.set.has_star() }
+  }
+
   // **Reading.** Unless a folder is open for writing, no flag is changed and nothing is purged.
   claim before State.change_flags(_, _, _, _) { (old self).may_write() }
   claim before State.purge(_, _, _) { (old self).may_write() }

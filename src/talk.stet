@@ -44,6 +44,9 @@ fn answer(edit session: Session, edit connection: Connection, request: Request) 
     shifts == any command.parse(_) returned parsed { parsed.lets_positions_shift() }
   }
 
+  // Only the session may put news before a command, since that could change what a position means.
+  claim before Session.run(_, _, _) { not Selection.catch_up called }
+
   // Every response ends with the news.
   claim if succeeds { session.is_over or Session.send_news returned _ }
 

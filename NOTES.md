@@ -10,6 +10,18 @@
   sign in as one user at once.
 - **Does a folder that's open only for reading freeze its flags for everyone?** We assume not. That
   client changes none, but it's told of the changes that other clients make.
+- **Should a search see more?** It doesn't find an attachment's file name or the status part of a
+  bounce, and a space doesn't match the tab in a folded subject. Many servers find those.
+- **Is the office behind one address?** A stranger at a user's address can keep that user from signing
+  in, by guessing at their name or by taking every connection. Other addresses still get in. The
+  alternative is a looser limit on guesses, and a deadline for signing in.
+- **Should a missing or shortened store stop the server?** A mistyped `--data` starts an empty store
+  with a warning, even for `restored`, unless DATA_THERE=1 is set. A log that's cut short looks like
+  a crash, so the mail after the cut is lost and its numbers are used again, unless you run
+  `restored`.
+- **Will it run with a tight memory limit?** A search of text doesn't wait for memory as FETCH does.
+  With 1 GB, when 12 clients searched a 50 MB text at once, some were cut off. Waiting instead
+  would hold up other clients for the length of a search.
 
 ## Rules that must always hold
 1. If my client applies the purge notices in the order they were sent, it has exactly the server's
@@ -45,6 +57,7 @@
   and attached messages, but not other files. A multipart that can't be split is searched as text.
 - A search by date goes by the date as it was written, in its own zone. Mail that's appended with no
   time gets the time in UTC, and mail with no readable Date counts as sent on the day it arrived.
+  A Date of 23:59:60 counts as the next day.
 - A user's name ignores case at sign-in. A password needs 8 characters, and can't be a common one.
 - A wrong password closes the connection, and so does a BAD command before sign-in.
 - After five wrong passwords for a name from one address, that address gets one try at the name

@@ -18,7 +18,7 @@ Mail comes in by APPEND, so you can drag it in with a mail client, or use curl:
 
 - **For other machines,** add `--certificate chain.pem --key key.pem`, and set their clients to SSL/TLS. Without that, passwords and mail cross the network in the clear.
 - **To add a user or change a password,** stop the server first.
-- **After you put back an older copy of the data,** run `tmp/main restored` before you serve it. Clients then forget the permanent numbers that they know, some of which will be given out again.
+- **After you put back an older copy of the data,** run `tmp/main restored`, with the same `--data`, before you serve it. Clients then forget the permanent numbers that they know, some of which will be given out again.
 
 ## The protocol
 It's IMAP4rev1 (RFC 3501), with LITERAL+, UIDPLUS and UNSELECT.
@@ -35,15 +35,15 @@ It has no DELETE, RENAME, AUTHENTICATE, STARTTLS or IDLE. NOTES.md has its limit
 The numbers are those of the rules in NOTES.md.
 
 1. **Purge notices.** After any command that may announce purges, a client that applies its notices in order has exactly the folder's messages, in order and with their flags. That includes news that was held back earlier. Every notice is sent, in order, and names a position that the client has at that moment. None purges a message that's still there. A notice's wording is only tested, and so is that the client and the session agree on flags after a FETCH or a silent STORE.
-2. **Positions.** FETCH, STORE and SEARCH without UID never announce a purge or move a message, and nor does a command that can't be parsed. A set of positions or permanent numbers picks out just the messages that it names in the client's picture. FETCH and STORE go through all of those and no others, COPY is given just those, and UID EXPUNGE spares the rest. Parsing a set, what FETCH writes, what COPY then saves, and that EXPUNGE misses no deleted message are only tested.
-3. **Permanent numbers.** A new message's number is never below its folder's next number, which moves past it and never falls. Once a message is purged, its number never names another in that folder, however many changes follow.
+2. **Positions.** FETCH, STORE and SEARCH without UID never announce a purge or move a message, and nor does a command that can't be parsed. No news comes before a command that has a position or a `*`. A set of positions or permanent numbers picks out just the messages that it names in the client's picture. FETCH and STORE go through all of those and no others, COPY is given just those, and UID EXPUNGE spares the rest. Parsing a set, what FETCH writes, what COPY then saves, that EXPUNGE misses no deleted message, and that a number from another connection works are only tested.
+3. **Permanent numbers.** A new message's number is never below its folder's next number, which moves past it and never falls. Once a message is purged, its number never names another in that folder, however many changes follow. That doesn't cover data that's put back from an older copy or cut short.
 4. **Reading.** EXAMINE opens a folder only for reading, and it stays that way until it's closed or another SELECT or EXAMINE replaces it. Meanwhile no command, even CLOSE, sets a flag or purges. Only CREATE, SUBSCRIBE, UNSUBSCRIBE, APPEND and COPY save anything, and they leave every existing message as it was. Reading the command's first word is only tested.
 5. **Mail stays.** Only a message's flags ever change, and a message is removed only if it's marked deleted. A message's bytes are saved whole, and any range of them reads back the same. That they stay as they are until its last copy is purged is checked on every change. Reading them from the connection and choosing a section's range are only tested.
 6. **Users.** A session gets its user once, when the library accepts a password against that user's own hash. Before that, no other command reads the stored data. Afterward it finds and lists only that user's folders, and reads messages only in those. A folder never changes its owner.
    - Other users' data makes no difference to the reply to STATUS, to how SELECT and EXAMINE describe a folder, to which folders LIST goes through, or to the lists and records of messages that the other commands read. That the rest of each reply doesn't depend on it is only tested, and that includes a message's bytes.
    - That a change edits nothing of another user's is checked on every change. It's proved that a connection can't skip that check, and that a change which passes leaves others' folders and messages as they were.
    - Nothing covers timing, or the server's running out of disk or memory, which all users share.
-7. **Searching.** A message is found exactly if it's still in the folder and meets the conditions, however they nest. That covers flags, sizes, dates and both kinds of set, and that text is looked for in that message's own header or body. Parsing the conditions, working out a message's size and dates, decoding and matching its text, and joining the batches into a reply are only tested.
+7. **Searching.** A message that the client has been told of is found exactly if it's still in the folder and meets the conditions, however they nest. That covers flags, sizes, dates and both kinds of set, and that text is looked for in that message's own header or body. Parsing the conditions, working out a message's size and dates, decoding and matching its text, and joining the batches into a reply are only tested.
 
 Also, adding or removing flags leaves a message's other flags alone, and a byte range is cut at just the offsets that it names.
 
@@ -52,6 +52,7 @@ The proofs take the libraries' word for checking passwords and for what the stor
 ## What's tested
 - Three clients share a folder, and their pictures are compared with a plain model, through UID commands and CLOSE too. In another test they act at once, and send commands without waiting.
 - Searches are compared with a plain model, in folders with gaps and unannounced purges.
+- In mail of random shapes, sound and damaged, each part that's described is fetched, and each word is searched for.
 - Two users send random commands, and each has to be told just what they would be if the other sent none. Each command on mail is tried by a stranger, and each that names a folder is tried on another user's.
 - The limit on guessing passwords is tried with guesses in turn and at once.
 - APPEND, COPY and EXPUNGE are tried against crashes and a failing disk.
@@ -60,7 +61,7 @@ The proofs take the libraries' word for checking passwords and for what the stor
 ## The code
 - **main**, **talk**, **requests** and **session** start the server and run each connection.
 - **command**, **syntax**, **conditions**, **number_sets**, **flags**, **dates** and **folder_names** parse commands, and **refusal** has the ways to refuse one.
-- **folders** and **selected** carry them out, with **search**, **fetch**, **sections** and **structure**.
+- **folders** and **selected** carry them out, with **search**, **fetch**, **sections**, **outlines** and **structure**.
 - **selection** keeps a client's picture of its folder, and **notices** brings that up to date.
 - **state** and **messages** have the stored data and its rules. **contents** keeps a message's bytes, and **owners** keeps users apart.
 - **history**, **privacy** and **matching** are only for proofs: what holds across many changes, what replies can't depend on, and what a search means.

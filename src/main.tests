@@ -1,9 +1,36 @@
-// Scenes about connecting, signing in and stopping.
+// Scenes about starting, connecting, signing in and stopping.
 import tasks
-import server/scenarios { checkpoint, close, run_command, send_sigterm, start, wait, write_bytes }
+import server/scenarios {
+  checkpoint, close, main_host, run_command, send_sigterm, start, start_command, wait, write_bytes,
+}
 import ./client { ask, connect, send, sign_in, with_office }
 
 with scenarios
+
+const commands_on_a_store: List<Text> = ["restored", "serve --listen 127.0.0.1:0"]
+
+fn expect_no_store(command: Str, folder: Str) {
+  process = start_command(command)
+  expect process.wait_for_exit(10s) == 2
+  expect process.stderr().contains(folder) and process.stdout() == ""
+}
+
+test "a mistyped data folder is refused, until set-password begins a store there" {
+  with_office(() => {
+    send_sigterm()
+    if each(false, true) {
+      main_host().edit_disk(disk => { disk.folders["dta"] = true })
+    }
+
+    for command in commands_on_a_store.repeat(2) { expect_no_store("{command} --data dta", "dta") }
+
+    begun = run_command("set-password ann --data dta", input: "ann's secret\n")
+    expect begun.exit_code == 0 and begun.stderr.contains("WARNING: the data folder has no store")
+    expect run_command("restored --data dta").exit_code == 0
+    start(["serve", "--listen", "127.0.0.1:8090", "--data", "dta"])
+    sign_in("a")
+  })
+}
 
 test "a client signs in and out" {
   with_office(() => {

@@ -32,6 +32,27 @@ test "a mistyped data folder is refused, until set-password begins a store there
   })
 }
 
+// A copy to a full disk may leave these.
+const empty_logs: List<(Text, Text)> = [("mail/state.0", ""), ("mail/state.1", "")]
+
+test "wherever there's no store, serve and restored fail and write nothing" {
+  (option, folder, files): (Str, Str, List<(Text, Text)>) = each(
+    ("", "data", []),
+    ("--data no/such/mail", "no/such/mail", []),
+    ("--data mail", "mail", [("mail/notes.txt", "hello")]),
+    ("--data mail", "mail", [("mail/data/state.0", "a level down")]),
+    ("--data mail", "mail", [("mail/store/begun", "")]),
+    ("--data mail", "mail", empty_logs),
+  )
+
+  scenarios.run(main, autostart: false, () => {
+    for (path, contents) in files { scenarios.write_file(path, contents) }
+    before = main_host().edit_disk(disk => (disk.files, disk.folders))
+    expect_no_store("{each(commands_on_a_store)} {option}", folder)
+    expect main_host().edit_disk(disk => (disk.files, disk.folders)) == before
+  })
+}
+
 test "a client signs in and out" {
   with_office(() => {
     connect("a")

@@ -15,10 +15,6 @@
 - **Is the office behind one address?** A stranger at a user's address can keep that user from signing
   in, by guessing at their name or by taking every connection. Other addresses still get in. The
   alternative is a looser limit on guesses, and a deadline for signing in.
-- **Should a missing or shortened store stop the server?** A mistyped `--data` starts an empty store
-  with a warning, even for `restored`, unless DATA_THERE=1 is set. A log that's cut short looks like
-  a crash, so the mail after the cut is lost and its numbers are used again, unless you run
-  `restored`.
 - **Will it run with a tight memory limit?** A search of text doesn't wait for memory as FETCH does.
   With 1 GB, when 12 clients searched a 50 MB text at once, some were cut off. Waiting instead
   would hold up other clients for the length of a search.
@@ -32,6 +28,7 @@
 5. Mail that the server has accepted stays, byte for byte, until it's marked deleted and purged.
 6. Nobody sees or changes my mail without my password.
 7. A search finds exactly the messages that meet its conditions.
+8. `serve` and `restored` never begin a new store.
 
 ## Other rules
 - News of a folder comes at the end of a command. A command only acts on messages that its client

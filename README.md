@@ -3,7 +3,7 @@
 A small IMAP server, with which an office reads its stored mail from ordinary clients. Each user has their own folders, and can search them, fetch headers, parts or byte ranges, set flags and purge, from several clients at once.
 
 ## Running it
-Build it, add a user and start it. The mail is kept in `data/`, or the folder that `--data` names.
+Build it, add a user and start it. The mail is kept in `data/`, or the folder that `--data` names. Only `set-password` begins a store there, and it warns when it does. Where there's none, `serve` and `restored` name the folder and exit with 2.
 
     stet build
     echo 'correct horse' | tmp/main set-password ann
@@ -19,6 +19,7 @@ Mail comes in by APPEND, so you can drag it in with a mail client, or use curl:
 - **For other machines,** add `--certificate chain.pem --key key.pem`, and set their clients to SSL/TLS. Without that, passwords and mail cross the network in the clear.
 - **To add a user or change a password,** stop the server first.
 - **After you put back an older copy of the data,** run `tmp/main restored`, with the same `--data`, before you serve it. Clients then forget the permanent numbers that they know, some of which will be given out again.
+- **Whenever the data may have lost its end,** run `restored` too. The server can't tell a log that was cut short from a crash, so it would give the lost messages' numbers to new ones.
 
 ## The protocol
 It's IMAP4rev1 (RFC 3501), with LITERAL+, UIDPLUS and UNSELECT.
@@ -54,6 +55,7 @@ The proofs take the libraries' word for checking passwords and for what the stor
 - Searches are compared with a plain model, in folders with gaps and unannounced purges.
 - In mail of random shapes, sound and damaged, each part that's described is fetched, and each word is searched for.
 - Two users send random commands, and each has to be told just what they would be if the other sent none. Each command on mail is tried by a stranger, and each that names a folder is tried on another user's.
+- `serve` and `restored` are tried on folders that have no store, or only part of one, and have to leave them as they were (rule 8).
 - The limit on guessing passwords is tried with guesses in turn and at once.
 - APPEND, COPY and EXPUNGE are tried against crashes and a failing disk.
 - The scripts in test/ run the built server with Python's IMAP client, which needs python3 and openssl. No desktop or phone client has been tried.

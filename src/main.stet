@@ -16,7 +16,7 @@ import server/rules
 import server/saved_state
 import server/saved_state_disk
 import ./privacy
-import ./state { database, UserName }
+import ./state { database, State, UserName }
 import ./talk
 
 // A small IMAP server.
@@ -38,20 +38,49 @@ data ServeOptions {
   key: cli.File?,          // the certificate's private key
 } where (certificate is none) == (key is none), "--certificate and --key go together"
 
-// The exit code is 2 for a bad option, 3 if the data is in use, 4 if it's damaged, and 1 for any
-// other failure.
+// The exit code is 2 for a bad option or a missing store, 3 if the data is in use, 4 if it's
+// damaged, and 1 for any other failure.
 pub fn main() {
   system.private_file_modes()  // so that this machine's other users can't read the mail
   options = cli.read<Options>("mailroom")
   data: Path = options.data?.path() else "data"
   account.reserve_hash_memory()
-  with saved_state.Store = saved_state_disk.open_in(database, data) {
+  opened = if options.action is :set_password(_) {
+    saved_state_disk.open_in(database, data)
+  } else {
+    open_existing(data)
+  }
+
+  with saved_state.Store = take opened {
     match options.action {
       :serve(serve_options) => serve(serve_options)
       :set_password(user) => set_password(user)
       :restored => database.change(rules.no_caller(), (state, tx) => state.renew_validity(tx.now))
     }
   }
+}
+
+// Fails if the folder has no store, and then leaves it as it was.
+fn open_existing(data: Path) -> saved_state_disk.OpenStore<State> {
+  with Env = DataThere {} { saved_state_disk.open_in(database, data) } catch e {
+    if not "{e.reason}".starts_with("DATA_THERE:") { fail e }
+    fail config.exit_error(
+      2,
+      "there's no store in {data}. Check --data, or begin one with set-password",
+    )
+  }
+}
+
+// The environment, but with DATA_THERE=1. That's the only way to tell the library not to begin a
+// store, and only the library knows whether a folder's files make one.
+type DataThere {}
+
+DataThere is Env {
+  fn get(self, name: Literal) -> system.Setting? {
+    if name == "DATA_THERE" { "1" } else { Env.get(name) }
+  }
+
+  forward get_hidden, get_any, args, names
 }
 
 fn serve(options: ServeOptions) {

@@ -12,7 +12,7 @@ const commands_on_a_store: List<Text> = ["restored", "serve --listen 127.0.0.1:0
 fn expect_no_store(command: Str, folder: Str) {
   process = start_command(command)
   expect process.wait_for_exit(10s) == 2
-  expect process.stderr().contains(folder) and process.stdout() == ""
+  expect process.stderr().contains("there's no store in {folder}.") and process.stdout() == ""
 }
 
 test "a mistyped data folder is refused, until set-password begins a store there" {
@@ -50,6 +50,15 @@ test "wherever there's no store, serve and restored fail and write nothing" {
     before = main_host().edit_disk(disk => (disk.files, disk.folders))
     expect_no_store("{each(commands_on_a_store)} {option}", folder)
     expect main_host().edit_disk(disk => (disk.files, disk.folders)) == before
+  })
+}
+
+test "a store that's in use or damaged isn't taken for a missing one" {
+  with_office(() => {
+    expect run_command("restored").exit_code == 3
+    send_sigterm()
+    for log in ["data/state.0", "data/state.1"] { scenarios.write_file(log, "nonsense\n") }
+    expect run_command("restored").exit_code == 4
   })
 }
 

@@ -158,6 +158,40 @@ test "the deepest conditions that can be parsed can be tested too" {
   expect is_found(["To: ann"], "OR SEEN ".repeat(990) + "TO ann")
 }
 
+// ## Where lines break
+
+test "a phrase is found in a subject that's folded with a tab" {
+  lines = ["Subject: Minutes of the annual general", "\tmeeting in March"]
+  for key in ["SUBJECT", "HEADER Subject", "TEXT"] {
+    expect is_found(lines, "{key} \"general meeting\"")
+  }
+
+  expect is_found(lines, `SUBJECT "general   meeting"`)
+  expect not is_found(lines, each("SUBJECT generalmeeting", `NOT SUBJECT "general meeting"`))
+}
+
+test "a phrase is found in a body that wraps, but not across two parts or two fields" {
+  header: List<Str> = ["Subject: Lunch", "To: dee@example.org"]
+  wrapped = header + ["", "the annual general ", "meeting is on"]
+  in_parts = header + [
+    "Content-Type: multipart/mixed; boundary=b",
+    "",
+    "--b",
+    "",
+    "the annual general",
+    "--b",
+    "",
+    "meeting is on",
+    "--b--",
+  ]
+
+  expect is_found(wrapped, `BODY "general meeting"`)
+  expect not is_found(in_parts, `BODY "general meeting"`)
+  for lines in [wrapped, in_parts] {
+    expect is_found(lines, `TEXT "Subject: Lunch"`) and not is_found(lines, `TEXT "Lunch To"`)
+  }
+}
+
 // ## A plain model
 
 type Few = Int where 1 <= it <= 4

@@ -1,3 +1,4 @@
+import codec
 import ./dates { DateTime }
 import ./flags { Flag, Flags }
 import ./messages { Facts }
@@ -189,6 +190,69 @@ test "a phrase is found in a body that wraps, but not across two parts or two fi
   expect not is_found(in_parts, `BODY "general meeting"`)
   for lines in [wrapped, in_parts] {
     expect is_found(lines, `TEXT "Subject: Lunch"`) and not is_found(lines, `TEXT "Lunch To"`)
+  }
+}
+
+// A literal can hold line breaks.
+fn literal(text: Str) -> Text { "\{{text.size}}\r\n{text}" }
+
+// No header in these tests has either mark.
+table Symbol | spelling: Str | seen_as: Str {
+  hash       | "#"           | "#"
+  bang       | "!"           | "!"
+  space      | " "           | " "
+  tab        | "\t"          | " "
+  cr         | "\r"          | " "
+  lf         | "\n"          | " "
+}
+
+type Phrase = List<Symbol> where it.size <= 5
+
+fn spelled(symbols: [Symbol]) -> Text { symbols.map(symbol => symbol.spelling).join("") }
+
+// What a reader makes of them.
+fn seen(symbols: [Symbol]) -> Text {
+  var text = symbols.map(symbol => symbol.seen_as).join("")
+  while text.contains("  ") { text = text.replace("  ", " ") }
+  text
+}
+
+// Mail that holds the two texts side by side, with the conditions that should see them.
+fn places_for(first: Str, second: Str) -> List<(Text, List<Str>)> {
+  words = [first, second].map(text => "=?utf-8?B?{codec.base64(text)}?=")
+  fields = "To: {words[0]}\r\nTo: {words[1]}\r\n"
+  parts = [first, second].map(text => "--b\r\n\r\n{text}\r\n").join("")
+  [
+    (fields, ["TO", "HEADER To", "TEXT"]),
+    ("Content-Type: message/rfc822\r\n\r\n{fields}", ["BODY", "TEXT"]),
+    ("Content-Type: multipart/mixed; boundary=b\r\n\r\n{parts}--b--", ["BODY", "TEXT"]),
+  ]
+}
+
+test "every condition on text finds a phrase just where a reader sees it" (
+  first: List<Symbol>,
+  second: List<Symbol>,
+  before: Phrase,
+  after: Phrase,
+) {
+  stored = [first, second].map(symbols => [Symbol.bang] + symbols + [Symbol.hash])
+  for typed in [[Symbol.hash] + after, before + [Symbol.hash] + after] {
+    is_there = stored.any(symbols => seen(symbols).contains(seen(typed)))
+    for (mail, keys) in places_for(spelled(stored[0]), spelled(stored[1])) {
+      for key in keys {
+        expect is_found([mail], "{key} {literal(spelled(typed))}") == is_there
+      }
+    }
+  }
+}
+
+test "in mail of any shape, no match runs on from the end of a field or a part" (shape: Shape) {
+  sample = samples.message_of(shape)
+  gap = each("", " ", "\n", "\r\n")
+  for word in sample.words {
+    for next in ["<", "Subject", "Content-Type"] {
+      expect not is_found([sample.source()], "TEXT {literal(word.text + gap + next)}")
+    }
   }
 }
 

@@ -11,7 +11,7 @@
 - **Does a folder that's open only for reading freeze its flags for everyone?** We assume not. That
   client changes none, but it's told of the changes that other clients make.
 - **Should a search see more?** It doesn't find an attachment's file name or the status part of a
-  bounce, and a space doesn't match the tab in a folded subject. Many servers find those.
+  bounce. Many servers find those.
 - **Is the office behind one address?** A stranger at a user's address can keep that user from signing
   in, by guessing at their name or by taking every connection. Other addresses still get in. The
   alternative is a looser limit on guesses, and a deadline for signing in.
@@ -27,7 +27,7 @@
 4. Opening a folder only for reading never changes a flag or purges a message.
 5. Mail that the server has accepted stays, byte for byte, until it's marked deleted and purged.
 6. Nobody sees or changes my mail without my password.
-7. A search finds exactly the messages that meet its conditions.
+7. A search finds exactly the messages that meet its conditions, wherever their lines were broken.
 8. `serve` and `restored` never begin a new store.
 
 ## Other rules
@@ -52,6 +52,9 @@
 - A part that a message doesn't have is fetched as NIL.
 - A search for text ignores case but not accents, and looks at decoded text. BODY covers text parts
   and attached messages, but not other files. A multipart that can't be split is searched as text.
+- Any run of spaces, tabs and line breaks counts as one space, in the decoded mail and in what's
+  sought, even at either end. A no-break space isn't one of those. A match never runs from one
+  header field or part into the next.
 - A search by date goes by the date as it was written, in its own zone. Mail that's appended with no
   time gets the time in UTC, and mail with no readable Date counts as sent on the day it arrived.
   A Date of 23:59:60 counts as the next day.

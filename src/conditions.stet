@@ -8,7 +8,7 @@ import ./refusal { No }
 import ./selection { Numbering, Targets }
 import ./syntax { bad, Reader }
 
-// Each text has been through `folded`.
+// Each text has been through `single_spaced` and `folded`.
 pub type Condition =
   | all_of(List<Condition>)
   | any_of(List<Condition>)
@@ -117,9 +117,29 @@ fn parse_with_argument(key: Str, edit reader: Reader) -> Condition {
 }
 
 fn parse_text(edit reader: Reader) -> Text {
-  folded(reader.astring().into_text() else fail bad("Expected UTF-8"))
+  folded(single_spaced(reader.astring().into_text() else fail bad("Expected UTF-8")))
 }
 
 // The form in which texts are compared. It's the same in any case, and whether an accent is part of
 // its letter or follows it.
 pub fn folded(text: Str) -> Text { unicode.nfc(unicode.fold_full(text)) }
+
+// Makes each run of spaces, tabs and line breaks one space. Mail is mostly single spaces, so two
+// passes that go by blocks take far less time than one that looks at each byte.
+pub fn single_spaced(take text: Text) -> Text {
+  var bytes = text.into_bytes()
+  for edit byte in bytes {
+    byte = if byte is '\t' | '\r' | '\n' { ' ' } else { byte }
+  }
+
+  var kept = 0, next = 0
+  while next < bytes.size {
+    end = if bytes[next..].find_bytes("  ") is some(at) { next + at + 1 } else { bytes.size }
+    bytes.copy_items(from: next, to: kept, n: end - next)
+    kept += end - next
+    next = bytes.skip(end, " ")
+  }
+
+  bytes.truncate(kept)
+  bytes.into_text() else panic("only ASCII was changed")
+}

@@ -3,7 +3,7 @@ part matching
 
 import time
 import extra/mime
-import ./conditions { Condition, folded, Period, Query }
+import ./conditions { Condition, folded, Period, Query, single_spaced }
 import ./messages { Facts, Message, Uid }
 import ./notices { Entry }
 import ./number_sets { Span }
@@ -185,10 +185,22 @@ fn Candidate.body_has(edit self, text: Str) -> Bool {
 // ## A message's text, decoded and folded
 
 fn field_has(headers: mime.Headers, name: Str, text: Str) -> Bool {
-  headers.get_all(name).any(value => { folded(mime.decode_header_text(value)).contains(text) })
+  headers.get_all(name).any(value => {
+    folded(single_spaced(mime.decode_header_text(value))).contains(text)
+  })
 }
 
-fn header_text_of(headers: mime.Headers) -> Text { folded(decoded(headers)) }
+// Adds one field or part. What's sought has no line break, so no match runs on into the next.
+fn add_piece(take piece: Text, edit out: Text) {
+  out.add(single_spaced(piece))
+  out.push('\n')
+}
+
+fn header_text_of(headers: mime.Headers) -> Text {
+  var text = ""
+  add_fields(headers, edit text)
+  folded(text)
+}
 
 fn body_text_of(bytes: [u8]) -> Text {
   // A malformed message is searched as far as it can be read.
@@ -200,13 +212,13 @@ fn body_text_of(bytes: [u8]) -> Text {
   var bytes_left = 4 * bytes.size
   while unopened.pop() is some(message) {
     if message.size > bytes_left {
-      all_text.add(message.utf8_lossy())
+      add_piece(message.utf8_lossy(), edit all_text)
       continue
     }
 
     bytes_left -= message.size
     (inner, _) = mime.parse(message, mime.Limits {})
-    all_text.add(decoded(inner.headers))
+    add_fields(inner.headers, edit all_text)
     add_text_of(inner, edit all_text, edit unopened)
   }
 
@@ -217,8 +229,8 @@ fn body_text_of(bytes: [u8]) -> Text {
 // whole header. So that's done just for the names that may need it, and for no more than this many.
 const max_lookups = 32
 
-fn decoded(headers: mime.Headers) -> Text {
-  var text = "", looked_up = Set<Text>()
+fn add_fields(headers: mime.Headers, edit out: Text) {
+  var looked_up = Set<Text>()
   for field in headers.fields() {
     name = field.name.lower_ascii()
     if looked_up.has(name) { continue }
@@ -230,10 +242,10 @@ fn decoded(headers: mime.Headers) -> Text {
       headers.get_all(name)
     }
 
-    for value in values { text.add("{field.name}: {mime.decode_header_text(value)}\n") }
+    for value in values {
+      add_piece("{field.name}: {mime.decode_header_text(value)}", edit out)
+    }
   }
-
-  text
 }
 
 const escape: u8 = 0x1b  // with which ISO-2022-JP leaves ASCII
@@ -241,7 +253,7 @@ const escape: u8 = 0x1b  // with which ISO-2022-JP leaves ASCII
 // That's every text part, and the headers of attached messages, but not other files. An attached
 // message that the parser left whole, as it does if it's encoded, is decoded into `unopened`.
 fn add_text_of(part: mime.Part, edit out: Text, edit unopened: List<List<u8>>) {
-  if attached_message(part) is some(inner) { out.add(decoded(inner.headers)) }
+  if attached_message(part) is some(inner) { add_fields(inner.headers, edit out) }
   for inner in part.parts { add_text_of(inner, edit out, edit unopened) }
   if not part.parts.is_empty() { return }
 
@@ -249,7 +261,6 @@ fn add_text_of(part: mime.Part, edit out: Text, edit unopened: List<List<u8>>) {
   if content_type is "message/rfc822" | "message/global" {
     unopened.push(part.decoded_body_lossy())
   } else if content_type.cut('/').0 is "text" | "multipart" {
-    out.add(part.text_lossy())
-    out.push('\n')
+    add_piece(part.text_lossy(), edit out)
   }
 }

@@ -217,15 +217,17 @@ fn seen(symbols: [Symbol]) -> Text {
   text
 }
 
-// Mail that holds the two texts side by side, with the conditions that should see them.
-fn places_for(first: Str, second: Str) -> List<(Text, List<Str>)> {
+// Mail that holds the two texts side by side, with the conditions that should see them, and what
+// those see before each text. In a whole field, that's the space after the colon.
+fn places_for(first: Str, second: Str) -> List<(Text, List<Str>, List<Symbol>)> {
   words = [first, second].map(text => "=?utf-8?B?{codec.base64(text)}?=")
   fields = "To: {words[0]}\r\nTo: {words[1]}\r\n"
   parts = [first, second].map(text => "--b\r\n\r\n{text}\r\n").join("")
   [
-    (fields, ["TO", "HEADER To", "TEXT"]),
-    ("Content-Type: message/rfc822\r\n\r\n{fields}", ["BODY", "TEXT"]),
-    ("Content-Type: multipart/mixed; boundary=b\r\n\r\n{parts}--b--", ["BODY", "TEXT"]),
+    (fields, ["TO", "HEADER To"], []),
+    (fields, ["TEXT"], [:space]),
+    ("Content-Type: message/rfc822\r\n\r\n{fields}", ["BODY", "TEXT"], [:space]),
+    ("Content-Type: multipart/mixed; boundary=b\r\n\r\n{parts}--b--", ["BODY", "TEXT"], []),
   ]
 }
 
@@ -237,8 +239,8 @@ test "every condition on text finds a phrase just where a reader sees it" (
 ) {
   stored = [first, second].map(symbols => [Symbol.bang] + symbols + [Symbol.hash])
   for typed in [[Symbol.hash] + after, before + [Symbol.hash] + after] {
-    is_there = stored.any(symbols => seen(symbols).contains(seen(typed)))
-    for (mail, keys) in places_for(spelled(stored[0]), spelled(stored[1])) {
+    for (mail, keys, lead) in places_for(spelled(stored[0]), spelled(stored[1])) {
+      is_there = stored.any(symbols => seen(lead + symbols).contains(seen(typed)))
       for key in keys {
         expect is_found([mail], "{key} {literal(spelled(typed))}") == is_there
       }

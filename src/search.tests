@@ -258,6 +258,46 @@ test "in mail of any shape, no match runs on from the end of a field or a part" 
   }
 }
 
+// ## File names
+
+// A message that has some text, and then this part.
+fn with_part(part: [Str], boundary: Str = "b") -> Text {
+  header = "Subject: Papers\r\nContent-Type: multipart/mixed; boundary={boundary}"
+  line = "--{boundary}"
+  [header, "", line, "", "See attached.", line, part.join("\r\n"), "{line}--"].join("\r\n")
+}
+
+test "an attachment is found by its name, but not by its type or what it holds" {
+  mail = with_part([
+    "Content-Type: application/pdf",
+    `Content-Disposition: attachment; filename="invoice-4711.pdf"`,
+    "",
+    "secretword",
+  ])
+
+  expect is_found([mail], each("BODY invoice-4711", "TEXT INVOICE-4711.PDF"))
+  for text in ["SUBJECT invoice-4711", "BODY secretword", "BODY application/pdf"] {
+    expect not is_found([mail], text)
+  }
+}
+
+test "a file's name is decoded first" {
+  pdf = "Content-Type: application/pdf"
+  disposition = "{pdf}\r\nContent-Disposition: attachment"
+  whole = "{disposition}; filename*=utf-8''M%C3%BCller.pdf"
+  first = with_part([whole, "", "%PDF"], boundary: "c")
+  header = each(
+    whole,
+    "{disposition}; filename*0*=utf-8''M%C3%BC; filename*1=\"ller.pdf\"",
+    "{pdf}; name=\"=?utf-8?Q?M=C3=BCller.pdf?=\"",
+    "Content-Type: message/rfc822\r\n\r\n{first}",
+  )
+
+  mail = with_part([header, "", "%PDF"])
+  expect is_found([mail], `CHARSET UTF-8 BODY "müller.pdf"`)
+  expect not is_found([mail], "CHARSET UTF-8 BODY muller.pdf")
+}
+
 // ## A plain model
 
 type Few = Int where 1 <= it <= 4

@@ -30,8 +30,31 @@ fn message_at(shape: Shape, path: [Int], edit count: Int) -> Sample {
   part_at(shape, if shape is :multipart(_, _) { copy path } else { path + [1] }, edit count)
 }
 
-// `count` makes each part's word and boundary different from the rest.
+// `count` makes each part's words and boundary different from the rest. Every part has two names.
 fn part_at(shape: Shape, path: [Int], edit count: Int) -> Sample {
+  var part = unnamed_part_at(shape, path, edit count)
+  for (before, key) in [("", "name"), ("\r\nContent-Disposition: inline", "filename")] {
+    count += 1
+    name = "<dir/{key}{count}>"
+    part.header.add("{before}; {parameter(key, name, style: count % 5)}")
+    part.words.push(Word { text: name, is_in_file: false })
+  }
+
+  part
+}
+
+fn parameter(key: Str, value: Str, style: Int) -> Text {
+  match style {
+    0 => "{key}*=utf-8''{value.percent_encode()}"
+    1 => "{key}*0=\"{value[..3]}\";\r\n\t{key}*1=\"{value[3..]}\""
+    2 => "{key}*1=\"{value[3..]}\"; {key}*0*=iso-8859-1'en'{value[..3].percent_encode()}"
+    3 => "{key}=\"=?utf-8?B?{codec.base64(value)}?=\""
+    else => "{key.upper_ascii()}=\"{value}\""
+  }
+}
+
+// Its header ends with its Content-Type.
+fn unnamed_part_at(shape: Shape, path: [Int], edit count: Int) -> Sample {
   count += 1
   word = Word { text: "<word{count}>", is_in_file: shape is :file }
   match shape {
@@ -46,8 +69,8 @@ fn part_at(shape: Shape, path: [Int], edit count: Int) -> Sample {
     }
     :attached_in_base64(inner) => {
       message = with_subject(message_at(inner, path, edit count), word)
-      content_type = "message/rfc822\r\nContent-Transfer-Encoding: base64"
-      leaf(content_type, codec.base64(message.source()), path, message.words)
+      whole = leaf("message/rfc822", codec.base64(message.source()), path, message.words)
+      Sample { ..whole, header: "Content-Transfer-Encoding: base64\r\n{whole.header}" }
     }
   }
 }

@@ -142,7 +142,9 @@ test "attached messages are searched however deeply they nest" {
   expect is_found([header.repeat(5_000), "words"], "BODY words")
 }
 
-test "in mail of any shape, BODY finds each word that isn't in a file" (shape: Shape) {
+test "in mail of any shape, BODY finds each name, and each word that isn't in a file" (
+  shape: Shape,
+) {
   sample = samples.message_of(shape)
   state = inbox_of([(sample.source().into_bytes(), 1, Flags {})])
   for word in sample.words {
@@ -222,12 +224,15 @@ fn seen(symbols: [Symbol]) -> Text {
 fn places_for(first: Str, second: Str) -> List<(Text, List<Str>, List<Symbol>)> {
   words = [first, second].map(text => "=?utf-8?B?{codec.base64(text)}?=")
   fields = "To: {words[0]}\r\nTo: {words[1]}\r\n"
+  names = "Content-Type: image/png; name=\"{words[0]}\"\r\n"
+    + "Content-Disposition: inline; filename*=''{second.percent_encode()}\r\n"
   parts = [first, second].map(text => "--b\r\n\r\n{text}\r\n").join("")
   [
     (fields, ["TO", "HEADER To"], []),
     (fields, ["TEXT"], [:space]),
     ("Content-Type: message/rfc822\r\n\r\n{fields}", ["BODY", "TEXT"], [:space]),
     ("Content-Type: multipart/mixed; boundary=b\r\n\r\n{parts}--b--", ["BODY", "TEXT"], []),
+    (names, ["BODY"], []),
   ]
 }
 
@@ -248,7 +253,7 @@ test "every condition on text finds a phrase just where a reader sees it" (
   }
 }
 
-test "in mail of any shape, no match runs on from the end of a field or a part" (shape: Shape) {
+test "in mail of any shape, no match runs on from the end of a field, part or name" (shape: Shape) {
   sample = samples.message_of(shape)
   gap = each("", " ", "\n", "\r\n")
   for word in sample.words {
@@ -296,6 +301,12 @@ test "a file's name is decoded first" {
   mail = with_part([header, "", "%PDF"])
   expect is_found([mail], `CHARSET UTF-8 BODY "müller.pdf"`)
   expect not is_found([mail], "CHARSET UTF-8 BODY muller.pdf")
+}
+
+test "a name that can't be decoded is searched as it was written" {
+  name = each("filename*=x-unknown''invoice.pdf", "filename*0=invoice; filename*2=.pdf")
+  lines = ["Content-Type: image/png; namely=other", "Content-Disposition: attachment; {name}"]
+  expect is_found(lines, "BODY invoice NOT BODY other")
 }
 
 // ## A plain model

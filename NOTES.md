@@ -10,8 +10,7 @@
   sign in as one user at once.
 - **Does a folder that's open only for reading freeze its flags for everyone?** We assume not. That
   client changes none, but it's told of the changes that other clients make.
-- **Should a search see more?** It doesn't find an attachment's file name or the status part of a
-  bounce. Many servers find those.
+- **Should a search see more?** It doesn't find the status part of a bounce, as many servers do.
 - **Is the office behind one address?** A stranger at a user's address can keep that user from signing
   in, by guessing at their name or by taking every connection. Other addresses still get in. The
   alternative is a looser limit on guesses, and a deadline for signing in.
@@ -52,9 +51,11 @@
 - A part that a message doesn't have is fetched as NIL.
 - A search for text ignores case but not accents, and looks at decoded text. BODY covers text parts
   and attached messages, but not other files. A multipart that can't be split is searched as text.
+- BODY and TEXT also look at each part's `filename` and `name`, decoded, even in an attached message
+  or one that's just a file. A name that can't be decoded is searched as it was written.
 - Any run of spaces, tabs and line breaks counts as one space, in the decoded mail and in what's
   sought, even at either end. A no-break space isn't one of those. A match never runs from one
-  header field or part into the next.
+  header field, part or file name into the next.
 - A search by date goes by the date as it was written, in its own zone. Mail that's appended with no
   time gets the time in UTC, and mail with no readable Date counts as sent on the day it arrived.
   A Date of 23:59:60 counts as the next day.

@@ -190,7 +190,7 @@ fn field_has(headers: mime.Headers, name: Str, text: Str) -> Bool {
   })
 }
 
-// Adds one field or part. What's sought has no line break, so no match runs on into the next.
+// Adds one field, part or name. What's sought has no line break, so no match runs on into the next.
 fn add_piece(take piece: Text, edit out: Text) {
   out.add(single_spaced(piece))
   out.push('\n')
@@ -250,9 +250,30 @@ fn add_fields(headers: mime.Headers, edit out: Text) {
 
 const escape: u8 = 0x1b  // with which ISO-2022-JP leaves ASCII
 
-// That's every text part, and the headers of attached messages, but not other files. An attached
-// message that the parser left whole, as it does if it's encoded, is decoded into `unopened`.
+// `Headers.file_name` would give just one of the two names, and would drop some of its text.
+fn add_file_names(headers: mime.Headers, edit out: Text) {
+  add_parameter(headers, "content-disposition", "filename", edit out)
+  add_parameter(headers, "content-type", "name", edit out)
+}
+
+fn add_parameter(headers: mime.Headers, field: Str, name: Str, edit out: Text) {
+  decoded = headers.param_strict(field, name) catch _ {
+    // Its charset is unknown or a section is missing, so the sections are added as they are.
+    for (key, section) in take headers.params(field) {
+      if key.cut('*').0 == name { add_piece(section, edit out) }
+    }
+
+    return
+  }
+
+  if decoded is some(value) { add_piece(value, edit out) }
+}
+
+// That's every text part, every file name and the headers of attached messages, but not what other
+// files hold. An attached message that the parser left whole, as it does if it's encoded, is
+// decoded into `unopened`.
 fn add_text_of(part: mime.Part, edit out: Text, edit unopened: List<List<u8>>) {
+  add_file_names(part.headers, edit out)
   if attached_message(part) is some(inner) { add_fields(inner.headers, edit out) }
   for inner in part.parts { add_text_of(inner, edit out, edit unopened) }
   if not part.parts.is_empty() { return }

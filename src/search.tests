@@ -146,10 +146,8 @@ test "in mail of any shape, BODY finds each name, and each word that isn't in a 
   shape: Shape,
 ) {
   sample = samples.message_of(shape)
-  state = inbox_of([(sample.source().into_bytes(), 1, Flags {})])
-  for word in sample.words {
-    expect positions_found(state, opened(state), "BODY {word.text}").is_empty() == word.is_in_file
-  }
+  keys = sample.words.map(word => "{if word.is_in_file { "NOT " } else { "" }}BODY {word.text}")
+  expect is_found([sample.source()], keys.join(" "))
 }
 
 test "a message with no readable Date counts as sent on the day that it arrived" {
@@ -256,11 +254,9 @@ test "every condition on text finds a phrase just where a reader sees it" (
 test "in mail of any shape, no match runs on from the end of a field, part or name" (shape: Shape) {
   sample = samples.message_of(shape)
   gap = each("", " ", "\n", "\r\n")
-  for word in sample.words {
-    for next in ["<", "Subject", "Content-Type"] {
-      expect not is_found([sample.source()], "TEXT {literal(word.text + gap + next)}")
-    }
-  }
+  next = each("<", "Subject", "Content-Type")
+  keys = sample.words.map(word => "NOT TEXT {literal(word.text + gap + next)}")
+  expect is_found([sample.source()], keys.join(" "))
 }
 
 // ## File names

@@ -136,6 +136,27 @@ test "text is found in a message that's attached in base64, or in a multipart th
   expect is_found(lines, "BODY words")
 }
 
+test "a bounce is found by the address that failed" {
+  lines = [
+    "Content-Type: multipart/report; report-type=delivery-status; boundary=b",
+    "",
+    "--b",
+    "",
+    "Sorry.",
+    "--b",
+    "Content-Type: message/delivery-status",
+    "",
+    "Reporting-MTA: dns; mx.example.com",
+    "",
+    "Final-Recipient: rfc822; dee@example.org",
+    "Status: 5.1.1",
+    "--b--",
+  ]
+
+  expect is_found(lines, each("BODY dee@example.org", "TEXT 5.1.1"))
+  expect not is_found(lines, "TO dee@example.org")
+}
+
 test "attached messages are searched however deeply they nest" {
   encoding = each("7bit", "quoted-printable", "x-unknown")
   header = "Content-Type: message/rfc822\r\nContent-Transfer-Encoding: {encoding}\r\n\r\n"

@@ -181,6 +181,7 @@ test "each part that's described can be fetched, however the mail is damaged" (s
   expect description.count(`("text" `)
       + description.count(`("image" `)
       + description.count(`("application" `)
+      + description.count(`delivery-status" `)
     == sample.leaves.size
   for leaf in sample.leaves {
     name = "BODY[{leaf.path.map(number => "{number}").join(".")}]"

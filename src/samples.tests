@@ -4,6 +4,7 @@ import codec
 pub type Shape =
   | text
   | file
+  | delivery_status(is_global: Bool)
   | multipart(first: Shape, others: List<Shape>)
   | attached(Shape)
   | attached_in_base64(Shape)
@@ -60,6 +61,10 @@ fn unnamed_part_at(shape: Shape, path: [Int], edit count: Int) -> Sample {
   match shape {
     :text => leaf("text/plain", word.text, path, [word])
     :file => leaf("image/png", word.text, path, [word])
+    :delivery_status(is_global) => {
+      subtype = if is_global { "global-delivery-status" } else { "delivery-status" }
+      leaf("message/{subtype}", "Action: failed\r\n\r\nStatus: {word.text}", path, [word])
+    }
     :boundary_unnamed => leaf("multipart/mixed", word.text, path, [word])
     :boundary_absent => leaf("multipart/mixed; boundary=absent", word.text, path, [word])
     :multipart(first, others) => multipart_at([first] + others, path, edit count)

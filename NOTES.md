@@ -10,7 +10,6 @@
   sign in as one user at once.
 - **Does a folder that's open only for reading freeze its flags for everyone?** We assume not. That
   client changes none, but it's told of the changes that other clients make.
-- **Should a search see more?** It doesn't find the status part of a bounce, as many servers do.
 - **Is the office behind one address?** A stranger at a user's address can keep that user from signing
   in, by guessing at their name or by taking every connection. Other addresses still get in. The
   alternative is a looser limit on guesses, and a deadline for signing in.
@@ -50,7 +49,8 @@
 - A message is kept exactly as it was appended, even if its lines end in a bare LF.
 - A part that a message doesn't have is fetched as NIL.
 - A search for text ignores case but not accents, and looks at decoded text. BODY covers text parts
-  and attached messages, but not other files. A multipart that can't be split is searched as text.
+  and attached messages, but not what other files hold. A multipart that can't be split is searched
+  as text, and so is a bounce's `message/delivery-status` or `message/global-delivery-status` part.
 - BODY and TEXT also look at each part's `filename` and `name`, decoded, even in an attached message
   or one that's just a file. A name that can't be decoded is searched as it was written.
 - Any run of spaces, tabs and line breaks counts as one space, in the decoded mail and in what's

@@ -281,7 +281,13 @@ fn add_text_of(part: mime.Part, edit out: Text, edit unopened: List<List<u8>>) {
   content_type = part.headers.content_type()
   if content_type is "message/rfc822" | "message/global" {
     unopened.push(part.decoded_body_lossy())
-  } else if content_type.cut('/').0 is "text" | "multipart" {
+  } else if is_searched_as_text(content_type) {
     add_piece(part.text_lossy(), edit out)
   }
+}
+
+// That's text, a multipart that couldn't be split, or the status part of a bounce.
+fn is_searched_as_text(content_type: Str) -> Bool {
+  content_type.cut('/').0 is "text" | "multipart"
+    or content_type is "message/delivery-status" | "message/global-delivery-status"
 }

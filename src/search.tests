@@ -175,6 +175,12 @@ test "a message with no readable Date counts as sent on the day that it arrived"
   expect is_found([each("Date: soon", "To: ann")], "SENTON 1-Feb-2026")
 }
 
+test "mail that's dated in a leap second was sent on the day that's written" {
+  lines = ["Date: Sat, 31 Dec 2016 23:59:60 +0000"]
+  expect is_found(lines, each("SENTON 31-Dec-2016", "SENTBEFORE 1-Jan-2017"))
+  expect not is_found(lines, each("SENTON 1-Jan-2017", "SENTSINCE 1-Jan-2017"))
+}
+
 test "the deepest conditions that can be parsed can be tested too" {
   expect is_found(["To: ann"], "(".repeat(990) + "TO ann" + ")".repeat(990))
   expect is_found(["To: ann"], "OR SEEN ".repeat(990) + "TO ann")

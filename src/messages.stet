@@ -32,7 +32,10 @@ pub fn Facts.of(bytes: [u8], received: DateTime) -> Facts {
 
   headers = mime.Headers.parse(bytes)
   if headers.raw.size > max_header_size { fail No.too_big }
-  sent = zone.parse_email_date(headers.get_text("date") else "")
+
+  // The parser reads a leap second as the second after it, which may be on the next day.
+  written = (headers.get_text("date") else "").replace(":59:60", ":59:59")
+  sent = zone.parse_email_date(written)
   Facts {
     size: bytes.size,
     header_size: headers.raw.size,

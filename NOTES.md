@@ -1,21 +1,9 @@
 # Notes
 
 ## Open questions about the spec
-- **Which subset?** The spec names no commands. We take IMAP4rev1 (RFC 3501), as much of it as an
-  ordinary client needs to read, search, mark, file and purge mail. Folders can't be deleted or
-  renamed.
-- **How do mail and users get there?** The spec doesn't say. Mail comes in by APPEND, and the
-  operator adds users from the command line.
-- **Are folders shared by the office?** We assume not: each user has their own. Several clients may
-  sign in as one user at once.
-- **Does a folder that's open only for reading freeze its flags for everyone?** We assume not. That
-  client changes none, but it's told of the changes that other clients make.
-- **Is the office behind one address?** A stranger at a user's address can keep that user from signing
-  in, by guessing at their name or by taking every connection. Other addresses still get in. The
-  alternative is a looser limit on guesses, and a deadline for signing in.
-- **Will it run with a tight memory limit?** A search of text doesn't wait for memory as FETCH does.
-  With 1 GB, when 12 clients searched a 50 MB text at once, some were cut off. Waiting instead
-  would hold up other clients for the length of a search.
+- **Should a word that's broken across lines be found?** A line break counts as a space, even in
+  `format=flowed` text with `delsp=yes`, where a reader sees none. Some programs wrap Chinese or
+  Japanese that way, and a phrase that spans such a break is missed.
 
 ## Rules that must always hold
 1. If my client applies the purge notices in the order they were sent, it has exactly the server's
@@ -29,6 +17,8 @@
 8. `serve` and `restored` never begin a new store.
 
 ## Other rules
+- A folder that's open only for reading isn't frozen. That client changes no flag, but it's told of
+  the changes that other clients make.
 - News of a folder comes at the end of a command. A command only acts on messages that its client
   has been told of, so `STORE 1:*` can't mark mail that has just arrived. But EXPUNGE and CLOSE purge
   all that's marked deleted, whoever marked it.
@@ -64,6 +54,10 @@
 - After five wrong passwords for a name from one address, that address gets one try at the name
   every 1.5 s, and after about 30, one every 30 s. In between, even the right password gets
   `NO [UNAVAILABLE]`, and the connection stays open. That's so for a name that nobody has, too.
+- But for five minutes after a password was checked and accepted from an address, it takes five
+  different wrong ones to make it wait there. One wrong password, however often it's sent, doesn't.
+- A stranger at a user's own address can delay that user's sign-in, by guessing at their name or by
+  taking every connection. Other addresses still get in. The owner accepts this limit.
 - A client may be silent for a minute before it signs in, and for 35 minutes after.
 - A folder's name has up to 512 printable ASCII characters other than `*` and `%`, with `/` between
   its levels. Only INBOX ignores case. CREATE adds missing parents, and a new folder is subscribed.
@@ -71,4 +65,6 @@
   pattern 1 KiB, and a search 1,000 levels. A line that's too long closes the connection.
 - A message is split into no more than 10,000 parts, and a search doesn't see those that are left.
   Once its BODYSTRUCTURE has reached 8 MiB, each further part is described as a plain file.
+- Attached messages that are encoded or nest very deeply are opened until that has taken four times
+  the message's size. One that's left is searched undecoded, as a single text.
 - Each user may have 2,000 folders, 500,000 messages and 50 GiB. Each copy counts in full.

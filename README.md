@@ -20,6 +20,7 @@ Mail comes in by APPEND, so you can drag it in with a mail client, or use curl:
 - **To add a user or change a password,** stop the server first.
 - **After you put back an older copy of the data,** run `tmp/main restored`, with the same `--data`, before you serve it. Clients then forget the permanent numbers that they know, some of which will be given out again.
 - **Whenever the data may have lost its end,** run `restored` too. The server can't tell a log that was cut short from a crash, so it would give the lost messages' numbers to new ones.
+- **Under a memory limit of 1 GB,** many searches at once of very large texts may be cut off, since a search doesn't wait for memory.
 
 ## The protocol
 It's IMAP4rev1 (RFC 3501), with LITERAL+, UIDPLUS and UNSELECT.

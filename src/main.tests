@@ -118,6 +118,28 @@ test "after five wrong passwords, even the right one has to wait" {
   })
 }
 
+test "after a recent sign-in, one wrong password doesn't hold up the right one" {
+  with_office(() => {
+    sign_in("earlier")
+    for _ in 0..5 { expect guess("ann stale") == wrong_password }
+    expect guess("ann stale") == try_later
+    for _ in 0..40 { _ = guess("ann stale") }
+    sign_in("later")
+  })
+}
+
+test "with no recent sign-in, a wrong password counts each time that it's sent" {
+  with_office(() => {
+    if each(false, true) {
+      sign_in("earlier")
+      wait(301s)
+    }
+
+    for _ in 0..5 { expect guess("ann stale") == wrong_password }
+    expect guess(`ann "ann's secret"`) == try_later
+  })
+}
+
 test "a guesser doesn't hold up other users, or a client that has signed in" {
   with_office(() => {
     sign_in("ann")

@@ -54,7 +54,8 @@ The proofs take the libraries' word for checking passwords and for what the stor
 ## What's tested
 - Three clients share a folder, and their pictures are compared with a plain model, through UID commands and CLOSE too. In another test they act at once, and send commands without waiting.
 - Searches are compared with a plain model, in folders with gaps and unannounced purges.
-- In mail of random shapes, sound and damaged, each part that's described is fetched, and each word is searched for.
+- In mail of random shapes, sound and damaged, each part that's described is fetched, and each word and file name is searched for. No match may run on from one into the next field, part or name.
+- Phrases with random spaces, tabs and line breaks are sought in fields, parts and file names, and compared with a plain model.
 - Two users send random commands, and each has to be told just what they would be if the other sent none. Each command on mail is tried by a stranger, and each that names a folder is tried on another user's.
 - `serve` and `restored` are tried on folders that have no store, or only part of one, and have to leave them as they were (rule 8).
 - The limit on guessing passwords is tried with guesses in turn and at once.

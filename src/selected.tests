@@ -185,6 +185,22 @@ test "SEARCH answers with the client's positions, and leaves out what has been p
   })
 }
 
+test "stored mail is found across a broken line, and is still fetched as it was appended" {
+  mail = "Subject: annual general\r\n\tmeeting\r\n\r\nis  on \r\nFriday"
+  with_office(() => {
+    sign_in("a")
+    _ = append("a", mail)
+    power_loss()
+    start([])
+    sign_in("b")
+    _ = ask("b", "SELECT INBOX")
+    expect ask("b", `SEARCH SUBJECT "general meeting" BODY "is on friday"`)
+      == "* SEARCH 1\nt OK Done"
+    expect scenarios.write_bytes("b", "t FETCH 1 BODY.PEEK[]\r\n", 1s).bytes()
+      == "* 1 FETCH (BODY[] \{{mail.size}}\r\n{mail})\r\nt OK Done\r\n"
+  })
+}
+
 test "a copy keeps its flags and its bytes, and outlives the original" {
   with_inbox(() => {
     _ = ask("a", "CREATE Old")

@@ -135,6 +135,18 @@ def size_of_descriptions(client):
     assert ok(client.fetch("1", "BODYSTRUCTURE"))[0].count(b'("text" "plain"') == 4_900
 
 
+def largest_searches(client):
+    only_message(client, "Blanks", b"\r\n" + b"a \t\r\n" * (MAX_MESSAGE_SIZE // 5 - 2) + b"needle")
+    with timed("search ten million runs of blanks"):
+        assert ok(client.search(None, 'BODY "a a needle"')) == [b"1"]
+
+    sections = b"".join(b";name*%d=n" % number for number in reversed(range(70_000)))
+    files = [b"Content-Type: image/png" + sections + b";name*70000=eedle\r\n\r\n"] * 50
+    only_message(client, "Names", digest_of(files))
+    with timed("search file names that have millions of sections"):
+        assert ok(client.search(None, "BODY nnneedle")) == [b"1"]
+
+
 def largest_folder(client, watcher):
     ok(client.append("INBOX", None, None, b"From: cy@example.com\r\n\r\nHello\r\n"))
     with timed(f"copy it until there are {COUNT}"):
@@ -190,4 +202,5 @@ with serving() as server, signed_in(server) as client, signed_in(server) as watc
     largest_attachment(client)
     size_of_descriptions(client)
     crowd_of_senders(client)
+    largest_searches(client)
     many_clients(server)

@@ -41,6 +41,7 @@
 - A search for text ignores case but not accents, and looks at decoded text. BODY covers text parts
   and attached messages, but not what other files hold. A multipart that can't be split is searched
   as text, and so is a bounce's `message/delivery-status` or `message/global-delivery-status` part.
+- A word that's sought needs no quotes, even if it isn't ASCII.
 - BODY and TEXT also look at each part's `filename` and `name`, decoded, even in an attached message
   or one that's just a file. A name that can't be decoded is searched as it was written.
 - Any run of spaces, tabs and line breaks counts as one space, in the decoded mail and in what's

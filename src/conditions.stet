@@ -117,7 +117,7 @@ fn parse_with_argument(key: Str, edit reader: Reader) -> Condition {
 }
 
 fn parse_text(edit reader: Reader) -> Text {
-  folded(single_spaced(reader.astring().into_text() else fail bad("Expected UTF-8")))
+  folded(single_spaced(reader.search_text().into_text() else fail bad("Expected UTF-8")))
 }
 
 // The form in which texts are compared. It's the same in any case, and whether an accent is part of

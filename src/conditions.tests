@@ -14,6 +14,14 @@ test "OR takes two conditions, NOT takes one, and parentheses group several" {
   ])
 }
 
+test "a word that's sought needs no quotes, whatever its letters" {
+  word = each("müller", "élan", "да")
+  expect condition_in("(BODY {word}) TO {word}") == condition_in("(BODY \"{word}\") TO \"{word}\"")
+
+  var reader = Reader(concat(["BODY m", [0xfc], "ller"]))
+  expect parse(edit reader) fails Bad { reason: "Expected UTF-8" }
+}
+
 test "a malformed condition is refused" {
   for text in [
     "", "()", "(SEEN", "OR SEEN", "NOT", "UNUNSEEN", "LARGER x", "ON 1-Foo-2026", "HUGE 1",

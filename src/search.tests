@@ -322,7 +322,7 @@ test "a file's name is decoded first" {
   )
 
   mail = with_part([header, "", "%PDF"])
-  expect is_found([mail], `CHARSET UTF-8 BODY "müller.pdf"`)
+  expect is_found([mail], each(`CHARSET UTF-8 BODY "müller.pdf"`, "CHARSET UTF-8 BODY müller.pdf"))
   expect not is_found([mail], "CHARSET UTF-8 BODY muller.pdf")
 }
 

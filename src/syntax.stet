@@ -93,6 +93,15 @@ pub fn Reader.pattern(edit self) -> Text {
   }
 }
 
+// Like `astring`, but a plain word may go beyond ASCII, though RFC 3501 wants a literal for that.
+pub fn Reader.search_text(edit self) -> List<u8> {
+  size = @rest.find_where(byte => byte < 128 and not astring_chars.has(byte)) else @rest.size
+  if size == 0 { return @astring() }
+  word = copy @rest[..size]
+  @rest = @rest[size..]
+  word
+}
+
 pub fn Reader.literal(edit self) -> List<u8> {
   @skip('{')
   size = Int(@number())

@@ -1,20 +1,24 @@
 # Notes
 
 ## Open questions about the spec
-- **Should a word that's broken across lines be found?** A line break counts as a space, even in
-  `format=flowed` text with `delsp=yes`, where a reader sees none. Some programs wrap Chinese or
-  Japanese that way, and a phrase that spans such a break is missed.
+None.
 
 ## Rules that must always hold
 1. If my client applies the purge notices in the order they were sent, it has exactly the server's
    list.
 2. A position means the message that my client thinks it does, whatever other clients have purged.
-3. A permanent number is never given to a second message in a folder, even after a purge or a crash.
-4. Opening a folder only for reading never changes a flag or purges a message.
-5. Mail that the server has accepted stays, byte for byte, until it's marked deleted and purged.
+3. Under one folder name and UIDVALIDITY, a permanent number never names a second message, even after
+   a purge or a crash, and however folders are deleted, created or swapped. When a name's UIDVALIDITY
+   changes, it rises.
+4. Opening a folder only for reading never changes a flag, purges a message or takes mail out of it.
+5. Mail that the server has accepted stays, byte for byte, in its folder or where it was moved, until
+   it's marked deleted and purged or its folder is deleted.
 6. Nobody sees or changes my mail without my password.
 7. A search finds exactly the messages that meet its conditions, wherever their lines were broken.
 8. `serve` and `restored` never begin a new store.
+9. Moving and renaming never lose or double a message, whatever other clients do and whenever the
+   server crashes.
+10. A MOVE, RENAME or DELETE happens whole or not at all, and one that's refused changes nothing.
 
 ## Other rules
 - A folder that's open only for reading isn't frozen. That client changes no flag, but it's told of
@@ -28,10 +32,29 @@
 - While a purge can't be announced (in FETCH, STORE and SEARCH without UID), all other news of the
   folder waits with it.
 - If a position names a message that another client has purged, SEARCH leaves it out, and a silent
-  STORE ignores it. FETCH and STORE do the other messages and end with NO, and COPY copies nothing.
+  STORE ignores it. FETCH and STORE do the other messages and end with NO, and COPY and MOVE do
+  nothing.
 - A position past the end gets BAD, except in SEARCH. A permanent number that names nothing is
   ignored.
 - A COPY happens whole or not at all. A long STORE or EXPUNGE that fails may be partly done.
+- MOVE (RFC 6851) gives messages new numbers, in order, even in the open folder, and they keep their
+  flags and arrival times. It marks and purges nothing else, and needs no room in the quota. Its
+  COPYUID comes before its purge notices, and a missing target gets `NO [TRYCREATE]`.
+- RENAME takes along the folders underneath, with their mail, numbers and subscriptions, and adds
+  missing parents. Each gets a higher UIDVALIDITY, and a client that has one open carries on. It gets
+  NO if the old name is missing, the new one exists or lies under it, a resulting name is invalid, or
+  there would be too many folders.
+- Renaming INBOX moves all its mail into a new folder, which may lie under it, and numbers it from 1.
+  INBOX stays, with its UIDVALIDITY, its next number and its subfolders.
+- DELETE removes a folder, its subscription and all its mail, and frees their quota at once. It gets
+  NO for INBOX, a missing folder, or one with folders under it. If its client had the folder open,
+  it's left with none open.
+- Another client that has a deleted folder open gets BYE at NOOP, or at any command that needs an
+  open folder, even CLOSE or UNSELECT. Other commands still work, and tell it that the mail has gone.
+- Mail goes into the folder that has the name when it's saved, and is refused if none does.
+- A client that has a folder open only for reading gets NO for MOVE, for deleting that folder, and
+  for renaming it if it's INBOX. It may rename any other folder, even the open one.
+- UNSUBSCRIBE of a name that doesn't exist gets OK.
 - If the server can't tell whether a change was saved, it says BYE and gives no result.
 - Only the five standard flags are kept. Keywords such as `$Junk` are ignored, and no message is
   ever `\Recent`.
@@ -47,6 +70,8 @@
 - Any run of spaces, tabs and line breaks counts as one space, in the decoded mail and in what's
   sought, even at either end. A no-break space isn't one of those. A match never runs from one
   header field, part or file name into the next.
+- A line break counts as a space even in `format=flowed` text with `delsp=yes`, so a word that's
+  broken there isn't found. The owner accepts this limit.
 - A search by date goes by the date as it was written, in its own zone. Mail that's appended with no
   time gets the time in UTC, and mail with no readable Date counts as sent on the day it arrived.
   A Date of 23:59:60 is on the day that's written, except in mail that an earlier version stored.

@@ -32,6 +32,8 @@ test "LSUB lists the folders that are subscribed, as a new one is" {
     expect ask("a", "SUBSCRIBE INBOX") == "t OK Done"
     expect ask("a", `LSUB "" *`).lines().size == 3
     expect ask("a", "SUBSCRIBE Missing").starts_with("t NO [NONEXISTENT]")
+    expect ask("a", "UNSUBSCRIBE Missing") == "t OK Done"
+    expect ask("a", `LIST "" *`).lines().size == 3
   })
 }
 

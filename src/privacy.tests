@@ -69,7 +69,8 @@ test "another user's folder is treated as one that doesn't exist" {
       })
 
       expect responses.all(response => response == responses[0])
-      expect responses[0].starts_with(if command.starts_with("L") { "t OK" } else { "t NO" })
+      is_accepted = command.starts_with("L") or command.starts_with("UNSUBSCRIBE")
+      expect responses[0].starts_with(if is_accepted { "t OK" } else { "t NO" })
     }
 
     // He can have one of the same name, which starts empty.

@@ -239,7 +239,11 @@ fn State.add_folder_if_new(edit self, user: Str, name: Str) {
 pub fn State.subscribe(edit self, user: Str, name: Str, is_subscribed: Bool) {
   claim @keeps_mail_of(old self)
 
-  id = @find_folder(user, name) else fail No.no_such_folder
+  id = @find_folder(user, name) else {
+    if is_subscribed { fail No.no_such_folder }
+    return  // Clients unsubscribe from a name after they've renamed or deleted it.
+  }
+
   _ = @folders.update(id, folder => { folder.is_subscribed = is_subscribed })
 }
 

@@ -49,3 +49,40 @@ pub fn appended_uid(response: Str) -> Int {
     else panic("the message wasn't accepted: {response}")
   uid.trim_suffix("]").to_int() else panic("APPENDUID has no number")
 }
+
+// Clients a and b are Ann's. Her INBOX has the messages "a" to "d", and her folder Work is empty.
+pub fn with_mail_to_file(scene: fn()) {
+  with_office(() => {
+    for connection in ["a", "b"] { sign_in(connection) }
+    for day, message in ["a", "b", "c", "d"] {
+      _ = append("a", message, "\"0{day + 1}-Feb-2026 09:30:00 +0100\" ")
+    }
+
+    expect ask("a", "CREATE Work") == "t OK Done"
+    scene()
+  })
+}
+
+// Returns the numbers and bytes of the open folder's messages, as in "1=a 3=c".
+pub fn open_mail(connection: Str) -> Text {
+  response = ask(connection, "UID FETCH 1:* BODY.PEEK[]").replace("}\n", "} ")
+  expect response.ends_with("t OK Done")
+  var messages = List<Text>()
+  for line in response.lines() {
+    ["*", _, "FETCH", "(UID", uid, "BODY[]", _, bytes] = line.words().list() else continue
+    messages.push("{uid}={bytes.trim_suffix(")")}")
+  }
+
+  messages.join(" ")
+}
+
+// The same for any folder, which the connection then has open.
+pub fn mail_in(connection: Str, folder: Str) -> Text {
+  expect ask(connection, "EXAMINE {folder}").ends_with("t OK [READ-ONLY] Done")
+  open_mail(connection)
+}
+
+pub fn validity_of(connection: Str, folder: Str) -> Int {
+  response = ask(connection, "STATUS {folder} (UIDVALIDITY)")
+  (response.cut_text("UIDVALIDITY ").1 else "").cut(')').0.to_int() else panic("got {response}")
+}

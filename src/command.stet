@@ -37,6 +37,7 @@ pub type FolderCommand =
   | store(targets: Targets, change: FlagChange, is_silent: Bool)
   | search(query: Query, answer_by: Numbering)
   | copy_to(targets: Targets, folder: Text)
+  | move_to(targets: Targets, folder: Text)
   | expunge(only: Targets?)
 
 // Whether purges may be announced in the response. A client can send several commands that use
@@ -50,13 +51,14 @@ pub fn FolderCommand.lets_positions_shift(self) -> Bool {
   match self {
     :fetch(targets, _) | :store(targets, _, _) => targets.by is :uid
     :search(_, by) => by is :uid
-    :expunge(_) | :copy_to(_, _) => true
+    :expunge(_) | :copy_to(_, _) | :move_to(_, _) => true
   }
 }
 
 pub fn FolderCommand.sets(self) -> List<Targets> {
   match self {
-    :fetch(targets, _) | :store(targets, _, _) | :copy_to(targets, _) => [targets]
+    :fetch(targets, _) | :store(targets, _, _) => [targets]
+    :copy_to(targets, _) | :move_to(targets, _) => [targets]
     :expunge(some(targets)) => [targets]
     :expunge(none) => []
     :search(query, _) => query.sets
@@ -131,6 +133,7 @@ fn parse_folder_command(name: Str, by: Numbering, edit reader: Reader) -> Folder
       :search(conditions.parse(edit reader), by)
     }
     "COPY" => :copy_to(parse_targets(edit reader, by), parse_folder(edit reader))
+    "MOVE" => :move_to(parse_targets(edit reader, by), parse_folder(edit reader))
     "EXPUNGE" => :expunge(if by is :uid { parse_targets(edit reader, by) } else { none })
     else => fail bad("Unknown command")
   }

@@ -82,9 +82,11 @@ pub fn State.excerpt(self, content: ContentId, range: ByteRange) -> Excerpt {
   Excerpt { start: range.start, bytes }
 }
 
-fn State.is_in_use(self, content: ContentId) -> Bool {
-  @messages.count_by(it => it.content, content) > 0
+fn State.copies_of(self, content: ContentId) -> Int {
+  @messages.count_by(it => it.content, content)
 }
+
+fn State.is_in_use(self, content: ContentId) -> Bool { @copies_of(content) > 0 }
 
 fn State.remove_content(edit self, content: ContentId) {
   claim every key: (ContentId, Int) {

@@ -17,6 +17,8 @@ const folder_commands: List<Text> = [
   "APPEND FOLDER \"07-Feb-2026 09:30:00 +0100\" \{22+}\r\nFrom: USER\r\n\r\nFor USER\r\n",
   "COPY 1 FOLDER",
   "UID COPY 1:* FOLDER",
+  "MOVE 1 FOLDER",
+  "UID MOVE 1:* FOLDER",
 ]
 
 // Each command that works on the open folder.
@@ -105,7 +107,7 @@ fn told_to(viewer: Str, senders: [Str], seed: Int) -> List<Text> {
 
   with_office(() => {
     for user in senders { sign_in(user, user) }
-    for _ in 0..400 {
+    for _ in 0..800 {
       (user, folder) = (["ann", "bob"][rng.below(2)], folders[rng.below(folders.size)])
       command = commands[rng.below(commands.size)].replace("FOLDER", folder).replace("USER", user)
       if not senders.has(user) { continue }

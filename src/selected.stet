@@ -46,6 +46,11 @@ pub fn run(edit connection: Connection, edit selection: Selection, command: Fold
     }
     :search(query, by) => connection.send(search_all(selection, query, by))
     :copy_to(targets, name) => return copy_all(selection, targets, name)
+    :move_to(targets, name) => {
+      if move_all(selection, targets, name) is some(code) {
+        connection.send("* OK {code} Moved\r\n")
+      }
+    }
     :expunge(only) => expunge(selection, only)
   }
 
@@ -126,12 +131,33 @@ fn copy_all(selection: Selection, targets: Targets, name: Str) -> Text {
     to = state.find_folder(selection.user, name) else fail No.create_first
     pairs = state.copy_messages(selection.folder, uids, to)
     if pairs.size < uids.size and targets.by is :position { fail No.already_purged }
-    if pairs.is_empty() { return "Done" }
-
-    originals = number_sets.written(pairs.map(pair => Int(pair.0)))
-    copies = number_sets.written(pairs.map(pair => Int(pair.1)))
-    "[COPYUID {state.validity()} {originals} {copies}] Done"
+    if pairs.is_empty() { "Done" } else { "{copy_code(state.validity(), pairs)} Done" }
   })
+}
+
+// A MOVE is one change too. Returns its COPYUID, if anything moved.
+fn move_all(selection: Selection, targets: Targets, name: Str) -> Text? {
+  claim never uses State.change_flags
+  claim never uses State.purge
+  claim before State.move_messages(_, from, uids, _) {
+    from == selection.folder and every uid: Uid { uids.has(uid) == selection.means(targets, uid) }
+  }
+
+  writable = selection.writable() else fail No.read_only
+  uids = selection.uids_of(targets)
+  change_for(writable.user, (state, _) => {
+    to = state.find_folder(writable.user, name) else fail No.create_first
+    pairs = state.move_messages(writable.folder, uids, to)
+    if pairs.size < uids.size and targets.by is :position { fail No.already_purged }
+    if pairs.is_empty() { none } else { copy_code(state.validity(), pairs) }
+  })
+}
+
+// Each pair is a message's number and its new one (RFC 4315).
+fn copy_code(validity: u32, pairs: [(Uid, Uid)]) -> Text {
+  originals = number_sets.written(pairs.map(pair => Int(pair.0)))
+  copies = number_sets.written(pairs.map(pair => Int(pair.1)))
+  "[COPYUID {validity} {originals} {copies}]"
 }
 
 // The client hears of its own purges as it does of anyone's, from `Selection.catch_up`.

@@ -12,7 +12,7 @@ import ./selection { Selection }
 import ./state { change_for, database, FolderId, State }
 import ./syntax { bad }
 
-pub const capabilities = "IMAP4rev1 LITERAL+ UIDPLUS UNSELECT"
+pub const capabilities = "IMAP4rev1 LITERAL+ MOVE UIDPLUS UNSELECT"
 
 pub type Session {
   user: Text? = none,

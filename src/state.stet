@@ -1,5 +1,5 @@
 // The stored data, and the rules that every change to it has to follow.
-part contents, history, owners
+part contents, filing, history, owners
 
 import server/rules
 import server/saved_state
@@ -102,14 +102,23 @@ pub State is saved_state.Stored {
     kept_numbers_are_fresh = tx.keeps_rule("a new message gets a fresh number", numbers_are_fresh)
     proved require kept_numbers_are_fresh
 
-    mail_stays = after.messages.all_changes(before.messages, (_, earlier, later) => {
+    only_flags_change = after.messages.all_changes(before.messages, (_, earlier, later) => {
       was = earlier else return true
-      now = later else return was.flags.has(:deleted)
+      now = later else return true
       now.content == was.content and now.facts == was.facts
     })
 
-    kept_mail_stays = tx.keeps_rule("only flags change, and only deleted mail goes", mail_stays)
-    proved require kept_mail_stays
+    kept_only_flags_change = tx.keeps_rule("only a message's flags change", only_flags_change)
+    proved require kept_only_flags_change
+
+    mail_stays = after.messages.all_changes(before.messages, (_, earlier, later) => {
+      was = earlier else return true
+      later is not none
+        or was.flags.has(:deleted)
+        or after.copies_of(was.content) == before.copies_of(was.content)
+    })
+
+    tx.guard_rule("mail goes only if it's deleted or moved", mail_stays)
 
     bytes_stay = after.pieces.all_changes(before.pieces, ((content, _), earlier, _) => {
       not if earlier is none { before.is_in_use(content) } else { after.is_in_use(content) }
@@ -336,11 +345,17 @@ pub fn State.copy_messages(
 }
 
 fn State.add_message(edit self, id: FolderId, message: Message) -> Uid {
+  uid = @place_message(id, message)
+  @charge(@folder(id).owner, 1, message.facts.size)
+  uid
+}
+
+// Gives it the folder's next number, and leaves the quota alone.
+fn State.place_message(edit self, id: FolderId, message: Message) -> Uid {
   var folder = @folder(id)
   uid = folder.next_uid
   folder.next_uid = Uid.of(uid + 1) else fail No.out_of_numbers
   folder.revision += 1
-  @charge(folder.owner, 1, message.facts.size)
   @folders.put(id, folder)
   @messages.insert((id, uid), message)
   uid

@@ -38,6 +38,15 @@ test "each user has a quota of messages and of bytes" {
   expect state.add_mail("x") fails No.over_quota
 }
 
+test "a user who's at their quota can move mail, which frees nothing" {
+  var state = office()
+  state.charge("ann", max_messages - 1, max_bytes - 4)
+  uid = state.add_mail("fits")
+  account = state.accounts.get("ann")
+  expect state.move_messages(anns_inbox, [uid], anns_inbox) == [(1, 2)]
+  expect state.accounts.get("ann") == account
+}
+
 test "a folder that has used up its numbers takes no more mail" {
   var state = office()
   _ = state.folders.update(anns_inbox, folder => { folder.next_uid = (1 << 32) - 2 })
@@ -90,10 +99,17 @@ test "the rules refuse a bad change" {
   expect rule_broken_by((state, message) => state.messages.put((anns_inbox, each(1, 3)), message))
     == "a new message gets a fresh number"
   expect rule_broken_by((state, _) => state.messages.remove((anns_inbox, 2)))
-    == "only flags change, and only deleted mail goes"
+    == "mail goes only if it's deleted or moved"
+  expect rule_broken_by((state, message) => {
+    state.messages.remove((anns_inbox, 2))
+    for _ in 0..2 {
+      _ = state.place_message(anns_inbox, message) catch _ { panic("there's room") }
+    }
+  }) == "mail goes only if it's deleted or moved"
+
   expect rule_broken_by((state, message) => {
     state.messages.put((anns_inbox, 2), Message { ..message, content: ContentId(9) })
-  }) == "only flags change, and only deleted mail goes"
+  }) == "only a message's flags change"
 
   expect rule_broken_by((state, message) => {
     state.messages.put((anns_inbox, 2), Message { ..message, flags: Flags.of(:seen) })

@@ -86,3 +86,10 @@ pub fn validity_of(connection: Str, folder: Str) -> Int {
   response = ask(connection, "STATUS {folder} (UIDVALIDITY)")
   (response.cut_text("UIDVALIDITY ").1 else "").cut(')').0.to_int() else panic("got {response}")
 }
+
+// Returns the names that LIST or LSUB gives, with spaces between them.
+pub fn folders_listed(connection: Str, command: Str = "LIST") -> Text {
+  lines = ask(connection, "{command} \"\" *").lines()
+  expect lines.last() == "t OK Done"
+  lines[..lines.size - 1].map(line => line.cut_last(' ').1?.trim_chars(`"`) else "").join(" ")
+}

@@ -20,6 +20,7 @@ pub type Command =
   | unselect
   | close
   | check
+  | rename(old_name: Text, new_name: Text)
   | for_user(UserCommand)
   | in_folder(FolderCommand)
 
@@ -98,6 +99,7 @@ fn parse_named(name: Str, edit reader: Reader) -> Command {
     "CLOSE" => :close
     "CHECK" => :check
     "CREATE" => :for_user(:create(parse_folder(edit reader).trim_suffix("/")))
+    "RENAME" => :rename(parse_folder(edit reader), parse_folder(edit reader))
     "SUBSCRIBE" => :for_user(:subscribe(parse_folder(edit reader), true))
     "UNSUBSCRIBE" => :for_user(:subscribe(parse_folder(edit reader), false))
     "LIST" => :for_user(:list(parse_pattern(edit reader), false))
@@ -106,7 +108,7 @@ fn parse_named(name: Str, edit reader: Reader) -> Command {
     "APPEND" => :for_user(:append(parse_append(edit reader)))
 
     // Clients may try these, and can do without them.
-    "AUTHENTICATE" | "STARTTLS" | "ID" | "DELETE" | "RENAME" => return :unsupported
+    "AUTHENTICATE" | "STARTTLS" | "ID" | "DELETE" => return :unsupported
     "UID" => {
       reader.space()
       :in_folder(parse_folder_command(reader.keyword(), :uid, edit reader))

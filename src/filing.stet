@@ -22,3 +22,22 @@ pub fn State.move_messages(
 
   pairs
 }
+
+// A folder keeps its id, so its mail isn't touched, and a session that has it open carries on.
+pub fn State.rename_folder(edit self, user: Str, old_name: Str, new_name: Str) {
+  claim @keeps_mail_of(old self)
+
+  if @find_folder(user, new_name) is not none { fail No.folder_exists }
+  if folder_names.is_under(new_name, old_name) { fail No.under_itself }
+  @raise_validity(user)
+  validity = @account(user).validity
+  for id in @folders.all_by(it => it.name).under(user).keys() {
+    folder = @folder(id)
+    if folder.name != old_name and not folder_names.is_under(folder.name, old_name) { continue }
+    name = new_name + folder.name[old_name.size..]
+    if not folder_names.is_valid(name) { fail No.bad_folder_name }
+    @folders.put(id, Folder { ..folder, name, validity })
+  }
+
+  @add_missing_levels(user, new_name)
+}

@@ -17,6 +17,9 @@ pub fn is_valid(name: Str) -> Bool {
     and name.split('/').all(level => not level.is_empty())
 }
 
+// Whether it's any number of levels below the parent.
+pub fn is_under(name: Str, parent: Str) -> Bool { name.starts_with(parent + "/") }
+
 // For "a/b/c", that's "a", "a/b" and "a/b/c".
 pub fn with_parents(name: Str) -> List<Text> {
   var names = List<Text>()

@@ -5,7 +5,7 @@ import ./dates { DateTime }
 import ./folder_names
 import ./messages { Facts }
 import ./refusal { No }
-import ./state { change_for, database, Folder, State }
+import ./state { change_for, database, Folder, FolderId, State }
 import ./syntax { quoted }
 
 // Sends the command's untagged responses, and returns the text for its OK.
@@ -24,6 +24,20 @@ pub fn run(edit connection: Connection, user: Str, command: UserCommand) -> Text
   }
 
   "Done"
+}
+
+// `read_only` is the folder that the client has open only for reading, which has to keep its mail.
+pub fn rename(user: Str, old_name: Str, new_name: Str, read_only: FolderId?) {
+  change_for(user, (state, _) => {
+    id = state.find_folder(user, old_name) else fail No.no_such_folder
+    if old_name != folder_names.inbox { return state.rename_folder(user, old_name, new_name) }
+
+    // INBOX stays, and only its mail goes (RFC 3501, section 6.3.5).
+    if id == read_only { fail No.read_only }
+    state.create_folder(user, new_name)
+    to = state.find_folder(user, new_name) else panic("it was just created")
+    _ = state.move_messages(id, state.list(id).map(entry => entry.uid), to)
+  })
 }
 
 pub fn list(state: State, user: Str, pattern: Str, only_subscribed: Bool) -> Text {
@@ -67,7 +81,7 @@ pub fn status(state: State, user: Str, name: Str, items: [StatusItem]) -> Text {
       :messages => state.messages_in(id).count()
       :recent => 0
       :uidnext => state.next_uid(id)
-      :uidvalidity => state.validity()
+      :uidvalidity => state.validity(id)
       :unseen => state.list(id).count(entry => not entry.flags.has(:seen))
     }
 
@@ -82,6 +96,6 @@ fn add_mail(user: Str, mail: Append) -> Text {
   change_for(user, (state, _) => {
     id = state.find_folder(user, mail.folder) else fail No.create_first
     uid = state.append(id, mail.bytes, facts, mail.flags)
-    "[APPENDUID {state.validity()} {uid}] Done"
+    "[APPENDUID {state.validity(id)} {uid}] Done"
   })
 }

@@ -9,7 +9,7 @@ with scenarios
 const folder_commands: List<Text> = [
   "SELECT FOLDER",
   "EXAMINE FOLDER",
-  "STATUS FOLDER (MESSAGES UNSEEN UIDNEXT)",
+  "STATUS FOLDER (MESSAGES UNSEEN UIDNEXT UIDVALIDITY)",
   "SUBSCRIBE FOLDER",
   "UNSUBSCRIBE FOLDER",
   `LIST "" FOLDER`,
@@ -19,6 +19,7 @@ const folder_commands: List<Text> = [
   "UID COPY 1:* FOLDER",
   "MOVE 1 FOLDER",
   "UID MOVE 1:* FOLDER",
+  "RENAME FOLDER New",
 ]
 
 // Each command that works on the open folder.
@@ -100,7 +101,7 @@ fn told_to(viewer: Str, senders: [Str], seed: Int) -> List<Text> {
   // The repeats keep a folder open, with mail in it.
   commands = folder_commands
     + message_commands
-    + ["CREATE FOLDER"]
+    + ["CREATE FOLDER", "CREATE FOLDER", "RENAME New FOLDER"]
     + folder_commands
       .filter(command => command.starts_with("SELECT") or command.contains("USER"))
       .flat_map(command => List.filled(3, command))

@@ -10,6 +10,7 @@ pub table No      | text: Str {
   too_big         | "[TOOBIG] That's too large"
   over_quota      | "[OVERQUOTA] There's no room for that"
   out_of_numbers  | "[LIMIT] That folder has used up its message numbers"
+  out_of_validity | "[LIMIT] This account has used up its UIDVALIDITY numbers"
   create_first    | "[TRYCREATE] There's no such folder"
   no_such_folder  | "[NONEXISTENT] There's no such folder"
   already_purged  | "[EXPUNGEISSUED] Some of those messages have been purged"
@@ -17,5 +18,6 @@ pub table No      | text: Str {
   bad_charset     | "[BADCHARSET (US-ASCII UTF-8)] That charset isn't supported"
   folder_exists   | "[ALREADYEXISTS] That folder already exists"
   bad_folder_name | "[CANNOT] A folder can't have that name"
+  under_itself    | "[CANNOT] A folder can't go under itself"
   unsupported     | "[CANNOT] This server doesn't support that command"
 }

@@ -131,7 +131,7 @@ fn copy_all(selection: Selection, targets: Targets, name: Str) -> Text {
     to = state.find_folder(selection.user, name) else fail No.create_first
     pairs = state.copy_messages(selection.folder, uids, to)
     if pairs.size < uids.size and targets.by is :position { fail No.already_purged }
-    if pairs.is_empty() { "Done" } else { "{copy_code(state.validity(), pairs)} Done" }
+    if pairs.is_empty() { "Done" } else { "{copy_code(state.validity(to), pairs)} Done" }
   })
 }
 
@@ -149,7 +149,7 @@ fn move_all(selection: Selection, targets: Targets, name: Str) -> Text? {
     to = state.find_folder(writable.user, name) else fail No.create_first
     pairs = state.move_messages(writable.folder, uids, to)
     if pairs.size < uids.size and targets.by is :position { fail No.already_purged }
-    if pairs.is_empty() { none } else { copy_code(state.validity(), pairs) }
+    if pairs.is_empty() { none } else { copy_code(state.validity(to), pairs) }
   })
 }
 

@@ -81,7 +81,7 @@ pub fn Selection.description(self, state: State) -> Text {
   }
 
   lines.add("* OK [PERMANENTFLAGS {permanent_flags.listed()}] Flags that can change\r\n")
-  lines.add("* OK [UIDVALIDITY {state.validity()}] Numbers are valid\r\n")
+  lines.add("* OK [UIDVALIDITY {state.validity(@folder)}] Numbers are valid\r\n")
   lines.add("* OK [UIDNEXT {state.next_uid(@folder)}] Next number\r\n")
   lines
 }

@@ -50,6 +50,11 @@ fn Session.signed_in_user(self) -> Text { @user else fail bad("Not signed in") }
 
 fn Session.open_folder(self) -> read Selection { @selection else fail no_open_folder() }
 
+fn Session.read_only_folder(self) -> FolderId? {
+  selection = try @selection
+  if selection.is_read_only { selection.folder } else { none }
+}
+
 fn no_open_folder() -> Bad { bad("No folder is open") }
 
 // Sends the command's untagged responses, and returns the text for its OK.
@@ -107,6 +112,8 @@ pub fn Session.run(edit self, edit connection: Connection, command: Command) -> 
       @selection = none  // So no notices are sent.
     }
     :check => _ = @open_folder()  // Every change is already on disk.
+    :rename(old_name, new_name) =>
+      folders.rename(@signed_in_user(), old_name, new_name, @read_only_folder())
     :for_user(action) => return folders.run(edit connection, @signed_in_user(), action)
     :in_folder(action) => return @run_in_folder(edit connection, action)
   }

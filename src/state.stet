@@ -1,5 +1,5 @@
 // The stored data, and the rules that every change to it has to follow.
-part contents, filing, history, owners
+part contents, filing, history, owners, validity
 
 import server/rules
 import server/saved_state
@@ -23,7 +23,12 @@ pub type UserName = Text
   where 1 <= it.size <= 255 and it.bytes.all(byte => name_chars.has(byte)),
     "a user's name has up to 255 of a-z, 0-9, and . _ - @"
 
-data Account { password_hash: Text, message_count: Int = 0, byte_count: Int = 0 }
+data Account {
+  password_hash: Text,
+  message_count: Int = 0,
+  byte_count: Int = 0,
+  validity: u32 = 0,  // for the next folder that takes a name (validity.stet)
+}
 
 // Folders are numbered from 1, across all users, and are never removed.
 pub type FolderId = distinct Int
@@ -34,6 +39,7 @@ pub data Folder {
   is_subscribed: Bool = true,
   next_uid: Uid = 1,
   revision: Int = 0,  // This rises whenever the folder's messages change.
+  validity: u32 = 0,  // its account's, from when it took its name
 }
 
 data FolderIndexes { name: store.Index<(Text, Text)> }
@@ -63,9 +69,9 @@ pub type State {
   pieces: store.Table<(ContentId, Int), Piece, store.OnDisk> = store.Table(),
   contents_added: Int = 0,
 
-  // This has one row. A backup would give out numbers for a second time, so it needs a new
-  // UIDVALIDITY, which tells clients to forget those that they know. The store drops the row from
-  // its own backups, but can't recognize a plain copy of its folder.
+  // This has one row, the least UIDVALIDITY of any folder. A backup would give out numbers for a
+  // second time, so it needs a new one, which tells clients to forget those that they know. The
+  // store drops the row from its own backups, but can't recognize a plain copy of its folder.
   uid_validity: store.Table<Int, u32> = store.Table(clear_in_copies: true),
 }
 
@@ -165,18 +171,6 @@ spec fn State.keeps_mail_of(self, before: State) -> Bool {
   }
 }
 
-// Call this before serving clients.
-pub fn State.begin_numbering(edit self, now: Moment) {
-  if not @uid_validity.has(0) { @renew_validity(now) }
-}
-
-pub fn State.renew_validity(edit self, now: Moment) {
-  next = max(now.seconds(), Int(@uid_validity.get(0) else 0) + 1)
-  @uid_validity.put(0, u32.of(next) else panic("the clock is past the year 2106"))
-}
-
-pub fn State.validity(self) -> u32 { @uid_validity.get(0) else panic("numbering hasn't begun") }
-
 // ## Accounts
 
 // Adds the user if they're new.
@@ -188,9 +182,13 @@ pub fn State.set_password(edit self, user: UserName, password_hash: Str) {
 
 pub fn State.password_hash(self, user: Str) -> Text? { @accounts.get(user)?.password_hash }
 
+fn State.account(self, user: Str) -> Account {
+  @accounts.get(user) else panic("every folder's owner has an account")
+}
+
 // Both amounts are negative for mail that's removed.
 fn State.charge(edit self, user: Str, message_count: Int, byte_count: Int) {
-  var account = @accounts.get(user) else panic("every folder's owner has an account")
+  var account = @account(user)
   account.message_count += message_count
   account.byte_count += byte_count
   is_over_quota = account.message_count > max_messages or account.byte_count > max_bytes
@@ -236,13 +234,18 @@ pub fn State.create_folder(edit self, user: Str, name: Str) {
 
   if not folder_names.is_valid(name) { fail No.bad_folder_name }
   if @find_folder(user, name) is not none { fail No.folder_exists }
+  @add_missing_levels(user, name)
+}
+
+fn State.add_missing_levels(edit self, user: Str, name: Str) {
   for level in folder_names.with_parents(name) { @add_folder_if_new(user, level) }
   if @folders.all_by(it => it.name).under(user).count() > max_folders { fail No.over_quota }
 }
 
 fn State.add_folder_if_new(edit self, user: Str, name: Str) {
   if @find_folder(user, name) is not none { return }
-  @folders.insert(FolderId(@folders.size() + 1), Folder { owner: user, name })
+  folder = Folder { owner: user, name, validity: @account(user).validity }
+  @folders.insert(FolderId(@folders.size() + 1), folder)
 }
 
 pub fn State.subscribe(edit self, user: Str, name: Str, is_subscribed: Bool) {

@@ -7,6 +7,7 @@ import ./selection { Selection }
 fn office() -> State {
   var state = State {}
   for user in ["ann", "bob"] { state.set_password(user, "hash") }
+  state.begin_numbering(Moment.epoch())
   state
 }
 
@@ -22,6 +23,13 @@ test "each user has a quota of folders" {
   for number in 1..max_folders { state.create_folder("ann", "{number}") }
   expect state.create_folder("ann", "last") fails No.over_quota
   state.create_folder("bob", "last")
+}
+
+test "a rename counts against the quota of folders only if it adds a parent" {
+  var state = office()
+  for number in 1..max_folders { state.create_folder("ann", "{number}") }
+  state.rename_folder("ann", "1", "2/1")
+  expect state.rename_folder("ann", "3", "new/3") fails No.over_quota
 }
 
 const anns_inbox = FolderId(1)

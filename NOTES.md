@@ -54,6 +54,11 @@ None.
 - Mail goes into the folder that has the name when it's saved, and is refused if none does.
 - A client that has a folder open only for reading gets NO for MOVE, for deleting that folder, and
   for renaming it if it's INBOX. It may rename any other folder, even the open one.
+- Each RENAME or DELETE adds one to the UIDVALIDITY that the user's new and renamed folders get.
+  `restored` raises every folder's to the time in seconds a day from now, or higher if one is already
+  there. An older copy can't know of one that was given out later and is higher still. That takes
+  more than one RENAME or DELETE for each second since an earlier `restored`, or 86,400 more than that
+  since the store began.
 - UNSUBSCRIBE of a name that doesn't exist gets OK.
 - If the server can't tell whether a change was saved, it says BYE and gives no result.
 - Only the five standard flags are kept. Keywords such as `$Junk` are ignored, and no message is

@@ -55,6 +55,35 @@ test "a user who's at their quota can move mail, which frees nothing" {
   expect state.accounts.get("ann") == account
 }
 
+test "an older copy gets a UIDVALIDITY above those that a burst of renames gave out since" {
+  var state = office()
+  _ = state.add_mail("mail")
+  state.create_folder("ann", "0")
+  var backup = copy state
+  for number in 0..max_folders { state.rename_folder("ann", "{number}", "{number + 1}") }
+
+  // The store's own backups have no UIDVALIDITY, so they don't need `restored`.
+  if each(false, true) {
+    backup.uid_validity.remove(0)
+    backup.begin_numbering(Moment.epoch())
+  } else {
+    backup.renew_validity(Moment.epoch())
+  }
+
+  id = backup.find_folder("ann", "0") else panic("it's in the backup")
+  expect backup.validity(id) > state.validity(id)
+}
+
+test "restored raises a UIDVALIDITY however far it is ahead of the clock" {
+  var state = office()
+  state.create_folder("ann", "Old")
+  _ = state.accounts.update("ann", account => { account.validity = 1_000_000 })
+  state.rename_folder("ann", "Old", "New")
+  state.renew_validity(Moment.epoch())
+  id = state.find_folder("ann", "New") else panic("it was just renamed")
+  expect state.validity(id) == 1_000_002
+}
+
 test "a folder that has used up its numbers takes no more mail" {
   var state = office()
   _ = state.folders.update(anns_inbox, folder => { folder.next_uid = (1 << 32) - 2 })

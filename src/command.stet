@@ -21,6 +21,7 @@ pub type Command =
   | close
   | check
   | rename(old_name: Text, new_name: Text)
+  | delete(folder: Text)
   | for_user(UserCommand)
   | in_folder(FolderCommand)
 
@@ -46,6 +47,11 @@ pub type FolderCommand =
 pub fn Command.lets_positions_shift(self) -> Bool {
   :in_folder(action) = self else return true
   action.lets_positions_shift()
+}
+
+// NOOP counts, since it asks for the folder's news.
+pub fn Command.uses_open_folder(self) -> Bool {
+  self is :noop | :unselect | :close | :check | :in_folder(_)
 }
 
 pub fn FolderCommand.lets_positions_shift(self) -> Bool {
@@ -100,6 +106,7 @@ fn parse_named(name: Str, edit reader: Reader) -> Command {
     "CHECK" => :check
     "CREATE" => :for_user(:create(parse_folder(edit reader).trim_suffix("/")))
     "RENAME" => :rename(parse_folder(edit reader), parse_folder(edit reader))
+    "DELETE" => :delete(parse_folder(edit reader))
     "SUBSCRIBE" => :for_user(:subscribe(parse_folder(edit reader), true))
     "UNSUBSCRIBE" => :for_user(:subscribe(parse_folder(edit reader), false))
     "LIST" => :for_user(:list(parse_pattern(edit reader), false))
@@ -108,7 +115,7 @@ fn parse_named(name: Str, edit reader: Reader) -> Command {
     "APPEND" => :for_user(:append(parse_append(edit reader)))
 
     // Clients may try these, and can do without them.
-    "AUTHENTICATE" | "STARTTLS" | "ID" | "DELETE" => return :unsupported
+    "AUTHENTICATE" | "STARTTLS" | "ID" => return :unsupported
     "UID" => {
       reader.space()
       :in_folder(parse_folder_command(reader.keyword(), :uid, edit reader))

@@ -41,3 +41,21 @@ pub fn State.rename_folder(edit self, user: Str, old_name: Str, new_name: Str) {
 
   @add_missing_levels(user, new_name)
 }
+
+pub fn State.delete_folder(edit self, id: FolderId) {
+  folder = @folder(id)
+  if folder.name == folder_names.inbox { fail No.inbox_stays }
+  if @folders_of(folder.owner).any(other => folder_names.is_under(other.name, folder.name)) {
+    fail No.has_subfolders
+  }
+
+  @raise_validity(folder.owner)
+  for entry in @list(id) {
+    message = @message(id, entry.uid) else panic("it was just listed")
+    @remove_message(id, entry.uid, message)
+    if not @is_in_use(message.content) { @remove_content(message.content) }
+  }
+
+  @folders.remove(id)
+  @highest_deleted_folder = max(@highest_deleted_folder, Int(id))
+}

@@ -40,6 +40,17 @@ pub fn rename(user: Str, old_name: Str, new_name: Str, read_only: FolderId?) {
   })
 }
 
+// `read_only` is as in `rename`. Returns the folder that was deleted.
+pub fn delete(user: Str, name: Str, read_only: FolderId?) -> FolderId {
+  change_for(user, (state, tx) => {
+    tx.allow_when_full()
+    id = state.find_folder(user, name) else fail No.no_such_folder
+    if id == read_only { fail No.read_only }
+    state.delete_folder(id)
+    id
+  })
+}
+
 pub fn list(state: State, user: Str, pattern: Str, only_subscribed: Bool) -> Text {
   word = if only_subscribed { "LSUB" } else { "LIST" }
 

@@ -36,7 +36,7 @@ fn State.changes_only_for(self, user: Str, before: State) -> Bool {
 
   @uid_validity.all_changes(before.uid_validity, (_, _, _) => false)
     and @folders.all_changes(before.folders, (_, earlier, later) => {
-      later?.owner == user and (earlier is none or earlier?.owner == user)
+      (earlier is none or earlier?.owner == user) and (later is none or later?.owner == user)
     })
     and @accounts.all_changes(before.accounts, (name, earlier, later) => {
       name == user and later?.password_hash == earlier?.password_hash

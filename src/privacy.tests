@@ -20,6 +20,7 @@ const folder_commands: List<Text> = [
   "MOVE 1 FOLDER",
   "UID MOVE 1:* FOLDER",
   "RENAME FOLDER New",
+  "DELETE FOLDER",
 ]
 
 // Each command that works on the open folder.

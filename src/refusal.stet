@@ -3,7 +3,7 @@
 // A command that's malformed or out of place, which gets BAD. The reason never quotes the client.
 pub data Bad { reason: Text }
 
-// A command that can't be carried out, which gets NO. The codes are from RFC 5530.
+// A command that can't be carried out, which gets NO. The codes are from RFCs 5530 and 9051.
 pub table No      | text: Str {
   wrong_password  | "[AUTHENTICATIONFAILED] Wrong name or password"
   try_later       | "[UNAVAILABLE] Try again later"
@@ -19,5 +19,7 @@ pub table No      | text: Str {
   folder_exists   | "[ALREADYEXISTS] That folder already exists"
   bad_folder_name | "[CANNOT] A folder can't have that name"
   under_itself    | "[CANNOT] A folder can't go under itself"
+  inbox_stays     | "[CANNOT] INBOX can't be deleted"
+  has_subfolders  | "[HASCHILDREN] That folder has others under it"
   unsupported     | "[CANNOT] This server doesn't support that command"
 }

@@ -55,6 +55,11 @@ fn Session.read_only_folder(self) -> FolderId? {
   if selection.is_read_only { selection.folder } else { none }
 }
 
+// Whether another client has deleted the open folder.
+pub fn Session.has_lost_its_folder(self) -> Bool {
+  @selection is some(selection) and database.state().is_deleted(selection.folder)
+}
+
 fn no_open_folder() -> Bad { bad("No folder is open") }
 
 // Sends the command's untagged responses, and returns the text for its OK.
@@ -96,6 +101,7 @@ pub fn Session.run(edit self, edit connection: Connection, command: Command) -> 
       or ((old self).may_write() and command is :in_folder(_) | :close)
   }
 
+  if command.uses_open_folder() and @has_lost_its_folder() { fail No.no_such_folder }
   match command {
     :capability => connection.send("* CAPABILITY {capabilities}\r\n")
     :noop => {}
@@ -114,6 +120,10 @@ pub fn Session.run(edit self, edit connection: Connection, command: Command) -> 
     :check => _ = @open_folder()  // Every change is already on disk.
     :rename(old_name, new_name) =>
       folders.rename(@signed_in_user(), old_name, new_name, @read_only_folder())
+    :delete(name) => {
+      deleted = folders.delete(@signed_in_user(), name, @read_only_folder())
+      if @selection?.folder == deleted { @selection = none }
+    }
     :for_user(action) => return folders.run(edit connection, @signed_in_user(), action)
     :in_folder(action) => return @run_in_folder(edit connection, action)
   }

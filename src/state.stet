@@ -30,7 +30,7 @@ data Account {
   validity: u32 = 0,  // for the next folder that takes a name (validity.stet)
 }
 
-// Folders are numbered from 1, across all users, and are never removed.
+// Folders are numbered from 1, across all users. A deleted folder's id is never used again.
 pub type FolderId = distinct Int
 
 pub data Folder {
@@ -63,6 +63,7 @@ data Piece { bytes: List<u8> }
 pub type State {
   accounts: store.Table<Text, Account> = store.Table(),
   folders: store.Table<FolderId, Folder, store.InMemory, FolderIndexes> = store.Table(),
+  highest_deleted_folder: Int = 0,
   messages: store.Table<MessageKey, Message, store.InMemory, MessageIndexes> = store.Table(),
 
   // Each piece is under the offset at which it ends.
@@ -84,18 +85,24 @@ pub fn State.new() -> State { State {} }
 pub State is saved_state.Stored {
   // This runs after every change, and nothing is saved if a rule is broken.
   fn rules(before: State, after: State, edit tx: saved_state.Tx) {
-    numbers_rise = after.folders.all_changes(before.folders, (_, earlier, later) => {
-      was = earlier else return true
-      later is some(now) and now.next_uid >= was.next_uid
+    ids_are_fresh = after.highest_deleted_folder >= before.highest_deleted_folder
+      and after.folders.all_changes(before.folders, (id, _, later) => {
+        not before.is_deleted(id) and (later is not none or after.is_deleted(id))
+      })
+
+    kept_ids_are_fresh = tx.keeps_rule("a deleted folder's id is never used again", ids_are_fresh)
+    proved require kept_ids_are_fresh
+
+    numbers_rise = after.folders.all_changes(before.folders, (id, _, _) => {
+      after.next_uid(id) >= before.next_uid(id)
     })
 
-    kept_numbers_rise =
-      tx.keeps_rule("a folder stays, and its next number never falls", numbers_rise)
+    kept_numbers_rise = tx.keeps_rule("a folder's next number never falls", numbers_rise)
     proved require kept_numbers_rise
 
     owners_stay = after.folders.all_changes(before.folders, (_, earlier, later) => {
       was = earlier else return true
-      later is some(now) and now.owner == was.owner
+      later is none or later?.owner == was.owner
     })
 
     kept_owners_stay = tx.keeps_rule("a folder keeps its owner", owners_stay)
@@ -117,10 +124,11 @@ pub State is saved_state.Stored {
     kept_only_flags_change = tx.keeps_rule("only a message's flags change", only_flags_change)
     proved require kept_only_flags_change
 
-    mail_stays = after.messages.all_changes(before.messages, (_, earlier, later) => {
+    mail_stays = after.messages.all_changes(before.messages, ((id, _), earlier, later) => {
       was = earlier else return true
       later is not none
         or was.flags.has(:deleted)
+        or after.is_deleted(id)
         or after.copies_of(was.content) == before.copies_of(was.content)
     })
 
@@ -147,9 +155,19 @@ pub State is saved_state.Stored {
   }
 }
 
-// A folder that hasn't been created yet counts as a new one.
-pub fn State.next_uid(self, id: FolderId) -> Uid { @folders.get(id)?.next_uid else 1 }
-pub fn State.revision(self, id: FolderId) -> Int { @folders.get(id)?.revision else 0 }
+pub fn State.is_deleted(self, id: FolderId) -> Bool {
+  Int(id) <= @highest_deleted_folder and not @folders.has(id)
+}
+
+// Neither of these ever falls. A folder that hasn't been created yet counts as a new one, and one
+// that has been deleted has no numbers left to give, and no changes to come.
+pub fn State.next_uid(self, id: FolderId) -> Uid {
+  @folders.get(id)?.next_uid else if @is_deleted(id) { (1 << 32) - 1 } else { 1 }
+}
+
+pub fn State.revision(self, id: FolderId) -> Int {
+  @folders.get(id)?.revision else if @is_deleted(id) { Int.max_value() } else { 0 }
+}
 
 // For the invariants of the loops that edit messages.
 spec fn State.folders_follow(self, before: State) -> Bool {
@@ -199,7 +217,7 @@ fn State.charge(edit self, user: Str, message_count: Int, byte_count: Int) {
 // ## Folders
 
 fn State.folder(self, id: FolderId) -> Folder {
-  @folders.get(id) else panic("a folder is never removed")
+  @folders.get(id) else panic("the folder was found, or has mail, in this version")
 }
 
 // A client can only reach a folder through this, which looks among its own user's.
@@ -245,7 +263,8 @@ fn State.add_missing_levels(edit self, user: Str, name: Str) {
 fn State.add_folder_if_new(edit self, user: Str, name: Str) {
   if @find_folder(user, name) is not none { return }
   folder = Folder { owner: user, name, validity: @account(user).validity }
-  @folders.insert(FolderId(@folders.size() + 1), folder)
+  highest = Int(@folders.all().reversed().limit(1).keys().first() else FolderId(0))
+  @folders.insert(FolderId(max(highest, @highest_deleted_folder) + 1), folder)
 }
 
 pub fn State.subscribe(edit self, user: Str, name: Str, is_subscribed: Bool) {
@@ -434,11 +453,16 @@ pub fn State.purge(edit self, writable: Writable, uids: [Uid]) {
 
     message = @message(writable.folder, uid) else continue
     if not message.flags.has(:deleted) { continue }
-    @raise_revision(writable.folder)
-    @charge(@folder(writable.folder).owner, -1, -message.facts.size)
-    @messages.remove((writable.folder, uid))
+    @remove_message(writable.folder, uid, message)
     if not @is_in_use(message.content) { @remove_content(message.content) }
   }
+}
+
+// Frees its quota, but not its bytes.
+fn State.remove_message(edit self, id: FolderId, uid: Uid, message: Message) {
+  @raise_revision(id)
+  @charge(@folder(id).owner, -1, -message.facts.size)
+  @messages.remove((id, uid))
 }
 
 fn State.raise_revision(edit self, id: FolderId) {

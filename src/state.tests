@@ -104,6 +104,23 @@ test "purging a message's last copy frees its bytes and its quota" {
   expect state.accounts.get("ann") == Account { password_hash: "hash" }
 }
 
+test "deleting a folder frees its quota, and the bytes that have no copy elsewhere" {
+  var state = office()
+  for number in 1..max_folders { state.create_folder("ann", "{number}") }
+  id = state.find_folder("ann", "{max_folders - 1}") else panic("it was just created")
+  (kept, lost) = (state.add_mail("kept"), state.add_mail("lost too"))
+  _ = state.copy_messages(anns_inbox, [kept], id)
+  _ = state.move_messages(anns_inbox, [lost], id)
+  state.delete_folder(id)
+  expect state.account("ann").message_count == 1 and state.account("ann").byte_count == 4
+  expect state.messages.size() == 1
+  expect state.pieces.all().values() == [Piece { bytes: "kept".bytes }]
+
+  // It had the highest id, which the next folder mustn't get.
+  state.create_folder(each("ann", "bob"), "New")
+  expect state.is_deleted(id)
+}
+
 // Returns the rule that this edit breaks, starting from an inbox that has only message 2.
 fn rule_broken_by(make_edit: fn(edit State, Message)) -> Text? {
   var before = office()
@@ -127,7 +144,10 @@ test "the rules refuse a bad change" {
 
   expect rule_broken_by((state, _) => {
     _ = state.folders.update(anns_inbox, folder => { folder.next_uid = 2 })
-  }) == "a folder stays, and its next number never falls"
+  }) == "a folder's next number never falls"
+
+  expect rule_broken_by((state, _) => state.folders.remove(anns_inbox))
+    == "a deleted folder's id is never used again"
 
   expect rule_broken_by((state, _) => {
     _ = state.folders.update(anns_inbox, folder => { folder.owner = "cy" })
@@ -153,12 +173,23 @@ test "the rules refuse a bad change" {
   }) == "a change to a message raises the revision"
 }
 
-type Meddling = add_mail | mark_mail | create_folder | unsubscribe | use_quota | set_password
+type Meddling =
+  | add_mail
+  | mark_mail
+  | move_mail
+  | create_folder
+  | rename_folder
+  | delete_folder
+  | unsubscribe
+  | use_quota
+  | set_password
 
 // The commands never do any of these to another user.
 test "a change is kept only if it's made for the user whose data it edits" {
   var before = office()
   uid = before.add_mail("mail")
+  before.create_folder("ann", "Old")
+  old_folder = before.find_folder("ann", "Old") else panic("it was just created")
   writable =
     Selection(before, "ann", anns_inbox, is_read_only: false).writable() else panic("it's writable")
 
@@ -168,6 +199,9 @@ test "a change is kept only if it's made for the user whose data it edits" {
     :add_mail => _ = after.add_mail("more")
     :mark_mail => after.change_flags(writable, [uid], :add(Flags.of(:seen)))
     :create_folder => after.create_folder("ann", "New")
+    :move_mail => _ = after.move_messages(anns_inbox, [uid], old_folder)
+    :rename_folder => after.rename_folder("ann", "Old", "New")
+    :delete_folder => after.delete_folder(old_folder)
     :unsubscribe => after.subscribe("ann", "INBOX", false)
     :use_quota => after.charge("ann", 1, 0)
     :set_password => after.set_password("ann", "another")

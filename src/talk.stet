@@ -50,12 +50,13 @@ fn answer(edit session: Session, edit connection: Connection, request: Request) 
   // Every response ends with the news.
   claim if succeeds { session.is_over or Session.send_news returned _ }
 
-  var reader = Reader(request.bytes), tag = "*", may_shift = false
+  var reader = Reader(request.bytes), tag = "*", may_shift = false, uses_folder = false
   status: Text = {
     tag = reader.tag()
     if not request.is_whole { fail No.too_big }
     parsed = command.parse(edit reader)
     may_shift = parsed.lets_positions_shift()
+    uses_folder = parsed.uses_open_folder()
     "OK {session.run(edit connection, parsed)}"
   } catch e {
     match e {
@@ -83,6 +84,11 @@ fn answer(edit session: Session, edit connection: Connection, request: Request) 
       }
       EndReason(reason) => fail reason
     }
+  }
+
+  // This comes last, since the folder may be deleted while the command runs.
+  if uses_folder and session.has_lost_its_folder() {
+    session.end(edit connection, "The open folder has been deleted")
   }
 
   session.send_news(edit connection, may_shift)

@@ -48,7 +48,7 @@ None.
   INBOX stays, with its UIDVALIDITY, its next number and its subfolders.
 - DELETE removes a folder, its subscription and all its mail, and frees their quota at once. It gets
   NO for INBOX, a missing folder, or one with folders under it. If its client had the folder open,
-  it's left with none open.
+  it's left with none open. The disk is freed afterward, in the background.
 - Another client that has a deleted folder open gets BYE at NOOP, or at any command that needs an
   open folder, even CLOSE or UNSELECT. Other commands still work, and tell it that the mail has gone.
 - Mail goes into the folder that has the name when it's saved, and is refused if none does.

@@ -82,11 +82,22 @@ pub fn State.excerpt(self, content: ContentId, range: ByteRange) -> Excerpt {
   Excerpt { start: range.start, bytes }
 }
 
-fn State.copies_of(self, content: ContentId) -> Int {
-  @messages.count_by(it => it.content, content)
+fn State.is_in_use(self, content: ContentId) -> Bool {
+  @messages.count_by(it => it.content, content) > 0
 }
 
-fn State.is_in_use(self, content: ContentId) -> Bool { @copies_of(content) > 0 }
+// How many more messages have each content than before this change. It goes by the change's edits,
+// since `count_by` is slow in a large change.
+fn State.copies_gained(self, before: State) -> Map<ContentId, Int> {
+  var gained = Map<ContentId, Int>()
+  _ = @messages.all_changes(before.messages, (_, earlier, later) => {
+    if earlier is some(was) { gained.get_or_insert(was.content, 0) -= 1 }
+    if later is some(now) { gained.get_or_insert(now.content, 0) += 1 }
+    true
+  })
+
+  gained
+}
 
 fn State.remove_content(edit self, content: ContentId) {
   claim every key: (ContentId, Int) {
@@ -100,5 +111,21 @@ fn State.remove_content(edit self, content: ContentId) {
     }
 
     @pieces.remove(removed)
+  }
+}
+
+pub fn State.needs_sweeping(self) -> Bool { @discarded.all().limit(1).count() > 0 }
+
+// Removes the pieces of discarded contents that have no copy elsewhere. It stops once it has been
+// through this many contents or bytes.
+pub fn State.sweep(edit self, max_count: Size, max_size: Size) {
+  claim @keeps_mail_of(old self)
+
+  var swept_size = 0
+  for (content, size) in @discarded.all().limit(max_count).to_list() {
+    if swept_size >= max_size { break }
+    if not @is_in_use(content) { @remove_content(content) }
+    @discarded.remove(content)
+    swept_size += size
   }
 }

@@ -42,6 +42,7 @@ pub fn State.rename_folder(edit self, user: Str, old_name: Str, new_name: Str) {
   @add_missing_levels(user, new_name)
 }
 
+// The mail's bytes are left for `sweep`, since one change couldn't hold a large folder's in memory.
 pub fn State.delete_folder(edit self, id: FolderId) {
   folder = @folder(id)
   if folder.name == folder_names.inbox { fail No.inbox_stays }
@@ -50,12 +51,17 @@ pub fn State.delete_folder(edit self, id: FolderId) {
   }
 
   @raise_validity(folder.owner)
-  for entry in @list(id) {
-    message = @message(id, entry.uid) else panic("it was just listed")
-    @remove_message(id, entry.uid, message)
-    if not @is_in_use(message.content) { @remove_content(message.content) }
+  @raise_revision(id)
+  keys = @messages.keys_in(:under(id))
+  var byte_count = 0
+  for key in keys {
+    message = @messages.get(key) else panic("it was just listed")
+    @messages.remove(key)
+    @discarded.put(message.content, message.facts.size)
+    byte_count += message.facts.size
   }
 
+  @charge(folder.owner, -keys.size, -byte_count)
   @folders.remove(id)
   @highest_deleted_folder = max(@highest_deleted_folder, Int(id))
 }

@@ -17,6 +17,7 @@ import server/saved_state
 import server/saved_state_disk
 import ./privacy
 import ./state { database, State, UserName }
+import ./sweeper
 import ./talk
 
 // A small IMAP server.
@@ -102,6 +103,7 @@ fn serve(options: ServeOptions) {
           talk.handle_connection(edit connection)
         },
         talk.send_goodbye,
+        background: sweeper.run,
       )
       if not has_listened { tasks.quit(1) }
     })

@@ -23,8 +23,8 @@ const send_size = 64 << 10
 
 // A long command works in batches, since other writers wait for a change, and a read keeps an old
 // version of the state alive.
-const batch_size = 2_000
-const batch_bytes = 16 << 20  // of mail that's purged
+pub const batch_size = 2_000
+pub const batch_bytes = 16 << 20  // of mail that's purged
 
 // Sends the command's untagged responses, and returns the text for its OK.
 pub fn run(edit connection: Connection, edit selection: Selection, command: FolderCommand) -> Text {

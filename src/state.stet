@@ -70,6 +70,9 @@ pub type State {
   pieces: store.Table<(ContentId, Int), Piece, store.OnDisk> = store.Table(),
   contents_added: Int = 0,
 
+  // The contents of deleted folders' mail, with their sizes, until `sweep` has dealt with them.
+  discarded: store.Table<ContentId, Int> = store.Table(),
+
   // This has one row, the least UIDVALIDITY of any folder. A backup would give out numbers for a
   // second time, so it needs a new one, which tells clients to forget those that they know. The
   // store drops the row from its own backups, but can't recognize a plain copy of its folder.
@@ -124,12 +127,13 @@ pub State is saved_state.Stored {
     kept_only_flags_change = tx.keeps_rule("only a message's flags change", only_flags_change)
     proved require kept_only_flags_change
 
+    gained = after.copies_gained(before)
     mail_stays = after.messages.all_changes(before.messages, ((id, _), earlier, later) => {
       was = earlier else return true
       later is not none
         or was.flags.has(:deleted)
         or after.is_deleted(id)
-        or after.copies_of(was.content) == before.copies_of(was.content)
+        or gained.get(was.content) == 0
     })
 
     tx.guard_rule("mail goes only if it's deleted or moved", mail_stays)
@@ -453,16 +457,11 @@ pub fn State.purge(edit self, writable: Writable, uids: [Uid]) {
 
     message = @message(writable.folder, uid) else continue
     if not message.flags.has(:deleted) { continue }
-    @remove_message(writable.folder, uid, message)
+    @raise_revision(writable.folder)
+    @charge(@folder(writable.folder).owner, -1, -message.facts.size)
+    @messages.remove((writable.folder, uid))
     if not @is_in_use(message.content) { @remove_content(message.content) }
   }
-}
-
-// Frees its quota, but not its bytes.
-fn State.remove_message(edit self, id: FolderId, uid: Uid, message: Message) {
-  @raise_revision(id)
-  @charge(@folder(id).owner, -1, -message.facts.size)
-  @messages.remove((id, uid))
 }
 
 fn State.raise_revision(edit self, id: FolderId) {

@@ -114,11 +114,29 @@ test "deleting a folder frees its quota, and the bytes that have no copy elsewhe
   state.delete_folder(id)
   expect state.account("ann").message_count == 1 and state.account("ann").byte_count == 4
   expect state.messages.size() == 1
+  state.sweep(10, 100)
+  expect not state.needs_sweeping()
   expect state.pieces.all().values() == [Piece { bytes: "kept".bytes }]
 
   // It had the highest id, which the next folder mustn't get.
   state.create_folder(each("ann", "bob"), "New")
   expect state.is_deleted(id)
+}
+
+test "a sweep stops at its count or its size, and the next one carries on" {
+  var state = office()
+  state.create_folder("ann", "Old")
+  id = state.find_folder("ann", "Old") else panic("it was just created")
+  _ = state.move_messages(anns_inbox, List.filled_by(5, _ => state.add_mail("mail")), id)
+  state.delete_folder(id)
+  (max_count, max_size) = each((2, 100), (100, 5))
+  for left in [3, 1, 0] {
+    expect state.needs_sweeping()
+    state.sweep(max_count, max_size)
+    expect state.pieces.size() == left
+  }
+
+  expect not state.needs_sweeping()
 }
 
 // Returns the rule that this edit breaks, starting from an inbox that has only message 2.

@@ -10,6 +10,7 @@ sys.dont_write_bytecode = True
 from office import add_ann, ok, serving, signed_in
 
 MAX_MESSAGE_SIZE = 50 << 20
+MAX_FOLDERS = 2_000
 COUNT = int(sys.argv[1]) if len(sys.argv) > 1 else 50_000  # A full account has 500,000.
 imaplib._MAXLINE = 1 << 30
 
@@ -147,6 +148,48 @@ def largest_searches(client):
         assert ok(client.search(None, "BODY nnneedle")) == [b"1"]
 
 
+def file_largest_folder(client):
+    """Takes INBOX's mail through other folders, and brings it back."""
+    with timed("rename INBOX"):
+        ok(client.rename("INBOX", "Filed"))
+    with timed("rename the folder that took its mail"):
+        ok(client.rename("Filed", "Refiled"))
+    assert ok(client.select("Refiled")) == [b"%d" % COUNT]
+    with timed("move it all back"):
+        ok(client.uid("MOVE", "1:*", "INBOX"))
+    assert len(client.response("EXPUNGE")[1]) == COUNT
+    assert ok(client.select()) == [b"%d" % COUNT]
+
+
+def largest_deletions(client):
+    only_message(client, "Many", b"mail")
+    count = 1
+    while count < COUNT - 100:
+        ok(client.copy(f"1:{min(count, COUNT - 100 - count)}", "Many"))
+        count += min(count, COUNT - 100 - count)
+    with timed(f"delete a folder of {count} messages"):
+        ok(client.delete("Many"))
+
+    ok(client.create("Large"))
+    for _ in range(4):
+        ok(client.append("Large", None, None, b"\r\n".ljust(MAX_MESSAGE_SIZE, b"x")))
+    with timed("delete a folder of the largest messages"):
+        ok(client.delete("Large"))
+
+
+def largest_tree(client):
+    room = MAX_FOLDERS - len(ok(client.list()))
+    for number in range(room - 1):
+        ok(client.create(f"Tree/{number:0507}"))
+    with timed("rename a folder that has all the rest under it"):
+        ok(client.rename("Tree", "Bush"))
+    assert client.rename("Bush", "A/Bu")[0] == client.rename("INBOX", "Old")[0] == "NO"
+    assert len(ok(client.list('""', "Bush*"))) == room
+    with timed("delete them, one at a time"):
+        for number in range(room - 1):
+            ok(client.delete(f"Bush/{number:0507}"))
+
+
 def largest_folder(client, watcher):
     ok(client.append("INBOX", None, None, b"From: cy@example.com\r\n\r\nHello\r\n"))
     with timed(f"copy it until there are {COUNT}"):
@@ -168,6 +211,8 @@ def largest_folder(client, watcher):
     with timed("flag 20 messages, one at a time"):
         for position in range(1, 21):
             ok(client.store(str(position), "+FLAGS", r"\Flagged"))
+    file_largest_folder(client)
+    ok(watcher.select(readonly=True))
     with timed("mark them all deleted"):
         ok(client.store("2:*", "+FLAGS.SILENT", r"\Deleted"))
     with timed("purge them"):
@@ -198,6 +243,8 @@ add_ann()
 with serving() as server, signed_in(server) as client, signed_in(server) as watcher:
     largest_message(client)
     largest_folder(client, watcher)
+    largest_deletions(client)
+    largest_tree(client)
     cost_of_ranges(client)
     largest_attachment(client)
     size_of_descriptions(client)

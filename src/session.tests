@@ -115,6 +115,7 @@ type Action =
   | undelete
   | read_text
   | duplicate
+  | move_to_end
 
 fn take_step(edit model: Model, edit client: Client, action: Action, edit rng: random.Rng) {
   may_write = not client.is_read_only
@@ -152,7 +153,7 @@ fn take_step(edit model: Model, edit client: Client, action: Action, edit rng: r
       expect found.lines().first() == expected
       client.apply(command, found)
     }
-    :purge_one | :delete | :undelete | :read_text | :duplicate => {
+    :purge_one | :delete | :undelete | :read_text | :duplicate | :move_to_end => {
       // A client may have learned the latest number on another of its connections.
       is_hearsay = is_by_uid and model.last_uid > 0 and rng.below(3) == 0
       uid = if is_hearsay { model.last_uid } else { rng.choice(client.picture)?.uid else return }
@@ -184,6 +185,11 @@ fn act_on(
   } else if action is :duplicate {
     expect client.request("{client.aim("COPY", uid, is_by_uid)} INBOX") == is_accepted
     if index is some(at) { model.add(model.mail[at]) }
+    expect client.picture == model.mail
+  } else if action is :move_to_end {
+    expect client.request("{client.aim("MOVE", uid, is_by_uid)} INBOX")
+      == (may_write and is_accepted)
+    if may_write and index is some(at) { model.add(model.mail.remove(at)) }
     expect client.picture == model.mail
   } else if action is :read_text {
     expect client.request("{client.aim("FETCH", uid, is_by_uid)} BODY[TEXT]") == is_accepted

@@ -12,8 +12,26 @@ pub fn State.move_messages(
   // Otherwise a message could be moved twice within one folder.
   require uids.all(uid => uid < @next_uid(from))
 
+  // **Moving.** Each of those messages leaves, and arrives once. No other is touched.
+  claim if succeeds { @has_moved(old self, from, to, result) }
+  claim if succeeds {
+    every uid: Uid {
+      (any pair in result { pair.0 == uid })
+        == (uids.has(uid) and (old self).messages.row((from, uid)) is not none)
+    }
+  }
+
+  claim if succeeds {
+    @folders_follow(old self) and @shows_moves_from(old self, from)
+  }
+
   var pairs = List<(Uid, Uid)>()
-  for uid in uids {
+  for at, uid in uids {
+    invariant @folders_follow(old self) and @shows_moves_from(old self, from)
+    invariant @has_moved(old self, from, to, pairs)
+    invariant every pair in pairs { uids[..at].has(pair.0) and pair.1 < @next_uid(to) }
+    invariant every done in uids[..at] { @messages.row((from, done)) is none }
+
     message = @message(from, uid) else continue
     @raise_revision(from)
     @messages.remove((from, uid))
@@ -23,15 +41,71 @@ pub fn State.move_messages(
   pairs
 }
 
+// Whether the only change to the mail is that each pair's message has left its number in `from`,
+// and has the new one in `to`. No two share either number, and the new ones rise.
+spec fn State.has_moved(
+  self,
+  before: State,
+  from: FolderId,
+  to: FolderId,
+  pairs: [(Uid, Uid)],
+) -> Bool {
+  (every (uid, new_uid) in pairs {
+    before.messages.row((from, uid)) is some(message)
+      and @messages.row((from, uid)) is none
+      and before.messages.row((to, new_uid)) is none
+      and @messages.row((to, new_uid)) == message
+  })
+    and (every i in 0..pairs.size {
+      every j in i + 1..pairs.size { pairs[i].0 != pairs[j].0 and pairs[i].1 < pairs[j].1 }
+    })
+    and every key: MessageKey {
+      @messages.row(key) == before.messages.row(key)
+        or any pair in pairs { key == (from, pair.0) or key == (to, pair.1) }
+    }
+}
+
+// Whether each message that differs has left `from` or has a fresh number, and raised a revision.
+spec fn State.shows_moves_from(self, before: State, from: FolderId) -> Bool {
+  every key: MessageKey {
+    @messages.row(key) == before.messages.row(key)
+      or (@revision(key.0) > before.revision(key.0)
+        and if before.messages.row(key) is none {
+          before.next_uid(key.0) <= key.1 < @next_uid(key.0)
+        } else {
+          @messages.row(key) is none and key.0 == from and key.1 < before.next_uid(from)
+        })
+  }
+}
+
 // A folder keeps its id, so its mail isn't touched, and a session that has it open carries on.
 pub fn State.rename_folder(edit self, user: Str, old_name: Str, new_name: Str) {
-  claim @keeps_mail_of(old self)
+  // **Renaming.** No message is touched, and a folder changes only its name and its UIDVALIDITY.
+  claim identical(@messages, old @messages)
+  claim if succeeds {
+    every id: FolderId {
+      if (old self).folders.row(id) is some(was) {
+        @folders.row(id) is some(now) and now.is_renamed(was)
+      } else if @folders.row(id) is some(new) {
+        Int(id) > @highest_deleted_folder and new.next_uid == 1 and new.revision == 0
+      }
+    }
+  }
 
   if @find_folder(user, new_name) is not none { fail No.folder_exists }
   if folder_names.is_under(new_name, old_name) { fail No.under_itself }
   @raise_validity(user)
   validity = @account(user).validity
   for id in @folders.all_by(it => it.name).under(user).keys() {
+    invariant every other: FolderId {
+      @folders.row(other) == (old self).folders.row(other)
+        or ((old self).folders.row(other) is some(was)
+          and @folders.row(other) is some(now)
+          and now.is_renamed(was)
+          and now.owner == user
+          and now.validity == validity)
+    }
+
     folder = @folder(id)
     if folder.name != old_name and not folder_names.is_under(folder.name, old_name) { continue }
     name = new_name + folder.name[old_name.size..]
@@ -42,8 +116,23 @@ pub fn State.rename_folder(edit self, user: Str, old_name: Str, new_name: Str) {
   @add_missing_levels(user, new_name)
 }
 
+spec fn Folder.is_renamed(self, was: Folder) -> Bool {
+  self == Folder { ..was, name: @name, validity: @validity }
+}
+
 // The mail's bytes are left for `sweep`, since one change couldn't hold a large folder's in memory.
 pub fn State.delete_folder(edit self, id: FolderId) {
+  // **Deleting.** The folder goes, with all of its mail and no other.
+  claim if succeeds {
+    @is_deleted(id)
+      and (every other: FolderId {
+        other == id or @folders.row(other) == (old self).folders.row(other)
+      })
+      and every key: MessageKey {
+        @messages.row(key) == if key.0 == id { none } else { (old self).messages.row(key) }
+      }
+  }
+
   folder = @folder(id)
   if folder.name == folder_names.inbox { fail No.inbox_stays }
   if @folders_of(folder.owner).any(other => folder_names.is_under(other.name, folder.name)) {
@@ -54,7 +143,12 @@ pub fn State.delete_folder(edit self, id: FolderId) {
   @raise_revision(id)
   keys = @messages.keys_in(:under(id))
   var byte_count = 0
-  for key in keys {
+  for at, key in keys {
+    invariant every other: MessageKey {
+      @messages.row(other)
+        == if keys[..at].has(other) { none } else { (old self).messages.row(other) }
+    }
+
     message = @messages.get(key) else panic("it was just listed")
     @messages.remove(key)
     @discarded.put(message.content, message.facts.size)

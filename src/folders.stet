@@ -28,6 +28,15 @@ pub fn run(edit connection: Connection, user: Str, command: UserCommand) -> Text
 
 // `read_only` is the folder that the client has open only for reading, which has to keep its mail.
 pub fn rename(user: Str, old_name: Str, new_name: Str, read_only: FolderId?) {
+  // **Users.** It acts as this user, and looks only in their folders.
+  claim before change_for(acting, _) { acting == user }
+  claim before State.find_folder(_, owner, _) { owner == user }
+  claim before State.messages_in(_, id) { was_found(id) }
+  claim before State.message(_, id, _) { was_found(id) }
+
+  // **Reading.** No mail leaves that folder.
+  claim before State.move_messages(_, from, _, _) { from != read_only }
+
   change_for(user, (state, _) => {
     id = state.find_folder(user, old_name) else fail No.no_such_folder
     if old_name != folder_names.inbox { return state.rename_folder(user, old_name, new_name) }
@@ -38,6 +47,10 @@ pub fn rename(user: Str, old_name: Str, new_name: Str, read_only: FolderId?) {
     to = state.find_folder(user, new_name) else panic("it was just created")
     _ = state.move_messages(id, state.list(id).map(entry => entry.uid), to)
   })
+}
+
+spec fn was_found(id: FolderId) -> Bool {
+  any State.find_folder(_, _, _) returned found { found == id }
 }
 
 // `read_only` is as in `rename`. Returns the folder that was deleted.

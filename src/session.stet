@@ -51,6 +51,8 @@ fn Session.signed_in_user(self) -> Text { @user else fail bad("Not signed in") }
 fn Session.open_folder(self) -> read Selection { @selection else fail no_open_folder() }
 
 fn Session.read_only_folder(self) -> FolderId? {
+  claim result == if @opened() is some((id, true)) { id } else { none }
+
   selection = try @selection
   if selection.is_read_only { selection.folder } else { none }
 }
@@ -78,6 +80,7 @@ pub fn Session.run(edit self, edit connection: Connection, command: Command) -> 
   claim before State.folders_of(_, user) { old @user == user }
   claim before State.messages_in(_, id) { (old self).may_look_in(id) }
   claim before State.message(_, id, _) { (old self).may_look_in(id) }
+  claim before State.delete_folder(_, id) { (old self).may_look_in(id) }
 
   claim if command is :select(_, is_read_only) {
     if succeeds { @opened() is some((_, mode)) and mode == is_read_only } else { @opened() is none }
@@ -95,9 +98,14 @@ pub fn Session.run(edit self, edit connection: Connection, command: Command) -> 
   claim before State.change_flags(_, _, _, _) { (old self).may_write() }
   claim before State.purge(_, _, _) { (old self).may_write() }
 
-  // All that's saved then is a new folder, a subscription or new mail. Opening saves nothing.
+  // No mail is taken out of a folder that's open only for reading.
+  claim before State.move_messages(_, from, _, _) { (old self).read_only_folder() != from }
+  claim before State.delete_folder(_, id) { (old self).read_only_folder() != id }
+
+  // All that's saved then is a change to the user's folders, or new mail. Opening saves nothing.
   claim before saved_state.Database.change(_, _, _) {
     command is :for_user(:create(_) | :subscribe(_, _) | :append(_)) | :in_folder(:copy_to(_, _))
+      or command is :rename(_, _) | :delete(_)
       or ((old self).may_write() and command is :in_folder(_) | :close)
   }
 

@@ -154,6 +154,7 @@ pub State is saved_state.Stored {
 
     if not tx.skips_proof {
       proved require after.follows(before)
+      proved require after.accounts_for_mail_of(before)
       proved require if before.is_valid() { after.is_valid() }
     }
   }
@@ -178,6 +179,9 @@ spec fn State.folders_follow(self, before: State) -> Bool {
   every id: FolderId {
     if before.folders.row(id) is some(was) {
       @folders.row(id) is some(now)
+        and now.owner == was.owner
+        and now.name == was.name
+        and now.validity == was.validity
         and now.next_uid >= was.next_uid
         and now.revision >= was.revision
     } else {
@@ -190,6 +194,18 @@ spec fn State.folders_follow(self, before: State) -> Bool {
 spec fn State.keeps_mail_of(self, before: State) -> Bool {
   every key: MessageKey {
     before.messages.row(key) is none or @messages.row(key) == before.messages.row(key)
+  }
+}
+
+// Whether each message that was there still is, or had been marked deleted, or went with its
+// folder, or has arrived somewhere else just as it was.
+spec fn State.accounts_for_mail_of(self, before: State) -> Bool {
+  every key: MessageKey {
+    if before.messages.row(key) is some(was) and @messages.row(key) is none {
+      was.flags.has(:deleted) or @is_deleted(key.0) or any place: MessageKey {
+        before.messages.row(place) is none and @messages.row(place) == was
+      }
+    }
   }
 }
 
@@ -253,14 +269,41 @@ pub fn State.folders_of(self, user: Str) -> List<Folder> {
 // Also creates any of its parents that are missing.
 pub fn State.create_folder(edit self, user: Str, name: Str) {
   claim @keeps_mail_of(old self)
+  claim @only_adds_folders_to(old self, user)
 
   if not folder_names.is_valid(name) { fail No.bad_folder_name }
   if @find_folder(user, name) is not none { fail No.folder_exists }
   @add_missing_levels(user, name)
 }
 
+// Whether any folders that differ are new ones of the user's, with ids and names that were free.
+spec fn State.only_adds_folders_to(self, before: State, user: Str) -> Bool {
+  every id: FolderId {
+    @folders.row(id) == before.folders.row(id)
+      or (before.folders.row(id) is none
+        and Int(id) > before.highest_deleted_folder
+        and @folders.row(id) is some(new)
+        and new.owner == user
+        and new.next_uid == 1
+        and new.revision == 0
+        and before.accounts.row(user)?.validity == new.validity
+        and before.lacks_name(user, new.name))
+  }
+}
+
+spec fn State.lacks_name(self, user: Str, name: Str) -> Bool {
+  every id: FolderId { not (@owner(id) == user and @folders.row(id)?.name == name) }
+}
+
 fn State.add_missing_levels(edit self, user: Str, name: Str) {
-  for level in folder_names.with_parents(name) { @add_folder_if_new(user, level) }
+  claim @only_adds_folders_to(old self, user)
+
+  for level in folder_names.with_parents(name) {
+    invariant @only_adds_folders_to(old self, user)
+
+    @add_folder_if_new(user, level)
+  }
+
   if @folders.all_by(it => it.name).under(user).count() > max_folders { fail No.over_quota }
 }
 

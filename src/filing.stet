@@ -92,6 +92,9 @@ pub fn State.rename_folder(edit self, user: Str, old_name: Str, new_name: Str) {
     }
   }
 
+  claim if succeeds { @names_follow(old self) }
+  claim if succeeds and (old self).has_valid_names() { @has_valid_names() }
+
   if @find_folder(user, new_name) is not none { fail No.folder_exists }
   if folder_names.is_under(new_name, old_name) { fail No.under_itself }
   @raise_validity(user)

@@ -154,6 +154,8 @@ pub State is saved_state.Stored {
 
     if not tx.skips_proof {
       proved require after.follows(before)
+      proved require after.names_follow(before)
+      proved require if before.has_valid_names() { after.has_valid_names() }
       proved require after.accounts_for_mail_of(before)
       proved require if before.is_valid() { after.is_valid() }
     }
@@ -291,8 +293,12 @@ spec fn State.only_adds_folders_to(self, before: State, user: Str) -> Bool {
   }
 }
 
+spec fn State.has_name(self, id: FolderId, user: Str, name: Str) -> Bool {
+  @owner(id) == user and @folders.row(id)?.name == name
+}
+
 spec fn State.lacks_name(self, user: Str, name: Str) -> Bool {
-  every id: FolderId { not (@owner(id) == user and @folders.row(id)?.name == name) }
+  every id: FolderId { not @has_name(id, user, name) }
 }
 
 fn State.add_missing_levels(edit self, user: Str, name: Str) {

@@ -86,17 +86,29 @@ fn State.is_in_use(self, content: ContentId) -> Bool {
   @messages.count_by(it => it.content, content) > 0
 }
 
-// How many more messages have each content than before this change. It goes by the change's edits,
-// since `count_by` is slow in a large change.
-fn State.copies_gained(self, before: State) -> Map<ContentId, Int> {
+// Whether each message that went without being deleted still has as many copies. It counts the
+// change's edits, since `count_by` is slow in a large change.
+fn State.keeps_copies_of(self, before: State) -> Bool {
   var gained = Map<ContentId, Int>()
-  _ = @messages.all_changes(before.messages, (_, earlier, later) => {
-    if earlier is some(was) { gained.get_or_insert(was.content, 0) -= 1 }
-    if later is some(now) { gained.get_or_insert(now.content, 0) += 1 }
+  _ = @messages.all_changes(before.messages, ((id, _), earlier, later) => {
+    if later is none
+        and earlier is some(was)
+        and not was.flags.has(:deleted)
+        and not @is_deleted(id) {
+      gained[was.content] = 0
+    }
+
     true
   })
 
-  gained
+  if gained.is_empty() { return true }
+  _ = @messages.all_changes(before.messages, (_, earlier, later) => {
+    if earlier is some(was) and gained.has(was.content) { gained[was.content] -= 1 }
+    if later is some(now) and gained.has(now.content) { gained[now.content] += 1 }
+    true
+  })
+
+  gained.all((_, count) => count == 0)
 }
 
 fn State.remove_content(edit self, content: ContentId) {

@@ -127,16 +127,7 @@ pub State is saved_state.Stored {
     kept_only_flags_change = tx.keeps_rule("only a message's flags change", only_flags_change)
     proved require kept_only_flags_change
 
-    gained = after.copies_gained(before)
-    mail_stays = after.messages.all_changes(before.messages, ((id, _), earlier, later) => {
-      was = earlier else return true
-      later is not none
-        or was.flags.has(:deleted)
-        or after.is_deleted(id)
-        or gained.get(was.content) == 0
-    })
-
-    tx.guard_rule("mail goes only if it's deleted or moved", mail_stays)
+    tx.guard_rule("mail goes only if it's deleted or moved", after.keeps_copies_of(before))
 
     bytes_stay = after.pieces.all_changes(before.pieces, ((content, _), earlier, _) => {
       not if earlier is none { before.is_in_use(content) } else { after.is_in_use(content) }

@@ -1,7 +1,11 @@
 # Notes
 
 ## Open questions about the spec
-None.
+- **Should a burst of renames and deletions be slowed down just after `restored`?** An older copy
+  can't know the UIDVALIDITY that was given out after it was made, so `restored` goes by the clock. If
+  a user has averaged more than one RENAME or DELETE a second since the last `restored`, and an older
+  copy is put back right then, a value could be given out twice. Only making such commands wait would
+  rule that out. A store that has never been restored has 86,400 to spare.
 
 ## Rules that must always hold
 1. If my client applies the purge notices in the order they were sent, it has exactly the server's
@@ -54,11 +58,9 @@ None.
 - Mail goes into the folder that has the name when it's saved, and is refused if none does.
 - A client that has a folder open only for reading gets NO for MOVE, for deleting that folder, and
   for renaming it if it's INBOX. It may rename any other folder, even the open one.
-- Each RENAME or DELETE adds one to the UIDVALIDITY that the user's new and renamed folders get.
-  `restored` raises every folder's to the time in seconds a day from now, or higher if one is already
-  there. An older copy can't know of one that was given out later and is higher still. That takes
-  more than one RENAME or DELETE for each second since an earlier `restored`, or 86,400 more than that
-  since the store began.
+- Each RENAME of a folder other than INBOX, and each DELETE, adds one to the UIDVALIDITY that the
+  user's new and renamed folders get. `restored` raises every folder's to the time in seconds a day
+  from now, or above the highest in the data if that's more.
 - UNSUBSCRIBE of a name that doesn't exist gets OK.
 - If the server can't tell whether a change was saved, it says BYE and gives no result.
 - Only the five standard flags are kept. Keywords such as `$Junk` are ignored, and no message is

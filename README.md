@@ -1,6 +1,6 @@
 # mailroom
 
-A small IMAP server, with which an office reads its stored mail from ordinary clients. Each user has their own folders, and can search them, fetch headers, parts or byte ranges, set flags and purge, from several clients at once.
+A small IMAP server, with which an office reads its stored mail from ordinary clients. Each user has their own folders, and can search them, fetch headers, parts or byte ranges, set flags, purge, move mail, and rename and delete folders, from several clients at once.
 
 ## Running it
 Build it, add a user and start it. The mail is kept in `data/`, or the folder that `--data` names. Only `set-password` begins a store there, and it warns when it does. Where there's none, `serve` and `restored` name the folder and exit with 2.
@@ -20,52 +20,59 @@ Mail comes in by APPEND, so you can drag it in with a mail client, or use curl:
 - **To add a user or change a password,** stop the server first.
 - **After you put back an older copy of the data,** run `tmp/main restored`, with the same `--data`, before you serve it. Clients then forget the permanent numbers that they know, some of which will be given out again.
 - **Whenever the data may have lost its end,** run `restored` too. The server can't tell a log that was cut short from a crash, so it would give the lost messages' numbers to new ones.
+- **Once this version has saved anything,** take it that the last one can't open the data, so make a copy first if you may go back.
+- **A MOVE, RENAME or DELETE is one change,** and other clients' changes wait for it. Moving a full account's 500,000 messages, or renaming such an INBOX, takes about 15 s and 500 MB of memory. Deleting them takes about 5 s, and their disk is freed in the background.
 - **Under a memory limit of 1 GB,** many searches at once of very large texts may be cut off, since a search doesn't wait for memory.
 
 ## The protocol
-It's IMAP4rev1 (RFC 3501), with LITERAL+, UIDPLUS and UNSELECT.
+It's IMAP4rev1 (RFC 3501), with LITERAL+, MOVE, UIDPLUS and UNSELECT.
 
 | When | Commands |
 |-|-|
 | Always | CAPABILITY, NOOP, LOGOUT, and LOGIN to sign in |
-| Signed in | SELECT, EXAMINE, LIST, LSUB, STATUS, CREATE, SUBSCRIBE, UNSUBSCRIBE, APPEND |
-| With a folder open | SEARCH, FETCH, STORE, COPY and EXPUNGE, each also after UID; CHECK, CLOSE, UNSELECT |
+| Signed in | SELECT, EXAMINE, LIST, LSUB, STATUS, CREATE, RENAME, DELETE, SUBSCRIBE, UNSUBSCRIBE, APPEND |
+| With a folder open | SEARCH, FETCH, STORE, COPY, MOVE and EXPUNGE, each also after UID; CHECK, CLOSE, UNSELECT |
 
-It has no DELETE, RENAME, AUTHENTICATE, STARTTLS or IDLE. NOTES.md has its limits, and what it does where the RFC leaves a choice.
+It has no AUTHENTICATE, STARTTLS or IDLE. NOTES.md has its limits, and what it does where the RFC leaves a choice.
 
 ## What's proved
 The numbers are those of the rules in NOTES.md.
 
 1. **Purge notices.** After any command that may announce purges, a client that applies its notices in order has exactly the folder's messages, in order and with their flags. That includes news that was held back earlier. Every notice is sent, in order, and names a position that the client has at that moment. None purges a message that's still there. A notice's wording is only tested, and so is that the client and the session agree on flags after a FETCH or a silent STORE.
-2. **Positions.** FETCH, STORE and SEARCH without UID never announce a purge or move a message, and nor does a command that can't be parsed. No news comes before a command that has a position or a `*`. A set of positions or permanent numbers picks out just the messages that it names in the client's picture. FETCH and STORE go through all of those and no others, COPY is given just those, and UID EXPUNGE spares the rest. Parsing a set, what FETCH writes, what COPY then saves, that EXPUNGE misses no deleted message, and that a number from another connection works are only tested.
-3. **Permanent numbers.** A new message's number is never below its folder's next number, which moves past it and never falls. Once a message is purged, its number never names another in that folder, however many changes follow. That doesn't cover data that's put back from an older copy or cut short.
-4. **Reading.** EXAMINE opens a folder only for reading, and it stays that way until it's closed or another SELECT or EXAMINE replaces it. Meanwhile no command, even CLOSE, sets a flag or purges. Only CREATE, SUBSCRIBE, UNSUBSCRIBE, APPEND and COPY save anything, and they leave every existing message as it was. Reading the command's first word is only tested.
-5. **Mail stays.** Only a message's flags ever change, and a message is removed only if it's marked deleted. A message's bytes are saved whole, and any range of them reads back the same. That they stay as they are until its last copy is purged is checked on every change. Reading them from the connection and choosing a section's range are only tested.
-6. **Users.** A session gets its user once, when the library accepts a password against that user's own hash. Before that, no other command reads the stored data. Afterward it finds and lists only that user's folders, and reads messages only in those. A folder never changes its owner.
+2. **Positions.** FETCH, STORE and SEARCH without UID never announce a purge or move a message, and nor does a command that can't be parsed. No news comes before a command that has a position or a `*`. A set of positions or permanent numbers picks out just the messages that it names in the client's picture. FETCH and STORE go through all of those and no others, COPY and MOVE are given just those, and UID EXPUNGE spares the rest. Parsing a set, what FETCH writes, what COPY then saves, that EXPUNGE misses no deleted message, and that a number from another connection works are only tested.
+3. **Permanent numbers.** A new message's number is never below its folder's next number, which moves past it and never falls. Once a message is purged, its number never names another in that folder, however many changes follow. A name's UIDVALIDITY never falls, and while it stays the same, a number never names a second message under that name, however folders are deleted, created or renamed. That replies give the right folder's UIDVALIDITY is only tested. None of this covers data that's put back from an older copy or cut short, though `restored` is proved to raise every UIDVALIDITY that the copy has.
+4. **Reading.** EXAMINE opens a folder only for reading, and it stays that way until it's closed or another SELECT or EXAMINE replaces it. Meanwhile no command, even CLOSE, sets a flag or purges, and none moves mail out of that folder or deletes it. CREATE, SUBSCRIBE, UNSUBSCRIBE, APPEND and COPY leave every existing message as it was, and only RENAME and DELETE save anything else. Reading the command's first word is only tested.
+5. **Mail stays.** Only a message's flags ever change, and a message leaves its folder only if it's marked deleted, if the folder is deleted, or if the same change puts it somewhere else just as it was. Deleting a folder removes all of its messages and no others. A message's bytes are saved whole, and any range of them reads back the same. That they stay as they are until its last copy goes is checked on every change. Reading them from the connection and choosing a section's range are only tested.
+6. **Users.** A session gets its user once, when the library accepts a password against that user's own hash. Before that, no other command reads the stored data. Afterward it finds and lists only that user's folders, and reads messages only in those. A folder never changes its owner, and one that's deleted never comes back.
    - Other users' data makes no difference to the reply to STATUS, to how SELECT and EXAMINE describe a folder, to which folders LIST goes through, or to the lists and records of messages that the other commands read. That the rest of each reply doesn't depend on it is only tested, and that includes a message's bytes.
    - That a change edits nothing of another user's is checked on every change. It's proved that a connection can't skip that check, and that a change which passes leaves others' folders and messages as they were.
    - Nothing covers timing, or the server's running out of disk or memory, which all users share.
 7. **Searching.** A message that the client has been told of is found exactly if it's still in the folder and meets the conditions, however they nest. That covers flags, sizes, dates and both kinds of set, and that text is looked for in that message's own header or body. Parsing the conditions, working out a message's size and dates, decoding and matching its text, and joining the batches into a reply are only tested.
 
+**Moving and renaming** (rule 9). Each message that's given to a move and is still there leaves its folder and arrives in the target once, with its bytes, flags and time, and no other is touched. Renaming a folder other than INBOX touches no message, and changes only folders' names and UIDVALIDITY, apart from adding new folders. The order in which mail arrives, which names the folders get, that renaming INBOX moves all its mail, the quotas, and that a refused command changes nothing (rule 10) are only tested.
+
 Also, adding or removing flags leaves a message's other flags alone, and a byte range is cut at just the offsets that it names.
 
-The proofs take the libraries' word for checking passwords and for what the store saves, and that each version that a session reads comes from the one before by the server's own changes. Some also take it that no number still to be given out is in use. That's proved of a new store and of each change, but isn't checked of the data at startup. Most say nothing of a command that panics or is refused, so it's the tests that show that fair commands are accepted.
+The proofs take the libraries' word for checking passwords and for what the store saves, and that each version that a session reads comes from the one before by the server's own changes. Some also take it that no number still to be given out is in use, and that no folder's UIDVALIDITY is above the one that its user's next folder would get. That's proved of a new store and of each change, but isn't checked of the data at startup. The store itself keeps two of a user's folders from sharing a name. Most say nothing of a command that panics or is refused, so it's the tests that show that fair commands are accepted.
 
 ## What's tested
-- Three clients share a folder, and their pictures are compared with a plain model, through UID commands and CLOSE too. In another test they act at once, and send commands without waiting.
+- Three clients share a folder, and their pictures are compared with a plain model, through UID commands, MOVE and CLOSE too. In another test they act at once, and send commands without waiting.
+- Random MOVEs, RENAMEs and DELETEs are compared with a plain model across power failures, beside a client's memory of every name and number. Four clients move and rename at once, and each message has to be left exactly once.
+- DELETE is raced against mail that's on its way in or out, and is tried under other clients that have the folder open.
 - Searches are compared with a plain model, in folders with gaps and unannounced purges.
 - In mail of random shapes, sound and damaged, each part that's described is fetched, and each word and file name is searched for. No match may run on from one into the next field, part or name.
 - Phrases with random spaces, tabs and line breaks are sought in fields, parts and file names, and compared with a plain model.
 - Two users send random commands, and each has to be told just what they would be if the other sent none. Each command on mail is tried by a stranger, and each that names a folder is tried on another user's.
 - `serve` and `restored` are tried on folders that have no store, or only part of one, and have to leave them as they were (rule 8).
 - The limit on guessing passwords is tried with guesses in turn and at once.
-- APPEND, COPY and EXPUNGE are tried against crashes and a failing disk.
-- The scripts in test/ run the built server with Python's IMAP client, which needs python3 and openssl. No desktop or phone client has been tried.
+- APPEND, COPY, EXPUNGE, MOVE, RENAME, DELETE and the freeing of a deleted folder's bytes are tried against crashes and a failing disk.
+- The scripts in test/ run the built server with Python's IMAP client, which needs python3, tar and openssl. One starts it on data that the last version stored. No desktop or phone client has been tried.
 
 ## The code
 - **main**, **talk**, **requests** and **session** start the server and run each connection.
 - **command**, **syntax**, **conditions**, **number_sets**, **flags**, **dates** and **folder_names** parse commands, and **refusal** has the ways to refuse one.
 - **folders** and **selected** carry them out, with **search**, **fetch**, **sections**, **outlines** and **structure**.
 - **selection** keeps a client's picture of its folder, and **notices** brings that up to date.
-- **state** and **messages** have the stored data and its rules. **contents** keeps a message's bytes, and **owners** keeps users apart.
+- **state** and **messages** have the stored data and its rules. **contents** keeps a message's bytes, **filing** moves, renames and deletes, **validity** gives out UIDVALIDITY, and **owners** keeps users apart.
+- **sweeper** frees the bytes of deleted folders' mail, in the background.
 - **history**, **privacy** and **matching** are only for proofs: what holds across many changes, what replies can't depend on, and what a search means.

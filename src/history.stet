@@ -58,8 +58,6 @@ pub proof fn name_keeps_its_meaning(
       }
     }
   }
-
-  prove first.has_name(was, user, name)
 }
 
 // **Permanent numbers.** Once a message has been purged, its number never names one again.

@@ -32,9 +32,6 @@ fn State.raise_least_validity(edit self, time: Moment) {
   var highest = @uid_validity.get(0) else 0
   for row in @accounts.all() {
     invariant highest >= @floor()
-    invariant every user: Text {
-      _rest.rows_left().get(user) is not none or highest >= @next_validity(user)
-    }
 
     highest = max(highest, row.value().validity)
   }

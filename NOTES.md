@@ -1,11 +1,9 @@
 # Notes
 
 ## Open questions about the spec
-- **Should a burst of renames and deletions be slowed down just after `restored`?** An older copy
-  can't know the UIDVALIDITY that was given out after it was made, so `restored` goes by the clock. If
-  a user has averaged more than one RENAME or DELETE a second since the last `restored`, and an older
-  copy is put back right then, a value could be given out twice. Only making such commands wait would
-  rule that out. A store that has never been restored has 86,400 to spare.
+- **Should EXAMINE empty Trash too?** The ticket says "whenever a client opens Trash", but by SPEC.md
+  and rule 4, opening a folder only for reading changes no flag and purges nothing. That rule is kept:
+  only SELECT empties Trash, and EXAMINE still shows mail whose time is up.
 
 ## Rules that must always hold
 1. If my client applies the purge notices in the order they were sent, it has exactly the server's
@@ -23,6 +21,8 @@
 9. Moving and renaming never lose or double a message, whatever other clients do and whenever the
    server crashes.
 10. A MOVE, RENAME or DELETE happens whole or not at all, and one that's refused changes nothing.
+11. `--keep-trash` never purges a message that has been in Trash for less than its TIME, or any mail
+    in another folder. Without the option, it purges nothing.
 
 ## Other rules
 - A folder that's open only for reading isn't frozen. That client changes no flag, but it's told of
@@ -61,8 +61,17 @@
 - Each RENAME of a folder other than INBOX, and each DELETE, adds one to the UIDVALIDITY that the
   user's new and renamed folders get. `restored` raises every folder's to the time in seconds a day
   from now, or above the highest in the data if that's more.
+- With `serve --keep-trash TIME`, SELECT of the top-level folder named exactly `Trash` first marks as
+  deleted, and purges, each message that has been there for TIME or longer. Its reply describes what's
+  left. Marking and purging a message are one step, so no client sees the mark, and no failure leaves it.
+- A message's time in Trash starts when it's appended, copied or moved in, even from Trash, or when a
+  RENAME makes its folder Trash. For mail that was stored before times were kept, it starts at the
+  first `serve` that keeps them, with or without the option. `restored` doesn't start it again.
+- Those times are the machine's clock as the change begins, so setting the clock forward ages the mail.
+- If that purge can't be saved, or the server can't tell whether it was, Trash opens with the mail
+  that's left. A long one may be partly done, and the next SELECT carries on.
 - UNSUBSCRIBE of a name that doesn't exist gets OK.
-- If the server can't tell whether a change was saved, it says BYE and gives no result.
+- If the server can't tell whether any other change was saved, it says BYE and gives no result.
 - Only the five standard flags are kept. Keywords such as `$Junk` are ignored, and no message is
   ever `\Recent`.
 - While the disk is full, mail can still be read, but stays unseen.

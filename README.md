@@ -20,6 +20,7 @@ Mail comes in by APPEND, so you can drag it in with a mail client, or use curl:
 - **To add a user or change a password,** stop the server first.
 - **After you put back an older copy of the data,** run `tmp/main restored`, with the same `--data`, before you serve it. Clients then forget the permanent numbers that they know, some of which will be given out again.
 - **Whenever the data may have lost its end,** run `restored` too. The server can't tell a log that was cut short from a crash, so it would give the lost messages' numbers to new ones.
+- **`restored` goes by the clock,** since an older copy can't know which UIDVALIDITY was given out after it was made. If a user has averaged more than one RENAME or DELETE a second since the last `restored`, and an older copy is put back right then, a value could be given out twice. Those commands aren't slowed down to prevent that. A store that has never been restored has 86,400 to spare.
 - **Once this version has saved anything,** take it that the last one can't open the data, so make a copy first if you may go back.
 - **A MOVE, RENAME or DELETE is one change,** and other clients' changes wait for it. Moving a full account's 500,000 messages, or renaming such an INBOX, takes about 15 s and 500 MB of memory. Deleting them takes about 5 s, and their disk is freed in the background.
 - **Under a memory limit of 1 GB,** many searches at once of very large texts may be cut off, since a search doesn't wait for memory.

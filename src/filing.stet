@@ -8,12 +8,13 @@ pub fn State.move_messages(
   from: FolderId,
   uids: [Uid],
   to: FolderId,
+  now: Moment,
 ) -> List<(Uid, Uid)> {
   // Otherwise a message could be moved twice within one folder.
   require uids.all(uid => uid < @next_uid(from))
 
   // **Moving.** Each of those messages leaves, and arrives once. No other is touched.
-  claim if succeeds { @has_moved(old self, from, to, result) }
+  claim if succeeds { @has_moved(old self, from, to, result, now) }
   claim if succeeds {
     every uid: Uid {
       (any pair in result { pair.0 == uid })
@@ -28,33 +29,34 @@ pub fn State.move_messages(
   var pairs = List<(Uid, Uid)>()
   for at, uid in uids {
     invariant @folders_follow(old self) and @shows_moves_from(old self, from)
-    invariant @has_moved(old self, from, to, pairs)
+    invariant @has_moved(old self, from, to, pairs, now)
     invariant every pair in pairs { uids[..at].has(pair.0) and pair.1 < @next_uid(to) }
     invariant every done in uids[..at] { @messages.row((from, done)) is none }
 
     message = @message(from, uid) else continue
     @raise_revision(from)
     @messages.remove((from, uid))
-    pairs.push((uid, @place_message(to, message)))
+    pairs.push((uid, @place_message(to, message, now)))
   }
 
   pairs
 }
 
 // Whether the only change to the mail is that each pair's message has left its number in `from`,
-// and has the new one in `to`. No two share either number, and the new ones rise.
+// and has the new one in `to`, filed `now`. No two share either number, and the new ones rise.
 spec fn State.has_moved(
   self,
   before: State,
   from: FolderId,
   to: FolderId,
   pairs: [(Uid, Uid)],
+  now: Moment,
 ) -> Bool {
   (every (uid, new_uid) in pairs {
     before.messages.row((from, uid)) is some(message)
       and @messages.row((from, uid)) is none
       and before.messages.row((to, new_uid)) is none
-      and @messages.row((to, new_uid)) == message
+      and @messages.row((to, new_uid)) == Message { ..message, filed_at: now }
   })
     and (every i in 0..pairs.size {
       every j in i + 1..pairs.size { pairs[i].0 != pairs[j].0 and pairs[i].1 < pairs[j].1 }
@@ -79,13 +81,14 @@ spec fn State.shows_moves_from(self, before: State, from: FolderId) -> Bool {
 }
 
 // A folder keeps its id, so its mail isn't touched, and a session that has it open carries on.
-pub fn State.rename_folder(edit self, user: Str, old_name: Str, new_name: Str) {
-  // **Renaming.** No message is touched, and a folder changes only its name and its UIDVALIDITY.
+pub fn State.rename_folder(edit self, user: Str, old_name: Str, new_name: Str, now: Moment) {
+  // **Renaming.** No message is touched, and a folder changes only its name, its UIDVALIDITY and
+  // when it was renamed.
   claim identical(@messages, old @messages)
   claim if succeeds {
     every id: FolderId {
       if (old self).folders.row(id) is some(was) {
-        @folders.row(id) is some(now) and now.is_renamed(was)
+        @folders.row(id) is some(renamed) and renamed.is_renamed(was)
       } else if @folders.row(id) is some(new) {
         Int(id) > @highest_deleted_folder and new.next_uid == 1 and new.revision == 0
       }
@@ -103,24 +106,24 @@ pub fn State.rename_folder(edit self, user: Str, old_name: Str, new_name: Str) {
     invariant every other: FolderId {
       @folders.row(other) == (old self).folders.row(other)
         or ((old self).folders.row(other) is some(was)
-          and @folders.row(other) is some(now)
-          and now.is_renamed(was)
-          and now.owner == user
-          and now.validity == validity)
+          and @folders.row(other) is some(renamed)
+          and renamed.is_renamed(was)
+          and renamed.owner == user
+          and renamed.validity == validity)
     }
 
     folder = @folder(id)
     if folder.name != old_name and not folder_names.is_under(folder.name, old_name) { continue }
     name = new_name + folder.name[old_name.size..]
     if not folder_names.is_valid(name) { fail No.bad_folder_name }
-    @folders.put(id, Folder { ..folder, name, validity })
+    @folders.put(id, Folder { ..folder, name, validity, renamed_at: now })
   }
 
   @add_missing_levels(user, new_name)
 }
 
 spec fn Folder.is_renamed(self, was: Folder) -> Bool {
-  self == Folder { ..was, name: @name, validity: @validity }
+  self == Folder { ..was, name: @name, validity: @validity, renamed_at: @renamed_at }
 }
 
 // The mail's bytes are left for `sweep`, since one change couldn't hold a large folder's in memory.

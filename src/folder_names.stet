@@ -2,6 +2,7 @@
 // Clients encode other alphabets as ASCII (modified UTF-7), which the server needn't decode.
 
 pub const inbox = "INBOX"
+pub const trash = "Trash"
 const max_name_size = 512
 pub const max_pattern_size = 2 * max_name_size
 

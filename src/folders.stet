@@ -35,17 +35,19 @@ pub fn rename(user: Str, old_name: Str, new_name: Str, read_only: FolderId?) {
   claim before State.message(_, id, _) { was_found(id) }
 
   // **Reading.** No mail leaves that folder.
-  claim before State.move_messages(_, from, _, _) { from != read_only }
+  claim before State.move_messages(_, from, _, _, _) { from != read_only }
 
-  change_for(user, (state, _) => {
+  change_for(user, (state, tx) => {
     id = state.find_folder(user, old_name) else fail No.no_such_folder
-    if old_name != folder_names.inbox { return state.rename_folder(user, old_name, new_name) }
+    if old_name != folder_names.inbox {
+      return state.rename_folder(user, old_name, new_name, tx.now)
+    }
 
     // INBOX stays, and only its mail goes (RFC 3501, section 6.3.5).
     if id == read_only { fail No.read_only }
     state.create_folder(user, new_name)
     to = state.find_folder(user, new_name) else panic("it was just created")
-    _ = state.move_messages(id, state.list(id).map(entry => entry.uid), to)
+    _ = state.move_messages(id, state.list(id).map(entry => entry.uid), to, tx.now)
   })
 }
 
@@ -117,9 +119,9 @@ pub fn status(state: State, user: Str, name: Str, items: [StatusItem]) -> Text {
 
 fn add_mail(user: Str, mail: Append) -> Text {
   facts = Facts.of(mail.bytes, mail.received else DateTime.in_utc(Clock.now()))
-  change_for(user, (state, _) => {
+  change_for(user, (state, tx) => {
     id = state.find_folder(user, mail.folder) else fail No.create_first
-    uid = state.append(id, mail.bytes, facts, mail.flags)
+    uid = state.append(id, mail.bytes, facts, mail.flags, tx.now)
     "[APPENDUID {state.validity(id)} {uid}] Done"
   })
 }

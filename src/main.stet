@@ -87,6 +87,7 @@ DataThere is Env {
 fn serve(options: ServeOptions) {
   identity = load_identity(options)
   database.change(rules.no_caller(), (state, tx) => state.begin_numbering(tx.now))
+  begin_timing()
   var recent_logins = account.MemoryLoginCache.new()
   with account.LoginCache = edit recent_logins {
     database.upkeep().run(() => {
@@ -107,6 +108,16 @@ fn serve(options: ServeOptions) {
       )
       if not has_listened { tasks.quit(1) }
     })
+  }
+}
+
+// Mail can still be read while the disk is full, so a failure here doesn't stop the server.
+fn begin_timing() {
+  database.change(rules.no_caller(), (state, tx) => {
+    tx.allow_when_full()
+    state.begin_timing(tx.now)
+  }) catch e {
+    Log.line("older mail's time in Trash may not begin until the next start: {e}")
   }
 }
 

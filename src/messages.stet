@@ -17,7 +17,12 @@ pub type MessageSize = Int where 0 <= it <= max_message_size
 // Names a message's bytes, which its copies share.
 pub type ContentId = distinct Int
 
-pub data Message { flags: Flags, content: ContentId, facts: Facts }
+pub data Message {
+  flags: Flags,
+  content: ContentId,
+  facts: Facts,
+  filed_at: Moment? = none,  // when it came into its folder, which early versions didn't save
+}
 
 // What never changes about a message.
 pub data Facts {

@@ -14,7 +14,7 @@ fn inbox_of(mail: [(List<u8>, Int, Flags)]) -> State {
   for (text, day, flags) in mail {
     // In UTC, that's already the next day.
     received = DateTime { date: february(day), second_of_day: 86_399, zone_minutes: -300 }
-    _ = state.append(inbox, text, Facts.of(text, received), flags)
+    _ = state.append(inbox, text, Facts.of(text, received), flags, Moment.epoch())
   }
 
   state

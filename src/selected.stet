@@ -122,14 +122,14 @@ fn save_flags(writable: Writable, uids: [Uid], change: FlagChange) {
 fn copy_all(selection: Selection, targets: Targets, name: Str) -> Text {
   claim never uses State.change_flags
   claim never uses State.purge
-  claim before State.copy_messages(_, from, uids, _) {
+  claim before State.copy_messages(_, from, uids, _, _) {
     from == selection.folder and every uid: Uid { uids.has(uid) == selection.means(targets, uid) }
   }
 
   uids = selection.uids_of(targets)
-  change_for(selection.user, (state, _) => {
+  change_for(selection.user, (state, tx) => {
     to = state.find_folder(selection.user, name) else fail No.create_first
-    pairs = state.copy_messages(selection.folder, uids, to)
+    pairs = state.copy_messages(selection.folder, uids, to, tx.now)
     if pairs.size < uids.size and targets.by is :position { fail No.already_purged }
     if pairs.is_empty() { "Done" } else { "{copy_code(state.validity(to), pairs)} Done" }
   })
@@ -139,15 +139,15 @@ fn copy_all(selection: Selection, targets: Targets, name: Str) -> Text {
 fn move_all(selection: Selection, targets: Targets, name: Str) -> Text? {
   claim never uses State.change_flags
   claim never uses State.purge
-  claim before State.move_messages(_, from, uids, _) {
+  claim before State.move_messages(_, from, uids, _, _) {
     from == selection.folder and every uid: Uid { uids.has(uid) == selection.means(targets, uid) }
   }
 
   writable = selection.writable() else fail No.read_only
   uids = selection.uids_of(targets)
-  change_for(writable.user, (state, _) => {
+  change_for(writable.user, (state, tx) => {
     to = state.find_folder(writable.user, name) else fail No.create_first
-    pairs = state.move_messages(writable.folder, uids, to)
+    pairs = state.move_messages(writable.folder, uids, to, tx.now)
     if pairs.size < uids.size and targets.by is :position { fail No.already_purged }
     if pairs.is_empty() { none } else { copy_code(state.validity(to), pairs) }
   })

@@ -99,7 +99,7 @@ pub fn Session.run(edit self, edit connection: Connection, command: Command) -> 
   claim before State.purge(_, _, _) { (old self).may_write() }
 
   // No mail is taken out of a folder that's open only for reading.
-  claim before State.move_messages(_, from, _, _) { (old self).read_only_folder() != from }
+  claim before State.move_messages(_, from, _, _, _) { (old self).read_only_folder() != from }
   claim before State.delete_folder(_, id) { (old self).read_only_folder() != id }
 
   // All that's saved then is a change to the user's folders, or new mail. Opening saves nothing.

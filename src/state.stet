@@ -1,5 +1,5 @@
 // The stored data, and the rules that every change to it has to follow.
-part contents, filing, history, owners, validity
+part contents, filing, history, owners, trash, validity
 
 import server/rules
 import server/saved_state
@@ -40,6 +40,7 @@ pub data Folder {
   next_uid: Uid = 1,
   revision: Int = 0,  // This rises whenever the folder's messages change.
   validity: u32 = 0,  // its account's, from when it took its name
+  renamed_at: Moment? = none,
 }
 
 data FolderIndexes { name: store.Index<(Text, Text)> }
@@ -65,6 +66,7 @@ pub type State {
   folders: store.Table<FolderId, Folder, store.InMemory, FolderIndexes> = store.Table(),
   highest_deleted_folder: Int = 0,
   messages: store.Table<MessageKey, Message, store.InMemory, MessageIndexes> = store.Table(),
+  timing_began: Moment? = none,  // This stands in for a message's `filed_at` if it has none.
 
   // Each piece is under the offset at which it ends.
   pieces: store.Table<(ContentId, Int), Piece, store.OnDisk> = store.Table(),
@@ -370,7 +372,14 @@ pub fn State.list(self, id: FolderId) -> List<Entry> {
   entries
 }
 
-pub fn State.append(edit self, id: FolderId, bytes: [u8], facts: Facts, flags: Flags) -> Uid {
+pub fn State.append(
+  edit self,
+  id: FolderId,
+  bytes: [u8],
+  facts: Facts,
+  flags: Flags,
+  now: Moment,
+) -> Uid {
   require bytes.size == facts.size
   claim @keeps_mail_of(old self)
   claim if succeeds and (old self).is_valid() {
@@ -381,7 +390,7 @@ pub fn State.append(edit self, id: FolderId, bytes: [u8], facts: Facts, flags: F
   }
 
   content = @add_content(bytes, facts.header_size)
-  @add_message(id, Message { flags, content, facts })
+  @add_message(id, Message { flags, content, facts }, now)
 }
 
 // Returns each message's number and its copy's. Messages that have been purged are passed over.
@@ -390,6 +399,7 @@ pub fn State.copy_messages(
   from: FolderId,
   uids: [Uid],
   to: FolderId,
+  now: Moment,
 ) -> List<(Uid, Uid)> {
   claim @keeps_mail_of(old self)
 
@@ -404,26 +414,26 @@ pub fn State.copy_messages(
     }
 
     message = @message(from, uid) else continue
-    pairs.push((uid, @add_message(to, message)))
+    pairs.push((uid, @add_message(to, message, now)))
   }
 
   pairs
 }
 
-fn State.add_message(edit self, id: FolderId, message: Message) -> Uid {
-  uid = @place_message(id, message)
+fn State.add_message(edit self, id: FolderId, message: Message, now: Moment) -> Uid {
+  uid = @place_message(id, message, now)
   @charge(@folder(id).owner, 1, message.facts.size)
   uid
 }
 
-// Gives it the folder's next number, and leaves the quota alone.
-fn State.place_message(edit self, id: FolderId, message: Message) -> Uid {
+// Gives it the folder's next number, starts its time there, and leaves the quota alone.
+fn State.place_message(edit self, id: FolderId, message: Message, now: Moment) -> Uid {
   var folder = @folder(id)
   uid = folder.next_uid
   folder.next_uid = Uid.of(uid + 1) else fail No.out_of_numbers
   folder.revision += 1
   @folders.put(id, folder)
-  @messages.insert((id, uid), message)
+  @messages.insert((id, uid), Message { ..message, filed_at: now })
   uid
 }
 

@@ -4,6 +4,8 @@ import server/scenarios
 import ./dates { DateTime }
 import ./selection { Selection }
 
+const noon = Moment.epoch() + 12h
+
 fn office() -> State {
   var state = State {}
   for user in ["ann", "bob"] { state.set_password(user, "hash") }
@@ -28,14 +30,14 @@ test "each user has a quota of folders" {
 test "a rename counts against the quota of folders only if it adds a parent" {
   var state = office()
   for number in 1..max_folders { state.create_folder("ann", "{number}") }
-  state.rename_folder("ann", "1", "2/1")
-  expect state.rename_folder("ann", "3", "new/3") fails No.over_quota
+  state.rename_folder("ann", "1", "2/1", noon)
+  expect state.rename_folder("ann", "3", "new/3", noon) fails No.over_quota
 }
 
 const anns_inbox = FolderId(1)
 
 fn State.add_mail(edit self, text: Str, flags: Flags = Flags {}) -> Uid {
-  @append(anns_inbox, text, Facts.of(text, DateTime.in_utc(Moment.epoch())), flags)
+  @append(anns_inbox, text, Facts.of(text, DateTime.in_utc(Moment.epoch())), flags, noon)
 }
 
 test "each user has a quota of messages and of bytes" {
@@ -51,7 +53,7 @@ test "a user who's at their quota can move mail, which frees nothing" {
   state.charge("ann", max_messages - 1, max_bytes - 4)
   uid = state.add_mail("fits")
   account = state.accounts.get("ann")
-  expect state.move_messages(anns_inbox, [uid], anns_inbox) == [(1, 2)]
+  expect state.move_messages(anns_inbox, [uid], anns_inbox, noon) == [(1, 2)]
   expect state.accounts.get("ann") == account
 }
 
@@ -60,7 +62,7 @@ test "an older copy gets a UIDVALIDITY above those that a burst of renames gave 
   _ = state.add_mail("mail")
   state.create_folder("ann", "0")
   var backup = copy state
-  for number in 0..max_folders { state.rename_folder("ann", "{number}", "{number + 1}") }
+  for number in 0..max_folders { state.rename_folder("ann", "{number}", "{number + 1}", noon) }
 
   // The store's own backups have no UIDVALIDITY, so they don't need `restored`.
   if each(false, true) {
@@ -78,7 +80,7 @@ test "restored raises a UIDVALIDITY however far it is ahead of the clock" {
   var state = office()
   state.create_folder("ann", "Old")
   _ = state.accounts.update("ann", account => { account.validity = 1_000_000 })
-  state.rename_folder("ann", "Old", "New")
+  state.rename_folder("ann", "Old", "New", noon)
   state.renew_validity(Moment.epoch())
   id = state.find_folder("ann", "New") else panic("it was just renamed")
   expect state.validity(id) == 1_000_002
@@ -94,7 +96,7 @@ test "a folder that has used up its numbers takes no more mail" {
 test "purging a message's last copy frees its bytes and its quota" {
   var state = office()
   uid = state.add_mail("Subject: old\r\n\r\nmail", Flags.of(:deleted))
-  expect state.copy_messages(anns_inbox, [uid], anns_inbox) == [(1, 2)]
+  expect state.copy_messages(anns_inbox, [uid], anns_inbox, noon) == [(1, 2)]
   writable =
     Selection(state, "ann", anns_inbox, is_read_only: false).writable() else panic("it's writable")
   state.purge(writable, [1])
@@ -109,8 +111,8 @@ test "deleting a folder frees its quota, and the bytes that have no copy elsewhe
   for number in 1..max_folders { state.create_folder("ann", "{number}") }
   id = state.find_folder("ann", "{max_folders - 1}") else panic("it was just created")
   (kept, lost) = (state.add_mail("kept"), state.add_mail("lost too"))
-  _ = state.copy_messages(anns_inbox, [kept], id)
-  _ = state.move_messages(anns_inbox, [lost], id)
+  _ = state.copy_messages(anns_inbox, [kept], id, noon)
+  _ = state.move_messages(anns_inbox, [lost], id, noon)
   state.delete_folder(id)
   expect state.account("ann").message_count == 1 and state.account("ann").byte_count == 4
   expect state.messages.size() == 1
@@ -127,7 +129,7 @@ test "a sweep stops at its count or its size, and the next one carries on" {
   var state = office()
   state.create_folder("ann", "Old")
   id = state.find_folder("ann", "Old") else panic("it was just created")
-  _ = state.move_messages(anns_inbox, List.filled_by(5, _ => state.add_mail("mail")), id)
+  _ = state.move_messages(anns_inbox, List.filled_by(5, _ => state.add_mail("mail")), id, noon)
   state.delete_folder(id)
   (max_count, max_size) = each((2, 100), (100, 5))
   for left in [3, 1, 0] {
@@ -178,7 +180,7 @@ test "the rules refuse a bad change" {
   expect rule_broken_by((state, message) => {
     state.messages.remove((anns_inbox, 2))
     for _ in 0..2 {
-      _ = state.place_message(anns_inbox, message) catch _ { panic("there's room") }
+      _ = state.place_message(anns_inbox, message, noon) catch _ { panic("there's room") }
     }
   }) == "mail goes only if it's deleted or moved"
 
@@ -217,8 +219,8 @@ test "a change is kept only if it's made for the user whose data it edits" {
     :add_mail => _ = after.add_mail("more")
     :mark_mail => after.change_flags(writable, [uid], :add(Flags.of(:seen)))
     :create_folder => after.create_folder("ann", "New")
-    :move_mail => _ = after.move_messages(anns_inbox, [uid], old_folder)
-    :rename_folder => after.rename_folder("ann", "Old", "New")
+    :move_mail => _ = after.move_messages(anns_inbox, [uid], old_folder, noon)
+    :rename_folder => after.rename_folder("ann", "Old", "New", noon)
     :delete_folder => after.delete_folder(old_folder)
     :unsubscribe => after.subscribe("ann", "INBOX", false)
     :use_quota => after.charge("ann", 1, 0)
@@ -268,4 +270,45 @@ test "any range of a message reads back, wherever its pieces were cut" {
         == text.bytes[start..end]
     }
   }
+}
+
+// ## Trash
+
+fn State.add_anns_folder(edit self, name: Str) -> FolderId {
+  @create_folder("ann", name)
+  @find_folder("ann", name) else panic("it was just created")
+}
+
+test "a message's time in Trash starts when it's copied or moved in, even from Trash" {
+  var state = office()
+  trash = state.add_anns_folder("Trash")
+  uid = state.add_mail("mail")
+  _ = state.copy_messages(anns_inbox, [uid], trash, noon + 1s)
+  expect state.trashed_at(anns_inbox, uid) is none
+  _ = state.move_messages(anns_inbox, [uid], trash, noon + 2s)
+  _ = state.copy_messages(trash, [1, 2], trash, noon + 3s)
+  _ = state.move_messages(trash, [4], trash, noon + 5s)
+  for kept in [1, 2, 3, 5] { expect state.trashed_at(trash, kept) == noon + 1s * kept }
+  expect state.trashed_at(trash, 4) is none
+}
+
+test "a message's time in Trash starts again whenever its folder becomes Trash" {
+  var state = office()
+  id = state.add_anns_folder("Trash")
+  _ = state.move_messages(anns_inbox, [state.add_mail("mail")], id, noon)
+  state.rename_folder("ann", "Trash", "Kept", noon + 1s)
+  expect state.trashed_at(id, 1) is none
+  state.rename_folder("ann", "Kept", "Trash", noon + 2s)
+  _ = state.copy_messages(id, [1], id, noon + 3s)
+  expect state.trashed_at(id, 1) == noon + 2s and state.trashed_at(id, 2) == noon + 3s
+}
+
+test "the time of mail that was stored without one starts when it's first served" {
+  var state = office()
+  trash = state.add_anns_folder("Trash")
+  _ = state.move_messages(anns_inbox, [state.add_mail("mail")], trash, noon)
+  _ = state.messages.update((trash, 1), message => { message.filed_at = none })
+  expect state.trashed_at(trash, 1) is none
+  for start in [noon + 1m, noon + 2m] { state.begin_timing(start) }
+  expect state.trashed_at(trash, 1) == noon + 1m
 }

@@ -86,15 +86,16 @@ fn State.is_in_use(self, content: ContentId) -> Bool {
   @messages.count_by(it => it.content, content) > 0
 }
 
-// Whether each message that went without being deleted still has as many copies. It counts the
-// change's edits, since `count_by` is slow in a large change.
-fn State.keeps_copies_of(self, before: State) -> Bool {
+// Whether each message that went, and wasn't deleted or expired, still has as many copies. It
+// counts the change's edits, since `count_by` is slow in a large change.
+fn State.keeps_copies_of(self, before: State, now: Moment) -> Bool {
   var gained = Map<ContentId, Int>()
-  _ = @messages.all_changes(before.messages, ((id, _), earlier, later) => {
+  _ = @messages.all_changes(before.messages, ((id, uid), earlier, later) => {
     if later is none
         and earlier is some(was)
         and not was.flags.has(:deleted)
-        and not @is_deleted(id) {
+        and not @is_deleted(id)
+        and not before.has_expired(id, uid, now) {
       gained[was.content] = 0
     }
 
@@ -104,7 +105,7 @@ fn State.keeps_copies_of(self, before: State) -> Bool {
   if gained.is_empty() { return true }
   _ = @messages.all_changes(before.messages, (_, earlier, later) => {
     if earlier is some(was) and gained.has(was.content) { gained[was.content] -= 1 }
-    if later is some(now) and gained.has(now.content) { gained[now.content] += 1 }
+    if later is some(new) and gained.has(new.content) { gained[new.content] += 1 }
     true
   })
 

@@ -1,6 +1,6 @@
-// mailroom serve --listen HOST:PORT [--certificate FILE --key FILE] [--data DIR]
-// mailroom set-password USER [--data DIR]
-// mailroom restored [--data DIR]
+// mailroom [--data DIR] serve --listen HOST:PORT [--certificate F --key F] [--keep-trash TIME]
+// mailroom [--data DIR] set-password USER
+// mailroom [--data DIR] restored
 //
 // A small IMAP server. README.md lists the commands that it knows.
 import cli
@@ -15,6 +15,7 @@ import server/listener
 import server/rules
 import server/saved_state
 import server/saved_state_disk
+import ./keep_time { KeepTime }
 import ./privacy
 import ./state { database, State, UserName }
 import ./sweeper
@@ -37,6 +38,7 @@ data ServeOptions {
   listen: net.Address,     // where clients connect
   certificate: cli.File?,  // a PEM certificate chain, with which every connection uses TLS
   key: cli.File?,          // the certificate's private key
+  keep_trash: KeepTime?,   // purge mail that has been in Trash this long, such as 30d
 } where (certificate is none) == (key is none), "--certificate and --key go together"
 
 // The exit code is 2 for a bad option or a missing store, 3 if the data is in use, 4 if it's
@@ -88,6 +90,13 @@ fn serve(options: ServeOptions) {
   identity = load_identity(options)
   database.change(rules.no_caller(), (state, tx) => state.begin_numbering(tx.now))
   begin_timing()
+  if options.keep_trash is some(time) {
+    database.change(rules.no_caller(), (state, tx) => {
+      tx.allow_when_full()
+      state.keep_trash_for(time.duration)
+    })
+  }
+
   var recent_logins = account.MemoryLoginCache.new()
   with account.LoginCache = edit recent_logins {
     database.upkeep().run(() => {

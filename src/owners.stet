@@ -35,6 +35,8 @@ fn State.changes_only_for(self, user: Str, before: State) -> Bool {
   }
 
   @uid_validity.all_changes(before.uid_validity, (_, _, _) => false)
+    and @keep_trash.get(0) == before.keep_trash.get(0)
+    and @timing_began == before.timing_began
     and @folders.all_changes(before.folders, (_, earlier, later) => {
       (earlier is none or earlier?.owner == user) and (later is none or later?.owner == user)
     })

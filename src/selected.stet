@@ -9,6 +9,7 @@ import ./command { FolderCommand }
 import ./conditions { Query }
 import ./fetch { Item, Loaded }
 import ./flags { FlagChange, Flags }
+import ./folder_names
 import ./messages { ContentId, Message, Uid }
 import ./number_sets
 import ./outlines { Outline }
@@ -191,10 +192,40 @@ fn batches_to_purge(state: State, selection: Selection, only: Targets?) -> List<
     none => state.list(selection.folder).map(entry => entry.uid)
   }
 
+  in_batches(state, selection.folder, uids, message => message.flags.has(:deleted))
+}
+
+// Purges the mail whose time in Trash is up. If there's none, it makes no change, and so doesn't
+// wait for other writers. Trash has to open whether or not this is saved.
+pub fn empty_trash(user: Str) {
+  (id, batches) = expired_batches(database.state(), user, Clock.now()) else return
+  for batch in batches {
+    change_for(user, (state, tx) => {
+      tx.allow_when_full()
+      state.purge_expired(id, batch, tx.now)
+    }) catch e {
+      Log.line("can't empty Trash: {e}")
+      return
+    }
+  }
+}
+
+fn expired_batches(state: State, user: Str, now: Moment) -> (FolderId, List<List<Uid>>)? {
+  id = try state.find_folder(user, folder_names.trash)
+  (id, in_batches(state, id, state.expired_in(id, now), _ => true))
+}
+
+// Splits those of the messages that are wanted into batches that one change can purge.
+fn in_batches(
+  state: State,
+  id: FolderId,
+  uids: [Uid],
+  is_wanted: fn(Message) -> Bool,
+) -> List<List<Uid>> {
   var batches = List<List<Uid>>(), batch = List<Uid>(), bytes = 0
   for uid in uids {
-    message = state.message(selection.folder, uid) else continue
-    if not message.flags.has(:deleted) { continue }
+    message = state.message(id, uid) else continue
+    if not is_wanted(message) { continue }
     batch.push(uid)
     bytes += message.facts.size
     if batch.size == batch_size or bytes >= batch_bytes {

@@ -4,6 +4,7 @@ import server/credentials
 import server/listener { Connection }
 import server/saved_state
 import ./command { Command, FolderCommand }
+import ./folder_names
 import ./folders
 import ./notices
 import ./refusal { Bad, No }
@@ -221,6 +222,8 @@ fn Session.sign_in(edit self, edit connection: Connection, user: Str, password: 
 fn Session.select(edit self, edit connection: Connection, name: Str, is_read_only: Bool) -> Text {
   @selection = none
   user = @signed_in_user()
+  if name == folder_names.trash and not is_read_only { selected.empty_trash(user) }
+
   state = database.state()
   folder = state.find_folder(user, name) else fail No.no_such_folder
   selection = Selection(state, user, folder, is_read_only)

@@ -79,6 +79,9 @@ pub type State {
   // second time, so it needs a new one, which tells clients to forget those that they know. The
   // store drops the row from its own backups, but can't recognize a plain copy of its folder.
   uid_validity: store.Table<Int, u32> = store.Table(clear_in_copies: true),
+
+  // With `--keep-trash`, this has one row, its TIME. It's here so that the rules can see it.
+  keep_trash: store.Table<Int, Duration, store.Unsaved> = store.Table(),
 }
 
 pub State is store.Tables
@@ -129,7 +132,10 @@ pub State is saved_state.Stored {
     kept_only_flags_change = tx.keeps_rule("only a message's flags change", only_flags_change)
     proved require kept_only_flags_change
 
-    tx.guard_rule("mail goes only if it's deleted or moved", after.keeps_copies_of(before))
+    tx.guard_rule(
+      "mail goes only if it's deleted, expired or moved",
+      after.keeps_copies_of(before, tx.now),
+    )
 
     bytes_stay = after.pieces.all_changes(before.pieces, ((content, _), earlier, _) => {
       not if earlier is none { before.is_in_use(content) } else { after.is_in_use(content) }
@@ -506,12 +512,16 @@ pub fn State.purge(edit self, writable: Writable, uids: [Uid]) {
     }
 
     message = @message(writable.folder, uid) else continue
-    if not message.flags.has(:deleted) { continue }
-    @raise_revision(writable.folder)
-    @charge(@folder(writable.folder).owner, -1, -message.facts.size)
-    @messages.remove((writable.folder, uid))
-    if not @is_in_use(message.content) { @remove_content(message.content) }
+    if message.flags.has(:deleted) { @remove_message(writable.folder, uid, message) }
   }
+}
+
+// Frees its quota, and its bytes if it's their last copy.
+fn State.remove_message(edit self, id: FolderId, uid: Uid, message: Message) {
+  @raise_revision(id)
+  @charge(@folder(id).owner, -1, -message.facts.size)
+  @messages.remove((id, uid))
+  if not @is_in_use(message.content) { @remove_content(message.content) }
 }
 
 fn State.raise_revision(edit self, id: FolderId) {

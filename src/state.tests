@@ -176,13 +176,13 @@ test "the rules refuse a bad change" {
   expect rule_broken_by((state, message) => state.messages.put((anns_inbox, each(1, 3)), message))
     == "a new message gets a fresh number"
   expect rule_broken_by((state, _) => state.messages.remove((anns_inbox, 2)))
-    == "mail goes only if it's deleted or moved"
+    == "mail goes only if it's deleted, expired or moved"
   expect rule_broken_by((state, message) => {
     state.messages.remove((anns_inbox, 2))
     for _ in 0..2 {
       _ = state.place_message(anns_inbox, message, noon) catch _ { panic("there's room") }
     }
-  }) == "mail goes only if it's deleted or moved"
+  }) == "mail goes only if it's deleted, expired or moved"
 
   expect rule_broken_by((state, message) => {
     state.messages.put((anns_inbox, 2), Message { ..message, content: ContentId(9) })
@@ -311,4 +311,19 @@ test "the time of mail that was stored without one starts when it's first served
   expect state.trashed_at(trash, 1) is none
   for start in [noon + 1m, noon + 2m] { state.begin_timing(start) }
   expect state.trashed_at(trash, 1) == noon + 1m
+}
+
+test "mail is purged just as its time is up, which frees its quota and its bytes" {
+  var state = office()
+  state.keep_trash_for(4s)
+  trash = state.add_anns_folder("Trash")
+  _ = state.move_messages(anns_inbox, [state.add_mail("mail")], trash, noon)
+  for early in [noon - 1h, noon, noon + 3_999ms] {
+    state.purge_expired(trash, [1], early)
+    expect state.expired_in(trash, early).is_empty() and state.messages.size() == 1
+  }
+
+  state.purge_expired(trash, state.expired_in(trash, noon + 4s), noon + 4s)
+  expect state.messages.size() == 0 and state.pieces.size() == 0
+  expect state.accounts.get("ann") == Account { password_hash: "hash" }
 }

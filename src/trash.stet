@@ -1,10 +1,13 @@
-// How long mail has been in Trash.
+// How long mail has been in Trash, and purging it once its time is up.
 part of state
 
 // Call this before serving clients. It starts the time of mail that has no `filed_at`.
 pub fn State.begin_timing(edit self, now: Moment) {
   if @timing_began is none { @timing_began = now }
 }
+
+// Call this before serving clients, if Trash is to be emptied.
+pub fn State.keep_trash_for(edit self, time: Duration) { @keep_trash.put(0, time) }
 
 // When the message's time in Trash began. It's none if it isn't in Trash, or has no time yet.
 fn State.trashed_at(self, id: FolderId, uid: Uid) -> Moment? {
@@ -13,4 +16,22 @@ fn State.trashed_at(self, id: FolderId, uid: Uid) -> Moment? {
   message = try @message(id, uid)
   filed_at = try (message.filed_at else @timing_began)
   max(filed_at, folder.renamed_at else filed_at)
+}
+
+fn State.has_expired(self, id: FolderId, uid: Uid, now: Moment) -> Bool {
+  @keep_trash.get(0) is some(time) and @trashed_at(id, uid) is some(start) and now - start >= time
+}
+
+pub fn State.expired_in(self, id: FolderId, now: Moment) -> List<Uid> {
+  if not @keep_trash.has(0) { return [] }
+  @list(id).map(entry => entry.uid).filter(uid => @has_expired(id, uid, now))
+}
+
+// Removes those of the messages that are still in Trash, and have expired. Marking them deleted is
+// part of the same step, so the mark is never saved, and can't follow a message that's rescued.
+pub fn State.purge_expired(edit self, id: FolderId, uids: [Uid], now: Moment) {
+  for uid in uids {
+    message = @message(id, uid) else continue
+    if @has_expired(id, uid, now) { @remove_message(id, uid, message) }
+  }
 }

@@ -1,0 +1,174 @@
+// Scenes about `--keep-trash`.
+import server/scenarios { kill, start, start_command, wait }
+import ./client { append, ask, mail_in, open_mail, sign_in, validity_of, with_office }
+
+with scenarios
+
+const keep_4s: List<Text> = ["--keep-trash", "4s"]
+const in_2020 = `"01-Feb-2020 09:30:00 +0100"`
+
+// Clients a and b are Ann's, and a has selected INBOX, which has the messages "a" to "d".
+fn with_trash(options: [Text], scene: fn()) {
+  with_office(() => {
+    serve_with(options)
+    for connection in ["a", "b"] { sign_in(connection) }
+    for message in ["a", "b", "c", "d"] { _ = append("a", message, "{in_2020} ") }
+    run("a", ["CREATE Trash", "SELECT INBOX"])
+    scene()
+  })
+}
+
+fn serve_with(options: [Text]) {
+  command: List<Text> = ["serve", "--listen", "127.0.0.1:8090"]
+  start(command + options)
+}
+
+fn run(connection: Str, commands: [Text]) {
+  for command in commands { expect ask(connection, command).contains("t OK ") }
+}
+
+// Returns the folder's mail, as `open_mail` does, and checks that SELECT described just that.
+fn select(connection: Str, folder: Str = "Trash") -> Text {
+  response = ask(connection, "SELECT {folder}")
+  mail = open_mail(connection)
+  expect response.lines().filter(line => line.ends_with("EXISTS") or line.ends_with("EXPUNGE"))
+    == ["* {mail.words().count()} EXISTS"]
+  expect response.ends_with("t OK [READ-WRITE] Done")
+  mail
+}
+
+test "SELECT purges the mail whose time in Trash is up, and until then STATUS counts it" {
+  with_trash(keep_4s, () => {
+    validity = validity_of("a", "Trash")
+    run("a", ["UID MOVE 1 Trash", "UID COPY 2 Trash"])
+    wait(3s)
+    run("a", ["UID MOVE 3 Trash"])
+    wait(2s)
+    expect ask("a", "STATUS Trash (MESSAGES)").contains("(MESSAGES 3)")
+
+    response = ask("a", "SELECT Trash")
+    expect response.contains("* 1 EXISTS") and response.contains("[UIDNEXT 4]")
+    expect response.contains("[UIDVALIDITY {validity}]") and not response.contains("EXPUNGE")
+    expect ask("a", "FETCH 1 FLAGS") == "* 1 FETCH (FLAGS ())\nt OK Done"
+    expect open_mail("a") == "3=c" and mail_in("a", "INBOX") == "2=b 4=d"
+  })
+}
+
+test "flags make no difference, and other clients hear of it as of any purge" {
+  with_trash(keep_4s, () => {
+    run("a", ["UID MOVE 1:2 Trash"])
+    expect select("b") == "1=a 2=b"
+    wait(3s)
+    run("a", ["UID MOVE 3 Trash"])
+    run("b", ["NOOP", `STORE 2 +FLAGS \Flagged`, `STORE 3 +FLAGS \Deleted`])
+    wait(2s)
+    expect select("a") == "3=c"
+    expect ask("a", "FETCH 1 FLAGS") == "* 1 FETCH (FLAGS (\\Deleted))\nt OK Done"
+    expect ask("b", "FETCH 3 (UID)") == "* 3 FETCH (UID 3)\nt OK Done"
+    expect ask("b", "NOOP") == "* 1 EXPUNGE\n* 1 EXPUNGE\nt OK Done"
+    expect open_mail("b") == "3=c"
+  })
+}
+
+test "mail that's moved out is safe, and mail that's moved within Trash starts again" {
+  with_trash(keep_4s, () => {
+    run("a", ["UID MOVE 1:3 Trash", "SELECT Trash"])
+    wait(3s)
+    run("a", ["UID MOVE 1 INBOX", "UID MOVE 2 Trash"])
+    wait(2s)
+    expect select("a") == "4=b" and ask("a", "FETCH 1 INTERNALDATE").contains(in_2020)
+    wait(3s)
+    expect select("a") == ""
+    expect append("a", "e", "{in_2020} ", folder: "Trash") == 5
+    expect select("a") == "5=e" and select("a", "INBOX") == "4=d 5=a"
+  })
+}
+
+test "mail can be rescued after its time is up, even along with a newer copy of it" {
+  with_trash(keep_4s, () => {
+    run("a", ["UID MOVE 1 Trash", "SELECT Trash"])
+    wait(5s)
+    run("a", ["COPY 1 Trash", "MOVE 1:2 INBOX"])
+    expect select("a") == "" and select("a", "INBOX") == "2=b 3=c 4=d 5=a 6=a"
+  })
+}
+
+test "only the top-level folder that's named exactly Trash is emptied" {
+  with_trash(keep_4s, () => {
+    others = [("trash", "a"), ("Trash/Old", "b"), ("Work/Trash", "c")]
+    for (name, _) in others { run("a", ["CREATE {name}", "MOVE 1 {name}"]) }
+    wait(5s)
+    expect select("a") == ""
+    for (name, message) in others { expect select("a", name) == "1={message}" }
+    expect select("a", "INBOX") == "4=d"
+  })
+}
+
+test "the time starts when a RENAME makes a folder Trash" {
+  with_trash(keep_4s, () => {
+    run("a", ["CREATE Work", "MOVE 1 Work", "MOVE 1 Trash"])
+    wait(5s)
+    (commands, mail): (List<Text>, Str) = each(
+      (["DELETE Trash", "RENAME Work Trash"], "1=a"),
+      (["DELETE Trash", "RENAME INBOX Trash"], "1=c 2=d"),
+      (["RENAME Trash Kept", "RENAME Kept Trash"], "1=b"),
+    )
+    run("a", commands)
+    expect select("a") == mail
+    wait(5s)
+    expect select("a") == ""
+  })
+}
+
+test "the time runs on without the option, and while the server is stopped" {
+  with_trash([], () => {
+    run("a", ["UID MOVE 1 Trash"])
+    wait(5s)
+    expect select("b") == "1=a"
+    run("a", ["UID MOVE 2 Trash"])
+    kill()
+    serve_with(keep_4s)
+    wait(2s)
+    sign_in("second")
+    expect select("second") == "2=b"
+
+    kill()
+    wait(3s)
+    has_option = each(false, true)
+    serve_with(if has_option { keep_4s } else { [] })
+    sign_in("third")
+    expect select("third") == if has_option { "" } else { "2=b" }
+  })
+}
+
+test "EXAMINE purges nothing, and nor does selecting another folder or another user's Trash" {
+  with_trash(keep_4s, () => {
+    run("a", ["UID MOVE 1 Trash"])
+    wait(5s)
+    sign_in("bob", user: "bob")
+    expect ask("bob", "SELECT Trash").starts_with("t NO [NONEXISTENT]")
+    run("bob", ["CREATE Trash", "SELECT Trash"])
+    run("a", ["SELECT INBOX", "EXAMINE Trash", "CLOSE"])
+    expect mail_in("a", "Trash") == "1=a"
+    expect ask("a", "FETCH 1 FLAGS") == "* 1 FETCH (FLAGS ())\nt OK Done"
+
+    expect select("b") == ""
+    expect ask("a", "NOOP") == "* 1 EXPUNGE\nt OK Done"
+  })
+}
+
+test "serve starts only with a TIME that's well formed and in range" {
+  with_office(() => {
+    kill()
+    for time in ["0s", "30", "1.5h", "3651d", "soon"] {
+      process = start_command("serve --listen 127.0.0.1:0 --keep-trash {time}")
+      expect process.wait_for_exit(10s) == 2
+      expect process.stderr().contains("--keep-trash") and process.stdout() == ""
+    }
+
+    for time in ["1s", "90m", "720h", "3650d"] {
+      serve_with(["--keep-trash", time])
+      sign_in(time)
+    }
+  })
+}

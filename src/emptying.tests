@@ -1,5 +1,6 @@
 // Scenes about `--keep-trash`.
-import server/scenarios { kill, start, start_command, wait }
+import tasks
+import server/scenarios { kill, move_clock, set_disk_fault, start, start_command, wait }
 import ./client { append, ask, mail_in, open_mail, sign_in, validity_of, with_office }
 
 with scenarios
@@ -170,5 +171,101 @@ test "serve starts only with a TIME that's well formed and in range" {
       serve_with(["--keep-trash", time])
       sign_in(time)
     }
+  })
+}
+
+test "setting the clock back ages no mail" {
+  with_old_and_new_mail(() => {
+    move_clock(each(-30s, -24h * 3_650))
+    expect select("a") == "1=a 2=b 3=c"
+  })
+}
+
+// ## Failures and races
+
+// In Trash, the time of "a" and "b" is up, and "c" has almost an hour left. Client a has it open.
+fn with_old_and_new_mail(scene: fn()) {
+  with_trash(["--keep-trash", "1h"], () => {
+    run("a", ["UID MOVE 1:2 Trash"])
+    move_clock(59m + 50s)
+    run("a", ["UID MOVE 3 Trash", "SELECT Trash"])
+    move_clock(20s)
+    scene()
+  })
+}
+
+test "if the disk refuses the purge, Trash opens with its mail unmarked, and a later SELECT purges" {
+  with_old_and_new_mail(() => {
+    set_disk_fault(each(:full, :error))
+    expect select("b") == "1=a 2=b 3=c"
+    expect ask("b", "SEARCH DELETED") == "* SEARCH\nt OK Done"
+    set_disk_fault(:ok)
+    wait(10s)
+    expect select("b") == "3=c"
+  })
+}
+
+test "the server starts with the option while the disk is full" {
+  with_old_and_new_mail(() => {
+    kill()
+    set_disk_fault(:full)
+    start([])
+    sign_in("later")
+    expect select("later") == "1=a 2=b 3=c"
+    set_disk_fault(:ok)
+    wait(10s)
+    expect select("later") == "3=c"
+  })
+}
+
+test "whatever fails, SELECT isn't refused, marks nothing, and what it showed purged stays so" {
+  set_time_limit(120s)
+  with_old_and_new_mail(() => {
+    response = simulate(() => ask("b", "SELECT Trash"))
+    expect not response.contains("t NO") and not response.contains("BYE [UNAVAILABLE] That")
+    start([])
+    sign_in("later")
+    mail = mail_in("later", "Trash")
+    expect mail == "3=c" or (mail == "1=a 2=b 3=c" and not response.contains("* 1 EXISTS"))
+    expect ask("later", "SEARCH DELETED") == "* SEARCH\nt OK Done"
+    expect select("later") == "3=c" and select("later", "INBOX") == "4=d"
+  })
+}
+
+test "two clients that select Trash at once both find it emptied" {
+  with_old_and_new_mail(() => {
+    set_disk_fault(:slow(40ms))
+    expect simulate(only: [], () => tasks.all(() => select("a"), () => select("b")))
+      == ("3=c", "3=c")
+  })
+}
+
+test "mail that's rescued as Trash is emptied either arrives unmarked, or doesn't move" {
+  with_old_and_new_mail(() => {
+    set_disk_fault(:slow(40ms))
+    (moved, _) = simulate(
+      only: [],
+      () => tasks.all(() => ask("a", "UID MOVE 1 INBOX"), () => run("b", ["SELECT Trash"])),
+    )
+    expect mail_in("a", "Trash") == "3=c"
+    expect mail_in("a", "INBOX") == if moved.contains("COPYUID") { "4=d 5=a" } else { "4=d" }
+    expect ask("a", "SEARCH DELETED") == "* SEARCH\nt OK Done"
+  })
+}
+
+// SELECT finds the expired mail in the saved data, where the folder is still Trash.
+test "a folder whose RENAME is still being saved isn't emptied as Trash" {
+  with_old_and_new_mail(() => {
+    set_disk_fault(:slow(1s))
+    (_, response) = tasks.all(
+      () => run("a", ["RENAME Trash Kept"]),
+      () => {
+        wait(100ms)
+        ask("b", "SELECT Trash")
+      },
+    )
+
+    expect response.starts_with("t NO [NONEXISTENT]")
+    expect mail_in("a", "Kept") == "1=a 2=b 3=c"
   })
 }

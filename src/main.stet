@@ -89,7 +89,8 @@ DataThere is Env {
 fn serve(options: ServeOptions) {
   identity = load_identity(options)
   database.change(rules.no_caller(), (state, tx) => state.begin_numbering(tx.now))
-  begin_timing()
+  started_at = Clock.now()
+  is_timing = begin_timing(started_at)
   if options.keep_trash is some(time) {
     database.change(rules.no_caller(), (state, tx) => {
       tx.allow_when_full()
@@ -113,20 +114,32 @@ fn serve(options: ServeOptions) {
           talk.handle_connection(edit connection)
         },
         talk.send_goodbye,
-        background: sweeper.run,
+        background: () => {
+          if not is_timing { retry_timing(started_at) }
+          sweeper.run()
+        },
       )
       if not has_listened { tasks.quit(1) }
     })
   }
 }
 
-// Mail can still be read while the disk is full, so a failure here doesn't stop the server.
-fn begin_timing() {
+// Returns whether it was saved. The server starts anyway, since mail can be read from a full disk.
+fn begin_timing(started_at: Moment) -> Bool {
   database.change(rules.no_caller(), (state, tx) => {
     tx.allow_when_full()
-    state.begin_timing(tx.now)
+    state.begin_timing(started_at)
   }) catch e {
-    Log.line("older mail's time in Trash may not begin until the next start: {e}")
+    Log.line("can't start the time of older mail in Trash: {e}")
+    return false
+  }
+
+  true
+}
+
+fn retry_timing(started_at: Moment) {
+  while tasks.sleep(10s) is :woke {
+    if begin_timing(started_at) { return }
   }
 }
 

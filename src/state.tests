@@ -1,7 +1,8 @@
 import error
 import server/saved_state_disk
-import server/scenarios
+import server/scenarios { kill, run_command, set_disk_fault, start, wait }
 import ./dates { DateTime }
+import ./main
 import ./selection { Selection }
 
 const noon = Moment.epoch() + 12h
@@ -309,8 +310,38 @@ test "the time of mail that was stored without one starts when it's first served
   _ = state.move_messages(anns_inbox, [state.add_mail("mail")], trash, noon)
   _ = state.messages.update((trash, 1), message => { message.filed_at = none })
   expect state.trashed_at(trash, 1) is none
-  for start in [noon + 1m, noon + 2m] { state.begin_timing(start) }
+  for served_at in [noon + 1m, noon + 2m] { state.begin_timing(served_at) }
   expect state.trashed_at(trash, 1) == noon + 1m
+}
+
+// The server, with one more command, which prints how many whole minutes ago timing began.
+fn main_or_report() -> u8 {
+  if Env.args().first() != "report" { return main.main() }
+  report_timing() catch _ { return 1 }
+  0
+}
+
+fn report_timing() {
+  with saved_state.Store = saved_state_disk.open_in(database, "data") {
+    began = database.state().timing_began else return Console.print("never")
+    Console.print("{(Clock.now() - began).seconds() / 60}")
+  }
+}
+
+test "timing begins at the first serve, even if the disk is full then" with scenarios {
+  scenarios.run(main_or_report, autostart: false, () => {
+    expect run_command("set-password ann", input: "ann's secret\n").exit_code == 0
+    expect run_command("restored").exit_code == 0
+    expect run_command("report").stdout == "never\n"
+
+    set_disk_fault(:full)
+    start(["serve", "--listen", "127.0.0.1:8090"])
+    wait(2m)
+    set_disk_fault(:ok)
+    wait(15s)
+    kill()
+    expect run_command("report").stdout == "2\n"
+  })
 }
 
 test "mail is purged just as its time is up, which frees its quota and its bytes" {

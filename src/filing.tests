@@ -1,27 +1,28 @@
 // Random commands on folders, one at a time beside a plain model, and from several clients at once.
 import random
 import tasks
-import server/scenarios { power_loss, set_disk_fault, start, wait }
+import server/scenarios { move_clock, power_loss, set_disk_fault, start, wait }
 import ./client { append, ask, folders_listed, mail_in, sign_in, validity_of, with_office }
 
 with scenarios
 
 const names: List<Text> = ["INBOX", "INBOX/a", "a", "a/a", "a/b", "a/b/c", "ab", "b", "b/a"]
 
-data Mailbox {
-  name: Text,
-  is_subscribed: Bool = true,
-  last_uid: Int = 0,
-  mail: List<(Int, Text)> = [],
-}
+data Mail { uid: Int, text: Text, hours_there: Int = 0 }
+
+data Mailbox { name: Text, is_subscribed: Bool = true, last_uid: Int = 0, mail: List<Mail> = [] }
 
 fn Mailbox.add(edit self, message: Str) {
   @last_uid += 1
-  @mail.push((@last_uid, message))
+  @mail.push(Mail { uid: @last_uid, text: message })
 }
 
 // Each method returns whether its command gets OK.
-type Model { boxes: List<Mailbox> = [Mailbox { name: "INBOX" }] }
+type Model {
+  boxes: List<Mailbox> = [Mailbox { name: "INBOX" }],
+  keep_hours: Int? = none,  // for mail in Trash
+  expired_count: Int = 0,
+}
 
 fn Model.find(self, name: Str) -> Size? { @boxes.find_where(box => box.name == name) }
 
@@ -38,9 +39,16 @@ fn Model.create_parents(edit self, name: Str) {
 
 fn Model.move_mail(edit self, from: Str, lowest_uid: Int, to: Str) -> Bool {
   (some(source), some(target)) = (@find(from), @find(to)) else return false
-  moved = @boxes[source].mail.filter(((uid, _)) => uid >= lowest_uid)
-  @boxes[source].mail.retain(((uid, _)) => uid < lowest_uid)
-  for (_, message) in moved { @boxes[target].add(message) }
+  moved = @boxes[source].mail.filter(mail => mail.uid >= lowest_uid)
+  @boxes[source].mail.retain(mail => mail.uid < lowest_uid)
+  for mail in moved { @boxes[target].add(mail.text) }
+  true
+}
+
+fn Model.copy_mail(edit self, from: Str, highest_uid: Int, to: Str) -> Bool {
+  (some(source), some(target)) = (@find(from), @find(to)) else return false
+  copied = @boxes[source].mail.filter(mail => mail.uid <= highest_uid)
+  for mail in copied { @boxes[target].add(mail.text) }
   true
 }
 
@@ -48,7 +56,10 @@ fn Model.rename(edit self, from: Str, to: Str) -> Bool {
   if from == "INBOX" { return @create(to) and @move_mail(from, 1, to) }
   if @find(from) is none or @find(to) is not none or to.starts_with("{from}/") { return false }
   for edit box in @boxes {
-    if "{box.name}/".starts_with("{from}/") { box.name = to + box.name[from.size..] }
+    if "{box.name}/".starts_with("{from}/") {
+      box.name = to + box.name[from.size..]
+      for edit mail in box.mail { mail.hours_there = 0 }
+    }
   }
 
   @create_parents(to)
@@ -62,11 +73,27 @@ fn Model.delete(edit self, name: Str) -> Bool {
   true
 }
 
+fn Model.select(edit self, name: Str) -> Bool {
+  at = @find(name) else return false
+  if name == "Trash" and @keep_hours is some(hours) {
+    @expired_count += @boxes[at].mail.count(mail => mail.hours_there >= hours)
+    @boxes[at].mail.retain(mail => mail.hours_there < hours)
+  }
+
+  true
+}
+
+fn Model.pass_an_hour(edit self) {
+  for edit box in @boxes {
+    for edit mail in box.mail { mail.hours_there += 1 }
+  }
+}
+
 fn is_accepted(connection: Str, command: Str) -> Bool { ask(connection, command).contains("t OK ") }
 
-fn take_step(edit model: Model, connection: Str, step: Int, edit rng: random.Rng) {
+fn take_step(edit model: Model, connection: Str, step: Int, others: [Text], edit rng: random.Rng) {
   name = copy model.boxes[rng.below(model.boxes.size)].name
-  other = names[rng.below(names.size)]
+  other = others[rng.below(others.size)]
   match rng.below(9) {
     0 => expect is_accepted(connection, "CREATE {other}") == model.create(other)
     1 | 2 => expect is_accepted(connection, "RENAME {name} {other}") == model.rename(name, other)
@@ -77,7 +104,7 @@ fn take_step(edit model: Model, connection: Str, step: Int, edit rng: random.Rng
     }
     6 => {
       lowest_uid = 1 + rng.below(3)
-      expect is_accepted(connection, "SELECT {name}")
+      expect is_accepted(connection, "SELECT {name}") and model.select(name)
       expect is_accepted(connection, "UID MOVE {lowest_uid}:9999 {other}")
         == model.move_mail(name, lowest_uid, other)
     }
@@ -97,14 +124,13 @@ fn compare(model: Model, connection: Str, edit cache: Cache) {
   expect folders_listed(connection, "LSUB")
     == boxes.filter(box => box.is_subscribed).map(box => box.name).join(" ")
   for box in boxes {
-    expect mail_in(connection, box.name)
-      == box.mail.map(((uid, message)) => "{uid}={message}").join(" ")
+    expect mail_in(connection, box.name) == box.mail.map(mail => "{mail.uid}={mail.text}").join(" ")
 
     validity = validity_of(connection, box.name)
     expect validity >= (cache.validities.get(box.name) else 0)
     cache.validities[box.name] = validity
-    for (uid, message) in box.mail {
-      expect cache.mail.get_or_insert((box.name, validity, uid), message) == message
+    for mail in box.mail {
+      expect cache.mail.get_or_insert((box.name, validity, mail.uid), mail.text) == mail.text
     }
   }
 
@@ -119,7 +145,7 @@ test "folders follow a plain model, and nothing that a client remembers changes 
     for run in 0..3 {
       sign_in("{run}")
       for step in 0..80 {
-        take_step(edit model, "{run}", 80 * run + step, edit rng)
+        take_step(edit model, "{run}", 80 * run + step, names, edit rng)
         compare(model, "{run}", edit cache)
       }
 
@@ -128,6 +154,46 @@ test "folders follow a plain model, and nothing that a client remembers changes 
     }
 
     expect cache.mail.size > 80
+  })
+}
+
+const trash_names: List<Text> = ["Trash", "Trash", "Trash", "Trash/a", "a", "a/Trash", "trash"]
+
+fn take_trash_step(edit model: Model, connection: Str, step: Int, edit rng: random.Rng) {
+  match rng.below(6) {
+    0 => {
+      move_clock(1h)
+      model.pass_an_hour()
+    }
+    1 => expect is_accepted(connection, "SELECT Trash") == model.select("Trash")
+    2 => {
+      name = copy model.boxes[rng.below(model.boxes.size)].name
+      expect is_accepted(connection, "EXAMINE {name}")
+      expect is_accepted(connection, "UID COPY 1:3 Trash") == model.copy_mail(name, 3, "Trash")
+    }
+    else => take_step(edit model, connection, step, trash_names, edit rng)
+  }
+}
+
+test "Trash follows the model too, as hours pass and the server restarts with another TIME or none" {
+  set_time_limit(120s)
+  var rng = random.new(each(1, 2, 3))
+  with_office(() => {
+    var model = Model {}, cache = Cache {}
+    for run, keep_hours in [some(2), none, some(3), some(1)] {
+      power_loss()
+      var command: List<Text> = ["serve", "--listen", "127.0.0.1:8090"]
+      if keep_hours is some(hours) { command += ["--keep-trash", "{hours}h"] }
+      start(command)
+      model.keep_hours = keep_hours
+      sign_in("{run}")
+      for step in 0..80 {
+        take_trash_step(edit model, "{run}", 80 * run + step, edit rng)
+        compare(model, "{run}", edit cache)
+      }
+    }
+
+    expect model.expired_count > 5
   })
 }
 

@@ -196,17 +196,16 @@ fn batches_to_purge(state: State, selection: Selection, only: Targets?) -> List<
 }
 
 // Purges the mail whose time in Trash is up. If there's none, it makes no change, and so doesn't
-// wait for other writers. Trash has to open whether or not this is saved.
+// wait for other writers.
 pub fn empty_trash(user: Str) {
-  (id, batches) = expired_batches(database.state(), user, Clock.now()) else return
+  now = Clock.now()
+  (id, batches) =
+    store.read_state(database.state(), state => expired_batches(state, user, now)) else return
   for batch in batches {
     change_for(user, (state, tx) => {
       tx.allow_when_full()
       state.purge_expired(id, batch, tx.now)
-    }) catch e {
-      Log.line("can't empty Trash: {e}")
-      return
-    }
+    })
   }
 }
 

@@ -222,7 +222,10 @@ fn Session.sign_in(edit self, edit connection: Connection, user: Str, password: 
 fn Session.select(edit self, edit connection: Connection, name: Str, is_read_only: Bool) -> Text {
   @selection = none
   user = @signed_in_user()
-  if name == folder_names.trash and not is_read_only { selected.empty_trash(user) }
+  if name == folder_names.trash and not is_read_only {
+    // Trash opens whether or not this is saved.
+    selected.empty_trash(user) catch e { Log.line("can't empty Trash: {e}") }
+  }
 
   state = database.state()
   folder = state.find_folder(user, name) else fail No.no_such_folder

@@ -239,7 +239,34 @@ def many_clients(server):
     assert len(set(answers)) == 1000
 
 
+def largest_trash(client, watcher):
+    """The server keeps Trash for one second."""
+    ok(client.create("Trash"))
+    ok(client.append("Trash", None, None, b"mail"))
+    count = 1
+    while count < COUNT:
+        ok(client.select("Trash", readonly=True))
+        ok(client.copy(f"1:{min(count, COUNT - count)}", "Trash"))
+        count += min(count, COUNT - count)
+    assert ok(watcher.select("Trash", readonly=True)) == [b"%d" % COUNT]
+    time.sleep(1.1)
+    with timed(f"empty a Trash of {COUNT} messages"):
+        assert ok(client.select("Trash")) == [b"0"]
+    ok(watcher.noop())
+    assert watcher.response("EXPUNGE")[1] == [b"1"] * COUNT
+
+    for _ in range(4):
+        ok(client.append("Trash", None, None, b"\r\n".ljust(MAX_MESSAGE_SIZE, b"x")))
+    time.sleep(1.1)
+    with timed("empty a Trash of the largest messages"):
+        assert ok(client.select("Trash")) == [b"0"]
+
+
 add_ann()
+with serving("--keep-trash", "1s") as server:
+    with signed_in(server) as client, signed_in(server) as watcher:
+        largest_trash(client, watcher)
+
 with serving() as server, signed_in(server) as client, signed_in(server) as watcher:
     largest_message(client)
     largest_folder(client, watcher)

@@ -39,6 +39,10 @@ spec fn Session.may_look_in(self, id: FolderId) -> Bool {
 
 spec fn Session.may_write(self) -> Bool { @opened() is some((_, false)) }
 
+spec fn selects_trash(command: Command) -> Bool {
+  command is :select(name, is_read_only) and name == "Trash" and not is_read_only
+}
+
 pub fn Session.new() -> Session {
   claim not result.is_signed_in()
 
@@ -99,14 +103,20 @@ pub fn Session.run(edit self, edit connection: Connection, command: Command) -> 
   claim before State.change_flags(_, _, _, _) { (old self).may_write() }
   claim before State.purge(_, _, _) { (old self).may_write() }
 
+  // **Trash.** Only a SELECT of Trash empties it.
+  claim before State.purge_expired(_, id, _, _) {
+    selects_trash(command) and (old self).may_look_in(id)
+  }
+
   // No mail is taken out of a folder that's open only for reading.
   claim before State.move_messages(_, from, _, _, _) { (old self).read_only_folder() != from }
   claim before State.delete_folder(_, id) { (old self).read_only_folder() != id }
 
-  // All that's saved then is a change to the user's folders, or new mail. Opening saves nothing.
+  // All that's saved then is a change to the user's folders, or new mail. EXAMINE saves nothing.
   claim before saved_state.Database.change(_, _, _) {
     command is :for_user(:create(_) | :subscribe(_, _) | :append(_)) | :in_folder(:copy_to(_, _))
       or command is :rename(_, _) | :delete(_)
+      or selects_trash(command)
       or ((old self).may_write() and command is :in_folder(_) | :close)
   }
 

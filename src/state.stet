@@ -155,7 +155,7 @@ pub State is saved_state.Stored {
       proved require after.follows(before)
       proved require after.names_follow(before)
       proved require if before.has_valid_names() { after.has_valid_names() }
-      proved require after.accounts_for_mail_of(before)
+      proved require after.accounts_for_mail_of(before, tx.now)
       proved require if before.is_valid() { after.is_valid() }
     }
   }
@@ -183,6 +183,7 @@ spec fn State.folders_follow(self, before: State) -> Bool {
         and now.owner == was.owner
         and now.name == was.name
         and now.validity == was.validity
+        and now.renamed_at == was.renamed_at
         and now.next_uid >= was.next_uid
         and now.revision >= was.revision
     } else {
@@ -198,14 +199,18 @@ spec fn State.keeps_mail_of(self, before: State) -> Bool {
   }
 }
 
-// Whether each message that was there still is, or had been marked deleted, or went with its
-// folder, or has arrived somewhere else just as it was.
-spec fn State.accounts_for_mail_of(self, before: State) -> Bool {
+// Whether each message that was there still is, or had been marked deleted, or had had its time in
+// Trash, or went with its folder, or has arrived somewhere else just as it was.
+spec fn State.accounts_for_mail_of(self, before: State, now: Moment) -> Bool {
   every key: MessageKey {
     if before.messages.row(key) is some(was) and @messages.row(key) is none {
-      was.flags.has(:deleted) or @is_deleted(key.0) or any place: MessageKey {
-        before.messages.row(place) is none and @messages.row(place) == was
-      }
+      was.flags.has(:deleted)
+        or before.is_due(key, now)
+        or @is_deleted(key.0)
+        or any place: MessageKey {
+          before.messages.row(place) is none
+            and @messages.row(place) == Message { ..was, filed_at: now }
+        }
     }
   }
 }

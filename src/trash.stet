@@ -13,16 +13,20 @@ pub fn State.keep_trash_for(edit self, time: Duration) { @keep_trash.put(0, time
 fn State.trashed_at(self, id: FolderId, uid: Uid) -> Moment? {
   folder = try @folders.get(id)
   if folder.name != folder_names.trash { return none }
-  message = try @message(id, uid)
+  message = try @messages.get((id, uid))
   filed_at = try (message.filed_at else @timing_began)
   max(filed_at, folder.renamed_at else filed_at)
 }
 
 fn State.has_expired(self, id: FolderId, uid: Uid, now: Moment) -> Bool {
+  claim result == @is_due((id, uid), now)
+
   @keep_trash.get(0) is some(time) and @trashed_at(id, uid) is some(start) and now - start >= time
 }
 
 pub fn State.expired_in(self, id: FolderId, now: Moment) -> List<Uid> {
+  claim every uid: Uid { result.has(uid) == @is_due((id, uid), now) }
+
   if not @keep_trash.has(0) { return [] }
   @list(id).map(entry => entry.uid).filter(uid => @has_expired(id, uid, now))
 }
@@ -30,8 +34,41 @@ pub fn State.expired_in(self, id: FolderId, now: Moment) -> List<Uid> {
 // Removes those of the messages that are still in Trash, and have expired. Marking them deleted is
 // part of the same step, so the mark is never saved, and can't follow a message that's rescued.
 pub fn State.purge_expired(edit self, id: FolderId, uids: [Uid], now: Moment) {
-  for uid in uids {
+  claim if succeeds {
+    every key: MessageKey {
+      goes = key.0 == id and uids.has(key.1) and (old self).is_due(key, now)
+      @messages.row(key) == if goes { none } else { (old self).messages.row(key) }
+    }
+  }
+
+  for at, uid in uids {
+    invariant if (old self).has_only_used_ids() { @has_only_used_ids() }
+    invariant @folders_follow(old self)
+    invariant every key: MessageKey {
+      goes = key.0 == id and uids[..at].has(key.1) and (old self).is_due(key, now)
+      @messages.row(key) == if goes { none } else { (old self).messages.row(key) }
+    }
+
+    invariant every key: MessageKey {
+      @messages.row(key) == (old self).messages.row(key)
+        or @revision(key.0) > (old self).revision(key.0)
+    }
+
     message = @message(id, uid) else continue
     if @has_expired(id, uid, now) { @remove_message(id, uid, message) }
   }
+}
+
+// ## For proofs
+
+// Whether the option is given, the message is in Trash, and TIME has passed both since it came into
+// that folder and since the folder got its name.
+pub spec fn State.is_due(self, key: MessageKey, now: Moment) -> Bool {
+  @keep_trash.row(0) is some(time)
+    and @folders.row(key.0) is some(folder)
+    and folder.name == "Trash"
+    and @messages.row(key) is some(message)
+    and (message.filed_at else @timing_began) is some(filed_at)
+    and now - filed_at >= time
+    and if folder.renamed_at is some(renamed_at) { now - renamed_at >= time }
 }

@@ -88,7 +88,7 @@ pub fn State.rename_folder(edit self, user: Str, old_name: Str, new_name: Str, n
   claim if succeeds {
     every id: FolderId {
       if (old self).folders.row(id) is some(was) {
-        @folders.row(id) is some(renamed) and renamed.is_renamed(was)
+        @folders.row(id) is some(renamed) and (renamed == was or renamed.is_renamed(was, now))
       } else if @folders.row(id) is some(new) {
         Int(id) > @highest_deleted_folder and new.next_uid == 1 and new.revision == 0
       }
@@ -107,7 +107,7 @@ pub fn State.rename_folder(edit self, user: Str, old_name: Str, new_name: Str, n
       @folders.row(other) == (old self).folders.row(other)
         or ((old self).folders.row(other) is some(was)
           and @folders.row(other) is some(renamed)
-          and renamed.is_renamed(was)
+          and renamed.is_renamed(was, now)
           and renamed.owner == user
           and renamed.validity == validity)
     }
@@ -122,8 +122,8 @@ pub fn State.rename_folder(edit self, user: Str, old_name: Str, new_name: Str, n
   @add_missing_levels(user, new_name)
 }
 
-spec fn Folder.is_renamed(self, was: Folder) -> Bool {
-  self == Folder { ..was, name: @name, validity: @validity, renamed_at: @renamed_at }
+spec fn Folder.is_renamed(self, was: Folder, now: Moment) -> Bool {
+  self == Folder { ..was, name: @name, validity: @validity, renamed_at: now }
 }
 
 // The mail's bytes are left for `sweep`, since one change couldn't hold a large folder's in memory.

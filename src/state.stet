@@ -126,7 +126,7 @@ pub State is saved_state.Stored {
     only_flags_change = after.messages.all_changes(before.messages, (_, earlier, later) => {
       was = earlier else return true
       now = later else return true
-      now.content == was.content and now.facts == was.facts
+      now.content == was.content and now.facts == was.facts and now.filed_at == was.filed_at
     })
 
     kept_only_flags_change = tx.keeps_rule("only a message's flags change", only_flags_change)
@@ -157,6 +157,7 @@ pub State is saved_state.Stored {
       proved require if before.has_valid_names() { after.has_valid_names() }
       proved require after.accounts_for_mail_of(before, tx.now)
       proved require if before.is_valid() { after.is_valid() }
+      proved require if before.is_valid() { after.times_trash_after(before, tx.now) }
     }
   }
 }
@@ -421,6 +422,7 @@ pub fn State.copy_messages(
       @messages.row(key) == (old self).messages.row(key)
         or (@revision(key.0) > (old self).revision(key.0)
           and (old self).messages.row(key) is none
+          and @messages.row(key)?.filed_at == now
           and (old self).next_uid(key.0) <= key.1 < @next_uid(key.0))
     }
 
@@ -477,7 +479,8 @@ pub fn State.change_flags(edit self, writable: Writable, uids: [Uid], change: Fl
           and (old self).messages.row(key) is some(was)
           and @messages.row(key) is some(now)
           and now.content == was.content
-          and now.facts == was.facts)
+          and now.facts == was.facts
+          and now.filed_at == was.filed_at)
     }
 
     message = @message(writable.folder, uid) else continue

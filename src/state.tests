@@ -190,6 +190,10 @@ test "the rules refuse a bad change" {
   }) == "only a message's flags change"
 
   expect rule_broken_by((state, message) => {
+    state.messages.put((anns_inbox, 2), Message { ..message, filed_at: noon - 1s })
+  }) == "only a message's flags change"
+
+  expect rule_broken_by((state, message) => {
     state.messages.put((anns_inbox, 2), Message { ..message, flags: Flags.of(:seen) })
   }) == "a change to a message raises the revision"
 }

@@ -72,3 +72,36 @@ pub spec fn State.is_due(self, key: MessageKey, now: Moment) -> Bool {
     and now - filed_at >= time
     and if folder.renamed_at is some(renamed_at) { now - renamed_at >= time }
 }
+
+spec fn State.is_in_trash(self, key: MessageKey) -> Bool {
+  @messages.row(key) is not none and @folders.row(key.0)?.name == "Trash"
+}
+
+// Whether the message's time counts from `start`, or from later.
+spec fn State.is_timed_from(self, key: MessageKey, start: Moment) -> Bool {
+  (@messages.row(key)?.filed_at is some(filed_at) and filed_at >= start)
+    or (@folders.row(key.0)?.renamed_at is some(renamed_at) and renamed_at >= start)
+}
+
+// `State.rules` proves this of each change. However a message comes into Trash, it's timed from
+// then, and while it stays there, no later change makes it older.
+spec fn State.times_trash_after(self, before: State, now: Moment) -> Bool {
+  every key: MessageKey {
+    every start: Moment {
+      if @is_in_trash(key)
+          and start <= now
+          and (not before.is_in_trash(key) or before.is_timed_from(key, start)) {
+        @is_timed_from(key, start)
+      }
+    }
+  }
+}
+
+// **Trash.** So no message is due until it has been in Trash for all of TIME.
+pub proof fn mail_gets_its_time(state: State, key: MessageKey, came_at: Moment, now: Moment) {
+  require state.is_timed_from(key, came_at)
+
+  claim if state.is_due(key, now) {
+    state.is_in_trash(key) and state.keep_trash.row(0) is some(time) and now - came_at >= time
+  }
+}

@@ -6,6 +6,8 @@ pub spec fn State.owner(self, id: FolderId) -> Text? { @folders.row(id)?.owner }
 // Whether the user has the same folders and messages in both, whatever other users have.
 pub spec fn State.agrees_for(self, other: State, user: Str) -> Bool {
   @uid_validity.row(0) == other.uid_validity.row(0)
+    and @keep_trash.row(0) == other.keep_trash.row(0)
+    and @timing_began == other.timing_began
     and (every id: FolderId {
       (@owner(id) != user and other.owner(id) != user) or @folders.row(id) == other.folders.row(id)
     })

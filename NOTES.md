@@ -67,7 +67,8 @@
 - A message's time in Trash starts when it's appended, copied or moved in, even from Trash, or when a
   RENAME makes its folder Trash. For mail that was stored before times were kept, it starts at the
   first `serve` that keeps them, with or without the option. `restored` doesn't start it again.
-- Those times are the machine's clock as the change begins, so setting the clock forward ages the mail.
+- Those times are the machine's clock as the change begins, which for a very large MOVE is some seconds
+  before its OK. Setting the clock forward ages the mail.
 - If that purge can't be saved, or the server can't tell whether it was, Trash opens with the mail
   that's left. A long one may be partly done, and the next SELECT carries on.
 - UNSUBSCRIBE of a name that doesn't exist gets OK.

@@ -17,11 +17,13 @@ Mail comes in by APPEND, so you can drag it in with a mail client, or use curl:
     curl -u 'ann:correct horse' 'imap://127.0.0.1:1143/INBOX;UID=1;SECTION=TEXT;PARTIAL=3.4'
 
 - **For other machines,** add `--certificate chain.pem --key key.pem`, and set their clients to SSL/TLS. Without that, passwords and mail cross the network in the clear.
+- **To have Trash empty itself,** add `--keep-trash 30d`. The time is a whole number followed by `s`, `m`, `h` or `d`, from one second to 3,650 days. Whenever a client selects its top-level folder `Trash`, mail that has been there that long is purged first. Nothing runs on a timer, and EXAMINE purges nothing. Emptying a Trash of 500,000 messages takes about 5 s.
+- **The time in Trash runs on** while the server is stopped or runs without the option, and in an older copy of the data. So to get mail back from a copy's Trash, serve it without the option. For mail that the last version stored, the time starts when this one first serves it.
 - **To add a user or change a password,** stop the server first.
 - **After you put back an older copy of the data,** run `tmp/main restored`, with the same `--data`, before you serve it. Clients then forget the permanent numbers that they know, some of which will be given out again.
 - **Whenever the data may have lost its end,** run `restored` too. The server can't tell a log that was cut short from a crash, so it would give the lost messages' numbers to new ones.
 - **`restored` goes by the clock,** since an older copy can't know which UIDVALIDITY was given out after it was made. If a user has averaged more than one RENAME or DELETE a second since the last `restored`, and an older copy is put back right then, a value could be given out twice. Those commands aren't slowed down to prevent that. A store that has never been restored has 86,400 to spare.
-- **Once this version has saved anything,** take it that the last one can't open the data, so make a copy first if you may go back.
+- **Once this version has served the data,** the last one refuses to open it, so make a copy first if you may go back.
 - **A MOVE, RENAME or DELETE is one change,** and other clients' changes wait for it. Moving a full account's 500,000 messages, or renaming such an INBOX, takes about 15 s and 500 MB of memory. Deleting them takes about 5 s, and their disk is freed in the background.
 - **Under a memory limit of 1 GB,** many searches at once of very large texts may be cut off, since a search doesn't wait for memory.
 
@@ -42,15 +44,17 @@ The numbers are those of the rules in NOTES.md.
 1. **Purge notices.** After any command that may announce purges, a client that applies its notices in order has exactly the folder's messages, in order and with their flags. That includes news that was held back earlier. Every notice is sent, in order, and names a position that the client has at that moment. None purges a message that's still there. A notice's wording is only tested, and so is that the client and the session agree on flags after a FETCH or a silent STORE.
 2. **Positions.** FETCH, STORE and SEARCH without UID never announce a purge or move a message, and nor does a command that can't be parsed. No news comes before a command that has a position or a `*`. A set of positions or permanent numbers picks out just the messages that it names in the client's picture. FETCH and STORE go through all of those and no others, COPY and MOVE are given just those, and UID EXPUNGE spares the rest. Parsing a set, what FETCH writes, what COPY then saves, that EXPUNGE misses no deleted message, and that a number from another connection works are only tested.
 3. **Permanent numbers.** A new message's number is never below its folder's next number, which moves past it and never falls. Once a message is purged, its number never names another in that folder, however many changes follow. A name's UIDVALIDITY never falls, and while it stays the same, a number never names a second message under that name, however folders are deleted, created or renamed. That replies give the right folder's UIDVALIDITY is only tested. None of this covers data that's put back from an older copy or cut short, though `restored` is proved to raise every UIDVALIDITY that the copy has.
-4. **Reading.** EXAMINE opens a folder only for reading, and it stays that way until it's closed or another SELECT or EXAMINE replaces it. Meanwhile no command, even CLOSE, sets a flag or purges, and none moves mail out of that folder or deletes it. CREATE, SUBSCRIBE, UNSUBSCRIBE, APPEND and COPY leave every existing message as it was, and only RENAME and DELETE save anything else. Reading the command's first word is only tested.
-5. **Mail stays.** Only a message's flags ever change, and a message leaves its folder only if it's marked deleted, if the folder is deleted, or if the same change puts it somewhere else just as it was. Deleting a folder removes all of its messages and no others. A message's bytes are saved whole, and any range of them reads back the same. That they stay as they are until its last copy goes is checked on every change. Reading them from the connection and choosing a section's range are only tested.
+4. **Reading.** EXAMINE opens a folder only for reading, and it stays that way until it's closed or another SELECT or EXAMINE replaces it. EXAMINE saves nothing, even in Trash. Until a SELECT, no command, even CLOSE, sets a flag or purges, and none moves mail out of that folder or deletes it. CREATE, SUBSCRIBE, UNSUBSCRIBE, APPEND and COPY leave every existing message as it was, and only RENAME and DELETE save anything else. Reading the command's first word is only tested.
+5. **Mail stays.** Only a message's flags ever change, and a message leaves its folder only if it's marked deleted, if its time in Trash is up, if the folder is deleted, or if the same change puts it somewhere else with the same bytes, flags and INTERNALDATE. Deleting a folder removes all of its messages and no others. A message's bytes are saved whole, and any range of them reads back the same. That they stay as they are until its last copy goes is checked on every change. Reading them from the connection and choosing a section's range are only tested.
 6. **Users.** A session gets its user once, when the library accepts a password against that user's own hash. Before that, no other command reads the stored data. Afterward it finds and lists only that user's folders, and reads messages only in those. A folder never changes its owner, and one that's deleted never comes back.
-   - Other users' data makes no difference to the reply to STATUS, to how SELECT and EXAMINE describe a folder, to which folders LIST goes through, or to the lists and records of messages that the other commands read. That the rest of each reply doesn't depend on it is only tested, and that includes a message's bytes.
+   - Other users' data makes no difference to the reply to STATUS, to how SELECT and EXAMINE describe a folder, to which mail in Trash is due, to which folders LIST goes through, or to the lists and records of messages that the other commands read. That the rest of each reply doesn't depend on it is only tested, and that includes a message's bytes.
    - That a change edits nothing of another user's is checked on every change. It's proved that a connection can't skip that check, and that a change which passes leaves others' folders and messages as they were.
    - Nothing covers timing, or the server's running out of disk or memory, which all users share.
 7. **Searching.** A message that the client has been told of is found exactly if it's still in the folder and meets the conditions, however they nest. That covers flags, sizes, dates and both kinds of set, and that text is looked for in that message's own header or body. Parsing the conditions, working out a message's size and dates, decoding and matching its text, and joining the batches into a reply are only tested.
 
-**Moving and renaming** (rule 9). Each message that's given to a move and is still there leaves its folder and arrives in the target once, with its bytes, flags and time, and no other is touched. Renaming a folder other than INBOX touches no message, and changes only folders' names and UIDVALIDITY, apart from adding new folders. The order in which mail arrives, which names the folders get, that renaming INBOX moves all its mail, the quotas, and that a refused command changes nothing (rule 10) are only tested.
+**Moving and renaming** (rule 9). Each message that's given to a move and is still there leaves its folder and arrives in the target once, with its bytes, flags and time, and no other is touched. Renaming a folder other than INBOX touches no message, and changes only folders' names, UIDVALIDITY and the time of their renaming, apart from adding new folders. The order in which mail arrives, which names the folders get, that renaming INBOX moves all its mail, the quotas, and that a refused command changes nothing (rule 10) are only tested.
+
+**Emptying Trash** (rule 11). Only a SELECT of `Trash` does it. It purges a message only if the server has a TIME, the message's folder is named exactly `Trash` as the change is made, and TIME has passed both since the message came into that folder and since the folder was last renamed. It touches no other message. However mail comes into Trash, it's timed from that change, and no later one makes it older, unless the clock has been set back in between. The search for such mail finds all of it. That SELECT then purges all that was found, reading the option, the time of mail that an earlier version stored, and that Trash opens if the purge fails are only tested. A time is the machine's clock as a change begins, so setting that forward ages the mail.
 
 Also, adding or removing flags leaves a message's other flags alone, and a byte range is cut at just the offsets that it names.
 
@@ -59,6 +63,7 @@ The proofs take the libraries' word for checking passwords and for what the stor
 ## What's tested
 - Three clients share a folder, and their pictures are compared with a plain model, through UID commands, MOVE and CLOSE too. In another test they act at once, and send commands without waiting.
 - Random MOVEs, RENAMEs and DELETEs are compared with a plain model across power failures, beside a client's memory of every name and number. Four clients move and rename at once, and each message has to be left exactly once.
+- Random appends, copies, moves and renames around Trash are compared with that model too, as hours pass and the server restarts with another TIME or none. Emptying Trash is raced against another SELECT, a MOVE out of it and a RENAME of it.
 - DELETE is raced against mail that's on its way in or out, and is tried under other clients that have the folder open.
 - Searches are compared with a plain model, in folders with gaps and unannounced purges.
 - In mail of random shapes, sound and damaged, each part that's described is fetched, and each word and file name is searched for. No match may run on from one into the next field, part or name.
@@ -66,14 +71,14 @@ The proofs take the libraries' word for checking passwords and for what the stor
 - Two users send random commands, and each has to be told just what they would be if the other sent none. Each command on mail is tried by a stranger, and each that names a folder is tried on another user's.
 - `serve` and `restored` are tried on folders that have no store, or only part of one, and have to leave them as they were (rule 8).
 - The limit on guessing passwords is tried with guesses in turn and at once.
-- APPEND, COPY, EXPUNGE, MOVE, RENAME, DELETE and the freeing of a deleted folder's bytes are tried against crashes and a failing disk.
-- The scripts in test/ run the built server with Python's IMAP client, which needs python3, tar and openssl. One starts it on data that the last version stored. No desktop or phone client has been tried.
+- APPEND, COPY, EXPUNGE, MOVE, RENAME, DELETE, emptying Trash and the freeing of a deleted folder's bytes are tried against crashes and a failing disk.
+- The scripts in test/ run the built server with Python's IMAP client, which needs python3, tar and openssl. Two start it on data that earlier versions stored. No desktop or phone client has been tried.
 
 ## The code
-- **main**, **talk**, **requests** and **session** start the server and run each connection.
+- **main**, **talk**, **requests** and **session** start the server and run each connection, and **keep_time** reads the time for `--keep-trash`.
 - **command**, **syntax**, **conditions**, **number_sets**, **flags**, **dates** and **folder_names** parse commands, and **refusal** has the ways to refuse one.
 - **folders** and **selected** carry them out, with **search**, **fetch**, **sections**, **outlines** and **structure**.
 - **selection** keeps a client's picture of its folder, and **notices** brings that up to date.
-- **state** and **messages** have the stored data and its rules. **contents** keeps a message's bytes, **filing** moves, renames and deletes, **validity** gives out UIDVALIDITY, and **owners** keeps users apart.
+- **state** and **messages** have the stored data and its rules. **contents** keeps a message's bytes, **filing** moves, renames and deletes, **trash** times and purges the mail in Trash, **validity** gives out UIDVALIDITY, and **owners** keeps users apart.
 - **sweeper** frees the bytes of deleted folders' mail, in the background.
 - **history**, **privacy** and **matching** are only for proofs: what holds across many changes, what replies can't depend on, and what a search means.

@@ -39,26 +39,32 @@ It's IMAP4rev1 (RFC 3501), with LITERAL+, MOVE, UIDPLUS and UNSELECT.
 It has no AUTHENTICATE, STARTTLS or IDLE. NOTES.md has its limits, and what it does where the RFC leaves a choice.
 
 ## What's proved
-The numbers are those of the rules in NOTES.md.
+The numbers are those of the rules in NOTES.md. Three gaps run through all of them, and are only tested:
+- that a command is parsed correctly, and that a reply is worded correctly
+- that a command acts on the folder that it names, and not on another of that user's
+- that fair commands are accepted, since most proofs say nothing of a command that panics or is refused
 
-1. **Purge notices.** After any command that may announce purges, a client that applies its notices in order has exactly the folder's messages, in order and with their flags. That includes news that was held back earlier. Every notice is sent, in order, and names a position that the client has at that moment. None purges a message that's still there. A notice's wording is only tested, and so is that the client and the session agree on flags after a FETCH or a silent STORE.
-2. **Positions.** FETCH, STORE and SEARCH without UID never announce a purge or move a message, and nor does a command that can't be parsed. No news comes before a command that has a position or a `*`. A set of positions or permanent numbers picks out just the messages that it names in the client's picture. FETCH and STORE go through all of those and no others, COPY and MOVE are given just those, and UID EXPUNGE spares the rest. Parsing a set, what FETCH writes, what COPY then saves, that EXPUNGE misses no deleted message, and that a number from another connection works are only tested.
+1. **Purge notices.** After any command that may announce purges, a client that applies its notices in order has exactly the folder's messages, in order and with their flags. That includes news that was held back earlier. Every notice is sent, in order, and names a position that the client has at that moment. None purges a message that's still there. That the client has the right flags after a FETCH or a silent STORE is only tested.
+2. **Positions.** FETCH, STORE and SEARCH without UID never announce a purge or shift a position, and nor does a command that can't be parsed. No news comes before a command that has a position or a `*`. A set of positions or permanent numbers picks out just the messages that it names, among those that the client has been told of, and `*` is the last of those. FETCH and STORE go through all of the set and no others, COPY and MOVE are given just those, and UID EXPUNGE spares the rest. What COPY then saves, that EXPUNGE misses no deleted message, and that a number from another connection works are only tested.
 3. **Permanent numbers.** A new message's number is never below its folder's next number, which moves past it and never falls. Once a message is purged, its number never names another in that folder, however many changes follow. A name's UIDVALIDITY never falls, and while it stays the same, a number never names a second message under that name, however folders are deleted, created or renamed. That replies give the right folder's UIDVALIDITY is only tested. None of this covers data that's put back from an older copy or cut short, though `restored` is proved to raise every UIDVALIDITY that the copy has.
-4. **Reading.** EXAMINE opens a folder only for reading, and it stays that way until it's closed or another SELECT or EXAMINE replaces it. EXAMINE saves nothing, even in Trash. Until a SELECT, no command, even CLOSE, sets a flag or purges, and none moves mail out of that folder or deletes it. CREATE, SUBSCRIBE, UNSUBSCRIBE, APPEND and COPY leave every existing message as it was, and only RENAME and DELETE save anything else. Reading the command's first word is only tested.
-5. **Mail stays.** Only a message's flags ever change, and a message leaves its folder only if it's marked deleted, if its time in Trash is up, if the folder is deleted, or if the same change puts it somewhere else with the same bytes, flags and INTERNALDATE. Deleting a folder removes all of its messages and no others. A message's bytes are saved whole, and any range of them reads back the same. That they stay as they are until its last copy goes is checked on every change. Reading them from the connection and choosing a section's range are only tested.
+4. **Reading.** EXAMINE saves nothing, even in Trash. It opens a folder only for reading, and it stays that way until it's closed or another SELECT or EXAMINE replaces it. Meanwhile that client can't set a flag, purge (even by CLOSE), move mail out of the folder or delete it. Its CREATE, SUBSCRIBE, UNSUBSCRIBE, APPEND and COPY leave every existing message as it was. It may still rename folders and delete others, and other clients may still change this one.
+5. **Mail stays.** Only a message's flags ever change. It leaves its folder only if it's marked deleted, if its time in Trash is up, if the folder is deleted, or if the same change puts it somewhere else with the same bytes, flags and INTERNALDATE. Deleting a folder removes all of its messages and no others. A message's bytes are saved whole, and any range of them reads back the same. That they stay as they are until its last copy goes is checked on every change. Reading them from the connection and finding where a header or a part lies are only tested.
 6. **Users.** A session gets its user once, when the library accepts a password against that user's own hash. Before that, no other command reads the stored data. Afterward it finds and lists only that user's folders, and reads messages only in those. A folder never changes its owner, and one that's deleted never comes back.
    - Other users' data makes no difference to the reply to STATUS, to how SELECT and EXAMINE describe a folder, to which mail in Trash is due, to which folders LIST goes through, or to the lists and records of messages that the other commands read. That the rest of each reply doesn't depend on it is only tested, and that includes a message's bytes.
    - That a change edits nothing of another user's is checked on every change. It's proved that a connection can't skip that check, and that a change which passes leaves others' folders and messages as they were.
    - Nothing covers timing, or the server's running out of disk or memory, which all users share.
-7. **Searching.** A message that the client has been told of is found exactly if it's still in the folder and meets the conditions, however they nest. That covers flags, sizes, dates and both kinds of set, and that text is looked for in that message's own header or body. Parsing the conditions, working out a message's size and dates, decoding and matching its text, and joining the batches into a reply are only tested.
+7. **Searching.** A message that the client has been told of is found exactly if it's still in the folder and meets the conditions, however they nest. That covers flags, sizes, dates and both kinds of set. For text, it's proved only that the search looks in that message's own header or body. Which fields and parts it reads, and how they're decoded and matched, are only tested, and REVIEWS.md lists text that it misses. Working out a message's size and dates, and gathering the matches into a reply, are only tested too.
 
-**Moving and renaming** (rule 9). Each message that's given to a move and is still there leaves its folder and arrives in the target once, with its bytes, flags and time, and no other is touched. Renaming a folder other than INBOX touches no message, and changes only folders' names, UIDVALIDITY and the time of their renaming, apart from adding new folders. The order in which mail arrives, which names the folders get, that renaming INBOX moves all its mail, the quotas, and that a refused command changes nothing (rule 10) are only tested.
+**Moving and renaming** (rule 9). Each message that's given to a move and is still there leaves its folder and arrives in the target once, with its bytes, flags and INTERNALDATE, and no other is touched. Renaming a folder other than INBOX touches no message. It changes only folders' names, UIDVALIDITY and the time of their renaming, and may add new folders. The order in which mail arrives, which names the folders get, that renaming INBOX moves all its mail, the quotas, and that a refused command changes nothing (rule 10) are only tested.
 
-**Emptying Trash** (rule 11). Only a SELECT of `Trash` does it. It purges a message only if the server has a TIME, the message's folder is named exactly `Trash` as the change is made, and TIME has passed both since the message came into that folder and since the folder was last renamed. It touches no other message. However mail comes into Trash, it's timed from that change, and no later one makes it older, unless the clock has been set back in between. The search for such mail finds all of it. That SELECT then purges all that was found, reading the option, the time of mail that an earlier version stored, and that Trash opens if the purge fails are only tested. A time is the machine's clock as a change begins, so setting that forward ages the mail.
+**Emptying Trash** (rule 11). No command but a SELECT of `Trash` does it. A message is *due* if the server has a TIME, the message's folder is named exactly `Trash`, and TIME has passed both since it came into that folder and since the folder was last renamed. The server finds all the mail that's due, and touches no message that isn't due as it's purged. However mail comes into Trash, it's timed from that change, and no later change makes it older unless the clock has been set back. A time is the machine's clock as a change begins, so setting the clock forward ages the mail. That SELECT purges all that was found, that Trash opens if the purge fails, reading the option, and the time of mail that an earlier version stored are only tested.
 
 Also, adding or removing flags leaves a message's other flags alone, and a byte range is cut at just the offsets that it names.
 
-The proofs take the libraries' word for checking passwords and for what the store saves, and that each version that a session reads comes from the one before by the server's own changes. Some also take it that no number still to be given out is in use, and that no folder's UIDVALIDITY is above the one that its user's next folder would get. That's proved of a new store and of each change, but isn't checked of the data at startup. The store itself keeps two of a user's folders from sharing a name. Most say nothing of a command that panics or is refused, so it's the tests that show that fair commands are accepted.
+The proofs take these on trust:
+- The libraries check passwords, save each change whole or not at all, and keep two of a user's folders from sharing a name.
+- The stored data is changed only by the server.
+- No number that's still to be given out is in use, and no folder's UIDVALIDITY is above the one that its user's next folder would get. That's proved of a new store and of each change, but isn't checked of the data at startup.
 
 ## What's tested
 - Three clients share a folder, and their pictures are compared with a plain model, through UID commands, MOVE and CLOSE too. In another test they act at once, and send commands without waiting.

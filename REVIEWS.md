@@ -51,3 +51,52 @@ I saw each of these. They look deliberate, or the rules leave them open, but the
 - **Size:** 500,000 messages were searched, fetched, moved, deleted and emptied from Trash, by two clients at once too. Nothing took minutes. But emptying 500,000 *different* messages took 15 s in one run, where README.md says about 5 s. Copies of 100 took 6 s. In a folder that large, each STORE takes 66 ms.
 
 I didn't try TLS, or the limits that the owner has already accepted: 1 GB of memory, a stranger's guesses, a log that's cut short after a crash, and a burst of renames before `restored`.
+
+## 2027-01-07, second review, of 36d4b45
+I looked where the first didn't, and found three more bugs. The first two need a fault in the disk, and the first takes the server down for everyone.
+
+### Bugs, worst first
+For 1 and 2, append 40 different messages of 1 MiB to Ann's `Trash`, and stop the server. Flip one bit in the middle of the largest `data/store/*.table`, and serve again. That spoils one message, whose FETCH gets NO. The other 39 read back whole.
+
+**1. Deleting a folder that has one unreadable message crashes the server, and then it crashes at every start.**
+
+- **Input:** Ann sends `DELETE Trash`.
+- **Right answer:** the server goes on serving the mail that's sound, as it did until then. README.md says that the disk is freed in the background, and failing to free it shouldn't stop Bob from reading his INBOX.
+- **What it did:** it answered OK, and 30 ms later exited with 101: `Panic … "the task gave up"`. Each later `serve` printed `listening` and exited the same way within 0.1 s, even after `restored`. The log neither says that a file is damaged nor names it. Putting back a sound copy of that file cured it.
+- **With sound data too:** the server also exited with 101 if the disk's reads just failed during the DELETE (EIO, injected by strace).
+
+**2. A purge that meets an unreadable message panics, so with `--keep-trash`, Trash can't be selected.**
+
+- **Input:** `serve --keep-trash 1s`, and `SELECT Trash`.
+- **Right answer:** OK, with the mail that's left. The ticket says "If the disk refuses the purge, Trash still opens", and so does NOTES.md.
+- **What it did:** the session panicked and the connection was reset, with no reply or BYE. That happened at every try, and after a restart, though EXAMINE opens the folder. With sound data, an injected EIO reset it too, until reads worked again.
+- **Without the option:** `STORE 1:* +FLAGS (\Deleted)` and then EXPUNGE or CLOSE reset the connection too, where NO would be right. With 100 messages of 2 MiB and one spoiled, 84 were still there after three tries.
+
+**3. ENVELOPE drops the recipients in a second To or Cc field.** Append mail whose header has `To: b@x`, `To: c@x`, `Cc: d@x` and `Cc: e@x`, each on its own line.
+
+- **Input:** `FETCH 1 ENVELOPE`.
+- **Right answer:** all four. RFC 5322, section 4.5.3, says that a reader should combine repeated fields of recipients, and the server's own `SEARCH TO c@x` finds the message.
+- **What it did:** it gave just b and d, so a client that replies to all from the envelope leaves out c and e.
+
+**Two of the first review's bugs reach further than it says:**
+- Its bug 1 needs no backslash. For `To: John "Q" Doe <j@x>`, ENVELOPE gives the name `John Q Doe`, and `SEARCH TO "John Q Doe"` misses it. `FROM cy@example.com` misses the obsolete `<cy (c) @ example . com>` too.
+- Its bug 3 isn't only in Date. `In-Reply-To: <a@x> (Jörg's message of Tue)` comes back as one encoded word, which hides the id that clients thread by. So do a Message-ID and a Content-ID that aren't ASCII.
+
+### For the owner to decide
+I saw each of these.
+
+- **Should a client be told that its open folder was renamed?** A has Trash open. B rescues the mail by `RENAME Trash Keep`, and creates a new Trash. A's NOOP says nothing, and when A empties what it takes for Trash, by `STORE 1:* +FLAGS (\Deleted)` and EXPUNGE, it purges Keep. NOTES.md says that such a client "carries on".
+- **Should keywords be dropped with an OK?** `APPEND INBOX ($Forwarded $label1 \Seen)` keeps only `\Seen`, as NOTES.md says. So mail that's brought from another server loses its tags. An APPEND that has `\Recent`, or a time of `23:59:60`, gets BAD.
+- **Should one unreadable message stop a folder's searches?** With the damage above, `SEARCH BODY` gets `NO [UNAVAILABLE] Try again later`, and doesn't say which message is at fault.
+- **Should case be ignored in Turkish?** `SUBJECT istanbul` misses `İstanbul`, and `ışık` misses `IŞIK`.
+- **Should a search make more of mislabeled mail?** It misses Latin-1 text that's labeled UTF-8, a body whose encoding is written `"base64"` in quotes, a plain footer after a base64 body, a `message/partial`, and a raw KOI8-R subject on a multipart.
+- **Are these fast enough?** In 131,072 small messages, an OR of 100 senders took 5 s, and of 999 took 55 s, where the same words as TEXT took 6 s. `FETCH 1:* BODY[]` of that much unseen mail took 23 s, and it's about 28 times slower than with PEEK.
+
+### What else I tried, and found no bug in
+- **TLS:** wrong and missing keys, versions 1.1 (refused) to 1.3, curl, a password sent in the clear, 500 stalled handshakes, 150 clients at once, 50 MiB each way, a reader that stalls, an APPEND that's cut off, and killing the TLS helper.
+- **Sessions:** up to 20,000 commands sent without waiting, a script that closes its sending side, and guesses that vary the name's case.
+- **Stopping:** SIGTERM, SIGINT or a hangup during a MOVE, a RENAME or a STORE of 262,144 messages. No mail was lost or doubled.
+- **5 GB of mail:** it was searched in under 100 MB of memory, and restarted after a kill. DELETE and EXPUNGE gave its disk back. A table file that's missing or cut short is named at startup. With only 128 open files allowed, APPEND got NO at about 3 GB, and the log said to raise the limit.
+- **Mail:** about 50 more odd headers, structures and dates, and 17 messages built to be slow, none of which took over 7 s.
+
+I didn't try a memory limit, a disk that's really full, `stet deploy backup`, or a desktop or phone client.

@@ -1,0 +1,107 @@
+// Scenes about stored mail that can't be read.
+import codec
+import random
+import sim
+import server/saved_state
+import server/saved_state_disk
+import server/scenarios { main_host, run_command, send_sigterm, start, wait }
+import ./client { append, ask, folders_listed, mail_in, sign_in }
+import ./main
+import ./state { database }
+
+with scenarios
+
+// The server, with one more command, which writes all the bytes that it keeps into table files, and
+// erases those that it has freed.
+fn main_or_compact() -> u8 {
+  if Env.args().first() != "compact" { return main.main() }
+  compact() catch _ { return 1 }
+  0
+}
+
+fn compact() {
+  with saved_state.Store = saved_state_disk.open_in(database, "data") {
+    database.erase_removed_data()
+  }
+}
+
+fn stop_and_compact() {
+  send_sigterm()
+  expect run_command("compact").exit_code == 0
+}
+
+// It's random, so that it isn't compressed, and long enough to share no block of a table file.
+fn letter(number: Int) -> Text {
+  var rng = random.new(number)
+  codec.base64(List.filled_by(15_000, _ => u8(rng.below(256))))
+}
+
+const letters: List<Text> = List.filled_by(5, index => letter(index + 1))
+
+// Flips a bit of each of these letters, so a second call mends them.
+fn flip_bits(numbers: [Int]) {
+  main_host().edit_disk(disk => {
+    for number in numbers {
+      mark = letters[number - 1][1_000..1_020]
+      path = disk.files.keys().first_where(path => disk.files[path].contains(mark))
+        else panic("no file has it")
+      var bytes = copy disk.files[path]
+      bytes[(bytes.find_bytes(mark) else panic("it was just found")) + mark.size] ^= 1
+      disk.write_file(path, bytes)
+    }
+  })
+}
+
+fn serve(options: [Text] = []) {
+  command: List<Text> = ["serve", "--listen", "127.0.0.1:8090"]
+  start(command + options)
+}
+
+// Ann's Trash has the letters, of which these are damaged, and Bob's INBOX has the message "b". The
+// server is stopped.
+fn with_damaged(numbers: [Int], scene: fn()) {
+  sim.allow_panics(1_000)  // That's how the library ends a read that fails.
+  scenarios.run(main_or_compact, autostart: false, () => {
+    for user in ["ann", "bob"] {
+      expect run_command("set-password {user}", input: "{user}'s secret\n").exit_code == 0
+    }
+
+    serve()
+    for user in ["ann", "bob"] { sign_in(user, user) }
+    _ = append("bob", "b")
+    expect ask("ann", "CREATE Trash") == "t OK Done"
+    for text in letters { _ = append("ann", text, folder: "Trash") }
+    stop_and_compact()
+    flip_bits(numbers)
+    scene()
+  })
+}
+
+const try_later = "t NO [UNAVAILABLE] Try again later"
+
+// Whether the letter reads back whole from the open folder. Otherwise its FETCH has to get NO.
+fn can_read(connection: Str, number: Int) -> Bool {
+  response = ask(connection, "UID FETCH {number} BODY.PEEK[]")
+  if response == try_later { return false }
+  expect response.ends_with("}\n{letters[number - 1]})\nt OK Done")
+  true
+}
+
+test "the server goes on serving once a folder with a damaged message is deleted" {
+  with_damaged([3], () => {
+    serve()
+    sign_in("a")
+    expect ask("a", "EXAMINE Trash").contains("t OK ")
+    expect [1, 2, 3, 4, 5].filter(number => can_read("a", number)) == [1, 2, 4, 5]
+    expect ask("a", "UNSELECT") == "t OK Done" and ask("a", "DELETE Trash") == "t OK Done"
+
+    for turn, mail in ["1=new", "1=new 2=new"] {
+      wait(15s)
+      for user in ["ann", "bob"] { sign_in("{user}{turn}", user) }
+      expect folders_listed("ann{turn}") == "INBOX" and mail_in("bob{turn}", "INBOX") == "1=b"
+      _ = append("ann{turn}", "new")
+      expect mail_in("ann{turn}", "INBOX") == mail
+      serve()
+    }
+  })
+}

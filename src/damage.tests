@@ -4,7 +4,9 @@ import random
 import sim
 import server/saved_state
 import server/saved_state_disk
-import server/scenarios { main_host, run_command, send_sigterm, start, wait }
+import server/scenarios {
+  checkpoint, count_files_containing, main_host, run_command, send_sigterm, start, wait,
+}
 import ./client { append, ask, folders_listed, mail_in, sign_in }
 import ./main
 import ./state { database }
@@ -25,10 +27,7 @@ fn compact() {
   }
 }
 
-fn stop_and_compact() {
-  send_sigterm()
-  expect run_command("compact").exit_code == 0
-}
+fn compact_files() { expect run_command("compact").exit_code == 0 }
 
 // It's random, so that it isn't compressed, and long enough to share no block of a table file.
 fn letter(number: Int) -> Text {
@@ -38,11 +37,16 @@ fn letter(number: Int) -> Text {
 
 const letters: List<Text> = List.filled_by(5, index => letter(index + 1))
 
+const all_numbers: List<Int> = [1, 2, 3, 4, 5]
+
+// A stretch of a letter, by which it's found in the files.
+fn mark_of(number: Int) -> Text { letters[number - 1][1_000..1_020] }
+
 // Flips a bit of each of these letters, so a second call mends them.
 fn flip_bits(numbers: [Int]) {
   main_host().edit_disk(disk => {
     for number in numbers {
-      mark = letters[number - 1][1_000..1_020]
+      mark = mark_of(number)
       path = disk.files.keys().first_where(path => disk.files[path].contains(mark))
         else panic("no file has it")
       var bytes = copy disk.files[path]
@@ -71,7 +75,8 @@ fn with_damaged(numbers: [Int], scene: fn()) {
     _ = append("bob", "b")
     expect ask("ann", "CREATE Trash") == "t OK Done"
     for text in letters { _ = append("ann", text, folder: "Trash") }
-    stop_and_compact()
+    send_sigterm()
+    compact_files()
     flip_bits(numbers)
     scene()
   })
@@ -92,7 +97,7 @@ test "the server goes on serving once a folder with a damaged message is deleted
     serve()
     sign_in("a")
     expect ask("a", "EXAMINE Trash").contains("t OK ")
-    expect [1, 2, 3, 4, 5].filter(number => can_read("a", number)) == [1, 2, 4, 5]
+    expect all_numbers.filter(number => can_read("a", number)) == [1, 2, 4, 5]
     expect ask("a", "UNSELECT") == "t OK Done" and ask("a", "DELETE Trash") == "t OK Done"
 
     for turn, mail in ["1=new", "1=new 2=new"] {
@@ -103,5 +108,55 @@ test "the server goes on serving once a folder with a damaged message is deleted
       expect mail_in("ann{turn}", "INBOX") == mail
       serve()
     }
+  })
+}
+
+// ## Freeing the disk
+
+// The letters whose bytes haven't been freed. The server has to be stopped, and its files sound.
+fn letters_kept() -> List<Int> {
+  compact_files()
+  all_numbers.filter(number => count_files_containing(mark_of(number)) > 0)
+}
+
+fn numbers_where(choices: [Bool; 5]) -> List<Int> {
+  all_numbers.filter(number => choices[number - 1])
+}
+
+test "whichever deleted mail can't be read, the rest is freed, and it is too once it can be" (
+  is_damaged: [Bool; 5],
+  has_copy: [Bool; 5],
+  reads_recover: Bool,
+) {
+  set_time_limit(120s)
+  (damaged, copied) = (numbers_where(is_damaged), numbers_where(has_copy))
+  stuck = damaged.filter(number => not copied.has(number))
+  with_damaged(damaged, () => {
+    serve()
+    sign_in("a")
+    _ = ask("a", "EXAMINE Trash")
+    for number in copied { expect ask("a", "COPY {number} INBOX").starts_with("t OK ") }
+    _ = ask("a", "UNSELECT")
+
+    // The runtime logs each read that fails, so those have to be as rare as the server's own line.
+    since = checkpoint()
+    expect ask("a", "DELETE Trash") == "t OK Done"
+    wait(55s)
+    for words in ["stored mail can't be read", "the task gave up"] {
+      expect since.log_lines().count(line => line.contains(words)) <= 6
+    }
+
+    expect since.was_logged("stored mail can't be read") == not stuck.is_empty()
+    expect ask("a", "STATUS INBOX (MESSAGES)").contains("(MESSAGES {copied.size})")
+    if reads_recover {
+      flip_bits(damaged)
+      wait(15s)
+    }
+
+    send_sigterm()
+    if not reads_recover { flip_bits(damaged) }
+    expect letters_kept() == all_numbers.filter(
+      number => copied.has(number) or (stuck.has(number) and not reads_recover)
+    )
   })
 }

@@ -23,6 +23,8 @@
 10. A MOVE, RENAME or DELETE happens whole or not at all, and one that's refused changes nothing.
 11. `--keep-trash` never purges a message that has been in Trash for less than its TIME, or any mail
     in another folder. Without the option, it purges nothing.
+12. Stored mail that can't be read never stops a running server, and each sound message can still be
+    fetched.
 
 ## Other rules
 - A folder that's open only for reading isn't frozen. That client changes no flag, but it's told of
@@ -53,6 +55,8 @@
 - DELETE removes a folder, its subscription and all its mail, and frees their quota at once. It gets
   NO for INBOX, a missing folder, or one with folders under it. If its client had the folder open,
   it's left with none open. The disk is freed afterward, in the background.
+- If a deleted message's bytes can't be read, they can't be freed. The server logs that, waits ten
+  seconds and goes on to the next message. It tries again after the rest, for as long as it runs.
 - Another client that has a deleted folder open gets BYE at NOOP, or at any command that needs an
   open folder, even CLOSE or UNSELECT. Other commands still work, and tell it that the mail has gone.
 - Mail goes into the folder that has the name when it's saved, and is refused if none does.

@@ -129,16 +129,46 @@ fn State.remove_content(edit self, content: ContentId) {
 
 pub fn State.needs_sweeping(self) -> Bool { @discarded.all().limit(1).count() > 0 }
 
-// Removes the pieces of discarded contents that have no copy elsewhere. It stops once it has been
-// through this many contents or bytes.
-pub fn State.sweep(edit self, max_count: Size, max_size: Size) {
+// The discarded contents that come after `last`, until there are this many of them or of their
+// bytes.
+pub fn State.next_discarded(
+  self,
+  last: ContentId?,
+  max_count: Size,
+  max_size: Size,
+) -> List<ContentId> {
+  var batch = List<ContentId>(), batch_size = 0
+  for (content, size) in @discarded.all().after(last).limit(max_count).to_list() {
+    if batch_size >= max_size { break }
+    batch.push(content)
+    batch_size += size
+  }
+
+  batch
+}
+
+// Reads what `sweep` would for this content. Call it inside `store.read_state`, which then fails if
+// that can't be read.
+pub fn State.read_ahead(self, content: ContentId) {
+  if not @is_in_use(content) { _ = @pieces.all().under(content).keys() }
+}
+
+// Removes the pieces of those discarded contents that have no copy elsewhere. The store reads each
+// piece that it removes, so call this inside `isolate_change`.
+pub fn State.sweep(edit self, contents: [ContentId]) {
   claim @keeps_mail_of(old self)
 
-  var swept_size = 0
-  for (content, size) in @discarded.all().limit(max_count).to_list() {
-    if swept_size >= max_size { break }
+  for content in contents {
     if not @is_in_use(content) { @remove_content(content) }
     @discarded.remove(content)
-    swept_size += size
+  }
+}
+
+// If a change can't read a piece, the library stops the task that's making it, and that would end a
+// connection or the whole server. Inside this call, the change just fails.
+pub inline fn isolate_change<T: Copy + Owned, E: Copy>(change: concurrent fn() -> T fails E) -> T {
+  tasks.isolated(change) catch tasks.StopReport(report) {
+    failure = error.unavailable("a change was stopped, as it is if stored mail can't be read")
+    fail if report.had_side_effect { failure.as_partly_done() } else { failure }
   }
 }

@@ -1,4 +1,3 @@
-import error
 import server/saved_state_disk
 import server/scenarios { kill, run_command, set_disk_fault, start, wait }
 import ./dates { DateTime }
@@ -117,7 +116,7 @@ test "deleting a folder frees its quota, and the bytes that have no copy elsewhe
   state.delete_folder(id)
   expect state.account("ann").message_count == 1 and state.account("ann").byte_count == 4
   expect state.messages.size() == 1
-  state.sweep(10, 100)
+  state.sweep(state.next_discarded(none, 10, 100))
   expect not state.needs_sweeping()
   expect state.pieces.all().values() == [Piece { bytes: "kept".bytes }]
 
@@ -135,7 +134,7 @@ test "a sweep stops at its count or its size, and the next one carries on" {
   (max_count, max_size) = each((2, 100), (100, 5))
   for left in [3, 1, 0] {
     expect state.needs_sweeping()
-    state.sweep(max_count, max_size)
+    state.sweep(state.next_discarded(none, max_count, max_size))
     expect state.pieces.size() == left
   }
 

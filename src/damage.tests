@@ -160,3 +160,33 @@ test "whichever deleted mail can't be read, the rest is freed, and it is too onc
     )
   })
 }
+
+// ## Purging
+
+test "with --keep-trash, SELECT purges a damaged message with the rest" {
+  with_damaged([3], () => {
+    serve(["--keep-trash", "1s"])
+    wait(2s)
+    sign_in("a")
+    response = ask("a", "SELECT Trash")
+    expect response.contains("* 0 EXISTS") and response.contains("[UIDNEXT 6]")
+    expect response.ends_with("t OK [READ-WRITE] Done") and ask("a", "NOOP") == "t OK Done"
+  })
+}
+
+test "once a damaged message is purged, its folder can be searched again" {
+  with_damaged([3], () => {
+    serve()
+    sign_in("a")
+    _ = ask("a", "SELECT Trash")
+    expect ask("a", "SEARCH BODY nowhere-at-all") == try_later
+    _ = ask("a", `STORE 3 +FLAGS \Deleted`)
+    expect ask("a", "EXPUNGE") == "* 3 EXPUNGE\nt OK Done"
+    expect ask("a", "SEARCH BODY nowhere-at-all") == "* SEARCH\nt OK Done"
+    for number in [1, 2, 4, 5] { expect can_read("a", number) }
+
+    _ = ask("a", `STORE 1:* +FLAGS \Deleted`)
+    expect ask("a", "CLOSE") == "t OK Done"
+    expect ask("a", "STATUS Trash (MESSAGES)").contains("(MESSAGES 0)")
+  })
+}

@@ -5,7 +5,7 @@ import sim
 import server/saved_state
 import server/saved_state_disk
 import server/scenarios {
-  checkpoint, count_files_containing, main_host, run_command, send_sigterm, start, wait,
+  checkpoint, count_files_containing, main_host, move_clock, run_command, send_sigterm, start, wait,
 }
 import ./client { append, ask, folders_listed, mail_in, sign_in }
 import ./main
@@ -189,4 +189,52 @@ test "once a damaged message is purged, its folder can be searched again" {
     expect ask("a", "CLOSE") == "t OK Done"
     expect ask("a", "STATUS Trash (MESSAGES)").contains("(MESSAGES 0)")
   })
+}
+
+// ## Every command
+
+table Step  | command: Str                     | needs_bytes: Bool {
+  select    | "SELECT Trash"                   | false
+  examine   | "EXAMINE Trash"                  | false
+  inbox     | "SELECT INBOX"                   | false
+  mark_one  | `STORE 2 +FLAGS \Deleted`        | false
+  mark_all  | `STORE 1:* +FLAGS \Deleted`      | false
+  expunge   | "EXPUNGE"                        | false
+  uid_purge | "UID EXPUNGE 1:3"                | false
+  close     | "CLOSE"                          | false
+  copy_some | "COPY 1:2 INBOX"                 | false
+  move_some | "MOVE 2:3 INBOX"                 | false
+  rename    | "RENAME INBOX Kept"              | false
+  delete    | "DELETE Trash"                   | false
+  add_mail  | "APPEND INBOX \{3+}\r\nnew"      | false
+  status    | "STATUS Trash (MESSAGES UNSEEN)" | false
+  list      | "FETCH 1:* (FLAGS RFC822.SIZE)"  | false
+  sort_out  | "SEARCH UNDELETED LARGER 10"     | false
+  fetch     | "FETCH 1 BODY.PEEK[]"            | true
+  search    | "SEARCH BODY nowhere-at-all"     | true
+}
+
+fn responses_to(steps: [Step], damaged: [Int], keeps_trash: Bool) -> List<Text> {
+  var responses = List<Text>()
+  with_damaged(damaged, () => {
+    serve(if keeps_trash { ["--keep-trash", "1h"] } else { [] })
+    move_clock(2h)
+    sign_in("a")
+    responses = steps.map(step => ask("a", step.command))
+  })
+
+  responses
+}
+
+test "damage changes no response, except that a command which needs the bytes may get NO" (
+  drawn: List<Step>,
+  is_damaged: [Bool; 5],
+  keeps_trash: Bool,
+) {
+  set_time_limit(120s)
+  steps = [Step.select] + drawn + [Step.mark_all, Step.close, Step.status]
+  when_sound = responses_to(steps, [], keeps_trash)
+  for at, response in responses_to(steps, numbers_where(is_damaged), keeps_trash) {
+    expect response == when_sound[at] or (steps[at].needs_bytes and response == try_later)
+  }
 }

@@ -3,7 +3,7 @@ import tasks
 import server/scenarios {
   checkpoint, close, main_host, run_command, send_sigterm, start, start_command, wait, write_bytes,
 }
-import ./client { ask, connect, send, sign_in, with_office }
+import ./client { append, ask, connect, send, sign_in, with_office }
 
 with scenarios
 
@@ -59,6 +59,47 @@ test "a store that's in use or damaged isn't taken for a missing one" {
     send_sigterm()
     for log in ["data/state.0", "data/state.1"] { scenarios.write_file(log, "nonsense\n") }
     expect run_command("restored").exit_code == 4
+  })
+}
+
+// The server, with one more setting: with READS=fail, every read of stored mail is too slow.
+fn main_or_failing() -> u8 {
+  if Env.get("READS") != "fail" { return main() }
+  serve_with_failing_reads() catch _ { return 1 }
+  0
+}
+
+fn serve_with_failing_reads() {
+  :serve(options) = cli.read<Options>("mailroom").action else panic("the test only serves")
+  var opened = open_existing("data")
+  opened.fail_reads("\u{1}")  // The key of every piece has that byte.
+  with saved_state.Store = edit opened { serve(options) }
+}
+
+test "while every read fails, only a command that needs the disk's mail gets NO" {
+  (command, status) = each(
+    ("APPEND INBOX \{1+}\r\nb", try_later),
+    ("FETCH 1 BODY[]", try_later),
+    ("SEARCH TEXT a", try_later),
+    ("COPY 1 INBOX", "t OK "),
+    ("MOVE 1 INBOX", "t OK "),
+    ("EXPUNGE", "t OK "),
+    ("CLOSE", "t OK "),
+    ("DELETE Work", "t OK "),
+  )
+
+  scenarios.run(main_or_failing, autostart: false, () => {
+    expect run_command("set-password ann", input: "ann's secret\n").exit_code == 0
+    start(["serve", "--listen", "127.0.0.1:8090"])
+    sign_in("earlier")
+    _ = ask("earlier", "CREATE Work")
+    _ = append("earlier", "a", `(\Deleted) `, folder: "Work")
+    start(["READS=fail"])
+    sign_in("a")
+    _ = ask("a", "SELECT Work")
+    expect ask("a", command).contains(status)
+    wait(15s)
+    expect ask("a", "NOOP") == "t OK Done"
   })
 }
 

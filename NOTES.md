@@ -55,8 +55,12 @@
 - DELETE removes a folder, its subscription and all its mail, and frees their quota at once. It gets
   NO for INBOX, a missing folder, or one with folders under it. If its client had the folder open,
   it's left with none open. The disk is freed afterward, in the background.
-- If a deleted message's bytes can't be read, they can't be freed. The server logs that, waits ten
-  seconds and goes on to the next message. It tries again after the rest, for as long as it runs.
+- A purge frees the quota at once, and the disk afterward, as DELETE does. Neither reads the mail, so
+  they work on a message that's damaged, and on a disk whose reads fail.
+- Bytes that can't be read can't be freed. The server logs that, waits ten seconds and goes on to the
+  next message that has gone. It tries again after the rest, for as long as it runs.
+- A FETCH or SEARCH that needs bytes that can't be read gets `NO [UNAVAILABLE]`, and doesn't say which
+  message is at fault. A FETCH has sent the messages before that one, and sends none after it.
 - Another client that has a deleted folder open gets BYE at NOOP, or at any command that needs an
   open folder, even CLOSE or UNSELECT. Other commands still work, and tell it that the mail has gone.
 - Mail goes into the folder that has the name when it's saved, and is refused if none does.

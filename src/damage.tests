@@ -2,10 +2,12 @@
 import codec
 import random
 import sim
+import tasks
 import server/saved_state
 import server/saved_state_disk
 import server/scenarios {
-  checkpoint, count_files_containing, main_host, move_clock, run_command, send_sigterm, start, wait,
+  checkpoint, count_files_containing, main_host, move_clock, run_command, send_sigterm,
+  set_disk_fault, start, wait,
 }
 import ./client { append, ask, folders_listed, mail_in, sign_in }
 import ./main
@@ -123,10 +125,16 @@ fn numbers_where(choices: [Bool; 5]) -> List<Int> {
   all_numbers.filter(number => choices[number - 1])
 }
 
+table Removal | command: Str {
+  delete      | "DELETE Trash"
+  expunge     | "EXPUNGE"
+}
+
 test "whichever deleted mail can't be read, the rest is freed, and it is too once it can be" (
   is_damaged: [Bool; 5],
   has_copy: [Bool; 5],
   reads_recover: Bool,
+  removal: Removal,
 ) {
   set_time_limit(120s)
   (damaged, copied) = (numbers_where(is_damaged), numbers_where(has_copy))
@@ -134,13 +142,13 @@ test "whichever deleted mail can't be read, the rest is freed, and it is too onc
   with_damaged(damaged, () => {
     serve()
     sign_in("a")
-    _ = ask("a", "EXAMINE Trash")
+    _ = ask("a", "SELECT Trash")
     for number in copied { expect ask("a", "COPY {number} INBOX").starts_with("t OK ") }
-    _ = ask("a", "UNSELECT")
+    _ = ask("a", `STORE 1:* +FLAGS \Deleted`)
 
     // The runtime logs each read that fails, so those have to be as rare as the server's own line.
     since = checkpoint()
-    expect ask("a", "DELETE Trash") == "t OK Done"
+    expect ask("a", removal.command).ends_with("t OK Done")
     wait(55s)
     for words in ["stored mail can't be read", "the task gave up"] {
       expect since.log_lines().count(line => line.contains(words)) <= 6
@@ -158,6 +166,35 @@ test "whichever deleted mail can't be read, the rest is freed, and it is too onc
     expect letters_kept() == all_numbers.filter(
       number => copied.has(number) or (stuck.has(number) and not reads_recover)
     )
+  })
+}
+
+// The sweeper reads ahead in the saved data, where the bytes still have a copy and needn't be read.
+test "a damaged message's last copy may be purged just as its bytes are being swept" {
+  with_damaged([3], () => {
+    serve()
+    for connection in ["a", "b"] { sign_in(connection) }
+    for command in ["EXAMINE Trash", "COPY 3 INBOX", "SELECT INBOX", `STORE 1 +FLAGS \Deleted`] {
+      expect ask("a", command).contains("t OK ")
+    }
+
+    set_disk_fault(:slow(1s))
+    since = checkpoint()
+    responses = tasks.all(
+      () => ask("b", "DELETE Trash"),
+      () => {
+        wait(100ms)
+        ask("a", "EXPUNGE")
+      },
+    )
+
+    expect responses == ("t OK Done", "* 1 EXPUNGE\nt OK Done")
+    set_disk_fault(:ok)
+    wait(45s)
+    expect since.was_logged("a change was stopped") and ask("a", "NOOP") == "t OK Done"
+    send_sigterm()
+    flip_bits([3])
+    expect letters_kept() == [3]
   })
 }
 

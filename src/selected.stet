@@ -25,7 +25,6 @@ const send_size = 64 << 10
 // A long command works in batches, since other writers wait for a change, and a read keeps an old
 // version of the state alive.
 pub const batch_size = 2_000
-pub const batch_bytes = 16 << 20  // of mail that's purged
 
 // Sends the command's untagged responses, and returns the text for its OK.
 pub fn run(edit connection: Connection, edit selection: Selection, command: FolderCommand) -> Text {
@@ -164,15 +163,16 @@ fn copy_code(validity: u32, pairs: [(Uid, Uid)]) -> Text {
 // The client hears of its own purges as it does of anyone's, from `Selection.catch_up`.
 fn expunge(selection: Selection, only: Targets?) {
   // UID EXPUNGE spares the messages that it doesn't name.
-  claim before State.purge(_, writable, uids) {
+  claim before State.purge(_, writable, purged) {
     writable.folder == selection.folder
       and if only is some(targets) {
-        every uid in uids { selection.means(targets, uid) }
+        every uid in purged { selection.means(targets, uid) }
       }
   }
 
   writable = selection.writable() else fail No.read_only
-  for batch in batches_to_purge(database.state(), selection, only) {
+  uids = marked_deleted(database.state(), selection, only)
+  for batch in uids.chunks(batch_size) {
     change_for(writable.user, (state, tx) => {
       tx.allow_when_full()
       state.purge(writable, batch)
@@ -180,11 +180,9 @@ fn expunge(selection: Selection, only: Targets?) {
   }
 }
 
-fn batches_to_purge(state: State, selection: Selection, only: Targets?) -> List<List<Uid>> {
+fn marked_deleted(state: State, selection: Selection, only: Targets?) -> List<Uid> {
   claim if succeeds and only is some(targets) {
-    every batch in result {
-      every uid in batch { selection.means(targets, uid) }
-    }
+    every uid in result { selection.means(targets, uid) }
   }
 
   uids = match only {
@@ -192,16 +190,16 @@ fn batches_to_purge(state: State, selection: Selection, only: Targets?) -> List<
     none => state.list(selection.folder).map(entry => entry.uid)
   }
 
-  in_batches(state, selection.folder, uids, message => message.flags.has(:deleted))
+  uids.filter(uid => state.message(selection.folder, uid)?.flags.has(:deleted) == true)
 }
 
 // Purges the mail whose time in Trash is up. If there's none, it makes no change, and so doesn't
 // wait for other writers.
 pub fn empty_trash(user: Str) {
   now = Clock.now()
-  (id, batches) =
-    store.read_state(database.state(), state => expired_batches(state, user, now)) else return
-  for batch in batches {
+  (id, uids) =
+    store.read_state(database.state(), state => expired_mail(state, user, now)) else return
+  for batch in uids.chunks(batch_size) {
     change_for(user, (state, tx) => {
       tx.allow_when_full()
       state.purge_expired(id, batch, tx.now)
@@ -209,32 +207,9 @@ pub fn empty_trash(user: Str) {
   }
 }
 
-fn expired_batches(state: State, user: Str, now: Moment) -> (FolderId, List<List<Uid>>)? {
+fn expired_mail(state: State, user: Str, now: Moment) -> (FolderId, List<Uid>)? {
   id = try state.find_folder(user, folder_names.trash)
-  (id, in_batches(state, id, state.expired_in(id, now), _ => true))
-}
-
-// Splits those of the messages that are wanted into batches that one change can purge.
-fn in_batches(
-  state: State,
-  id: FolderId,
-  uids: [Uid],
-  is_wanted: fn(Message) -> Bool,
-) -> List<List<Uid>> {
-  var batches = List<List<Uid>>(), batch = List<Uid>(), bytes = 0
-  for uid in uids {
-    message = state.message(id, uid) else continue
-    if not is_wanted(message) { continue }
-    batch.push(uid)
-    bytes += message.facts.size
-    if batch.size == batch_size or bytes >= batch_bytes {
-      batches.push(replace(edit batch, []))
-      bytes = 0
-    }
-  }
-
-  if not batch.is_empty() { batches.push(batch) }
-  batches
+  (id, state.expired_in(id, now))
 }
 
 fn fetch_all(

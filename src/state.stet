@@ -74,7 +74,7 @@ pub type State {
   pieces: store.Table<(ContentId, Int), Piece, store.OnDisk> = store.Table(),
   contents_added: Int = 0,
 
-  // The contents of deleted folders' mail, with their sizes, until `sweep` has dealt with them.
+  // The contents of purged and deleted mail, with their sizes, until `sweep` has dealt with them.
   discarded: store.Table<ContentId, Int> = store.Table(),
 
   // This has one row, the least UIDVALIDITY of any folder. A backup would give out numbers for a
@@ -504,7 +504,6 @@ pub fn State.purge(edit self, writable: Writable, uids: [Uid]) {
   }
 
   for at, uid in uids {
-    invariant if (old self).has_only_used_ids() { @has_only_used_ids() }
     invariant every key: MessageKey {
       was = (old self).messages.row(key)
       is_due =
@@ -526,12 +525,12 @@ pub fn State.purge(edit self, writable: Writable, uids: [Uid]) {
   }
 }
 
-// Frees its quota, and its bytes if it's their last copy.
+// Frees its quota. Its bytes are left for `sweep`, since they can't be removed without being read.
 fn State.remove_message(edit self, id: FolderId, uid: Uid, message: Message) {
   @raise_revision(id)
   @charge(@folder(id).owner, -1, -message.facts.size)
   @messages.remove((id, uid))
-  if not @is_in_use(message.content) { @remove_content(message.content) }
+  @discarded.put(message.content, message.facts.size)
 }
 
 fn State.raise_revision(edit self, id: FolderId) {

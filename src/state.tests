@@ -93,6 +93,8 @@ test "a folder that has used up its numbers takes no more mail" {
   expect state.add_mail("x") fails No.out_of_numbers
 }
 
+fn State.sweep_all(edit self) { @sweep(@next_discarded(none, 10, 100)) }
+
 test "purging a message's last copy frees its bytes and its quota" {
   var state = office()
   uid = state.add_mail("Subject: old\r\n\r\nmail", Flags.of(:deleted))
@@ -100,8 +102,10 @@ test "purging a message's last copy frees its bytes and its quota" {
   writable =
     Selection(state, "ann", anns_inbox, is_read_only: false).writable() else panic("it's writable")
   state.purge(writable, [1])
+  state.sweep_all()
   expect state.pieces.size() == 2
   state.purge(writable, [1, 2])
+  state.sweep_all()
   expect state.pieces.size() == 0
   expect state.accounts.get("ann") == Account { password_hash: "hash" }
 }
@@ -116,7 +120,7 @@ test "deleting a folder frees its quota, and the bytes that have no copy elsewhe
   state.delete_folder(id)
   expect state.account("ann").message_count == 1 and state.account("ann").byte_count == 4
   expect state.messages.size() == 1
-  state.sweep(state.next_discarded(none, 10, 100))
+  state.sweep_all()
   expect not state.needs_sweeping()
   expect state.pieces.all().values() == [Piece { bytes: "kept".bytes }]
 
@@ -358,6 +362,7 @@ test "mail is purged just as its time is up, which frees its quota and its bytes
   }
 
   state.purge_expired(trash, state.expired_in(trash, noon + 4s), noon + 4s)
+  state.sweep_all()
   expect state.messages.size() == 0 and state.pieces.size() == 0
   expect state.accounts.get("ann") == Account { password_hash: "hash" }
 }

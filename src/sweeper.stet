@@ -1,13 +1,16 @@
-// Frees the disk that deleted folders' mail took up. What's left to do is stored, so it carries on
-// after a crash. It goes round that list, so mail that can't be read is passed over for now, and is
-// tried again in the next round.
+// Frees the disk that purged and deleted mail took up. What's left to do is stored, so it carries
+// on after a crash. It goes round that list, so mail that can't be read is passed over for now, and
+// is tried again in the next round.
 import error
 import tasks
 import server/rules
 import server/store
 import ./messages { ContentId }
-import ./selected { batch_bytes, batch_size }
+import ./selected { batch_size }
 import ./state { database, isolate_change }
+
+// A change holds the pieces that it removes in memory.
+const batch_bytes = 16 << 20
 
 // Runs until it's canceled.
 pub fn run() {

@@ -42,7 +42,6 @@ pub fn State.purge_expired(edit self, id: FolderId, uids: [Uid], now: Moment) {
   }
 
   for at, uid in uids {
-    invariant if (old self).has_only_used_ids() { @has_only_used_ids() }
     invariant @folders_follow(old self)
     invariant every key: MessageKey {
       goes = key.0 == id and uids[..at].has(key.1) and (old self).is_due(key, now)

@@ -154,21 +154,12 @@ pub fn State.read_ahead(self, content: ContentId) {
 }
 
 // Removes the pieces of those discarded contents that have no copy elsewhere. The store reads each
-// piece that it removes, so call this inside `isolate_change`.
+// piece that it removes, and stops the task if it can't, so call this inside `tasks.isolated`.
 pub fn State.sweep(edit self, contents: [ContentId]) {
   claim @keeps_mail_of(old self)
 
   for content in contents {
     if not @is_in_use(content) { @remove_content(content) }
     @discarded.remove(content)
-  }
-}
-
-// If a change can't read a piece, the library stops the task that's making it, and that would end a
-// connection or the whole server. Inside this call, the change just fails.
-pub inline fn isolate_change<T: Copy + Owned, E: Copy>(change: concurrent fn() -> T fails E) -> T {
-  tasks.isolated(change) catch tasks.StopReport(report) {
-    failure = error.unavailable("a change was stopped, as it is if stored mail can't be read")
-    fail if report.had_side_effect { failure.as_partly_done() } else { failure }
   }
 }

@@ -1,8 +1,6 @@
 // The stored data, and the rules that every change to it has to follow.
 part contents, filing, history, owners, trash, validity
 
-import error
-import tasks
 import server/rules
 import server/saved_state
 import server/store

@@ -1,3 +1,4 @@
+import error
 import server/saved_state_disk
 import server/scenarios { kill, run_command, set_disk_fault, start, wait }
 import ./dates { DateTime }

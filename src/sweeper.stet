@@ -7,7 +7,7 @@ import server/rules
 import server/store
 import ./messages { ContentId }
 import ./selected { batch_size }
-import ./state { database, isolate_change }
+import ./state { database }
 
 // A change holds the pieces that it removes in memory.
 const batch_bytes = 16 << 20
@@ -47,11 +47,14 @@ fn sweep_or_wait(edit last_tried: ContentId?) {
   sweep(batch)
 }
 
+// A read may still fail here, and outside `isolated` that would stop the server.
 fn sweep(contents: [ContentId]) {
-  isolate_change(() => {
+  tasks.isolated(() => {
     database.change(rules.no_caller(), (state, tx) => {
       tx.allow_when_full()
       state.sweep(contents)
     })
-  })
+  }) catch tasks.StopReport(_) {
+    fail error.unavailable("a change was stopped, as it is if stored mail can't be read")
+  }
 }

@@ -186,6 +186,36 @@ test "the deepest conditions that can be parsed can be tested too" {
   expect is_found(["To: ann"], "OR SEEN ".repeat(990) + "TO ann")
 }
 
+// ## Names and addresses
+
+test "a name or an address is found as a client shows it, and as it was written" {
+  mail: List<Text> = [
+    [
+      `From: "Ann Lee \(Sales\)" <ann@example.com>`,
+      `To: "Robert \"Bob\" Ray" <bob@example.com>`,
+    ].join("\r\n"),
+    ["From: <cy (c) @ example . com>", `To: John "Q" Doe <j@x>`, `Subject: a \(b\)`].join("\r\n"),
+  ]
+
+  state = inbox_of(mail.map(text => (copy text.bytes, 1, Flags {})))
+  (key, text, positions): (Str, Str, List<Int>) = each(
+    ("FROM", "ann lee (sales)", [1]),
+    ("HEADER From", "Lee (Sales)", [1]),
+    ("TEXT", "Lee (Sales)", [1]),
+    ("TO", `Robert "Bob" Ray`, [1]),
+    ("FROM", "<ann@example.com>", [1]),
+    ("TO", "John Q Doe", [2]),
+    ("TO", `John "Q" Doe`, [2]),
+    ("FROM", "cy@example.com", [2]),
+    ("SUBJECT", `a \(b\)`, [2]),
+    ("NOT FROM", "Ann Lee (Sales)", [2]),
+    ("SUBJECT", "a (b)", []),
+    ("FROM", "John Q Doe", []),
+  )
+
+  expect positions_found(state, opened(state), "{key} {literal(text)}") == positions
+}
+
 // ## Where lines break
 
 test "a phrase is found in a subject that's folded with a tab" {

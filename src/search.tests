@@ -1,5 +1,6 @@
 import codec
 import ./dates { DateTime }
+import ./envelopes { fields_of_addresses, Token }
 import ./flags { Flag, Flags }
 import ./messages { Facts }
 import ./samples { Shape }
@@ -214,6 +215,35 @@ test "a name or an address is found as a client shows it, and as it was written"
   )
 
   expect positions_found(state, opened(state), "{key} {literal(text)}") == positions
+}
+
+type AddressField = Int where 0 <= it < 6
+
+test "a message is found by every name and address that its ENVELOPE shows" (
+  fields: List<(AddressField, List<Token>)>,
+  is_in_koi8: Bool,
+) {
+  written = fields.map(((index, tokens)) => (fields_of_addresses[index], tokens))
+  var header = written.flat_map(((name, tokens)) => envelopes.field_of(name, tokens))
+  if is_in_koi8 {
+    header.extend("Content-Type: text/plain; charset=koi8-r\r\n")
+  }
+
+  attached = concat(["Content-Type: message/rfc822\r\n\r\n", header])
+  state = inbox_of([(header, 1, Flags {}), (attached, 1, Flags {})])
+  envelope = envelopes.envelope_of(header)
+  for name, addresses in envelope.addresses {
+    // These show From if they name nobody.
+    is_optional = name is "Sender" | "Reply-To"
+    if is_optional and addresses == envelope.addresses["From"] { continue }
+    for text in addresses.flat_map(address => address.shown()) {
+      found_by = [("HEADER {name}", 1), (name, 1), ("TEXT", 1), ("BODY", 2)]
+      for (key, position) in found_by {
+        if is_optional and key == name { continue }
+        expect positions_found(state, opened(state), "{key} {literal(text)}").has(position)
+      }
+    }
+  }
 }
 
 // ## Where lines break

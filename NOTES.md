@@ -25,6 +25,8 @@
     in another folder. Without the option, it purges nothing.
 12. Stored mail that can't be read never stops a running server, and each sound message can still be
     fetched.
+13. A search by sender or recipient finds a message by any name or address that its ENVELOPE shows in
+    that field.
 
 ## Other rules
 - A folder that's open only for reading isn't frozen. That client changes no flag, but it's told of
@@ -89,6 +91,9 @@
 - A search for text ignores case but not accents, and looks at decoded text. BODY covers text parts
   and attached messages, but not what other files hold. A multipart that can't be split is searched
   as text, and so is a bounce's `message/delivery-status` or `message/global-delivery-status` part.
+- In From, Sender, Reply-To, To, Cc and Bcc, a search looks both at the field as it was written and at
+  each name and address as ENVELOPE gives it, decoded. That goes for HEADER and TEXT too, and for an
+  attached message. In any other field, a quote or a backslash is just a character.
 - A word that's sought needs no quotes, even if it isn't ASCII.
 - BODY and TEXT also look at each part's `filename` and `name`, decoded, even in an attached message
   or one that's just a file. A name that can't be decoded is searched as it was written.

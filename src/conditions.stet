@@ -8,7 +8,7 @@ import ./refusal { No }
 import ./selection { Numbering, Targets }
 import ./syntax { bad, Reader }
 
-// Each text has been through `single_spaced` and `folded`.
+// Each text has been through `single_spaced` and `folded`, and a field's name is in lower case.
 pub type Condition =
   | all_of(List<Condition>)
   | any_of(List<Condition>)
@@ -98,9 +98,10 @@ fn parse_with_argument(key: Str, edit reader: Reader) -> Condition {
     "SENTBEFORE" => :sent(:before(dates.parse_date(edit reader)))
     "SENTON" => :sent(:on(dates.parse_date(edit reader)))
     "SENTSINCE" => :sent(:since(dates.parse_date(edit reader)))
-    "FROM" | "TO" | "CC" | "BCC" | "SUBJECT" => :field_has(key, parse_text(edit reader))
+    "FROM" | "TO" | "CC" | "BCC" | "SUBJECT" =>
+      :field_has(key.lower_ascii(), parse_text(edit reader))
     "HEADER" => {
-      name = reader.astring().utf8_lossy()
+      name = reader.astring().utf8_lossy().lower_ascii()
       reader.space()
       :field_has(name, parse_text(edit reader))
     }

@@ -9,7 +9,7 @@ fn condition_in(text: Str) -> Condition {
 
 test "OR takes two conditions, NOT takes one, and parentheses group several" {
   expect condition_in("or not seen (larger 5 FROM Ann) undraft") == :all_of([
-    :any_of([:negated(:has_flag(:seen)), :all_of([:larger(5), :field_has("FROM", "ann")])]),
+    :any_of([:negated(:has_flag(:seen)), :all_of([:larger(5), :field_has("from", "ann")])]),
     :negated(:has_flag(:draft)),
   ])
 }

@@ -41,8 +41,8 @@ fn read_addresses(edit reader: Reader) -> List<Address> {
   if reader.eat_word("NIL ") { return addresses }
   reader.skip('(')
   while reader.eat('(') {
-    [name, _, mailbox, host] = List.filled_by(4, _ => read_string(edit reader))
-      else panic("there are four")
+    [name, _, mailbox, host] =
+      List.filled_by(4, _ => read_string(edit reader)) else panic("there are four")
     addresses.push(Address { name, mailbox, host })
     reader.skip(')')
   }

@@ -16,7 +16,10 @@ spec fn Subject.meets(self, condition: Condition, sets: [Targets]) -> Bool {
     :smaller(size) => facts.size < size
     :received(period) => falls_in(facts.received.date, period)
     :sent(period) => falls_in(facts.sent_on, period)
-    :field_has(name, text) => field_has(@texts.headers, name, text)
+    :field_has(name, text) => {
+      field = field_text_of(@texts.headers, name)
+      not field.is_empty() and field.contains(text)
+    }
     :body_has(text) => @texts.body.contains(text)
     :message_has(text) => @texts.header.contains(text) or @texts.body.contains(text)
   }
@@ -48,6 +51,9 @@ spec fn Candidate.subject(self, picture: [Entry], texts: Texts) -> Subject {
 spec fn Candidate.fits(self, bytes: [u8], texts: Texts) -> Bool {
   @state.holds(@message.content, bytes)
     and (if @headers is some(headers) { identical(headers, texts.headers) })
+    and (every name: Text {
+      if @field_texts.get(name) is some(text) { text == field_text_of(texts.headers, name) }
+    })
     and (if @header_text is some(text) { text == texts.header })
     and (if @body_text is some(text) { text == texts.body })
 }

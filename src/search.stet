@@ -3,6 +3,7 @@ part matching
 
 import time
 import extra/mime
+import ./addresses
 import ./conditions { Condition, folded, Period, Query, single_spaced }
 import ./messages { Facts, Message, Uid }
 import ./notices { Entry }
@@ -151,6 +152,7 @@ type Candidate {
   uid: Uid,
   message: Message,
   headers: mime.Headers? = none,
+  field_texts: Map<Text, Text> = Map(),
   header_text: Text? = none,
   body_text: Text? = none,
 }
@@ -169,7 +171,12 @@ fn Candidate.read_headers(edit self) -> edit mime.Headers {
 }
 
 fn Candidate.field_has(edit self, name: Str, text: Str) -> Bool {
-  field_has(@read_headers(), name, text)
+  if not @field_texts.has(name) {
+    field_text = field_text_of(@read_headers(), name)
+    @field_texts[name] = field_text
+  }
+
+  @field_texts.get(name) is some(field) and not field.is_empty() and field.contains(text)
 }
 
 fn Candidate.header_has(edit self, text: Str) -> Bool {
@@ -184,10 +191,16 @@ fn Candidate.body_has(edit self, text: Str) -> Bool {
 
 // ## A message's text, decoded and folded
 
-fn field_has(headers: mime.Headers, name: Str, text: Str) -> Bool {
-  headers.get_all(name).any(value => {
-    folded(single_spaced(mime.decode_header_text(value))).contains(text)
-  })
+// It's empty only if the header has no such field.
+fn field_text_of(headers: mime.Headers, name: Str) -> Text {
+  var text = ""
+  for value in headers.get_all(name) { add_piece(mime.decode_header_text(value), edit text) }
+  add_addresses(headers, name, edit text)
+  folded(text)
+}
+
+fn add_addresses(headers: mime.Headers, name: Str, edit out: Text) {
+  for shown in take addresses.shown_in(headers, name) { add_piece(shown, edit out) }
 }
 
 // Adds one field, part or name. What's sought has no line break, so no match runs on into the next.
@@ -246,6 +259,8 @@ fn add_fields(headers: mime.Headers, edit out: Text) {
       add_piece("{field.name}: {mime.decode_header_text(value)}", edit out)
     }
   }
+
+  for name in addresses.field_names { add_addresses(headers, name, edit out) }
 }
 
 const escape: u8 = 0x1b  // with which ISO-2022-JP leaves ASCII

@@ -1,22 +1,23 @@
 // ENVELOPE and BODYSTRUCTURE, with which a client lists a message without fetching all of it.
 import codec
 import extra/mime
+import ./addresses { groups_in }
 import ./outlines { attached_message }
 import ./syntax { quoted }
 
 // ## Envelopes
 
 pub fn envelope(headers: mime.Headers) -> Text {
-  from = addresses(headers, "from")
+  from = address_list(headers, "from")
   fields = [
     field(headers, "date"),
     field(headers, "subject"),
     from else "NIL",
-    addresses(headers, "sender") else from else "NIL",
-    addresses(headers, "reply-to") else from else "NIL",
-    addresses(headers, "to") else "NIL",
-    addresses(headers, "cc") else "NIL",
-    addresses(headers, "bcc") else "NIL",
+    address_list(headers, "sender") else from else "NIL",
+    address_list(headers, "reply-to") else from else "NIL",
+    address_list(headers, "to") else "NIL",
+    address_list(headers, "cc") else "NIL",
+    address_list(headers, "bcc") else "NIL",
     field(headers, "in-reply-to"),
     field(headers, "message-id"),
   ]
@@ -24,9 +25,9 @@ pub fn envelope(headers: mime.Headers) -> Text {
   "({fields.join(" ")})"
 }
 
-fn addresses(headers: mime.Headers, name: Str) -> Text? {
+fn address_list(headers: mime.Headers, name: Str) -> Text? {
   var listed = ""
-  for group in mime.parse_groups_lossy(try headers.get(name)) {
+  for group in groups_in(headers, name) {
     // A group is marked by two addresses that have no host.
     if group.name is some(title) { listed.add("(NIL NIL {display_text(title)} NIL)") }
     for mailbox in group.mailboxes {

@@ -16,6 +16,14 @@ test "an envelope has the sender's address in place of those that are missing" {
       + `NIL NIL NIL "<1@example.com>")`
 }
 
+test "an envelope has the recipients of every To, Cc and Bcc, but only the first subject" {
+  lines = ["To: b@x", "Cc:", "To: c@x, b@x", "Cc: e@x", "Bcc: f@x", "Bcc: g@x"]
+  [b, c, e, f, g] =
+    ["b", "c", "e", "f", "g"].map(name => "(NIL NIL \"{name}\" \"x\")") else panic("there are five")
+  expect envelope_of(lines + ["Subject: one", "Subject: two"])
+    == "(NIL \"one\" NIL NIL NIL ({b}{c}{b}) ({e}) ({f}{g}) NIL NIL)"
+}
+
 test "text that isn't ASCII is sent as encoded words" {
   expect envelope_of(["Subject: café"]) == `(NIL "=?utf-8?B?Y2Fmw6k=?="` + " NIL".repeat(8) + ")"
   long = "é€".repeat(30)

@@ -16,6 +16,8 @@ pub data Envelope {
 
 pub const fields_of_addresses: List<Text> = ["From", "Sender", "Reply-To", "To", "Cc", "Bcc"]
 
+pub type AddressField = Int where 0 <= it < 6  // one of those
+
 pub fn envelope_of(header: [u8]) -> Envelope {
   response = structure.envelope(mime.Headers.parse(header))
   var reader = Reader(response)

@@ -1,6 +1,6 @@
 import codec
 import ./dates { DateTime }
-import ./envelopes { fields_of_addresses, Token }
+import ./envelopes { AddressField, fields_of_addresses, Token }
 import ./flags { Flag, Flags }
 import ./messages { Facts }
 import ./samples { Shape }
@@ -216,8 +216,6 @@ test "a name or an address is found as a client shows it, and as it was written"
 
   expect positions_found(state, opened(state), "{key} {literal(text)}") == positions
 }
-
-type AddressField = Int where 0 <= it < 6
 
 test "a message is found by every name and address that its ENVELOPE shows" (
   fields: List<(AddressField, List<Token>)>,

@@ -1,3 +1,5 @@
+import ./envelopes { AddressField, fields_of_addresses, Token }
+
 fn envelope_of(lines: [Str]) -> Text { envelope(mime.Headers.parse(lines.join("\r\n"))) }
 
 test "an envelope has the sender's address in place of those that are missing" {
@@ -22,6 +24,25 @@ test "an envelope has the recipients of every To, Cc and Bcc, but only the first
     ["b", "c", "e", "f", "g"].map(name => "(NIL NIL \"{name}\" \"x\")") else panic("there are five")
   expect envelope_of(lines + ["Subject: one", "Subject: two"])
     == "(NIL \"one\" NIL NIL NIL ({b}{c}{b}) ({e}) ({f}{g}) NIL NIL)"
+}
+
+test "however fields repeat, each adds its recipients in order, and otherwise the first counts" (
+  fields: List<(AddressField, List<Token>)>,
+) {
+  lines = fields.map(((field, tokens)) => envelopes.field_of(fields_of_addresses[field], tokens))
+  whole = envelopes.envelope_of(lines.join(""))
+  for name in fields_of_addresses {
+    // What each of these fields would give if it were the whole header.
+    alone = lines
+      .filter(line => line.starts_with("{name}:"))
+      .map(line => envelopes.envelope_of(line).addresses[name])
+    first = alone.first() else []
+    expect whole.addresses[name] == match name {
+      "To" | "Cc" | "Bcc" => alone.flat_map(addresses => copy addresses)
+      _ if first.is_empty() and name != "From" => whole.addresses["From"]
+      else => first
+    }
+  }
 }
 
 test "text that isn't ASCII is sent as encoded words" {

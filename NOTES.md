@@ -87,6 +87,8 @@
   ever `\Recent`.
 - While the disk is full, mail can still be read, but stays unseen.
 - A message is kept exactly as it was appended, even if its lines end in a bare LF.
+- ENVELOPE gives the recipients of every To, Cc and Bcc field, in the order written, with repeats kept.
+  Of any other repeated field, it gives the first.
 - A part that a message doesn't have is fetched as NIL.
 - A search for text ignores case but not accents, and looks at decoded text. BODY covers text parts
   and attached messages, but not what other files hold. A multipart that can't be split is searched

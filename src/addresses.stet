@@ -3,9 +3,11 @@ import extra/mime
 
 pub const field_names: List<Text> = ["from", "sender", "reply-to", "to", "cc", "bcc"]
 
-// `field` is one of `field_names`.
+// `field` is one of `field_names`. Repeated fields of recipients add up (RFC 5322, section 4.5.3).
 pub fn groups_in(headers: mime.Headers, field: Str) -> List<mime.Group> {
-  mime.parse_groups_lossy(headers.get(field) else return [])
+  values = headers.get_all(field)
+  counted = if field is "to" | "cc" | "bcc" { values[..] } else { values.first_items(1) }
+  counted.flat_map(value => mime.parse_groups_lossy(value))
 }
 
 // Each name and address that a client shows for the field, whose name is in lower case.

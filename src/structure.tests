@@ -51,6 +51,24 @@ test "text that isn't ASCII is sent as encoded words" {
   expect mime.decode_header_text(display_text(long).trim_chars(`"`)) == long
 }
 
+test "a date or an id isn't hidden by text that isn't ASCII" {
+  date = "Tue, 5 Mar 2019 10:00:00 +0100"
+  letter: List<u8> = each(copy "ä".bytes, [0xe4])
+  header = concat([
+    "Date: {date} (Mitteleurop",
+    letter,
+    "ische Zeit)\r\nIn-Reply-To: <a@x> (Jörg's message of Tue) <b@x>\r\n",
+    "Message-ID: <jörg@x>\r\nContent-ID: <bild-ä@x>",
+  ])
+
+  shown = envelopes.envelope_of(header)
+  expect shown.date?.starts_with(date) == true
+  expect (shown.in_reply_to else []).words().list().map(id => id.utf8_lossy()) == ["<a@x>", "<b@x>"]
+  expect envelope(mime.Headers.parse(header)).ends_with(" \{9}\r\n<jörg@x>)")
+  expect of_message(header, true).contains(" \{11}\r\n<bild-ä@x> ")
+  expect envelope_of(["Date: {date} (CET)"]).starts_with("(\"{date} (CET)\" ")
+}
+
 test "a message with no MIME fields is plain text" {
   expect of_message("To: ann\r\n\r\none\r\ntwo", false) == `("text" "plain" NIL NIL NIL "7bit" 8 2)`
 }

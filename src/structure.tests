@@ -1,4 +1,5 @@
 import ./envelopes { AddressField, fields_of_addresses, Token }
+import ./syntax { Reader }
 
 fn envelope_of(lines: [Str]) -> Text { envelope(mime.Headers.parse(lines.join("\r\n"))) }
 
@@ -67,6 +68,75 @@ test "a date or an id isn't hidden by text that isn't ASCII" {
   expect envelope(mime.Headers.parse(header)).ends_with(" \{9}\r\n<jörg@x>)")
   expect of_message(header, true).contains(" \{11}\r\n<bild-ä@x> ")
   expect envelope_of(["Date: {date} (CET)"]).starts_with("(\"{date} (CET)\" ")
+}
+
+table Remark | spelling: [u8] {
+  space      | " "
+  fold       | "\r\n "
+  plain      | "(CET)"
+  utf8       | "(Jörg's message)"
+  eight_bit  | ['(', 0xe4, ')']
+  nested     | `(ö (a) \) ü)`
+  unclosed   | " (ö "
+  phrase     | "Jörg"
+  quoted     | `"ö :("`
+  control    | ['(', 0x1b, ')', 0]
+}
+
+table Spelling | bytes: [u8] {
+  ascii        | "a"
+  utf8         | "ö"
+  eight_bit    | [0xf6]
+  parentheses  | "(ö)"
+  quoted       | `"a b"`
+}
+
+// The value that a client reads for a header's Date or one of its fields of ids.
+fn value_shown(header: [u8], name: Str) -> List<u8> {
+  shown = envelopes.envelope_of(header)
+  description = concat([of_message(header, true)])
+  (_, after_type) = description.cut_bytes(if header.contains("charset") { ") " } else { "NIL " })
+  var reader = Reader(after_type else panic("the id follows the parameters"))
+  value = match name {
+    "Date" => shown.date
+    "In-Reply-To" => shown.in_reply_to
+    "Message-ID" => shown.message_id
+    else => envelopes.read_string(edit reader)
+  }
+
+  value else panic("it's NIL")
+}
+
+test "a date and each id come back as the bytes that were written, whatever is around them" (
+  ids: List<(List<Remark>, List<Spelling>)>,
+  last_remarks: List<Remark>,
+  is_in_koi8: Bool,
+) {
+  for name in ["Date", "In-Reply-To", "Message-ID", "Content-ID"] {
+    var header = concat(["{name}: "]), wanted = List<List<u8>>()
+    for (remarks, spellings) in ids {
+      id = concat(["<", spellings.flat_map(spelling => copy spelling.bytes), "@x>"])
+      wanted.push(if name == "Date" { concat(["5 Mär 2019 10:00:00 +0100"]) } else { id })
+      header.extend(remarks.flat_map(remark => copy remark.spelling) + wanted[wanted.size - 1])
+    }
+
+    header.extend(last_remarks.flat_map(remark => copy remark.spelling))
+    if is_in_koi8 {
+      header.extend("\r\nContent-Type: text/plain; charset=koi8-r")
+    }
+
+    value = value_shown(header, name)
+    expect not value.has(0)  // No string in IMAP may.
+
+    var rest = value[..]
+    for bytes in wanted {
+      expect rest.contains(bytes)
+      rest = rest.cut_bytes(bytes).1 else []
+    }
+
+    attached = concat(["Content-Type: message/rfc822\r\n\r\n", header])
+    expect of_message(attached, true).contains(envelope(mime.Headers.parse(header)))
+  }
 }
 
 test "a message with no MIME fields is plain text" {

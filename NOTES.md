@@ -89,6 +89,9 @@
 - A message is kept exactly as it was appended, even if its lines end in a bare LF.
 - ENVELOPE gives the recipients of every To, Cc and Bcc field, in the order written, with repeats kept.
   Of any other repeated field, it gives the first.
+- Date, In-Reply-To, Message-ID, Content-ID, Content-MD5 and Content-Language are described as the
+  bytes that were written, in a literal if need be. Only a comment that isn't plain ASCII is left out,
+  and any NUL. Other text that isn't ASCII, such as a subject or a name, is sent as encoded words.
 - A part that a message doesn't have is fetched as NIL.
 - A search for text ignores case but not accents, and looks at decoded text. BODY covers text parts
   and attached messages, but not what other files hold. A multipart that can't be split is searched

@@ -115,7 +115,8 @@ pub fn Item.write(self, edit out: List<u8>, uid: Uid, message: Message, loaded: 
     :size => out.extend("RFC822.SIZE {message.facts.size}")
     :envelope => {
       header = excerpt.at(ByteRange { start: 0, end: message.facts.header_size })
-      out.extend("ENVELOPE {structure.envelope(mime.Headers.parse(header))}")
+      out.extend("ENVELOPE ")
+      out.extend(structure.envelope(mime.Headers.parse(header)))
     }
     :structure(is_extended) => {
       whole = excerpt.at(ByteRange { start: 0, end: message.facts.size })

@@ -3,26 +3,28 @@ import codec
 import extra/mime
 import ./addresses { groups_in }
 import ./outlines { attached_message }
-import ./syntax { quoted }
+import ./syntax { quoted, quoted_bytes }
 
 // ## Envelopes
 
-pub fn envelope(headers: mime.Headers) -> Text {
+pub fn envelope(headers: mime.Headers) -> List<u8> {
   from = address_list(headers, "from")
-  fields = [
-    field(headers, "date"),
-    field(headers, "subject"),
+  people = [
     from else "NIL",
     address_list(headers, "sender") else from else "NIL",
     address_list(headers, "reply-to") else from else "NIL",
     address_list(headers, "to") else "NIL",
     address_list(headers, "cc") else "NIL",
     address_list(headers, "bcc") else "NIL",
-    field(headers, "in-reply-to"),
-    field(headers, "message-id"),
   ]
 
-  "({fields.join(" ")})"
+  in_parentheses([
+    structured_field(headers, "date"),
+    text_field(headers, "subject"),
+    people.join(" ").into_bytes(),
+    structured_field(headers, "in-reply-to"),
+    structured_field(headers, "message-id"),
+  ])
 }
 
 fn address_list(headers: mime.Headers, name: Str) -> Text? {
@@ -49,16 +51,16 @@ fn address_list(headers: mime.Headers, name: Str) -> Text? {
 const max_detail_size = 8 << 20
 
 // BODYSTRUCTURE is extended with each part's disposition and so on, and BODY isn't.
-pub fn of_message(message: [u8], is_extended: Bool) -> Text {
+pub fn of_message(message: [u8], is_extended: Bool) -> List<u8> {
   // A malformed message is described as far as it can be read.
   (root, _) = mime.parse(message, mime.Limits {})
   var room = max_detail_size
   of_part(root, is_extended, edit room)
 }
 
-fn of_part(part: mime.Part, is_extended: Bool, edit room: Int) -> Text {
+fn of_part(part: mime.Part, is_extended: Bool, edit room: Int) -> List<u8> {
   if room <= 0 {
-    return "(\"application\" \"octet-stream\" NIL NIL NIL {encoding(part)} {part.body.size})"
+    return "(\"application\" \"octet-stream\" NIL NIL NIL {encoding(part)} {part.body.size})".into_bytes()
   }
 
   full_type = described_type(part)
@@ -69,22 +71,20 @@ fn of_part(part: mime.Part, is_extended: Bool, edit room: Int) -> Text {
     fields.push(part.parts.map(inner => of_part(inner, is_extended, edit room)).join(""))
   }
 
-  fields.append(trailing)
-  "({fields.join(" ")})"
+  in_parentheses(fields + trailing)
 }
 
 // The fields that come before those of the parts within it.
-fn leading_fields(part: mime.Part, full_type: Str) -> List<Text> {
+fn leading_fields(part: mime.Part, full_type: Str) -> List<List<u8>> {
   (main_type, subtype) = full_type.cut('/')
   if main_type == "multipart" { return [] }
-  var fields: List<Text> = [
-    quoted(main_type),
-    quoted(subtype else ""),
-    parameters(part.headers, "content-type"),
-    field(part.headers, "content-id"),
-    field(part.headers, "content-description"),
-    encoding(part),
-    "{part.body.size}",
+  var fields: List<List<u8>> = [
+    quoted_bytes(main_type),
+    quoted_bytes(subtype else ""),
+    parameters(part.headers, "content-type").into_bytes(),
+    structured_field(part.headers, "content-id"),
+    text_field(part.headers, "content-description"),
+    "{encoding(part)} {part.body.size}".into_bytes(),
   ]
 
   if full_type == "message/rfc822" and attached_message(part) is some(inner) {
@@ -94,23 +94,25 @@ fn leading_fields(part: mime.Part, full_type: Str) -> List<Text> {
   fields
 }
 
-fn trailing_fields(part: mime.Part, full_type: Str, is_extended: Bool) -> List<Text> {
+fn trailing_fields(part: mime.Part, full_type: Str, is_extended: Bool) -> List<List<u8>> {
   headers = part.headers
   (main_type, subtype) = full_type.cut('/')
-  var fields = List<Text>()
-  if main_type == "multipart" { fields.push(quoted(subtype else "")) }
-  if full_type == "message/rfc822" or main_type == "text" { fields.push("{line_count(part.body)}") }
+  var fields = List<List<u8>>()
+  if main_type == "multipart" { fields.push(quoted_bytes(subtype else "")) }
+  if full_type == "message/rfc822" or main_type == "text" {
+    fields.push("{line_count(part.body)}".into_bytes())
+  }
 
   if is_extended {
     fields.append([
       if main_type == "multipart" {
-        parameters(headers, "content-type")
+        parameters(headers, "content-type").into_bytes()
       } else {
-        field(headers, "content-md5")
+        structured_field(headers, "content-md5")
       },
-      disposition(headers),
-      field(headers, "content-language"),
-      field(headers, "content-location"),
+      disposition(headers).into_bytes(),
+      structured_field(headers, "content-language"),
+      text_field(headers, "content-location"),
     ])
   }
 
@@ -154,6 +156,8 @@ fn parameters(headers: mime.Headers, name: Str) -> Text {
 
 // ## Values
 
+fn in_parentheses(fields: [List<u8>]) -> List<u8> { concat(["(", fields.join(" "), ")"]) }
+
 fn first_word(headers: mime.Headers, name: Str) -> Text? {
   value = without_comments(try headers.get(name)).utf8_lossy()
   word: Text = try value.cut(';').0.words().first()
@@ -180,10 +184,54 @@ fn without_comments(value: [u8]) -> List<u8> {
   kept
 }
 
-// A field is passed on as it was sent, unless it has bytes that a header isn't meant to.
-fn field(headers: mime.Headers, name: Str) -> Text {
-  value = headers.get(name) else return "NIL"
-  display_text(if is_plain(value) { value.utf8_lossy() } else { mime.decode_header_text(value) })
+// A field that a person reads is passed on as it was sent, unless it has bytes that a header isn't
+// meant to.
+fn text_field(headers: mime.Headers, name: Str) -> List<u8> {
+  value = headers.get(name) else return copy "NIL".bytes
+  text = if is_plain(value) { value.utf8_lossy() } else { mime.decode_header_text(value) }
+  display_text(text).into_bytes()
+}
+
+// A field that a program reads, such as a date or an id, can't be encoded. Nor can it come from
+// `Headers.get`, which may convert it from the message's charset.
+fn structured_field(headers: mime.Headers, name: Str) -> List<u8> {
+  fields = headers.fields()
+  field =
+    fields.first_where(field => field.name.equals_no_case_ascii(name)) else return copy "NIL".bytes
+  value = field.unfolded_value()
+  if is_plain(value) { return quoted_bytes(value) }
+
+  // Not even a literal may hold a NUL.
+  quoted_bytes(with_plain_comments(value).filter(byte => byte != 0).trim())
+}
+
+// Makes a space of each comment that isn't plain. Parentheses in an id or in quotes aren't one.
+fn with_plain_comments(value: [u8]) -> List<u8> {
+  var kept = List<u8>(), start = 0, depth = 0, is_escaped = false, closer: u8? = none
+  for byte in value {
+    kept.push(byte)
+    match byte {
+      _ if is_escaped => is_escaped = false
+      '\\' if depth > 0 or closer == '"' => is_escaped = true
+      _ if closer is not none => if byte == closer { closer = none }
+      '<' if depth == 0 => closer = '>'
+      '"' if depth == 0 => closer = '"'
+      '(' => {
+        if depth == 0 { start = kept.size - 1 }
+        depth += 1
+      }
+      ')' if depth > 0 => {
+        depth -= 1
+        if depth == 0 and not is_plain(kept[start..]) {
+          kept.truncate(start)
+          kept.push(' ')
+        }
+      }
+      else => {}
+    }
+  }
+
+  kept
 }
 
 fn is_plain(text: [u8]) -> Bool { text.all(byte => byte is ' '..='~' | '\t') }

@@ -1,7 +1,7 @@
 import ./envelopes { AddressField, fields_of_addresses, Token }
 import ./syntax { Reader }
 
-fn envelope_of(lines: [Str]) -> Text { envelope(mime.Headers.parse(lines.join("\r\n"))) }
+fn envelope_of(lines: [Str]) -> List<u8> { envelope(mime.Headers.parse(lines.join("\r\n"))) }
 
 test "an envelope has the sender's address in place of those that are missing" {
   cy = `(("Cy \"C\" Lee" NIL "cy" "example.com"))`
@@ -94,7 +94,7 @@ table Spelling | bytes: [u8] {
 // The value that a client reads for a header's Date or one of its fields of ids.
 fn value_shown(header: [u8], name: Str) -> List<u8> {
   shown = envelopes.envelope_of(header)
-  description = concat([of_message(header, true)])
+  description = of_message(header, true)
   (_, after_type) = description.cut_bytes(if header.contains("charset") { ") " } else { "NIL " })
   var reader = Reader(after_type else panic("the id follows the parameters"))
   value = match name {
@@ -137,6 +137,11 @@ test "a date and each id come back as the bytes that were written, whatever is a
     attached = concat(["Content-Type: message/rfc822\r\n\r\n", header])
     expect of_message(attached, true).contains(envelope(mime.Headers.parse(header)))
   }
+}
+
+test "a comment that isn't ASCII doesn't hide a part's checksum or language either" {
+  expect of_message("Content-MD5: YQ== (geprüft)\r\nContent-Language: de (Österreich)", true)
+    .ends_with(` "YQ==" NIL "de" NIL)`)
 }
 
 test "a message with no MIME fields is plain text" {

@@ -137,6 +137,12 @@ pub fn quoted(text: Str) -> Text {
   "\"{escaped}\""
 }
 
+// Like `quoted`, for bytes that needn't be UTF-8.
+pub fn quoted_bytes(bytes: [u8]) -> List<u8> {
+  text = bytes.utf8() else return concat(["\{{bytes.size}}\r\n", bytes])
+  quoted(text).into_bytes()
+}
+
 // Like `quoted`, but leaves one plain word as it is.
 pub fn astring(text: Str) -> Text {
   is_atom = not text.is_empty() and text.bytes.all(byte => atom_chars.has(byte))

@@ -53,6 +53,13 @@ test "wherever there's no store, serve and restored fail and write nothing" {
   })
 }
 
+test "a password that's refused begins no store" {
+  scenarios.run(main, autostart: false, () => {
+    expect run_command("set-password cy --data typo", input: "short\n").exit_code == 1
+    expect_no_store("serve --listen 127.0.0.1:0 --data typo", "typo")
+  })
+}
+
 test "a store that's in use or damaged isn't taken for a missing one" {
   with_office(() => {
     expect run_command("restored").exit_code == 3

@@ -60,6 +60,25 @@ test "a password that's refused begins no store" {
   })
 }
 
+test "whatever set-password refuses, it writes nothing" {
+  (user, input, exit_code): (Str, List<u8>, Int) = each(
+    ("cy", [], 2),
+    ("cy", concat(["\n"]), 1),
+    ("cy", concat(["short\n"]), 1),
+    ("cy", concat(["password\n"]), 1),
+    ("cy", concat(["long enough ", [0xff], "\n"]), 2),
+    ("cy", concat(["too long ".repeat(1_000), "\n"]), 1),
+    ("Cy", concat(["cy's secret\n"]), 2),
+  )
+
+  option = each("", "--data no/such/mail")
+  scenarios.run(main, autostart: false, () => {
+    before = main_host().edit_disk(disk => (disk.files, disk.folders))
+    expect run_command("set-password {user} {option}", input: input).exit_code == exit_code
+    expect main_host().edit_disk(disk => (disk.files, disk.folders)) == before
+  })
+}
+
 test "a store that's in use or damaged isn't taken for a missing one" {
   with_office(() => {
     expect run_command("restored").exit_code == 3

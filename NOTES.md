@@ -17,7 +17,8 @@
    it's marked deleted and purged or its folder is deleted.
 6. Nobody sees or changes my mail without my password.
 7. A search finds exactly the messages that meet its conditions, wherever their lines were broken.
-8. `serve` and `restored` never begin a new store.
+8. `serve` and `restored` never begin a new store, and nor does `set-password` if it refuses the
+   password.
 9. Moving and renaming never lose or double a message, whatever other clients do and whenever the
    server crashes.
 10. A MOVE, RENAME or DELETE happens whole or not at all, and one that's refused changes nothing.

@@ -48,17 +48,11 @@ pub fn main() {
   options = cli.read<Options>("mailroom")
   data: Path = options.data?.path() else "data"
   account.reserve_hash_memory()
-  opened = if options.action is :set_password(_) {
-    saved_state_disk.open_in(database, data)
-  } else {
-    open_existing(data)
-  }
-
-  with saved_state.Store = take opened {
-    match options.action {
-      :serve(serve_options) => serve(serve_options)
-      :set_password(user) => set_password(user)
-      :restored => database.change(rules.no_caller(), (state, tx) => state.renew_validity(tx.now))
+  match options.action {
+    :serve(serve_options) => with saved_state.Store = open_existing(data) { serve(serve_options) }
+    :set_password(user) => set_password(data, user)
+    :restored => with saved_state.Store = open_existing(data) {
+      database.change(rules.no_caller(), (state, tx) => state.renew_validity(tx.now))
     }
   }
 }
@@ -147,11 +141,15 @@ fn load_identity(options: ServeOptions) -> tls.Identity? {
   config.load_identity((try options.certificate).path(), (try options.key).path())
 }
 
-fn set_password(user: UserName) {
+fn set_password(data: Path, user: UserName) {
   password_rules = account.PasswordRules {}
   line = io.read_stdin_line(password_rules.max_bytes)
     else fail cli.invalid("mailroom", "no password was given")
   password = line.utf8() else fail cli.invalid("mailroom", "the password isn't UTF-8")
   hash = account.check_and_hash(password, password_rules)
-  database.change(rules.no_caller(), (state, _) => state.set_password(user, hash))
+
+  // This begins a store if there's none, so it has to wait until the password is accepted.
+  with saved_state.Store = saved_state_disk.open_in(database, data) {
+    database.change(rules.no_caller(), (state, _) => state.set_password(user, hash))
+  }
 }

@@ -132,3 +132,15 @@ test "a power failure keeps the mail and its numbering" {
     expect ask("after", "STATUS INBOX (MESSAGES UIDNEXT UIDVALIDITY)") == before
   })
 }
+
+test "mail that arrived in a leap second is taken to have come a second earlier" {
+  with_office(() => {
+    sign_in("a")
+    _ = append("a", "late", `"31-Dec-2016 23:59:60 -0500" `)
+    expect ask("a", "APPEND INBOX \"31-Dec-2016 23:59:61 -0500\" \{1+}\r\na").starts_with("t BAD ")
+    _ = ask("a", "SELECT INBOX")
+    expect ask("a", "FETCH 1:* INTERNALDATE")
+      == "* 1 FETCH (INTERNALDATE \"31-Dec-2016 23:59:59 -0500\")\nt OK Done"
+    expect ask("a", "SEARCH ON 31-Dec-2016") == "* SEARCH 1\nt OK Done"
+  })
+}

@@ -16,3 +16,17 @@ test "a time reads back as it was written" (written: DateTime) {
   var reader = Reader(written.quoted())
   expect parse_date_time(edit reader) == written
 }
+
+test "in any zone, a leap second counts as the second before it, and no other minute has one" (
+  written: DateTime,
+) {
+  // A leap second ends the day in UTC, but some programs write it as 23:59:60 in any zone.
+  leap_minutes = [1_439, (1_439 + written.zone_minutes).floor_mod(1_440)]
+  for minute in [leap_minutes[0], leap_minutes[1], written.second_of_day / 60] {
+    before = DateTime { ..written, second_of_day: minute * 60 + 59 }
+    text = before.quoted().trim_chars(`"`)
+    expect date_time_of(text.replace(":59 ", ":60 "))
+      == if leap_minutes.has(minute) { before } else { none }
+    expect date_time_of(text.replace(":59 ", ":61 ")) is none
+  }
+}

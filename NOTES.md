@@ -111,6 +111,8 @@
 - A search by date goes by the date as it was written, in its own zone. Mail that's appended with no
   time gets the time in UTC, and mail with no readable Date counts as sent on the day it arrived.
   A Date of 23:59:60 is on the day that's written, except in mail that an earlier version stored.
+- APPEND takes a time of 23:59:60, in its own zone or in UTC, as the second before. Any other time with
+  60 seconds or more gets BAD.
 - A user's name ignores case at sign-in. A password needs 8 characters, and can't be a common one.
 - A wrong password closes the connection, and so does a BAD command before sign-in.
 - After five wrong passwords for a name from one address, that address gets one try at the name

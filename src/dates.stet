@@ -39,11 +39,22 @@ fn date_of(text: Str) -> time.Date? {
 fn date_time_of(text: Str) -> DateTime? {
   [date, clock, zone] = text.words().list() else return none
   if clock.size != "00:00:00".size { return none }
-  DateTime {
+
+  // A leap second counts as the second before it.
+  is_leap = clock.ends_with(":60")
+  time_of_day = try time.TimeOfDay.parse(if is_leap { clock[..6] + "59" } else { clock })
+  parsed = DateTime {
     date: try date_of(date),
-    second_of_day: (try time.TimeOfDay.parse(clock)).ms_since_midnight() / 1000,
+    second_of_day: time_of_day.ms_since_midnight() / 1000,
     zone_minutes: try zone_minutes_of(zone),
   }
+
+  if is_leap and not parsed.ends_a_day() { none } else { parsed }
+}
+
+// Whether it's 23:59:59, as it's written or in UTC.
+fn DateTime.ends_a_day(self) -> Bool {
+  @second_of_day == 86_399 or (@second_of_day - @zone_minutes * 60).floor_mod(86_400) == 86_399
 }
 
 fn zone_minutes_of(zone: [u8]) -> time.Offset? {

@@ -7,7 +7,7 @@ import threading
 import time
 
 sys.dont_write_bytecode = True
-from office import add_ann, ok, serving, signed_in
+from office import add_user, ok, serving, signed_in
 
 MAX_MESSAGE_SIZE = 50 << 20
 MAX_FOLDERS = 2_000
@@ -107,6 +107,21 @@ def crowd_of_senders(client):
     with timed("describe attached messages that have millions of senders"):
         size = description_size(client, "Senders", digest_of([letter] * 40))
     assert size < MAX_MESSAGE_SIZE, f"its description has {size} bytes"
+
+
+def largest_addresses(client):
+    """Each recipient has a field of their own, or is a sender of an attached message."""
+    fields = b"".join(b'To: a "%d"<b@c>\r\n' % number for number in range(50_000))
+    only_message(client, "Recipients", fields + b"Date: " + b"(\xe4)" * 10_000 + b"\r\n\r\n")
+    with timed("describe a header that's full of To fields"):
+        assert ok(client.fetch("1", "ENVELOPE"))[0].count(b'"b" "c")') == 50_000
+    with timed("search it by 999 recipients"):
+        assert ok(client.search(None, "OR TO nobody " * 998 + 'TO "a 49999"')) == [b"1"]
+
+    letters = [b"From: " + b"a," * 500_000 + b"\r\n\r\n"] * 49 + [b'To: a "b" <c@d>\r\n\r\n']
+    only_message(client, "Crowd", digest_of(letters))
+    with timed("search attached messages that have millions of senders"):
+        assert ok(client.search(None, 'BODY "a b"')) == [b"1"]
 
 
 def size_of_descriptions(client):
@@ -262,7 +277,7 @@ def largest_trash(client, watcher):
         assert ok(client.select("Trash")) == [b"0"]
 
 
-add_ann()
+add_user("ann")
 with serving("--keep-trash", "1s") as server:
     with signed_in(server) as client, signed_in(server) as watcher:
         largest_trash(client, watcher)
@@ -276,5 +291,6 @@ with serving() as server, signed_in(server) as client, signed_in(server) as watc
     largest_attachment(client)
     size_of_descriptions(client)
     crowd_of_senders(client)
+    largest_addresses(client)
     largest_searches(client)
     many_clients(server)

@@ -8,15 +8,15 @@ PROGRAM = os.environ["PROGRAM"]
 PASSWORD = "correct horse battery"
 
 
-def add_ann():
-    subprocess.run([PROGRAM, "set-password", "ann"], input=PASSWORD + "\n", text=True, check=True)
+def add_user(user):
+    subprocess.run([PROGRAM, "set-password", user], input=PASSWORD + "\n", text=True, check=True)
 
 
 @contextlib.contextmanager
-def serving(*options):
+def serving(*options, log=None):
     """Yields the server's process, whose `port` is where it listens."""
     command = [PROGRAM, "serve", "--listen", "127.0.0.1:0", *options]
-    server = subprocess.Popen(command, stdout=subprocess.PIPE, text=True)
+    server = subprocess.Popen(command, stdout=subprocess.PIPE, stderr=log, text=True)
     try:
         server.port = int(server.stdout.readline().rsplit(":", 1)[1])
         yield server
@@ -26,9 +26,9 @@ def serving(*options):
         server.kill()
 
 
-def signed_in(server, kind=imaplib.IMAP4, **options):
+def signed_in(server, kind=imaplib.IMAP4, user="ann", **options):
     client = kind("127.0.0.1", server.port, timeout=300, **options)
-    client.login("ann", PASSWORD)
+    client.login(user, PASSWORD)
     return client
 
 

@@ -9,7 +9,7 @@ import subprocess
 import sys
 
 sys.dont_write_bytecode = True
-from office import PROGRAM, add_ann, ok, serving, signed_in
+from office import PROGRAM, add_user, ok, serving, signed_in
 
 
 def letter(sender, subject):
@@ -25,7 +25,7 @@ def validity(*options):
         return ok(client.status("INBOX", "(UIDVALIDITY)"))
 
 
-add_ann()
+add_user("ann")
 letters = [letter(f"{name}@example.com", f"Café {name}") for name in ["bob", "cy", "di", "bob"]]
 with serving() as server, signed_in(server) as client, signed_in(server) as watcher:
     for day, mail in enumerate(letters, 1):

@@ -1,9 +1,7 @@
 # Notes
 
 ## Open questions about the spec
-- **Should EXAMINE empty Trash too?** The ticket says "whenever a client opens Trash", but by SPEC.md
-  and rule 4, opening a folder only for reading changes no flag and purges nothing. That rule is kept:
-  only SELECT empties Trash, and EXAMINE still shows mail whose time is up.
+None.
 
 ## Rules that must always hold
 1. If my client applies the purge notices in the order they were sent, it has exactly the server's
@@ -38,6 +36,8 @@
 - The news comes first if a UID command mentions the number of a message that the client hasn't been
   told of, and has no `*` or position. So a number from another connection works. A silent STORE
   then reports its flags.
+- `*` is the last message that the client has been told of. So as a limit, `UID STORE 5:*` reaches back
+  to number 4 if the client learned of 5 on another connection.
 - While a purge can't be announced (in FETCH, STORE and SEARCH without UID), all other news of the
   folder waits with it.
 - If a position names a message that another client has purged, SEARCH leaves it out, and a silent
@@ -53,6 +53,8 @@
   missing parents. Each gets a higher UIDVALIDITY, and a client that has one open carries on. It gets
   NO if the old name is missing, the new one exists or lies under it, a resulting name is invalid, or
   there would be too many folders.
+- As a limit, a client isn't told that its open folder was renamed. If another client rescues Trash by
+  renaming it, the first one's "empty Trash" purges the renamed folder.
 - Renaming INBOX moves all its mail into a new folder, which may lie under it, and numbers it from 1.
   INBOX stays, with its UIDVALIDITY, its next number and its subfolders.
 - DELETE removes a folder, its subscription and all its mail, and frees their quota at once. It gets
@@ -63,7 +65,8 @@
 - Bytes that can't be read can't be freed. The server logs that, waits ten seconds and goes on to the
   next message that has gone. It tries again after the rest, for as long as it runs.
 - A FETCH or SEARCH that needs bytes that can't be read gets `NO [UNAVAILABLE]`, and doesn't say which
-  message is at fault. A FETCH has sent the messages before that one, and sends none after it.
+  message is at fault. So as a limit, one such message stops its folder's searches of text until it's
+  purged or moved. A FETCH has sent the messages before that one, and sends none after it.
 - Another client that has a deleted folder open gets BYE at NOOP, or at any command that needs an
   open folder, even CLOSE or UNSELECT. Other commands still work, and tell it that the mail has gone.
 - Mail goes into the folder that has the name when it's saved, and is refused if none does.
@@ -75,24 +78,27 @@
 - With `serve --keep-trash TIME`, SELECT of the top-level folder named exactly `Trash` first marks as
   deleted, and purges, each message that has been there for TIME or longer. Its reply describes what's
   left. Marking and purging a message are one step, so no client sees the mark, and no failure leaves it.
+- EXAMINE doesn't empty Trash, and still shows mail whose time is up.
 - A message's time in Trash starts when it's appended, copied or moved in, even from Trash, or when a
   RENAME makes its folder Trash. For mail that was stored before times were kept, it starts at the
-  first `serve` that keeps them, with or without the option. `restored` doesn't start it again.
+  first `serve` that keeps them, with or without the option. `restored` doesn't start it again, so with
+  the option, the first SELECT purges the old mail in a copy that's put back. That's a limit.
 - Those times are the machine's clock as the change begins, which for a very large MOVE is some seconds
-  before its OK. Setting the clock forward ages the mail.
+  before its OK. Setting the clock forward ages the mail, so a wrong clock can empty Trash with no
+  warning. Both are limits.
 - If that purge can't be saved, or the server can't tell whether it was, Trash opens with the mail
   that's left. A long one may be partly done, and the next SELECT carries on.
 - UNSUBSCRIBE of a name that doesn't exist gets OK.
 - If the server can't tell whether any other change was saved, it says BYE and gives no result.
-- Only the five standard flags are kept. Keywords such as `$Junk` are ignored, and no message is
-  ever `\Recent`.
+- Only the five standard flags are kept. As a limit, keywords such as `$Junk` are dropped with an OK,
+  even by APPEND. No message is ever `\Recent`, and an APPEND that has that flag gets BAD.
 - While the disk is full, mail can still be read, but stays unseen.
 - A message is kept exactly as it was appended, even if its lines end in a bare LF.
 - ENVELOPE gives the recipients of every To, Cc and Bcc field, in the order written, with repeats kept.
   Of any other repeated field, it gives the first.
 - Date, In-Reply-To, Message-ID, Content-ID, Content-MD5 and Content-Language are described as the
   bytes that were written, in a literal if need be. Only a comment that isn't plain ASCII is left out,
-  and any NUL. Other text that isn't ASCII, such as a subject or a name, is sent as encoded words.
+  and any NUL. Elsewhere, as in a subject or a name, text that isn't ASCII is sent as encoded words.
 - A part that a message doesn't have is fetched as NIL.
 - A search for text ignores case but not accents, and looks at decoded text. BODY covers text parts
   and attached messages, but not what other files hold. A multipart that can't be split is searched
@@ -103,14 +109,26 @@
 - A word that's sought needs no quotes, even if it isn't ASCII.
 - BODY and TEXT also look at each part's `filename` and `name`, decoded, even in an attached message
   or one that's just a file. A name that can't be decoded is searched as it was written.
+- As a limit, a file's name keeps the backslash of an escape, unless what's escaped is a quote. So
+  `filename="a \(1\).pdf"` is described and searched with its backslashes.
 - Any run of spaces, tabs and line breaks counts as one space, in the decoded mail and in what's
   sought, even at either end. A no-break space isn't one of those. A match never runs from one
   header field, part or file name into the next.
 - A line break counts as a space even in `format=flowed` text with `delsp=yes`, so a word that's
   broken there isn't found. The owner accepts this limit.
+- These are limits of a search for text too:
+  - HTML is searched as it's written, so `café` misses `caf&eacute;`, and `hello` misses `hel<b>lo</b>`.
+  - A phrase that wraps in quoted `format=flowed` text is missed, since the `>` comes between its words.
+  - It doesn't see text before a multipart's first boundary or after its last, a part's
+    Content-Description, `message/disposition-notification`, `message/global-headers`,
+    `message/partial`, or text in UTF-32 or HZ-GB-2312.
+  - It doesn't mend mislabeled mail: Latin-1 that's labeled UTF-8, an encoding that's written `"base64"`
+    in quotes, a plain footer after base64, or a raw KOI8-R subject on a multipart.
+  - Case isn't ignored by Turkish rules, so `istanbul` misses `İstanbul`, and `ışık` misses `IŞIK`.
 - A search by date goes by the date as it was written, in its own zone. Mail that's appended with no
   time gets the time in UTC, and mail with no readable Date counts as sent on the day it arrived.
   A Date of 23:59:60 is on the day that's written, except in mail that an earlier version stored.
+- As a limit, a Date isn't readable if it has `10:00:00.123`, `10 : 00 : 00` or `2019-03-05T10:00:00Z`.
 - APPEND takes a time of 23:59:60, in its own zone or in UTC, as the second before. Any other time with
   60 seconds or more gets BAD.
 - A user's name ignores case at sign-in. A password needs 8 characters, and can't be a common one.
@@ -131,4 +149,7 @@
   Once its BODYSTRUCTURE has reached 8 MiB, each further part is described as a plain file.
 - Attached messages that are encoded or nest very deeply are opened until that has taken four times
   the message's size. One that's left is searched undecoded, as a single text.
+- Two limits of speed: a search tests each of its conditions on each message, so hundreds of them take
+  seconds in a large folder. And FETCH marks unseen messages seen one at a time, which is about 30 times
+  slower than with PEEK.
 - Each user may have 2,000 folders, 500,000 messages and 50 GiB. Each copy counts in full.

@@ -3,7 +3,7 @@
 A small IMAP server, with which an office reads its stored mail from ordinary clients. Each user has their own folders, and can search them, fetch headers, parts or byte ranges, set flags, purge, move mail, and rename and delete folders, from several clients at once.
 
 ## Running it
-Build it, add a user and start it. The mail is kept in `data/`, or the folder that `--data` names. Only `set-password` begins a store there, and it warns when it does. Where there's none, `serve` and `restored` name the folder and exit with 2.
+Build it, add a user and start it. The mail is kept in `data/`, or the folder that `--data` names. Only `set-password` begins a store there, once it has accepted the password, and it warns when it does. Where there's none, `serve` and `restored` name the folder and exit with 2.
 
     stet build
     echo 'correct horse' | tmp/main set-password ann
@@ -17,7 +17,7 @@ Mail comes in by APPEND, so you can drag it in with a mail client, or use curl:
     curl -u 'ann:correct horse' 'imap://127.0.0.1:1143/INBOX;UID=1;SECTION=TEXT;PARTIAL=3.4'
 
 - **For other machines,** add `--certificate chain.pem --key key.pem`, and set their clients to SSL/TLS. Without that, passwords and mail cross the network in the clear.
-- **To have Trash empty itself,** add `--keep-trash 30d`. The time is a whole number followed by `s`, `m`, `h` or `d`, from one second to 3,650 days. Whenever a client selects its top-level folder `Trash`, mail that has been there that long is purged first. Nothing runs on a timer, and EXAMINE purges nothing. Emptying a Trash of 500,000 messages takes about 5 s.
+- **To have Trash empty itself,** add `--keep-trash 30d`. The time is a whole number followed by `s`, `m`, `h` or `d`, from one second to 3,650 days. Whenever a client selects its top-level folder `Trash`, mail that has been there that long is purged first. Nothing runs on a timer, and EXAMINE purges nothing. Emptying a Trash of 500,000 messages takes 5 to 10 s, and as with any purge, their disk is freed in the background.
 - **The time in Trash runs on** while the server is stopped or runs without the option, and in an older copy of the data. So to get mail back from a copy's Trash, serve it without the option. For mail that the last version stored, the time starts when this one first serves it.
 - **To add a user or change a password,** stop the server first.
 - **After you put back an older copy of the data,** run `tmp/main restored`, with the same `--data`, before you serve it. Clients then forget the permanent numbers that they know, some of which will be given out again.
@@ -26,6 +26,15 @@ Mail comes in by APPEND, so you can drag it in with a mail client, or use curl:
 - **Once this version has served the data,** the last one refuses to open it, so make a copy first if you may go back.
 - **A MOVE, RENAME or DELETE is one change,** and other clients' changes wait for it. Moving a full account's 500,000 messages, or renaming such an INBOX, takes about 15 s and 500 MB of memory. Deleting them takes about 5 s, and their disk is freed in the background.
 - **Under a memory limit of 1 GB,** many searches at once of very large texts may be cut off, since a search doesn't wait for memory.
+
+## If a file is damaged
+The server keeps running, and serves the mail that's sound. A FETCH or SEARCH that needs the damaged bytes gets NO, and the log names the file, as in `store: 1234.table is damaged`. If it says that the file `couldn't be read from the disk`, check the disk first, since the server carries on by itself once reads work again.
+
+1. **If a backup has a file of that name, put back just that file.** Stop the server, copy it into `data/store/`, and serve again. A table file never changes once it's written, so nothing is lost, and you needn't run `restored`. Don't delete the file, or the server won't start.
+2. **Otherwise, get rid of the message.** It's the one that a client can't open. Mark it deleted and purge it, along with any copies, or delete its folder. Searches then work again. Small messages that lie side by side may be damaged together.
+3. **Then move to a new store when you can,** since the file itself stays damaged. Its disk can't be freed, the log goes on complaining, and the store warns that it will come to refuse new mail. Begin one with `set-password --data`, serve it on another port, and copy the mail across with a client.
+
+While mail that has gone can't be freed, the server logs `stored mail can't be read` at most once in ten seconds. The store adds lines of its own, as often as once a second. Damage to a file's index or to the store's own records keeps the server from starting, and then it takes a backup to mend it.
 
 ## The protocol
 It's IMAP4rev1 (RFC 3501), with LITERAL+, MOVE, UIDPLUS and UNSELECT.
@@ -53,7 +62,7 @@ The numbers are those of the rules in NOTES.md. Three gaps run through all of th
    - Other users' data makes no difference to the reply to STATUS, to how SELECT and EXAMINE describe a folder, to which mail in Trash is due, to which folders LIST goes through, or to the lists and records of messages that the other commands read. That the rest of each reply doesn't depend on it is only tested, and that includes a message's bytes.
    - That a change edits nothing of another user's is checked on every change. It's proved that a connection can't skip that check, and that a change which passes leaves others' folders and messages as they were.
    - Nothing covers timing, or the server's running out of disk or memory, which all users share.
-7. **Searching.** A message that the client has been told of is found exactly if it's still in the folder and meets the conditions, however they nest. That covers flags, sizes, dates and both kinds of set. For text, it's proved only that the search looks in that message's own header or body. Which fields and parts it reads, and how they're decoded and matched, are only tested, and REVIEWS.md lists text that it misses. Working out a message's size and dates, and gathering the matches into a reply, are only tested too.
+7. **Searching.** A message that the client has been told of is found exactly if it's still in the folder and meets the conditions, however they nest. That covers flags, sizes, dates and both kinds of set. For text, it's proved only that the search looks in that message's own header or body. Which fields and parts it reads, and how they're decoded and matched, are only tested, and NOTES.md lists text that it misses. That it finds each name and address that ENVELOPE shows (rule 13) is only tested. Working out a message's size and dates, and gathering the matches into a reply, are only tested too.
 
 **Moving and renaming** (rule 9). Each message that's given to a move and is still there leaves its folder and arrives in the target once, with its bytes, flags and INTERNALDATE, and no other is touched. Renaming a folder other than INBOX touches no message. It changes only folders' names, UIDVALIDITY and the time of their renaming, and may add new folders. The order in which mail arrives, which names the folders get, that renaming INBOX moves all its mail, the quotas, and that a refused command changes nothing (rule 10) are only tested.
 
@@ -74,8 +83,10 @@ The proofs take these on trust:
 - Searches are compared with a plain model, in folders with gaps and unannounced purges.
 - In mail of random shapes, sound and damaged, each part that's described is fetched, and each word and file name is searched for. No match may run on from one into the next field, part or name.
 - Phrases with random spaces, tabs and line breaks are sought in fields, parts and file names, and compared with a plain model.
+- In random fields of addresses, each name and address that ENVELOPE shows is searched for, and repeated fields have to add up. Dates and ids have to come back as they were written, among random comments and charsets.
+- Bits are flipped in random stored messages (rule 12). Every response has to be what it would be without the damage, unless it needs those bytes. The rest have to be freed once they're purged or deleted, and the damaged ones too once they can be read. A script does the same to the built server's files.
 - Two users send random commands, and each has to be told just what they would be if the other sent none. Each command on mail is tried by a stranger, and each that names a folder is tried on another user's.
-- `serve` and `restored` are tried on folders that have no store, or only part of one, and have to leave them as they were (rule 8).
+- `serve` and `restored` are tried on folders that have no store, or only part of one, and have to leave them as they were (rule 8). So does `set-password`, whatever it refuses.
 - The limit on guessing passwords is tried with guesses in turn and at once.
 - APPEND, COPY, EXPUNGE, MOVE, RENAME, DELETE, emptying Trash and the freeing of a deleted folder's bytes are tried against crashes and a failing disk.
 - The scripts in test/ run the built server with Python's IMAP client, which needs python3, tar and openssl. Two start it on data that earlier versions stored. No desktop or phone client has been tried.
@@ -83,8 +94,8 @@ The proofs take these on trust:
 ## The code
 - **main**, **talk**, **requests** and **session** start the server and run each connection, and **keep_time** reads the time for `--keep-trash`.
 - **command**, **syntax**, **conditions**, **number_sets**, **flags**, **dates** and **folder_names** parse commands, and **refusal** has the ways to refuse one.
-- **folders** and **selected** carry them out, with **search**, **fetch**, **sections**, **outlines** and **structure**.
+- **folders** and **selected** carry them out, with **search**, **fetch**, **sections**, **outlines** and **structure**. **addresses** reads a header's people for both ENVELOPE and SEARCH.
 - **selection** keeps a client's picture of its folder, and **notices** brings that up to date.
 - **state** and **messages** have the stored data and its rules. **contents** keeps a message's bytes, **filing** moves, renames and deletes, **trash** times and purges the mail in Trash, **validity** gives out UIDVALIDITY, and **owners** keeps users apart.
-- **sweeper** frees the bytes of deleted folders' mail, in the background.
+- **sweeper** frees the bytes of purged and deleted mail, in the background, and passes over those that it can't read.
 - **history**, **privacy** and **matching** are only for proofs: what holds across many changes, what replies can't depend on, and what a search means.

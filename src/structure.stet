@@ -60,7 +60,8 @@ pub fn of_message(message: [u8], is_extended: Bool) -> List<u8> {
 
 fn of_part(part: mime.Part, is_extended: Bool, edit room: Int) -> List<u8> {
   if room <= 0 {
-    return "(\"application\" \"octet-stream\" NIL NIL NIL {encoding(part)} {part.body.size})".into_bytes()
+    as_file = "(\"application\" \"octet-stream\" NIL NIL NIL {encoding(part)} {part.body.size})"
+    return as_file.into_bytes()
   }
 
   full_type = described_type(part)

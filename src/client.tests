@@ -1,18 +1,7 @@
-// Helpers for scenes, which run the real main on a simulated network, disk and clock.
-import server/scenarios { run_command, start, write_bytes, write_bytes_until }
-import ./main
+// A mail client for scenes, which office.tests sets up.
+import server/scenarios { write_bytes, write_bytes_until }
 
-// Runs a scene against a server whose users are ann and bob.
-pub fn with_office(scene: fn()) {
-  scenarios.run(main.main, autostart: false, () => {
-    for user in ["ann", "bob"] {
-      expect run_command("set-password {user}", input: "{user}'s secret\n").exit_code == 0
-    }
-
-    start(["serve", "--listen", "127.0.0.1:8090"])
-    scene()
-  })
-}
+pub const try_later = "t NO [UNAVAILABLE] Try again later"
 
 // Sends bytes on the named connection, and returns what arrives, with LF for each CR LF.
 pub fn send(connection: Str, bytes: [u8]) -> Text {
@@ -50,27 +39,18 @@ pub fn appended_uid(response: Str) -> Int {
   uid.trim_suffix("]").to_int() else panic("APPENDUID has no number")
 }
 
-// Clients a and b are Ann's. Her INBOX has the messages "a" to "d", and her folder Work is empty.
-pub fn with_mail_to_file(scene: fn()) {
-  with_office(() => {
-    for connection in ["a", "b"] { sign_in(connection) }
-    for day, message in ["a", "b", "c", "d"] {
-      _ = append("a", message, "\"0{day + 1}-Feb-2026 09:30:00 +0100\" ")
-    }
-
-    expect ask("a", "CREATE Work") == "t OK Done"
-    scene()
-  })
-}
-
 // Returns the numbers and bytes of the open folder's messages, as in "1=a 3=c".
 pub fn open_mail(connection: Str) -> Text {
   response = ask(connection, "UID FETCH 1:* BODY.PEEK[]").replace("}\n", "} ")
   expect response.ends_with("t OK Done")
   var messages = List<Text>()
   for line in response.lines() {
-    ["*", _, "FETCH", "(UID", uid, "BODY[]", _, bytes] = line.words().list() else continue
-    messages.push("{uid}={bytes.trim_suffix(")")}")
+    if not line.contains("BODY[]") { continue }
+    ["*", _, "FETCH", "(UID", uid, "BODY[]", size, rest] =
+      line.words().list() else panic("got {line}")
+    message = rest.trim_suffix(")")
+    expect size == "\{{message.size}}"
+    messages.push("{uid}={message}")
   }
 
   messages.join(" ")

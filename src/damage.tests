@@ -6,30 +6,22 @@ import tasks
 import server/saved_state
 import server/saved_state_disk
 import server/scenarios {
-  checkpoint, count_files_containing, main_host, move_clock, run_command, send_sigterm,
-  set_disk_fault, start, wait,
+  checkpoint, count_files_containing, main_host, move_clock, send_sigterm, set_disk_fault, wait,
 }
-import ./client { append, ask, folders_listed, mail_in, sign_in }
-import ./main
+import ./client { append, ask, folders_listed, mail_in, sign_in, try_later }
+import ./office { open_office, run_probe, start_server, with_probe }
 import ./state { database }
 
 with scenarios
 
-// The server, with one more command, which writes all the bytes that it keeps into table files, and
-// erases those that it has freed.
-fn main_or_compact() -> u8 {
-  if Env.args().first() != "compact" { return main.main() }
-  compact() catch _ { return 1 }
-  0
-}
-
+// Writes all the bytes that the store keeps into table files, and erases those that it has freed.
 fn compact() {
   with saved_state.Store = saved_state_disk.open_in(database, "data") {
     database.erase_removed_data()
   }
 }
 
-fn compact_files() { expect run_command("compact").exit_code == 0 }
+fn compact_files() { expect run_probe() == "" }
 
 // It's random, so that it isn't compressed, and long enough to share no block of a table file.
 fn letter(number: Int) -> Text {
@@ -58,21 +50,12 @@ fn flip_bits(numbers: [Int]) {
   })
 }
 
-fn serve(options: [Text] = []) {
-  command: List<Text> = ["serve", "--listen", "127.0.0.1:8090"]
-  start(command + options)
-}
-
 // Ann's Trash has the letters, of which these are damaged, and Bob's INBOX has the message "b". The
 // server is stopped.
 fn with_damaged(numbers: [Int], scene: fn()) {
   sim.allow_panics(1_000)  // That's how the library ends a read that fails.
-  scenarios.run(main_or_compact, autostart: false, () => {
-    for user in ["ann", "bob"] {
-      expect run_command("set-password {user}", input: "{user}'s secret\n").exit_code == 0
-    }
-
-    serve()
+  with_probe(compact, () => {
+    open_office()
     for user in ["ann", "bob"] { sign_in(user, user) }
     _ = append("bob", "b")
     expect ask("ann", "CREATE Trash") == "t OK Done"
@@ -84,8 +67,6 @@ fn with_damaged(numbers: [Int], scene: fn()) {
   })
 }
 
-const try_later = "t NO [UNAVAILABLE] Try again later"
-
 // Whether the letter reads back whole from the open folder. Otherwise its FETCH has to get NO.
 fn can_read(connection: Str, number: Int) -> Bool {
   response = ask(connection, "UID FETCH {number} BODY.PEEK[]")
@@ -96,7 +77,7 @@ fn can_read(connection: Str, number: Int) -> Bool {
 
 test "the server goes on serving once a folder with a damaged message is deleted" {
   with_damaged([3], () => {
-    serve()
+    start_server()
     sign_in("a")
     expect ask("a", "EXAMINE Trash").contains("t OK ")
     expect all_numbers.filter(number => can_read("a", number)) == [1, 2, 4, 5]
@@ -108,7 +89,7 @@ test "the server goes on serving once a folder with a damaged message is deleted
       expect folders_listed("ann{turn}") == "INBOX" and mail_in("bob{turn}", "INBOX") == "1=b"
       _ = append("ann{turn}", "new")
       expect mail_in("ann{turn}", "INBOX") == mail
-      serve()
+      start_server()
     }
   })
 }
@@ -140,7 +121,7 @@ test "whichever deleted mail can't be read, the rest is freed, and it is too onc
   (damaged, copied) = (numbers_where(is_damaged), numbers_where(has_copy))
   stuck = damaged.filter(number => not copied.has(number))
   with_damaged(damaged, () => {
-    serve()
+    start_server()
     sign_in("a")
     _ = ask("a", "SELECT Trash")
     for number in copied { expect ask("a", "COPY {number} INBOX").starts_with("t OK ") }
@@ -172,7 +153,7 @@ test "whichever deleted mail can't be read, the rest is freed, and it is too onc
 // The sweeper reads ahead in the saved data, where the bytes still have a copy and needn't be read.
 test "a damaged message's last copy may be purged just as its bytes are being swept" {
   with_damaged([3], () => {
-    serve()
+    start_server()
     for connection in ["a", "b"] { sign_in(connection) }
     for command in ["EXAMINE Trash", "COPY 3 INBOX", "SELECT INBOX", `STORE 1 +FLAGS \Deleted`] {
       expect ask("a", command).contains("t OK ")
@@ -202,7 +183,7 @@ test "a damaged message's last copy may be purged just as its bytes are being sw
 
 test "with --keep-trash, SELECT purges a damaged message with the rest" {
   with_damaged([3], () => {
-    serve(["--keep-trash", "1s"])
+    start_server(["--keep-trash", "1s"])
     wait(2s)
     sign_in("a")
     response = ask("a", "SELECT Trash")
@@ -213,7 +194,7 @@ test "with --keep-trash, SELECT purges a damaged message with the rest" {
 
 test "once a damaged message is purged, its folder can be searched again" {
   with_damaged([3], () => {
-    serve()
+    start_server()
     sign_in("a")
     _ = ask("a", "SELECT Trash")
     expect ask("a", "SEARCH BODY nowhere-at-all") == try_later
@@ -254,7 +235,7 @@ table Step  | command: Str                     | needs_bytes: Bool {
 fn responses_to(steps: [Step], damaged: [Int], keeps_trash: Bool) -> List<Text> {
   var responses = List<Text>()
   with_damaged(damaged, () => {
-    serve(if keeps_trash { ["--keep-trash", "1h"] } else { [] })
+    start_server(if keeps_trash { ["--keep-trash", "1h"] } else { [] })
     move_clock(2h)
     sign_in("a")
     responses = steps.map(step => ask("a", step.command))

@@ -1,9 +1,8 @@
 // Scenes about DELETE.
 import tasks
 import server/scenarios { kill, start, write_bytes }
-import ./client {
-  append, ask, folders_listed, mail_in, open_mail, send, sign_in, validity_of, with_mail_to_file,
-}
+import ./client { append, ask, folders_listed, mail_in, open_mail, send, sign_in, validity_of }
+import ./office { with_mail_to_file }
 
 with scenarios
 

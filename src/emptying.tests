@@ -1,7 +1,8 @@
 // Scenes about `--keep-trash`.
 import tasks
 import server/scenarios { kill, move_clock, set_disk_fault, start, start_command, wait }
-import ./client { append, ask, mail_in, open_mail, sign_in, validity_of, with_office }
+import ./client { append, ask, mail_in, open_mail, sign_in, validity_of }
+import ./office { start_server, with_office }
 
 with scenarios
 
@@ -11,17 +12,12 @@ const in_2020 = `"01-Feb-2020 09:30:00 +0100"`
 // Clients a and b are Ann's, and a has selected INBOX, which has the messages "a" to "d".
 fn with_trash(options: [Text], scene: fn()) {
   with_office(() => {
-    serve_with(options)
+    start_server(options)
     for connection in ["a", "b"] { sign_in(connection) }
     for message in ["a", "b", "c", "d"] { _ = append("a", message, "{in_2020} ") }
     run("a", ["CREATE Trash", "SELECT INBOX"])
     scene()
   })
-}
-
-fn serve_with(options: [Text]) {
-  command: List<Text> = ["serve", "--listen", "127.0.0.1:8090"]
-  start(command + options)
 }
 
 fn run(connection: Str, commands: [Text]) {
@@ -128,7 +124,7 @@ test "the time runs on without the option, and while the server is stopped" {
     expect select("b") == "1=a"
     run("a", ["UID MOVE 2 Trash"])
     kill()
-    serve_with(keep_4s)
+    start_server(keep_4s)
     wait(2s)
     sign_in("second")
     expect select("second") == "2=b"
@@ -136,7 +132,7 @@ test "the time runs on without the option, and while the server is stopped" {
     kill()
     wait(3s)
     has_option = each(false, true)
-    serve_with(if has_option { keep_4s } else { [] })
+    start_server(if has_option { keep_4s } else { [] })
     sign_in("third")
     expect select("third") == if has_option { "" } else { "2=b" }
   })
@@ -168,7 +164,7 @@ test "serve starts only with a TIME that's well formed and in range" {
     }
 
     for time in ["1s", "90m", "720h", "3650d"] {
-      serve_with(["--keep-trash", time])
+      start_server(["--keep-trash", time])
       sign_in(time)
     }
   })

@@ -1,8 +1,9 @@
 import server/scenarios
-import ./client { append, ask, sign_in, with_office }
+import ./client { append, ask, sign_in }
 import ./dates { DateTime }
 import ./flags { Flags }
 import ./messages { ContentId }
+import ./office { with_office }
 import ./samples { Shape }
 
 with scenarios

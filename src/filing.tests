@@ -2,7 +2,8 @@
 import random
 import tasks
 import server/scenarios { move_clock, power_loss, set_disk_fault, start, wait }
-import ./client { append, ask, folders_listed, mail_in, sign_in, validity_of, with_office }
+import ./client { append, ask, folders_listed, mail_in, sign_in, validity_of }
+import ./office { start_server, with_office }
 
 with scenarios
 
@@ -182,9 +183,7 @@ test "Trash follows the model too, as hours pass and the server restarts with an
     var model = Model {}, cache = Cache {}
     for run, keep_hours in [some(2), none, some(3), some(1)] {
       power_loss()
-      var command: List<Text> = ["serve", "--listen", "127.0.0.1:8090"]
-      if keep_hours is some(hours) { command += ["--keep-trash", "{hours}h"] }
-      start(command)
+      start_server(if keep_hours is some(hours) { ["--keep-trash", "{hours}h"] } else { [] })
       model.keep_hours = keep_hours
       sign_in("{run}")
       for step in 0..80 {

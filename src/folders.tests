@@ -1,6 +1,7 @@
 import tasks
 import server/scenarios { power_loss, start, wait }
-import ./client { append, ask, connect, send, sign_in, with_office }
+import ./client { append, ask, connect, send, sign_in }
+import ./office { with_office }
 
 with scenarios
 

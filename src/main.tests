@@ -3,7 +3,8 @@ import tasks
 import server/scenarios {
   checkpoint, close, main_host, run_command, send_sigterm, start, start_command, wait, write_bytes,
 }
-import ./client { append, ask, connect, send, sign_in, with_office }
+import ./client { append, ask, connect, send, sign_in, try_later }
+import ./office { open_office, start_server, with_office, with_probe }
 
 with scenarios
 
@@ -27,7 +28,7 @@ test "a mistyped data folder is refused, until set-password begins a store there
     begun = run_command("set-password ann --data dta", input: "ann's secret\n")
     expect begun.exit_code == 0 and begun.stderr.contains("WARNING: the data folder has no store")
     expect run_command("restored --data dta").exit_code == 0
-    start(["serve", "--listen", "127.0.0.1:8090", "--data", "dta"])
+    start_server(["--data", "dta"])
     sign_in("a")
   })
 }
@@ -88,13 +89,7 @@ test "a store that's in use or damaged isn't taken for a missing one" {
   })
 }
 
-// The server, with one more setting: with READS=fail, every read of stored mail is too slow.
-fn main_or_failing() -> u8 {
-  if Env.get("READS") != "fail" { return main() }
-  serve_with_failing_reads() catch _ { return 1 }
-  0
-}
-
+// The server, except that every read of stored mail is too slow.
 fn serve_with_failing_reads() {
   :serve(options) = cli.read<Options>("mailroom").action else panic("the test only serves")
   var opened = open_existing("data")
@@ -114,13 +109,12 @@ test "while every read fails, only a command that needs the disk's mail gets NO"
     ("DELETE Work", "t OK "),
   )
 
-  scenarios.run(main_or_failing, autostart: false, () => {
-    expect run_command("set-password ann", input: "ann's secret\n").exit_code == 0
-    start(["serve", "--listen", "127.0.0.1:8090"])
+  with_probe(serve_with_failing_reads, () => {
+    open_office()
     sign_in("earlier")
     _ = ask("earlier", "CREATE Work")
     _ = append("earlier", "a", `(\Deleted) `, folder: "Work")
-    start(["READS=fail"])
+    start(["PROBE=yes"])
     sign_in("a")
     _ = ask("a", "SELECT Work")
     expect ask("a", command).contains(status)
@@ -156,7 +150,6 @@ test "a wrong name or password closes the connection" {
 }
 
 const wrong_password = "t NO [AUTHENTICATIONFAILED] Wrong name or password"
-const try_later = "t NO [UNAVAILABLE] Try again later"
 
 // Tries a name and a password on a new connection.
 fn guess(login: Str, connection: Str = "guesser") -> Text {

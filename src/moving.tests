@@ -1,7 +1,8 @@
 // Scenes about MOVE.
 import tasks
 import server/scenarios { start }
-import ./client { append, ask, mail_in, open_mail, sign_in, validity_of, with_mail_to_file }
+import ./client { append, ask, mail_in, open_mail, sign_in, validity_of }
+import ./office { with_mail_to_file }
 
 with scenarios
 

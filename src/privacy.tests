@@ -1,7 +1,8 @@
 // Scenes about keeping one user's mail from another, and from strangers.
 import random
 import server/scenarios
-import ./client { append, ask, connect, sign_in, with_office }
+import ./client { append, ask, connect, sign_in }
+import ./office { with_office }
 
 with scenarios
 

@@ -1,8 +1,7 @@
 // Scenes about RENAME.
 import server/scenarios { run_command, send_sigterm, start }
-import ./client {
-  append, ask, folders_listed, mail_in, open_mail, sign_in, validity_of, with_mail_to_file,
-}
+import ./client { append, ask, folders_listed, mail_in, open_mail, sign_in, validity_of }
+import ./office { with_mail_to_file }
 
 with scenarios
 

@@ -1,6 +1,7 @@
 import tasks
 import server/scenarios { power_loss, start }
-import ./client { append, ask, sign_in, with_office }
+import ./client { append, ask, sign_in }
+import ./office { with_office }
 
 with scenarios
 

@@ -1,5 +1,6 @@
 import server/scenarios
-import ./client { append, ask, sign_in, with_office }
+import ./client { append, ask, sign_in }
+import ./office { with_office }
 
 with scenarios
 

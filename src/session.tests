@@ -3,7 +3,8 @@
 import random
 import tasks
 import server/scenarios { set_disk_fault, wait }
-import ./client { append, appended_uid, ask, ask_together, sign_in, with_office }
+import ./client { append, appended_uid, ask, ask_together, sign_in }
+import ./office { with_office }
 
 with scenarios
 

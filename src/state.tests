@@ -1,13 +1,13 @@
 import error
 import server/saved_state_disk
-import server/scenarios { kill, run_command, set_disk_fault, start, wait }
+import server/scenarios { kill, run_command, set_disk_fault, wait }
 import ./dates { DateTime }
-import ./main
+import ./office { add_user, run_probe, start_server, with_probe }
 import ./selection { Selection }
 
 const noon = Moment.epoch() + 12h
 
-fn office() -> State {
+fn new_state() -> State {
   var state = State {}
   for user in ["ann", "bob"] { state.set_password(user, "hash") }
   state.begin_numbering(Moment.epoch())
@@ -15,21 +15,21 @@ fn office() -> State {
 }
 
 test "a new password keeps the user's folders" {
-  var state = office()
+  var state = new_state()
   inbox = state.find_folder("ann", "INBOX")
   state.set_password("ann", "another")
   expect state.find_folder("ann", "INBOX") == inbox and state.folders_of("ann").size == 1
 }
 
 test "each user has a quota of folders" {
-  var state = office()
+  var state = new_state()
   for number in 1..max_folders { state.create_folder("ann", "{number}") }
   expect state.create_folder("ann", "last") fails No.over_quota
   state.create_folder("bob", "last")
 }
 
 test "a rename counts against the quota of folders only if it adds a parent" {
-  var state = office()
+  var state = new_state()
   for number in 1..max_folders { state.create_folder("ann", "{number}") }
   state.rename_folder("ann", "1", "2/1", noon)
   expect state.rename_folder("ann", "3", "new/3", noon) fails No.over_quota
@@ -42,7 +42,7 @@ fn State.add_mail(edit self, text: Str, flags: Flags = Flags {}) -> Uid {
 }
 
 test "each user has a quota of messages and of bytes" {
-  var state = office()
+  var state = new_state()
   (message_count, byte_count) = each((max_messages - 1, 0), (0, max_bytes - 4))
   state.charge("ann", message_count, byte_count)
   expect state.add_mail("fits") == 1
@@ -50,7 +50,7 @@ test "each user has a quota of messages and of bytes" {
 }
 
 test "a user who's at their quota can move mail, which frees nothing" {
-  var state = office()
+  var state = new_state()
   state.charge("ann", max_messages - 1, max_bytes - 4)
   uid = state.add_mail("fits")
   account = state.accounts.get("ann")
@@ -59,7 +59,7 @@ test "a user who's at their quota can move mail, which frees nothing" {
 }
 
 test "an older copy gets a UIDVALIDITY above those that a burst of renames gave out since" {
-  var state = office()
+  var state = new_state()
   _ = state.add_mail("mail")
   state.create_folder("ann", "0")
   var backup = copy state
@@ -78,7 +78,7 @@ test "an older copy gets a UIDVALIDITY above those that a burst of renames gave 
 }
 
 test "restored raises a UIDVALIDITY however far it is ahead of the clock" {
-  var state = office()
+  var state = new_state()
   state.create_folder("ann", "Old")
   _ = state.accounts.update("ann", account => { account.validity = 1_000_000 })
   state.rename_folder("ann", "Old", "New", noon)
@@ -88,7 +88,7 @@ test "restored raises a UIDVALIDITY however far it is ahead of the clock" {
 }
 
 test "a folder that has used up its numbers takes no more mail" {
-  var state = office()
+  var state = new_state()
   _ = state.folders.update(anns_inbox, folder => { folder.next_uid = (1 << 32) - 2 })
   expect state.add_mail("last") == (1 << 32) - 2
   expect state.add_mail("x") fails No.out_of_numbers
@@ -97,7 +97,7 @@ test "a folder that has used up its numbers takes no more mail" {
 fn State.sweep_all(edit self) { @sweep(@next_discarded(none, 10, 100)) }
 
 test "purging a message's last copy frees its bytes and its quota" {
-  var state = office()
+  var state = new_state()
   uid = state.add_mail("Subject: old\r\n\r\nmail", Flags.of(:deleted))
   expect state.copy_messages(anns_inbox, [uid], anns_inbox, noon) == [(1, 2)]
   writable =
@@ -112,7 +112,7 @@ test "purging a message's last copy frees its bytes and its quota" {
 }
 
 test "deleting a folder frees its quota, and the bytes that have no copy elsewhere" {
-  var state = office()
+  var state = new_state()
   for number in 1..max_folders { state.create_folder("ann", "{number}") }
   id = state.find_folder("ann", "{max_folders - 1}") else panic("it was just created")
   (kept, lost) = (state.add_mail("kept"), state.add_mail("lost too"))
@@ -131,7 +131,7 @@ test "deleting a folder frees its quota, and the bytes that have no copy elsewhe
 }
 
 test "a sweep stops at its count or its size, and the next one carries on" {
-  var state = office()
+  var state = new_state()
   state.create_folder("ann", "Old")
   id = state.find_folder("ann", "Old") else panic("it was just created")
   _ = state.move_messages(anns_inbox, List.filled_by(5, _ => state.add_mail("mail")), id, noon)
@@ -148,7 +148,7 @@ test "a sweep stops at its count or its size, and the next one carries on" {
 
 // Returns the rule that this edit breaks, starting from an inbox that has only message 2.
 fn rule_broken_by(make_edit: fn(edit State, Message)) -> Text? {
-  var before = office()
+  var before = new_state()
   _ = before.folders.update(anns_inbox, folder => { folder.next_uid = 2 })
   uid = before.add_mail("mail") catch _ { panic("there's room") }
 
@@ -215,7 +215,7 @@ type Meddling =
 
 // The commands never do any of these to another user.
 test "a change is kept only if it's made for the user whose data it edits" {
-  var before = office()
+  var before = new_state()
   uid = before.add_mail("mail")
   before.create_folder("ann", "Old")
   old_folder = before.find_folder("ann", "Old") else panic("it was just created")
@@ -255,19 +255,14 @@ fn create_anns_folders() {
   }
 }
 
-fn meddling_main() -> u8 {
-  create_anns_folders() catch _ { return 1 }
-  0
-}
-
 test "the store saves nothing of a change that edits another user's data" with scenarios {
-  scenarios.run(meddling_main, autostart: false, () => {
-    expect scenarios.run_command("").stdout == "bob was refused\nINBOX, by ann\n"
+  with_probe(create_anns_folders, () => {
+    expect run_probe() == "bob was refused\nINBOX, by ann\n"
   })
 }
 
 test "any range of a message reads back, wherever its pieces were cut" {
-  var state = office(), text = "Subject: long\r\n\r\n"
+  var state = new_state(), text = "Subject: long\r\n\r\n"
   for number in 0..30_000 { text.add("{number} ") }
   uids = [state.add_mail("before"), state.add_mail(text), state.add_mail("after")]
   message = state.message(anns_inbox, uids[1]) else panic("it was just added")
@@ -289,7 +284,7 @@ fn State.add_anns_folder(edit self, name: Str) -> FolderId {
 }
 
 test "a message's time in Trash starts when it's copied or moved in, even from Trash" {
-  var state = office()
+  var state = new_state()
   trash = state.add_anns_folder("Trash")
   uid = state.add_mail("mail")
   _ = state.copy_messages(anns_inbox, [uid], trash, noon + 1s)
@@ -302,7 +297,7 @@ test "a message's time in Trash starts when it's copied or moved in, even from T
 }
 
 test "a message's time in Trash starts again whenever its folder becomes Trash" {
-  var state = office()
+  var state = new_state()
   id = state.add_anns_folder("Trash")
   _ = state.move_messages(anns_inbox, [state.add_mail("mail")], id, noon)
   state.rename_folder("ann", "Trash", "Kept", noon + 1s)
@@ -313,7 +308,7 @@ test "a message's time in Trash starts again whenever its folder becomes Trash" 
 }
 
 test "the time of mail that was stored without one starts when it's first served" {
-  var state = office()
+  var state = new_state()
   trash = state.add_anns_folder("Trash")
   _ = state.move_messages(anns_inbox, [state.add_mail("mail")], trash, noon)
   _ = state.messages.update((trash, 1), message => { message.filed_at = none })
@@ -322,13 +317,7 @@ test "the time of mail that was stored without one starts when it's first served
   expect state.trashed_at(trash, 1) == noon + 1m
 }
 
-// The server, with one more command, which prints how many whole minutes ago timing began.
-fn main_or_report() -> u8 {
-  if Env.args().first() != "report" { return main.main() }
-  report_timing() catch _ { return 1 }
-  0
-}
-
+// Prints how many whole minutes ago timing began.
 fn report_timing() {
   with saved_state.Store = saved_state_disk.open_in(database, "data") {
     began = database.state().timing_began else return Console.print("never")
@@ -337,23 +326,23 @@ fn report_timing() {
 }
 
 test "timing begins at the first serve, even if the disk is full then" with scenarios {
-  scenarios.run(main_or_report, autostart: false, () => {
-    expect run_command("set-password ann", input: "ann's secret\n").exit_code == 0
+  with_probe(report_timing, () => {
+    add_user("ann")
     expect run_command("restored").exit_code == 0
-    expect run_command("report").stdout == "never\n"
+    expect run_probe() == "never\n"
 
     set_disk_fault(:full)
-    start(["serve", "--listen", "127.0.0.1:8090"])
+    start_server()
     wait(2m)
     set_disk_fault(:ok)
     wait(15s)
     kill()
-    expect run_command("report").stdout == "2\n"
+    expect run_probe() == "2\n"
   })
 }
 
 test "mail is purged just as its time is up, which frees its quota and its bytes" {
-  var state = office()
+  var state = new_state()
   state.keep_trash_for(4s)
   trash = state.add_anns_folder("Trash")
   _ = state.move_messages(anns_inbox, [state.add_mail("mail")], trash, noon)

@@ -1,19 +1,12 @@
 import server/saved_state
 import server/saved_state_disk
-import server/scenarios { run_command, send_sigterm, start, wait }
+import server/scenarios { send_sigterm, start, wait }
 import ./client { append, ask, mail_in, sign_in }
-import ./main
+import ./office { open_office, run_probe, with_probe }
 
 with scenarios
 
-// The server, with one more command, which says whether there's any sweeping left to do.
-fn main_or_report() -> u8 {
-  if Env.args().first() != "report" { return main.main() }
-  report() catch _ { return 1 }
-  0
-}
-
-fn report() {
+fn report_sweeping() {
   with saved_state.Store = saved_state_disk.open_in(database, "data") {
     Console.print(if database.state().needs_sweeping() { "unswept" } else { "swept" })
   }
@@ -21,9 +14,8 @@ fn report() {
 
 test "whatever fails, the bytes of a deleted folder are swept up, and no others" {
   set_time_limit(120s)
-  scenarios.run(main_or_report, autostart: false, () => {
-    expect run_command("set-password ann", input: "ann's secret\n").exit_code == 0
-    start(["serve", "--listen", "127.0.0.1:8090"])
+  with_probe(report_sweeping, () => {
+    open_office()
     sign_in("a")
     _ = ask("a", "CREATE Work")
     for message in ["kept", "lost"] { _ = append("a", message, folder: "Work") }
@@ -39,6 +31,6 @@ test "whatever fails, the bytes of a deleted folder are swept up, and no others"
     wait(15s)
     expect mail_in("later", "INBOX") == "1=kept"
     send_sigterm()
-    expect run_command("report").stdout == "swept\n"
+    expect run_probe() == "swept\n"
   })
 }

@@ -6,9 +6,11 @@ import tasks
 import server/saved_state
 import server/saved_state_disk
 import server/scenarios {
-  checkpoint, count_files_containing, main_host, move_clock, send_sigterm, set_disk_fault, wait,
+  checkpoint, count_files_containing, main_host, move_clock, send_sigterm, set_disk_fault, start,
+  wait,
 }
 import ./client { append, ask, folders_listed, mail_in, sign_in, try_later }
+import ./main
 import ./office { open_office, run_probe, start_server, with_probe }
 import ./state { database }
 
@@ -210,6 +212,32 @@ test "once a damaged message is purged, its folder can be searched again" {
 }
 
 // ## Every command
+
+test "while every read fails, only a command that needs the disk's mail gets NO" {
+  (command, status) = each(
+    ("APPEND INBOX \{1+}\r\nb", try_later),
+    ("FETCH 1 BODY[]", try_later),
+    ("SEARCH TEXT a", try_later),
+    ("COPY 1 INBOX", "t OK "),
+    ("MOVE 1 INBOX", "t OK "),
+    ("EXPUNGE", "t OK "),
+    ("CLOSE", "t OK "),
+    ("DELETE Work", "t OK "),
+  )
+
+  with_probe(main.serve_with_failing_reads, () => {
+    open_office()
+    sign_in("earlier")
+    _ = ask("earlier", "CREATE Work")
+    _ = append("earlier", "a", `(\Deleted) `, folder: "Work")
+    start(["PROBE=yes"])
+    sign_in("a")
+    _ = ask("a", "SELECT Work")
+    expect ask("a", command).contains(status)
+    wait(15s)
+    expect ask("a", "NOOP") == "t OK Done"
+  })
+}
 
 table Step  | command: Str                     | needs_bytes: Bool {
   select    | "SELECT Trash"                   | false

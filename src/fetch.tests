@@ -1,3 +1,4 @@
+// Scenes about what FETCH gives for one message.
 import server/scenarios
 import ./client { append, ask, sign_in }
 import ./dates { DateTime }

@@ -1,3 +1,4 @@
+// Scenes about CREATE, LIST, subscriptions, STATUS and APPEND.
 import tasks
 import server/scenarios { power_loss, start, wait }
 import ./client { append, ask, connect, send, sign_in }
@@ -75,17 +76,6 @@ test "LSUB finds just the subscribed folders, all at once or a level at a time" 
   expect subscribed_under(state, "") == subscribed
   expect list(state, "ann", "*", only_subscribed: true)
     == subscribed.map(name => "* LSUB () \"/\" \"{name}\"\r\n").join("")
-}
-
-test "a user's folders are hidden from other users and from strangers" {
-  with_office(() => {
-    sign_in("ann")
-    expect ask("ann", "CREATE Private") == "t OK Done"
-    sign_in("bob", user: "bob")
-    expect ask("bob", `LIST "" *`) == `* LIST () "/" "INBOX"` + "\nt OK Done"
-    connect("stranger")
-    expect ask("stranger", `LIST "" *`) == "* BYE Sign in first\nt BAD Not signed in"
-  })
 }
 
 test "each folder numbers its own messages, and STATUS counts them" {

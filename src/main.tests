@@ -3,8 +3,8 @@ import tasks
 import server/scenarios {
   checkpoint, close, main_host, run_command, send_sigterm, start, start_command, wait, write_bytes,
 }
-import ./client { append, ask, connect, send, sign_in, try_later }
-import ./office { open_office, start_server, with_office, with_probe }
+import ./client { ask, connect, send, sign_in, try_later }
+import ./office { start_server, with_office }
 
 with scenarios
 
@@ -89,38 +89,13 @@ test "a store that's in use or damaged isn't taken for a missing one" {
   })
 }
 
-// The server, except that every read of stored mail is too slow.
-fn serve_with_failing_reads() {
+// The server, except that every read of stored mail is too slow. It's for damage.tests, and is here
+// because it needs main's private functions.
+pub fn serve_with_failing_reads() {
   :serve(options) = cli.read<Options>("mailroom").action else panic("the test only serves")
   var opened = open_existing("data")
   opened.fail_reads("\u{1}")  // The key of every piece has that byte.
   with saved_state.Store = edit opened { serve(options) }
-}
-
-test "while every read fails, only a command that needs the disk's mail gets NO" {
-  (command, status) = each(
-    ("APPEND INBOX \{1+}\r\nb", try_later),
-    ("FETCH 1 BODY[]", try_later),
-    ("SEARCH TEXT a", try_later),
-    ("COPY 1 INBOX", "t OK "),
-    ("MOVE 1 INBOX", "t OK "),
-    ("EXPUNGE", "t OK "),
-    ("CLOSE", "t OK "),
-    ("DELETE Work", "t OK "),
-  )
-
-  with_probe(serve_with_failing_reads, () => {
-    open_office()
-    sign_in("earlier")
-    _ = ask("earlier", "CREATE Work")
-    _ = append("earlier", "a", `(\Deleted) `, folder: "Work")
-    start(["PROBE=yes"])
-    sign_in("a")
-    _ = ask("a", "SELECT Work")
-    expect ask("a", command).contains(status)
-    wait(15s)
-    expect ask("a", "NOOP") == "t OK Done"
-  })
 }
 
 test "a client signs in and out" {

@@ -63,6 +63,17 @@ fn beside_anns_mail(scene: fn()) {
   })
 }
 
+test "a user's folders are hidden from other users and from strangers" {
+  with_office(() => {
+    sign_in("ann")
+    expect ask("ann", "CREATE Private") == "t OK Done"
+    sign_in("bob", user: "bob")
+    expect ask("bob", `LIST "" *`) == `* LIST () "/" "INBOX"` + "\nt OK Done"
+    connect("stranger")
+    expect ask("stranger", `LIST "" *`) == "* BYE Sign in first\nt BAD Not signed in"
+  })
+}
+
 test "another user's folder is treated as one that doesn't exist" {
   beside_anns_mail(() => {
     sign_in("bob", user: "bob")

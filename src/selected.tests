@@ -1,3 +1,4 @@
+// Scenes about the commands on the open folder's messages, and the news that follows them.
 import tasks
 import server/scenarios { power_loss, start }
 import ./client { append, ask, sign_in }

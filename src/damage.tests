@@ -96,6 +96,21 @@ test "the server goes on serving once a folder with a damaged message is deleted
   })
 }
 
+test "a FETCH sends the messages before a damaged one, and marks just those seen" {
+  with_damaged([3], () => {
+    start_server()
+    sign_in("a")
+    _ = ask("a", "SELECT Trash")
+    sent = [1, 2].map(number => {
+      text = letters[number - 1]
+      "* {number} FETCH (FLAGS (\\Seen) BODY[] \{{text.size}}\n{text})\n"
+    })
+
+    expect ask("a", "FETCH 1:* BODY[]") == sent.join("") + try_later
+    expect ask("a", "SEARCH SEEN") == "* SEARCH 1 2\nt OK Done"
+  })
+}
+
 // ## Freeing the disk
 
 // The letters whose bytes haven't been freed. The server has to be stopped, and its files sound.

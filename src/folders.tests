@@ -92,6 +92,16 @@ test "each folder numbers its own messages, and STATUS counts them" {
   })
 }
 
+test "APPEND drops a keyword, and refuses the flag for recent mail" {
+  with_office(() => {
+    sign_in("a")
+    expect ask("a", "APPEND INBOX (\\Recent) \{1+}\r\na").starts_with("t BAD ")
+    expect append("a", "b", `($Junk \Seen) `) == 1
+    _ = ask("a", "EXAMINE INBOX")
+    expect ask("a", "FETCH 1:* FLAGS").lines() == [`* 1 FETCH (FLAGS (\Seen))`, "t OK Done"]
+  })
+}
+
 test "only a user's APPEND may have a large literal" {
   with_office(() => {
     connect("stranger")

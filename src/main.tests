@@ -113,6 +113,17 @@ test "a client signs in and out" {
   })
 }
 
+test "a command that clients may try gets NO, and one that the server doesn't know gets BAD" {
+  with_office(() => {
+    sign_in("a")
+    for command in ["ID NIL", "AUTHENTICATE PLAIN"] {
+      expect ask("a", command).starts_with("t NO [CANNOT]")
+    }
+
+    expect ask("a", "IDLE") == "t BAD Unknown command"
+  })
+}
+
 test "a wrong name or password closes the connection" {
   with_office(() => {
     for login in [`ann "bob's secret"`, `cy "ann's secret"`, `ann ""`] {

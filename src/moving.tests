@@ -52,6 +52,22 @@ test "MOVE treats sets and a missing target as COPY does" {
   })
 }
 
+test "UID COPY and UID MOVE pass over purged mail, and need a target even if they name nothing" {
+  with_inbox_open(() => {
+    validity = validity_of("a", "Work")
+    for command in [`UID STORE 2 +FLAGS \Deleted`, "EXPUNGE"] { _ = ask("b", command) }
+    expect ask("a", "UID COPY 1:3 Work") == "* 2 EXPUNGE\nt OK [COPYUID {validity} 1,3 1:2] Done"
+
+    for command in [`UID STORE 3 +FLAGS \Deleted`, "EXPUNGE"] { _ = ask("b", command) }
+    expect ask("a", "UID MOVE 3:4 Work").lines()
+      == ["* OK [COPYUID {validity} 4 3] Moved", "* 2 EXPUNGE", "* 2 EXPUNGE", "t OK Done"]
+
+    for verb in ["COPY", "MOVE"] {
+      expect ask("a", "UID {verb} 9 Nowhere").starts_with("t NO [TRYCREATE]")
+    }
+  })
+}
+
 test "mail that's moved to the open folder goes to its end" {
   with_inbox_open(() => {
     news = "* 1 EXPUNGE\n* 4 EXISTS\nt OK Done"

@@ -26,6 +26,21 @@ test "a folder takes along those under it, and a client that has one open carrie
   })
 }
 
+test "a client isn't told that its open Trash was renamed, and purges the renamed folder" {
+  with_mail_to_file(() => {
+    _ = ask("a", "CREATE Trash")
+    _ = append("a", "e", folder: "Trash")
+    _ = ask("a", "SELECT Trash")
+    for command in ["RENAME Trash Keep", "CREATE Trash"] { expect ask("b", command) == "t OK Done" }
+    for command in ["NOOP", `STORE 1:* +FLAGS.SILENT (\Deleted)`] {
+      expect ask("a", command) == "t OK Done"
+    }
+
+    expect ask("a", "EXPUNGE") == "* 1 EXPUNGE\nt OK Done"
+    expect ask("a", "STATUS Keep (MESSAGES)") == "* STATUS \"Keep\" (MESSAGES 0)\nt OK Done"
+  })
+}
+
 test "a RENAME that's refused changes nothing" {
   with_mail_to_file(() => {
     _ = ask("a", "CREATE Work/Sub")

@@ -182,6 +182,29 @@ test "mail that's dated in a leap second was sent on the day that's written" {
   expect not is_found(lines, each("SENTON 1-Jan-2017", "SENTSINCE 1-Jan-2017"))
 }
 
+test "a field that's there but empty is found by an empty text" {
+  expect is_found(["Cc:", "X-Note:"], `HEADER Cc "" HEADER X-Note "" NOT HEADER Bcc ""`)
+}
+
+test "HTML, flowed text and a file name's escapes are searched as they're written" {
+  html: List<Str> = [
+    "Content-Type: text/html",
+    "Date: 2019-03-05T10:00:00Z",
+    "",
+    "caf&eacute; hel<b>lo</b>",
+  ]
+  flowed: List<Str> = ["Content-Type: text/plain; format=flowed; delsp=yes", "", "mee ", "ting"]
+  named: List<Str> = [`Content-Disposition: inline; filename="a \(1\).pdf"`]
+  (lines, hit, miss): (List<Str>, Str, Str) = each(
+    (html, "BODY caf&eacute;", "BODY hello"),
+    (html, "SENTON 1-Feb-2026", "SENTON 5-Mar-2019"),
+    (flowed, `BODY "mee ting"`, "BODY meeting"),
+    (named, `BODY "a \\(1\\).pdf"`, `BODY "a (1).pdf"`),
+  )
+
+  expect is_found(lines, hit) and not is_found(lines, miss)
+}
+
 test "the deepest conditions that can be parsed can be tested too" {
   expect is_found(["To: ann"], "(".repeat(990) + "TO ann" + ")".repeat(990))
   expect is_found(["To: ann"], "OR SEEN ".repeat(990) + "TO ann")
@@ -215,6 +238,27 @@ test "a name or an address is found as a client shows it, and as it was written"
   )
 
   expect positions_found(state, opened(state), "{key} {literal(text)}") == positions
+}
+
+test "a field is searched as a client shows it only if it's one that ENVELOPE gives" {
+  lines = [
+    "From: a@x",
+    `From: "Bo \(Sales\)" <b@x>`,
+    `Sender: "Cy \"C\" Lee" <c@x>`,
+    `X-From: "Di \(x\)" <d@x>`,
+  ]
+
+  (key, text, is_there) = each(
+    ("FROM", "b@x", true),
+    ("FROM", `Bo \(Sales\)`, true),
+    ("HEADER Sender", `Cy "C" Lee`, true),
+    ("HEADER X-From", "", true),
+    ("FROM", "Bo (Sales)", false),
+    ("HEADER X-From", "Di (x)", false),
+    ("HEADER Cc", "", false),
+  )
+
+  expect is_found(lines, "{key} {literal(text)}") == is_there
 }
 
 test "a message is found by every name and address that its ENVELOPE shows" (

@@ -2,7 +2,7 @@
 import tasks
 import server/scenarios { power_loss, start }
 import ./client { append, ask, sign_in }
-import ./office { with_office }
+import ./office { with_mail_to_file, with_office }
 
 with scenarios
 
@@ -52,6 +52,16 @@ test "a star is the last message that the client knows of" {
   with_inbox(() => {
     _ = append("b", "new")
     expect ask("a", "FETCH * UID") == "* 5 FETCH (UID 5)\n* 6 EXISTS\nt OK Done"
+  })
+}
+
+test "a range from new mail to a star reaches back to the last message that the client knows of" {
+  with_mail_to_file(() => {
+    _ = ask("a", "SELECT INBOX")
+    expect append("b", "e") == 5
+    expect ask("a", `UID STORE 5:* +FLAGS (\Flagged)`).lines()
+      == [`* 4 FETCH (UID 4 FLAGS (\Flagged))`, "* 5 EXISTS", "t OK Done"]
+    expect ask("a", "UID SEARCH FLAGGED") == "* SEARCH 4\nt OK Done"
   })
 }
 

@@ -169,6 +169,20 @@ test "comments in a part's fields make no difference to its description" {
       + ` NIL ("inline" ("filename" "a")) NIL NIL)`
 }
 
+test "a date and an id lose only comments that aren't ASCII, and a keyword loses every one" {
+  header = [
+    "Date: 5 Mar 2019 10:00:00 +0100 (CET) (ö (a) b)",
+    "Message-ID: <a(ö)@x> (ö)",
+    "Content-Transfer-Encoding: (open base64",
+    `Content-Disposition: (a\) b) Inline(c)x`,
+  ]
+
+  expect envelope_of(header)
+    == `("5 Mar 2019 10:00:00 +0100 (CET)"` + " NIL".repeat(8) + " \{9}\r\n<a(ö)@x>)"
+  expect of_message(header.join("\r\n"), true)
+    == `("text" "plain" NIL NIL NIL "7bit" 0 0 NIL ("inline" NIL) NIL NIL)`
+}
+
 test "a container that can't be read is described as a file" {
   header = each(
     "Content-Type: multipart/mixed",

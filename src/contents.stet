@@ -137,11 +137,11 @@ pub fn State.next_discarded(
   max_count: Size,
   max_size: Size,
 ) -> List<ContentId> {
-  var batch = List<ContentId>(), batch_size = 0
+  var batch = List<ContentId>(), total_size = 0
   for (content, size) in @discarded.all().after(last).limit(max_count).to_list() {
-    if batch_size >= max_size { break }
+    if total_size >= max_size { break }
     batch.push(content)
-    batch_size += size
+    total_size += size
   }
 
   batch

@@ -9,7 +9,6 @@ import ./command { FolderCommand }
 import ./conditions { Query }
 import ./fetch { Item, Loaded }
 import ./flags { FlagChange, Flags }
-import ./folder_names
 import ./messages { ContentId, Message, Uid }
 import ./number_sets
 import ./outlines { Outline }
@@ -17,14 +16,10 @@ import ./refusal { No }
 import ./search { Search }
 import ./sections { ByteRange, Excerpt }
 import ./selection { Numbering, Selection, Targets, Writable }
-import ./state { change_for, database, FolderId, State }
+import ./state { batch_size, change_for, database, State }
 
 // A long response is sent whenever this much of it is ready.
 const send_size = 64 << 10
-
-// A long command works in batches, since other writers wait for a change, and a read keeps an old
-// version of the state alive.
-pub const batch_size = 2_000
 
 // Sends the command's untagged responses, and returns the text for its OK.
 pub fn run(edit connection: Connection, edit selection: Selection, command: FolderCommand) -> Text {
@@ -191,25 +186,6 @@ fn marked_deleted(state: State, selection: Selection, only: Targets?) -> List<Ui
   }
 
   uids.filter(uid => state.message(selection.folder, uid)?.flags.has(:deleted) == true)
-}
-
-// Purges the mail whose time in Trash is up. If there's none, it makes no change, and so doesn't
-// wait for other writers.
-pub fn empty_trash(user: Str) {
-  now = Clock.now()
-  (id, uids) =
-    store.read_state(database.state(), state => expired_mail(state, user, now)) else return
-  for batch in uids.chunks(batch_size) {
-    change_for(user, (state, tx) => {
-      tx.allow_when_full()
-      state.purge_expired(id, batch, tx.now)
-    })
-  }
-}
-
-fn expired_mail(state: State, user: Str, now: Moment) -> (FolderId, List<Uid>)? {
-  id = try state.find_folder(user, folder_names.trash)
-  (id, state.expired_in(id, now))
 }
 
 fn fetch_all(

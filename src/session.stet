@@ -4,6 +4,7 @@ import server/credentials
 import server/listener { Connection }
 import server/saved_state
 import ./command { Command, FolderCommand }
+import ./emptying
 import ./folder_names
 import ./folders
 import ./notices
@@ -234,7 +235,7 @@ fn Session.select(edit self, edit connection: Connection, name: Str, is_read_onl
   user = @signed_in_user()
   if name == folder_names.trash and not is_read_only {
     // Trash opens whether or not this is saved.
-    selected.empty_trash(user) catch e { Log.line("can't empty Trash: {e}") }
+    emptying.empty_trash(user) catch e { Log.line("can't empty Trash: {e}") }
   }
 
   state = database.state()

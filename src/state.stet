@@ -88,6 +88,10 @@ pub State is store.Tables
 
 pub const database = saved_state.Database<State>.new()
 
+// A long job works on this many messages at a time, since other writers wait for a change, and a
+// read keeps an old version of the state alive.
+pub const batch_size = 2_000
+
 pub fn State.new() -> State { State {} }
 
 pub State is saved_state.Stored {

@@ -6,8 +6,7 @@ import tasks
 import server/rules
 import server/store
 import ./messages { ContentId }
-import ./selected { batch_size }
-import ./state { database }
+import ./state { batch_size, database }
 
 // A change holds the pieces that it removes in memory.
 const batch_bytes = 16 << 20

@@ -1,8 +1,17 @@
-// The items that FETCH can ask for, and how each is written.
+// FETCH: the items that it can ask for, and how they're loaded, written and sent.
+import cores
+import error
+import tasks
 import extra/mime
-import ./messages { Facts, Message, Uid }
+import server/listener { Connection, EndReason }
+import server/store
+import ./marking
+import ./messages { ContentId, Facts, Message, Uid }
 import ./outlines { Outline }
+import ./refusal { No }
 import ./sections { ByteRange, Excerpt, Section }
+import ./selection { Selection, Targets }
+import ./state { database, State }
 import ./structure
 import ./syntax { bad, Reader }
 
@@ -70,13 +79,13 @@ fn parse_body(edit reader: Reader, marks_seen: Bool) -> Item {
   :body(BodyItem { label: "BODY[{section.label()}]{origin}", section, partial, marks_seen })
 }
 
-// ## Responding
+// ## Writing
 
-pub fn Item.marks_seen(self) -> Bool { self is :body(body) and body.marks_seen }
+fn Item.marks_seen(self) -> Bool { self is :body(body) and body.marks_seen }
 
-pub fn Item.needs_outline(self) -> Bool { self is :body(body) and not body.section.path.is_empty() }
+fn Item.needs_outline(self) -> Bool { self is :body(body) and not body.section.path.is_empty() }
 
-pub fn Item.needs_parsing(self) -> Bool {
+fn Item.needs_parsing(self) -> Bool {
   match self {
     :uid | :flags | :received | :size => false
     :envelope | :structure(_) => true
@@ -94,7 +103,7 @@ fn Item.source(self, facts: Facts, outline: Outline?) -> ByteRange? {
 }
 
 // The stretch of a message that has to be read from the disk for these items, if any does.
-pub fn source_of(items: [Item], facts: Facts, outline: Outline?) -> ByteRange? {
+fn source_of(items: [Item], facts: Facts, outline: Outline?) -> ByteRange? {
   ranges = items.filter_map(item => item.source(facts, outline))
   ByteRange {
     start: try ranges.map(range => range.start).min(),
@@ -103,10 +112,10 @@ pub fn source_of(items: [Item], facts: Facts, outline: Outline?) -> ByteRange? {
 }
 
 // What has been read of a message's bytes, for some items.
-pub data Loaded { excerpt: Excerpt = Excerpt {}, outline: Outline? = none }
+data Loaded { excerpt: Excerpt = Excerpt {}, outline: Outline? = none }
 
 // Adds the item's name and value to a response.
-pub fn Item.write(self, edit out: List<u8>, uid: Uid, message: Message, loaded: Loaded) {
+fn Item.write(self, edit out: List<u8>, uid: Uid, message: Message, loaded: Loaded) {
   excerpt = loaded.excerpt
   match self {
     :uid => out.extend("UID {uid}")
@@ -130,4 +139,153 @@ pub fn Item.write(self, edit out: List<u8>, uid: Uid, message: Message, loaded: 
       out.extend(bytes)
     }
   }
+}
+
+// ## Sending
+
+// A long response is sent whenever this much of it is ready.
+const send_size = 64 << 10
+
+// Sends these items of each of the targets.
+pub fn send_all(
+  edit connection: Connection,
+  edit selection: Selection,
+  targets: Targets,
+  asked: [Item],
+) {
+  // FETCH goes through just the positions that the client means.
+  claim before send_one(_, _, now, index, _) {
+    targets.include(old selection.picture, index)
+      and now.picture[index].uid == (old selection.picture)[index].uid
+  }
+
+  claim if succeeds {
+    every index: Size {
+      not targets.include(old selection.picture, index) or send_one(index: index) returned _
+    }
+  }
+
+  var items = copy asked, out = List<u8>(), missed_any = false
+  if targets.by is :uid and not items.has(:uid) { items.insert(0, :uid) }
+  for index in selection.indexes_of(targets) {
+    was_found = send_one(
+      edit connection,
+      edit out,
+      edit selection,
+      index,
+      items,
+    ) catch error.Error(e) {
+      connection.send(out)  // The picture counts on the client's getting the earlier messages.
+      fail e
+    }
+
+    if not was_found { missed_any = true }
+  }
+
+  connection.send(out)
+
+  // A position can name a message that another client has purged (RFC 2180). A permanent number
+  // that names nothing is just ignored.
+  if missed_any and targets.by is :position { fail No.already_purged }
+}
+
+// `out` is the output that hasn't been sent yet. Returns false if the message has been purged.
+fn send_one(
+  edit connection: Connection,
+  edit out: List<u8>,
+  edit selection: Selection,
+  index: Size,
+  asked: [Item],
+) -> Bool {
+  // What it reads and marks seen is the message that the client has at that position.
+  claim before State.message(_, folder, uid) {
+    folder == old selection.folder and (old selection.picture).get(index)?.uid == uid
+  }
+
+  claim before State.change_flags(_, _, uids, _) {
+    every uid in uids { (old selection.picture).get(index)?.uid == uid }
+  }
+
+  uid = selection.picture[index].uid
+  (found, loaded) = load(edit connection, edit selection, uid, asked) else return false
+  var message = copy found, items = copy asked
+  is_first_reading = items.any(item => item.marks_seen()) and not message.flags.has(:seen)
+  if is_first_reading and marking.mark_seen(selection, uid) {
+    message.flags = message.flags.after(marking.add_seen)
+    if not items.has(:flags) { items.insert(0, :flags) }
+  }
+
+  out.extend("* {index + 1} FETCH (")
+  for at, item in items {
+    if at > 0 { out.push(' ') }
+    write_item(edit out, item, uid, message, loaded)
+    if out.size >= send_size {
+      connection.send(replace(edit out, []))
+      if not tasks.yield_now() { fail EndReason.aborted }
+    }
+  }
+
+  out.extend(")\r\n")
+  if items.has(:flags) { selection.record_flags(index, message.flags) }
+  true
+}
+
+// Parsing this much takes long enough to hold up other clients, so another core does it.
+const slow_size = 16 << 10
+
+fn write_item(edit out: List<u8>, item: Item, uid: Uid, message: Message, loaded: Loaded) {
+  if loaded.excerpt.bytes.size < slow_size or not item.needs_parsing() {
+    return item.write(edit out, uid, message, loaded)
+  }
+
+  written = cores.compute(() => {
+    var bytes = List<u8>()
+    item.write(edit bytes, uid, message, loaded)
+    bytes
+  })
+
+  // It's too late for NO, since part of the response may have been sent.
+  out.append(written else fail EndReason.aborted)
+}
+
+// ## Loading
+
+// Returns the message and as many of its bytes as the items need, both from one version of the
+// state, so a purge can't come between them.
+fn load(
+  edit connection: Connection,
+  edit selection: Selection,
+  uid: Uid,
+  items: [Item],
+) -> (Message, Loaded)? {
+  snapshot = database.state()
+  message = try snapshot.message(selection.folder, uid)
+  outline = selection.outline_of(message.content)
+  if outline is none and items.any(item => item.needs_outline()) {
+    whole = ByteRange { start: 0, end: message.facts.size }
+    excerpt = read_excerpt(edit connection, snapshot, message.content, whole)
+    found = find_outline(excerpt.bytes)
+    selection.keep_outline(message.content, found)
+    return (message, Loaded { excerpt, outline: found })
+  }
+
+  range = source_of(items, message.facts, outline) else return (message, Loaded { outline })
+  excerpt = read_excerpt(edit connection, snapshot, message.content, range)
+  (message, Loaded { excerpt, outline })
+}
+
+fn read_excerpt(
+  edit connection: Connection,
+  snapshot: Frozen<State>,
+  content: ContentId,
+  range: ByteRange,
+) -> Excerpt {
+  // The bytes are in the excerpt, in an item and in the output.
+  connection.reserve_memory(3 * (range.end - range.start))
+  store.read_state(snapshot, state => state.excerpt(content, range))
+}
+
+fn find_outline(message: [u8]) -> Outline {
+  if message.size < slow_size { return Outline.of(message) }
+  cores.compute(() => Outline.of(message)) else fail EndReason.aborted
 }

@@ -3,7 +3,6 @@ import server/scenarios
 import ./client { append, ask, sign_in }
 import ./dates { DateTime }
 import ./flags { Flags }
-import ./messages { ContentId }
 import ./office { with_office }
 import ./samples { Shape }
 

@@ -1,25 +1,17 @@
 // The commands that work on the messages in the open folder.
-import cores
-import error
-import tasks
-import server/listener { Connection, EndReason }
+import server/listener { Connection }
 import server/saved_state
 import server/store
 import ./command { FolderCommand }
 import ./conditions { Query }
-import ./fetch { Item, Loaded }
-import ./flags { FlagChange, Flags }
-import ./messages { ContentId, Message, Uid }
+import ./fetch
+import ./marking
+import ./messages { Uid }
 import ./number_sets
-import ./outlines { Outline }
 import ./refusal { No }
 import ./search { Search }
-import ./sections { ByteRange, Excerpt }
-import ./selection { Numbering, Selection, Targets, Writable }
+import ./selection { Numbering, Selection, Targets }
 import ./state { batch_size, change_for, database, State }
-
-// A long response is sent whenever this much of it is ready.
-const send_size = 64 << 10
 
 // Sends the command's untagged responses, and returns the text for its OK.
 pub fn run(edit connection: Connection, edit selection: Selection, command: FolderCommand) -> Text {
@@ -32,11 +24,11 @@ pub fn run(edit connection: Connection, edit selection: Selection, command: Fold
   claim before State.message(_, id, _) { id == old selection.folder }
 
   match command {
-    :fetch(targets, items) => fetch_all(edit connection, edit selection, targets, items)
+    :fetch(targets, items) => fetch.send_all(edit connection, edit selection, targets, items)
     :store(targets, change, is_silent) => {
-      set_flags(edit selection, targets, change, is_silent)
+      marking.set_flags(edit selection, targets, change, is_silent)
       if not is_silent {
-        fetch_all(edit connection, edit selection, targets, [:flags])
+        fetch.send_all(edit connection, edit selection, targets, [:flags])
       }
     }
     :search(query, by) => connection.send(search_all(selection, query, by))
@@ -64,53 +56,6 @@ fn search_all(selection: Selection, query: Query, by: Numbering) -> Text {
   }
 
   line + "\r\n"
-}
-
-fn set_flags(edit selection: Selection, targets: Targets, change: FlagChange, is_silent: Bool) {
-  // **Positions.** STORE makes its change to just the messages that the client means.
-  claim before State.change_flags(_, writable, changed, made) {
-    writable.folder == old selection.folder
-      and made == change
-      and every uid in changed { (old selection).means(targets, uid) }
-  }
-
-  claim if succeeds {
-    every uid: Uid { not (old selection).means(targets, uid) or was_saved(uid) }
-  }
-
-  writable = selection.writable() else fail No.read_only
-  indexes = selection.indexes_of(targets)
-  uids = selection.uids_at(indexes)
-  prove every uid: Uid { not selection.means(targets, uid) or uids.has(uid) }
-  for batch in uids.chunks(batch_size) {
-    invariant every uid in uids {
-      was_saved(uid) or any later in _rest.remaining() { later.has(uid) }
-    }
-
-    save_flags(writable, batch, change)
-  }
-
-  // The client then makes the change itself, and only needs to hear of other clients' changes.
-  if is_silent {
-    for index in indexes {
-      selection.record_flags(index, selection.picture[index].flags.after(change))
-    }
-  }
-}
-
-spec fn was_saved(uid: Uid) -> Bool {
-  any save_flags(_, uids, _) returned _ { uids.has(uid) }
-}
-
-fn save_flags(writable: Writable, uids: [Uid], change: FlagChange) {
-  claim if succeeds {
-    any State.change_flags(_, _, changed, _) returned _ { changed == uids }
-  }
-
-  change_for(writable.user, (state, tx) => {
-    tx.allow_when_full()  // Making room begins with marking mail deleted.
-    state.change_flags(writable, uids, change)
-  })
 }
 
 // A COPY that fails has to leave nothing behind, so it's one change however many messages it has.
@@ -186,159 +131,4 @@ fn marked_deleted(state: State, selection: Selection, only: Targets?) -> List<Ui
   }
 
   uids.filter(uid => state.message(selection.folder, uid)?.flags.has(:deleted) == true)
-}
-
-fn fetch_all(
-  edit connection: Connection,
-  edit selection: Selection,
-  targets: Targets,
-  asked: [Item],
-) {
-  // FETCH goes through just the positions that the client means.
-  claim before fetch_one(_, _, now, index, _) {
-    targets.include(old selection.picture, index)
-      and now.picture[index].uid == (old selection.picture)[index].uid
-  }
-
-  claim if succeeds {
-    every index: Size {
-      not targets.include(old selection.picture, index) or fetch_one(index: index) returned _
-    }
-  }
-
-  var items = copy asked, out = List<u8>(), missed_any = false
-  if targets.by is :uid and not items.has(:uid) { items.insert(0, :uid) }
-  for index in selection.indexes_of(targets) {
-    was_found = fetch_one(
-      edit connection,
-      edit out,
-      edit selection,
-      index,
-      items,
-    ) catch error.Error(e) {
-      connection.send(out)  // The picture counts on the client's getting the earlier messages.
-      fail e
-    }
-
-    if not was_found { missed_any = true }
-  }
-
-  connection.send(out)
-
-  // A position can name a message that another client has purged (RFC 2180). A permanent number
-  // that names nothing is just ignored.
-  if missed_any and targets.by is :position { fail No.already_purged }
-}
-
-// `out` is the output that hasn't been sent yet. Returns false if the message has been purged.
-fn fetch_one(
-  edit connection: Connection,
-  edit out: List<u8>,
-  edit selection: Selection,
-  index: Size,
-  asked: [Item],
-) -> Bool {
-  // What it reads and marks seen is the message that the client has at that position.
-  claim before State.message(_, folder, uid) {
-    folder == old selection.folder and (old selection.picture).get(index)?.uid == uid
-  }
-
-  claim before State.change_flags(_, _, uids, _) {
-    every uid in uids { (old selection.picture).get(index)?.uid == uid }
-  }
-
-  uid = selection.picture[index].uid
-  (found, loaded) = load(edit connection, edit selection, uid, asked) else return false
-  var message = copy found, items = copy asked
-  is_first_reading = items.any(item => item.marks_seen()) and not message.flags.has(:seen)
-  if is_first_reading and mark_seen(selection, uid) {
-    message.flags = message.flags.after(add_seen)
-    if not items.has(:flags) { items.insert(0, :flags) }
-  }
-
-  out.extend("* {index + 1} FETCH (")
-  for at, item in items {
-    if at > 0 { out.push(' ') }
-    write_item(edit out, item, uid, message, loaded)
-    if out.size >= send_size {
-      connection.send(replace(edit out, []))
-      if not tasks.yield_now() { fail EndReason.aborted }
-    }
-  }
-
-  out.extend(")\r\n")
-  if items.has(:flags) { selection.record_flags(index, message.flags) }
-  true
-}
-
-// Parsing this much takes long enough to hold up other clients, so another core does it.
-const slow_size = 16 << 10
-
-fn write_item(edit out: List<u8>, item: Item, uid: Uid, message: Message, loaded: Loaded) {
-  if loaded.excerpt.bytes.size < slow_size or not item.needs_parsing() {
-    return item.write(edit out, uid, message, loaded)
-  }
-
-  written = cores.compute(() => {
-    var bytes = List<u8>()
-    item.write(edit bytes, uid, message, loaded)
-    bytes
-  })
-
-  // It's too late for NO, since part of the response may have been sent.
-  out.append(written else fail EndReason.aborted)
-}
-
-fn find_outline(message: [u8]) -> Outline {
-  if message.size < slow_size { return Outline.of(message) }
-  cores.compute(() => Outline.of(message)) else fail EndReason.aborted
-}
-
-const add_seen = FlagChange.add(Flags.of(:seen))
-
-// Returns whether it did. Mail can still be read while the disk is full, and then stays unseen.
-fn mark_seen(selection: Selection, uid: Uid) -> Bool {
-  writable = selection.writable() else return false
-  save_flags(writable, [uid], add_seen) catch e {
-    if not e.had_no_effect() { fail e }
-    Log.line("can't mark a message seen: {e}")
-    return false
-  }
-
-  true
-}
-
-// Returns the message and as many of its bytes as the items need, both from one version of the
-// state, so a purge can't come between them.
-fn load(
-  edit connection: Connection,
-  edit selection: Selection,
-  uid: Uid,
-  items: [Item],
-) -> (Message, Loaded)? {
-  snapshot = database.state()
-  message = try snapshot.message(selection.folder, uid)
-  outline = selection.outline_of(message.content)
-  if outline is none and items.any(item => item.needs_outline()) {
-    whole = ByteRange { start: 0, end: message.facts.size }
-    excerpt = read_excerpt(edit connection, snapshot, message.content, whole)
-    found = find_outline(excerpt.bytes)
-    selection.keep_outline(message.content, found)
-    return (message, Loaded { excerpt, outline: found })
-  }
-
-  range = fetch.source_of(items, message.facts, outline) else return (message, Loaded { outline })
-  excerpt = read_excerpt(edit connection, snapshot, message.content, range)
-  (message, Loaded { excerpt, outline })
-}
-
-fn read_excerpt(
-  edit connection: Connection,
-  snapshot: Frozen<State>,
-  content: ContentId,
-  range: ByteRange,
-) -> Excerpt {
-  // The bytes are in the excerpt, in an item and in the output.
-  connection.reserve_memory(3 * (range.end - range.start))
-  store.read_state(snapshot, state => state.excerpt(content, range))
 }

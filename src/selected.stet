@@ -11,7 +11,7 @@ import ./number_sets
 import ./refusal { No }
 import ./search { Search }
 import ./selection { Numbering, Selection, Targets }
-import ./state { batch_size, change_for, database, State }
+import ./state { batch_size, change_for, database, FolderId, State }
 
 // Sends the command's untagged responses, and returns the text for its OK.
 pub fn run(edit connection: Connection, edit selection: Selection, command: FolderCommand) -> Text {
@@ -32,8 +32,11 @@ pub fn run(edit connection: Connection, edit selection: Selection, command: Fold
       }
     }
     :search(query, by) => connection.send(search_all(selection, query, by))
-    :copy_to(targets, name) => return copy_all(selection, targets, name)
+    :copy_to(targets, name) => {
+      if copy_all(selection, targets, name) is some(code) { return "{code} Done" }
+    }
     :move_to(targets, name) => {
+      // The code has to come before the purge notices, so it can't wait for the OK (RFC 6851).
       if move_all(selection, targets, name) is some(code) {
         connection.send("* OK {code} Moved\r\n")
       }
@@ -58,24 +61,20 @@ fn search_all(selection: Selection, query: Query, by: Numbering) -> Text {
   line + "\r\n"
 }
 
-// A COPY that fails has to leave nothing behind, so it's one change however many messages it has.
-fn copy_all(selection: Selection, targets: Targets, name: Str) -> Text {
+// Returns its COPYUID, if anything was copied.
+fn copy_all(selection: Selection, targets: Targets, name: Str) -> Text? {
   claim never uses State.change_flags
   claim never uses State.purge
   claim before State.copy_messages(_, from, uids, _, _) {
     from == selection.folder and every uid: Uid { uids.has(uid) == selection.means(targets, uid) }
   }
 
-  uids = selection.uids_of(targets)
-  change_for(selection.user, (state, tx) => {
-    to = state.find_folder(selection.user, name) else fail No.create_first
-    pairs = state.copy_messages(selection.folder, uids, to, tx.now)
-    if pairs.size < uids.size and targets.by is :position { fail No.already_purged }
-    if pairs.is_empty() { "Done" } else { "{copy_code(state.validity(to), pairs)} Done" }
+  file_all(selection, targets, name, (state, uids, to, now) => {
+    state.copy_messages(selection.folder, uids, to, now)
   })
 }
 
-// A MOVE is one change too. Returns its COPYUID, if anything moved.
+// Returns its COPYUID, if anything moved.
 fn move_all(selection: Selection, targets: Targets, name: Str) -> Text? {
   claim never uses State.change_flags
   claim never uses State.purge
@@ -84,10 +83,23 @@ fn move_all(selection: Selection, targets: Targets, name: Str) -> Text? {
   }
 
   writable = selection.writable() else fail No.read_only
+  file_all(selection, targets, name, (state, uids, to, now) => {
+    state.move_messages(writable.folder, uids, to, now)
+  })
+}
+
+// Has `place` put the targets in the named folder. A COPY or a MOVE that fails has to leave nothing
+// behind, so it's one change however many messages it has.
+inline fn file_all(
+  selection: Selection,
+  targets: Targets,
+  name: Str,
+  place: pure fn(edit State, [Uid], FolderId, Moment) -> List<(Uid, Uid)> fails No,
+) -> Text? {
   uids = selection.uids_of(targets)
-  change_for(writable.user, (state, tx) => {
-    to = state.find_folder(writable.user, name) else fail No.create_first
-    pairs = state.move_messages(writable.folder, uids, to, tx.now)
+  change_for(selection.user, (state, tx) => {
+    to = state.find_folder(selection.user, name) else fail No.create_first
+    pairs = place(edit state, uids, to, tx.now)
     if pairs.size < uids.size and targets.by is :position { fail No.already_purged }
     if pairs.is_empty() { none } else { copy_code(state.validity(to), pairs) }
   })

@@ -20,14 +20,14 @@ pub type Command =
   | unselect
   | close
   | check
-  | rename(old_name: Text, new_name: Text)
-  | delete(folder: Text)
   | for_user(UserCommand)
   | in_folder(FolderCommand)
 
 // These need a user who has signed in.
 pub type UserCommand =
   | create(folder: Text)
+  | rename(old_name: Text, new_name: Text)
+  | delete(folder: Text)
   | subscribe(folder: Text, is_subscribed: Bool)
   | list(pattern: Text, only_subscribed: Bool)
   | status(folder: Text, items: List<StatusItem>)
@@ -105,8 +105,8 @@ fn parse_named(name: Str, edit reader: Reader) -> Command {
     "CLOSE" => :close
     "CHECK" => :check
     "CREATE" => :for_user(:create(parse_folder(edit reader).trim_suffix("/")))
-    "RENAME" => :rename(parse_folder(edit reader), parse_folder(edit reader))
-    "DELETE" => :delete(parse_folder(edit reader))
+    "RENAME" => :for_user(:rename(parse_folder(edit reader), parse_folder(edit reader)))
+    "DELETE" => :for_user(:delete(parse_folder(edit reader)))
     "SUBSCRIBE" => :for_user(:subscribe(parse_folder(edit reader), true))
     "UNSUBSCRIBE" => :for_user(:subscribe(parse_folder(edit reader), false))
     "LIST" => :for_user(:list(parse_pattern(edit reader), false))

@@ -8,26 +8,38 @@ import ./refusal { No }
 import ./state { change_for, database, Folder, FolderId, State }
 import ./syntax { quoted }
 
-// Sends the command's untagged responses, and returns the text for its OK.
-pub fn run(edit connection: Connection, user: Str, command: UserCommand) -> Text {
+pub data Outcome {
+  text: Text = "Done",        // for the command's OK
+  deleted: FolderId? = none,  // which the session has to close, if it's the open folder
+}
+
+// Sends the command's untagged responses. `read_only` is the folder that the client has open only
+// for reading, which has to keep its mail.
+pub fn run(
+  edit connection: Connection,
+  user: Str,
+  command: UserCommand,
+  read_only: FolderId?,
+) -> Outcome {
   match command {
     :create(name) => {
       change_for(user, (state, _) => state.create_folder(user, name))
     }
+    :rename(old_name, new_name) => rename(user, old_name, new_name, read_only)
+    :delete(name) => return Outcome { deleted: delete(user, name, read_only) }
     :subscribe(name, is_subscribed) => {
       change_for(user, (state, _) => state.subscribe(user, name, is_subscribed))
     }
     :list(pattern, only_subscribed) =>
       connection.send(list(database.state(), user, pattern, only_subscribed))
     :status(name, items) => connection.send(status(database.state(), user, name, items))
-    :append(mail) => return add_mail(user, mail)
+    :append(mail) => return Outcome { text: add_mail(user, mail) }
   }
 
-  "Done"
+  Outcome {}
 }
 
-// `read_only` is the folder that the client has open only for reading, which has to keep its mail.
-pub fn rename(user: Str, old_name: Str, new_name: Str, read_only: FolderId?) {
+fn rename(user: Str, old_name: Str, new_name: Str, read_only: FolderId?) {
   // **Users.** It acts as this user, and looks only in their folders.
   claim before change_for(acting, _) { acting == user }
   claim before State.find_folder(_, owner, _) { owner == user }
@@ -55,8 +67,8 @@ spec fn was_found(id: FolderId) -> Bool {
   any State.find_folder(_, _, _) returned found { found == id }
 }
 
-// `read_only` is as in `rename`. Returns the folder that was deleted.
-pub fn delete(user: Str, name: Str, read_only: FolderId?) -> FolderId {
+// Returns the folder that was deleted.
+fn delete(user: Str, name: Str, read_only: FolderId?) -> FolderId {
   change_for(user, (state, tx) => {
     tx.allow_when_full()
     id = state.find_folder(user, name) else fail No.no_such_folder

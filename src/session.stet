@@ -115,8 +115,8 @@ pub fn Session.run(edit self, edit connection: Connection, command: Command) -> 
 
   // All that's saved then is a change to the user's folders, or new mail. EXAMINE saves nothing.
   claim before saved_state.Database.change(_, _, _) {
-    command is :for_user(:create(_) | :subscribe(_, _) | :append(_)) | :in_folder(:copy_to(_, _))
-      or command is :rename(_, _) | :delete(_)
+    command is :for_user(:create(_) | :rename(_, _) | :delete(_) | :subscribe(_, _) | :append(_))
+      or command is :in_folder(:copy_to(_, _))
       or selects_trash(command)
       or ((old self).may_write() and command is :in_folder(_) | :close)
   }
@@ -138,13 +138,11 @@ pub fn Session.run(edit self, edit connection: Connection, command: Command) -> 
       @selection = none  // So no notices are sent.
     }
     :check => _ = @open_folder()  // Every change is already on disk.
-    :rename(old_name, new_name) =>
-      folders.rename(@signed_in_user(), old_name, new_name, @read_only_folder())
-    :delete(name) => {
-      deleted = folders.delete(@signed_in_user(), name, @read_only_folder())
-      if @selection?.folder == deleted { @selection = none }
+    :for_user(action) => {
+      outcome = folders.run(edit connection, @signed_in_user(), action, @read_only_folder())
+      if outcome.deleted is some(id) and @selection?.folder == id { @selection = none }
+      return outcome.text
     }
-    :for_user(action) => return folders.run(edit connection, @signed_in_user(), action)
     :in_folder(action) => return @run_in_folder(edit connection, action)
   }
 

@@ -80,8 +80,27 @@ spec fn State.shows_moves_from(self, before: State, from: FolderId) -> Bool {
   }
 }
 
+// `read_only` is a folder that has to keep its mail.
+pub fn State.rename(
+  edit self,
+  user: Str,
+  old_name: Str,
+  new_name: Str,
+  read_only: FolderId?,
+  now: Moment,
+) {
+  id = @find_folder(user, old_name) else fail No.no_such_folder
+  if old_name != folder_names.inbox { return @rename_folder(user, old_name, new_name, now) }
+
+  // INBOX stays, and only its mail goes (RFC 3501, section 6.3.5).
+  if id == read_only { fail No.read_only }
+  @create_folder(user, new_name)
+  to = @find_folder(user, new_name) else panic("it was just created")
+  _ = @move_messages(id, @list(id).map(entry => entry.uid), to, now)
+}
+
 // A folder keeps its id, so its mail isn't touched, and a session that has it open carries on.
-pub fn State.rename_folder(edit self, user: Str, old_name: Str, new_name: Str, now: Moment) {
+fn State.rename_folder(edit self, user: Str, old_name: Str, new_name: Str, now: Moment) {
   // **Renaming.** No message is touched, and a folder changes only its name, its UIDVALIDITY and
   // when it was renamed.
   claim identical(@messages, old @messages)

@@ -46,21 +46,10 @@ fn rename(user: Str, old_name: Str, new_name: Str, read_only: FolderId?) {
   claim before State.messages_in(_, id) { was_found(id) }
   claim before State.message(_, id, _) { was_found(id) }
 
-  // **Reading.** No mail leaves that folder.
+  // **Reading.** No mail leaves the folder that's open only for reading.
   claim before State.move_messages(_, from, _, _, _) { from != read_only }
 
-  change_for(user, (state, tx) => {
-    id = state.find_folder(user, old_name) else fail No.no_such_folder
-    if old_name != folder_names.inbox {
-      return state.rename_folder(user, old_name, new_name, tx.now)
-    }
-
-    // INBOX stays, and only its mail goes (RFC 3501, section 6.3.5).
-    if id == read_only { fail No.read_only }
-    state.create_folder(user, new_name)
-    to = state.find_folder(user, new_name) else panic("it was just created")
-    _ = state.move_messages(id, state.list(id).map(entry => entry.uid), to, tx.now)
-  })
+  change_for(user, (state, tx) => state.rename(user, old_name, new_name, read_only, tx.now))
 }
 
 spec fn was_found(id: FolderId) -> Bool {

@@ -59,14 +59,14 @@ The numbers are those of the rules in NOTES.md. Three gaps run through all of th
 4. **Reading.** EXAMINE saves nothing, even in Trash. It opens a folder only for reading, and it stays that way until it's closed or another SELECT or EXAMINE replaces it. Meanwhile that client can't set a flag, purge (even by CLOSE), move mail out of the folder or delete it. Its CREATE, SUBSCRIBE, UNSUBSCRIBE, APPEND and COPY leave every existing message as it was. It may still rename folders and delete others, and other clients may still change this one.
 5. **Mail stays.** Only a message's flags ever change. It leaves its folder only if it's marked deleted, if its time in Trash is up, if the folder is deleted, or if the same change puts it somewhere else with the same bytes, flags and INTERNALDATE. Deleting a folder removes all of its messages and no others. A message's bytes are saved whole, and any range of them reads back the same. That they stay as they are until its last copy goes is checked on every change. Reading them from the connection and finding where a header or a part lies are only tested.
 6. **Users.** A session gets its user once, when the library accepts a password against that user's own hash. Before that, no other command reads the stored data. Afterward it finds and lists only that user's folders, and reads messages only in those. A folder never changes its owner, and one that's deleted never comes back.
-   - Other users' data makes no difference to the reply to STATUS, to how SELECT and EXAMINE describe a folder, to which mail in Trash is due, to which folders LIST goes through, or to the lists and records of messages that the other commands read. That the rest of each reply doesn't depend on it is only tested, and that includes a message's bytes.
+   - Other users' data makes no difference to the reply to STATUS, to how SELECT and EXAMINE describe a folder, to which mail in Trash has expired, to which folders LIST goes through, or to the lists and records of messages that the other commands read. That the rest of each reply doesn't depend on it is only tested, and that includes a message's bytes.
    - That a change edits nothing of another user's is checked on every change. It's proved that a connection can't skip that check, and that a change which passes leaves others' folders and messages as they were.
    - Nothing covers timing, or the server's running out of disk or memory, which all users share.
 7. **Searching.** A message that the client has been told of is found exactly if it's still in the folder and meets the conditions, however they nest. That covers flags, sizes, dates and both kinds of set. For text, it's proved only that the search looks in that message's own header or body. Which fields and parts it reads, and how they're decoded and matched, are only tested, and NOTES.md lists text that it misses. That it finds each name and address that ENVELOPE shows (rule 13) is only tested. Working out a message's size and dates, and gathering the matches into a reply, are only tested too.
 
 **Moving and renaming** (rule 9). Each message that's given to a move and is still there leaves its folder and arrives in the target once, with its bytes, flags and INTERNALDATE, and no other is touched. Renaming a folder other than INBOX touches no message. It changes only folders' names, UIDVALIDITY and the time of their renaming, and may add new folders. The order in which mail arrives, which names the folders get, that renaming INBOX moves all its mail, the quotas, and that a refused command changes nothing (rule 10) are only tested.
 
-**Emptying Trash** (rule 11). No command but a SELECT of `Trash` does it. A message is *due* if the server has a TIME, the message's folder is named exactly `Trash`, and TIME has passed both since it came into that folder and since the folder was last renamed. The server finds all the mail that's due, and touches no message that isn't due as it's purged. However mail comes into Trash, it's timed from that change, and no later change makes it older unless the clock has been set back. A time is the machine's clock as a change begins, so setting the clock forward ages the mail. That SELECT purges all that was found, that Trash opens if the purge fails, reading the option, and the time of mail that an earlier version stored are only tested.
+**Emptying Trash** (rule 11). No command but a SELECT of `Trash` does it. A message has *expired* if the server has a TIME, the message's folder is named exactly `Trash`, and TIME has passed both since it came into that folder and since the folder was last renamed. The server finds all the mail that has expired, and touches no message that hasn't as it's purged. However mail comes into Trash, it's timed from that change, and no later change makes it older unless the clock has been set back. A time is the machine's clock as a change begins, so setting the clock forward ages the mail. That SELECT purges all that was found, that Trash opens if the purge fails, reading the option, and the time of mail that an earlier version stored are only tested.
 
 Also, adding or removing flags leaves a message's other flags alone, and a byte range is cut at just the offsets that it names.
 

@@ -94,7 +94,7 @@ fn State.keeps_copies_of(self, before: State, now: Moment) -> Bool {
     if later is none
         and earlier is some(was)
         and not was.flags.has(:deleted)
-        and not @is_deleted(id)
+        and not @is_deleted_folder(id)
         and not before.has_expired(id, uid, now) {
       gained[was.content] = 0
     }

@@ -149,7 +149,7 @@ spec fn Folder.is_renamed(self, was: Folder, now: Moment) -> Bool {
 pub fn State.delete_folder(edit self, id: FolderId) {
   // **Deleting.** The folder goes, with all of its mail and no other.
   claim if succeeds {
-    @is_deleted(id)
+    @is_deleted_folder(id)
       and (every other: FolderId {
         other == id or @folders.row(other) == (old self).folders.row(other)
       })

@@ -24,10 +24,16 @@ pub proof fn same_messages_are_read(one: State, other: State, user: Str, id: Fol
   state.list_is_unique(one, id, one.list(id), other.list(id))
 }
 
-pub proof fn same_mail_is_due(one: State, other: State, user: Str, key: MessageKey, now: Moment) {
+pub proof fn same_mail_is_expired(
+  one: State,
+  other: State,
+  user: Str,
+  key: MessageKey,
+  now: Moment,
+) {
   require one.agrees_for(other, user), one.owner(key.0) == user
 
-  claim one.is_due(key, now) == other.is_due(key, now)
+  claim one.is_expired(key, now) == other.is_expired(key, now)
 }
 
 proof fn same_count(one: State, other: State, user: Str, id: FolderId) {

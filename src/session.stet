@@ -65,7 +65,7 @@ fn Session.read_only_folder(self) -> FolderId? {
 
 // Whether another client has deleted the open folder.
 pub fn Session.has_lost_its_folder(self) -> Bool {
-  @selection is some(selection) and database.state().is_deleted(selection.folder)
+  @selection is some(selection) and database.state().is_deleted_folder(selection.folder)
 }
 
 fn no_open_folder() -> Bad { bad("No folder is open") }

@@ -99,7 +99,7 @@ pub State is saved_state.Stored {
   fn rules(before: State, after: State, edit tx: saved_state.Tx) {
     ids_are_fresh = after.highest_deleted_folder >= before.highest_deleted_folder
       and after.folders.all_changes(before.folders, (id, _, later) => {
-        not before.is_deleted(id) and (later is not none or after.is_deleted(id))
+        not before.is_deleted_folder(id) and (later is not none or after.is_deleted_folder(id))
       })
 
     kept_ids_are_fresh = tx.keeps_rule("a deleted folder's id is never used again", ids_are_fresh)
@@ -166,18 +166,18 @@ pub State is saved_state.Stored {
   }
 }
 
-pub fn State.is_deleted(self, id: FolderId) -> Bool {
+pub fn State.is_deleted_folder(self, id: FolderId) -> Bool {
   Int(id) <= @highest_deleted_folder and not @folders.has(id)
 }
 
 // Neither of these ever falls. A folder that hasn't been created yet counts as a new one, and one
 // that has been deleted has no numbers left to give, and no changes to come.
 pub fn State.next_uid(self, id: FolderId) -> Uid {
-  @folders.get(id)?.next_uid else if @is_deleted(id) { (1 << 32) - 1 } else { 1 }
+  @folders.get(id)?.next_uid else if @is_deleted_folder(id) { (1 << 32) - 1 } else { 1 }
 }
 
 pub fn State.revision(self, id: FolderId) -> Int {
-  @folders.get(id)?.revision else if @is_deleted(id) { Int.max_value() } else { 0 }
+  @folders.get(id)?.revision else if @is_deleted_folder(id) { Int.max_value() } else { 0 }
 }
 
 // For the invariants of the loops that edit messages.
@@ -210,8 +210,8 @@ spec fn State.accounts_for_mail_of(self, before: State, now: Moment) -> Bool {
   every key: MessageKey {
     if before.messages.row(key) is some(was) and @messages.row(key) is none {
       was.flags.has(:deleted)
-        or before.is_due(key, now)
-        or @is_deleted(key.0)
+        or before.is_expired(key, now)
+        or @is_deleted_folder(key.0)
         or any place: MessageKey {
           before.messages.row(place) is none
             and @messages.row(place) == Message { ..was, filed_at: now }
@@ -500,17 +500,16 @@ pub fn State.purge(edit self, writable: Writable, uids: [Uid]) {
   claim if succeeds {
     every key: MessageKey {
       was = (old self).messages.row(key)
-      is_due = key.0 == writable.folder and uids.has(key.1) and was?.flags.has(:deleted) == true
-      @messages.row(key) == if is_due { none } else { was }
+      goes = key.0 == writable.folder and uids.has(key.1) and was?.flags.has(:deleted) == true
+      @messages.row(key) == if goes { none } else { was }
     }
   }
 
   for at, uid in uids {
     invariant every key: MessageKey {
       was = (old self).messages.row(key)
-      is_due =
-        key.0 == writable.folder and uids[..at].has(key.1) and was?.flags.has(:deleted) == true
-      @messages.row(key) == if is_due { none } else { was }
+      goes = key.0 == writable.folder and uids[..at].has(key.1) and was?.flags.has(:deleted) == true
+      @messages.row(key) == if goes { none } else { was }
     }
 
     invariant @folders_follow(old self)

@@ -127,7 +127,7 @@ test "deleting a folder frees its quota, and the bytes that have no copy elsewhe
 
   // It had the highest id, which the next folder mustn't get.
   state.create_folder(each("ann", "bob"), "New")
-  expect state.is_deleted(id)
+  expect state.is_deleted_folder(id)
 }
 
 test "a sweep stops at its count or its size, and the next one carries on" {

@@ -19,13 +19,13 @@ fn State.trashed_at(self, id: FolderId, uid: Uid) -> Moment? {
 }
 
 fn State.has_expired(self, id: FolderId, uid: Uid, now: Moment) -> Bool {
-  claim result == @is_due((id, uid), now)
+  claim result == @is_expired((id, uid), now)
 
   @keep_trash.get(0) is some(time) and @trashed_at(id, uid) is some(start) and now - start >= time
 }
 
 pub fn State.expired_in(self, id: FolderId, now: Moment) -> List<Uid> {
-  claim every uid: Uid { result.has(uid) == @is_due((id, uid), now) }
+  claim every uid: Uid { result.has(uid) == @is_expired((id, uid), now) }
 
   if not @keep_trash.has(0) { return [] }
   @list(id).map(entry => entry.uid).filter(uid => @has_expired(id, uid, now))
@@ -36,7 +36,7 @@ pub fn State.expired_in(self, id: FolderId, now: Moment) -> List<Uid> {
 pub fn State.purge_expired(edit self, id: FolderId, uids: [Uid], now: Moment) {
   claim if succeeds {
     every key: MessageKey {
-      goes = key.0 == id and uids.has(key.1) and (old self).is_due(key, now)
+      goes = key.0 == id and uids.has(key.1) and (old self).is_expired(key, now)
       @messages.row(key) == if goes { none } else { (old self).messages.row(key) }
     }
   }
@@ -44,7 +44,7 @@ pub fn State.purge_expired(edit self, id: FolderId, uids: [Uid], now: Moment) {
   for at, uid in uids {
     invariant @folders_follow(old self)
     invariant every key: MessageKey {
-      goes = key.0 == id and uids[..at].has(key.1) and (old self).is_due(key, now)
+      goes = key.0 == id and uids[..at].has(key.1) and (old self).is_expired(key, now)
       @messages.row(key) == if goes { none } else { (old self).messages.row(key) }
     }
 
@@ -61,8 +61,9 @@ pub fn State.purge_expired(edit self, id: FolderId, uids: [Uid], now: Moment) {
 // ## For proofs
 
 // Whether the option is given, the message is in Trash, and TIME has passed both since it came into
-// that folder and since the folder got its name.
-pub spec fn State.is_due(self, key: MessageKey, now: Moment) -> Bool {
+// that folder and since the folder got its name. It's kept apart from `has_expired`, which it
+// checks.
+pub spec fn State.is_expired(self, key: MessageKey, now: Moment) -> Bool {
   @keep_trash.row(0) is some(time)
     and @folders.row(key.0) is some(folder)
     and folder.name == "Trash"
@@ -96,11 +97,11 @@ spec fn State.times_trash_after(self, before: State, now: Moment) -> Bool {
   }
 }
 
-// **Trash.** So no message is due until it has been in Trash for all of TIME.
+// **Trash.** So no message expires until it has been in Trash for all of TIME.
 pub proof fn mail_gets_its_time(state: State, key: MessageKey, came_at: Moment, now: Moment) {
   require state.is_timed_from(key, came_at)
 
-  claim if state.is_due(key, now) {
+  claim if state.is_expired(key, now) {
     state.is_in_trash(key) and state.keep_trash.row(0) is some(time) and now - came_at >= time
   }
 }

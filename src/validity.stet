@@ -27,11 +27,11 @@ pub fn State.renew_validity(edit self, now: Moment) {
 
 // Raises every folder's UIDVALIDITY, to this time in seconds or higher.
 fn State.raise_least_validity(edit self, time: Moment) {
-  claim every user: Text { @floor() > (old self).next_validity(user) }
+  claim every user: Text { @least_validity_or_zero() > (old self).next_validity(user) }
 
   var highest = @uid_validity.get(0) else 0
   for row in @accounts.all() {
-    invariant highest >= @floor()
+    invariant highest >= @least_validity_or_zero()
 
     highest = max(highest, row.value().validity)
   }
@@ -58,15 +58,16 @@ fn State.raise_validity(edit self, user: Str) {
 
 // ## For proofs
 
-spec fn State.floor(self) -> Int { @uid_validity.row(0) else 0 }
+// It's zero until numbering begins.
+spec fn State.least_validity_or_zero(self) -> Int { @uid_validity.row(0) else 0 }
 
 spec fn State.validity_of(self, id: FolderId) -> Int {
-  max(@floor(), Int(@folders.row(id)?.validity else 0))
+  max(@least_validity_or_zero(), Int(@folders.row(id)?.validity else 0))
 }
 
 // What a folder would get if the user created one now.
 spec fn State.next_validity(self, user: Str) -> Int {
-  max(@floor(), Int(@accounts.row(user)?.validity else 0))
+  max(@least_validity_or_zero(), Int(@accounts.row(user)?.validity else 0))
 }
 
 // No folder is ahead of its owner's count.

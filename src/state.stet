@@ -94,67 +94,33 @@ pub const batch_size = 2_000
 
 pub fn State.new() -> State { State {} }
 
+// ## Rules
+
 pub State is saved_state.Stored {
   // This runs after every change, and nothing is saved if a rule is broken.
   fn rules(before: State, after: State, edit tx: saved_state.Tx) {
-    ids_are_fresh = after.highest_deleted_folder >= before.highest_deleted_folder
-      and after.folders.all_changes(before.folders, (id, _, later) => {
-        not before.is_deleted_folder(id) and (later is not none or after.is_deleted_folder(id))
-      })
+    keep(edit tx, "a deleted folder's id is never used again", ids_are_fresh(before, after))
+    keep(edit tx, "a folder's next number never falls", numbers_rise(before, after))
+    keep(edit tx, "a folder keeps its owner", owners_stay(before, after))
+    keep(edit tx, "a new message gets a fresh number", numbers_are_fresh(before, after))
+    keep(edit tx, "only a message's flags change", only_flags_change(before, after))
 
-    kept_ids_are_fresh = tx.keeps_rule("a deleted folder's id is never used again", ids_are_fresh)
-    proved require kept_ids_are_fresh
-
-    numbers_rise = after.folders.all_changes(before.folders, (id, _, _) => {
-      after.next_uid(id) >= before.next_uid(id)
-    })
-
-    kept_numbers_rise = tx.keeps_rule("a folder's next number never falls", numbers_rise)
-    proved require kept_numbers_rise
-
-    owners_stay = after.folders.all_changes(before.folders, (_, earlier, later) => {
-      was = earlier else return true
-      later is none or later?.owner == was.owner
-    })
-
-    kept_owners_stay = tx.keeps_rule("a folder keeps its owner", owners_stay)
-    proved require kept_owners_stay
-
-    numbers_are_fresh = after.messages.all_changes(before.messages, ((id, uid), earlier, _) => {
-      earlier is not none or before.next_uid(id) <= uid < after.next_uid(id)
-    })
-
-    kept_numbers_are_fresh = tx.keeps_rule("a new message gets a fresh number", numbers_are_fresh)
-    proved require kept_numbers_are_fresh
-
-    only_flags_change = after.messages.all_changes(before.messages, (_, earlier, later) => {
-      was = earlier else return true
-      now = later else return true
-      now.content == was.content and now.facts == was.facts and now.filed_at == was.filed_at
-    })
-
-    kept_only_flags_change = tx.keeps_rule("only a message's flags change", only_flags_change)
-    proved require kept_only_flags_change
-
+    // These two are only checked, since they count a message's copies in every folder, and no proof
+    // here follows those counts. `accounts_for_mail_of` is the first in a form that's proved.
     tx.guard_rule(
       "mail goes only if it's deleted, expired or moved",
       after.keeps_copies_of(before, tx.now),
     )
 
-    bytes_stay = after.pieces.all_changes(before.pieces, ((content, _), earlier, _) => {
-      not if earlier is none { before.is_in_use(content) } else { after.is_in_use(content) }
-    })
-
-    tx.guard_rule("a message's bytes stay as they are until its last copy goes", bytes_stay)
+    tx.guard_rule(
+      "a message's bytes stay as they are until its last copy goes",
+      bytes_stay(before, after),
+    )
 
     // A session only looks for news when the revision has moved.
-    changes_show = after.messages.all_changes(before.messages, ((id, _), _, _) => {
-      after.revision(id) > before.revision(id)
-    })
+    keep(edit tx, "a change to a message raises the revision", changes_show(before, after))
 
-    kept_changes_show = tx.keeps_rule("a change to a message raises the revision", changes_show)
-    proved require kept_changes_show
-
+    // These never run, and are proved of every change.
     if not tx.skips_proof {
       proved require after.follows(before)
       proved require after.names_follow(before)
@@ -166,42 +132,54 @@ pub State is saved_state.Stored {
   }
 }
 
-pub fn State.is_deleted_folder(self, id: FolderId) -> Bool {
-  Int(id) <= @highest_deleted_folder and not @folders.has(id)
+// Checks a rule as a change ends, and has it proved that no change could break it.
+inline fn keep(edit tx: saved_state.Tx, name: Literal, holds: Bool) {
+  kept = tx.keeps_rule(name, holds)
+  proved require kept
 }
 
-// Neither of these ever falls. A folder that hasn't been created yet counts as a new one, and one
-// that has been deleted has no numbers left to give, and no changes to come.
-pub fn State.next_uid(self, id: FolderId) -> Uid {
-  @folders.get(id)?.next_uid else if @is_deleted_folder(id) { (1 << 32) - 1 } else { 1 }
+fn ids_are_fresh(before: State, after: State) -> Bool {
+  after.highest_deleted_folder >= before.highest_deleted_folder
+    and after.folders.all_changes(before.folders, (id, _, later) => {
+      not before.is_deleted_folder(id) and (later is not none or after.is_deleted_folder(id))
+    })
 }
 
-pub fn State.revision(self, id: FolderId) -> Int {
-  @folders.get(id)?.revision else if @is_deleted_folder(id) { Int.max_value() } else { 0 }
+fn numbers_rise(before: State, after: State) -> Bool {
+  after.folders.all_changes(before.folders, (id, _, _) => after.next_uid(id) >= before.next_uid(id))
 }
 
-// For the invariants of the loops that edit messages.
-spec fn State.folders_follow(self, before: State) -> Bool {
-  every id: FolderId {
-    if before.folders.row(id) is some(was) {
-      @folders.row(id) is some(now)
-        and now.owner == was.owner
-        and now.name == was.name
-        and now.validity == was.validity
-        and now.renamed_at == was.renamed_at
-        and now.next_uid >= was.next_uid
-        and now.revision >= was.revision
-    } else {
-      @folders.row(id) is none
-    }
-  }
+fn owners_stay(before: State, after: State) -> Bool {
+  after.folders.all_changes(before.folders, (_, earlier, later) => {
+    was = earlier else return true
+    later is none or later?.owner == was.owner
+  })
 }
 
-// Whether every message that was there is as it was. A change that claims this needs no `Writable`.
-spec fn State.keeps_mail_of(self, before: State) -> Bool {
-  every key: MessageKey {
-    before.messages.row(key) is none or @messages.row(key) == before.messages.row(key)
-  }
+fn numbers_are_fresh(before: State, after: State) -> Bool {
+  after.messages.all_changes(before.messages, ((id, uid), earlier, _) => {
+    earlier is not none or before.next_uid(id) <= uid < after.next_uid(id)
+  })
+}
+
+fn only_flags_change(before: State, after: State) -> Bool {
+  after.messages.all_changes(before.messages, (_, earlier, later) => {
+    was = earlier else return true
+    now = later else return true
+    now.content == was.content and now.facts == was.facts and now.filed_at == was.filed_at
+  })
+}
+
+fn bytes_stay(before: State, after: State) -> Bool {
+  after.pieces.all_changes(before.pieces, ((content, _), earlier, _) => {
+    not if earlier is none { before.is_in_use(content) } else { after.is_in_use(content) }
+  })
+}
+
+fn changes_show(before: State, after: State) -> Bool {
+  after.messages.all_changes(before.messages, ((id, _), _, _) => {
+    after.revision(id) > before.revision(id)
+  })
 }
 
 // Whether each message that was there still is, or had been marked deleted, or had had its time in
@@ -249,6 +227,20 @@ fn State.charge(edit self, user: Str, message_count: Int, byte_count: Int) {
 
 fn State.folder(self, id: FolderId) -> Folder {
   @folders.get(id) else panic("the folder was found, or has mail, in this version")
+}
+
+pub fn State.is_deleted_folder(self, id: FolderId) -> Bool {
+  Int(id) <= @highest_deleted_folder and not @folders.has(id)
+}
+
+// Neither of these ever falls. A folder that hasn't been created yet counts as a new one, and one
+// that has been deleted has no numbers left to give, and no changes to come.
+pub fn State.next_uid(self, id: FolderId) -> Uid {
+  @folders.get(id)?.next_uid else if @is_deleted_folder(id) { (1 << 32) - 1 } else { 1 }
+}
+
+pub fn State.revision(self, id: FolderId) -> Int {
+  @folders.get(id)?.revision else if @is_deleted_folder(id) { Int.max_value() } else { 0 }
 }
 
 // A client can only reach a folder through this, which looks among its own user's.
@@ -537,4 +529,30 @@ fn State.remove_message(edit self, id: FolderId, uid: Uid, message: Message) {
 fn State.raise_revision(edit self, id: FolderId) {
   folder = @folder(id)
   @folders.put(id, Folder { ..folder, revision: folder.revision + 1 })
+}
+
+// ## For the proofs of changes
+
+// For the invariants of the loops that edit messages.
+spec fn State.folders_follow(self, before: State) -> Bool {
+  every id: FolderId {
+    if before.folders.row(id) is some(was) {
+      @folders.row(id) is some(now)
+        and now.owner == was.owner
+        and now.name == was.name
+        and now.validity == was.validity
+        and now.renamed_at == was.renamed_at
+        and now.next_uid >= was.next_uid
+        and now.revision >= was.revision
+    } else {
+      @folders.row(id) is none
+    }
+  }
+}
+
+// Whether every message that was there is as it was. A change that claims this needs no `Writable`.
+spec fn State.keeps_mail_of(self, before: State) -> Bool {
+  every key: MessageKey {
+    before.messages.row(key) is none or @messages.row(key) == before.messages.row(key)
+  }
 }

@@ -413,14 +413,8 @@ pub fn State.copy_messages(
 
   var pairs = List<(Uid, Uid)>()
   for uid in uids {
-    invariant @folders_follow(old self)
-    invariant every key: MessageKey {
-      @messages.row(key) == (old self).messages.row(key)
-        or (@revision(key.0) > (old self).revision(key.0)
-          and (old self).messages.row(key) is none
-          and @messages.row(key)?.filed_at == now
-          and (old self).next_uid(key.0) <= key.1 < @next_uid(key.0))
-    }
+    invariant @folders_follow(old self) and @shows_changes_from(old self)
+    invariant @only_adds_mail_to(old self, now)
 
     message = @message(from, uid) else continue
     pairs.push((uid, @add_message(to, message, now)))
@@ -468,16 +462,8 @@ pub fn State.change_flags(edit self, writable: Writable, uids: [Uid], change: Fl
       }
     }
 
-    invariant @folders_follow(old self)
-    invariant every key: MessageKey {
-      @messages.row(key) == (old self).messages.row(key)
-        or (@revision(key.0) > (old self).revision(key.0)
-          and (old self).messages.row(key) is some(was)
-          and @messages.row(key) is some(now)
-          and now.content == was.content
-          and now.facts == was.facts
-          and now.filed_at == was.filed_at)
-    }
+    invariant @folders_follow(old self) and @shows_changes_from(old self)
+    invariant @only_changes_flags_of(old self)
 
     message = @message(writable.folder, uid) else continue
     flags = message.flags.after(change)
@@ -504,14 +490,7 @@ pub fn State.purge(edit self, writable: Writable, uids: [Uid]) {
       @messages.row(key) == if goes { none } else { was }
     }
 
-    invariant @folders_follow(old self)
-    invariant every key: MessageKey {
-      @messages.row(key) == (old self).messages.row(key)
-        or (@revision(key.0) > (old self).revision(key.0)
-          and (old self).messages.row(key) is some(was)
-          and was.flags.has(:deleted)
-          and @messages.row(key) is none)
-    }
+    invariant @folders_follow(old self) and @shows_changes_from(old self)
 
     message = @message(writable.folder, uid) else continue
     if message.flags.has(:deleted) { @remove_message(writable.folder, uid, message) }
@@ -533,7 +512,7 @@ fn State.raise_revision(edit self, id: FolderId) {
 
 // ## For the proofs of changes
 
-// For the invariants of the loops that edit messages.
+// Whether no folder has come, gone or been renamed, and no next number or revision has fallen.
 spec fn State.folders_follow(self, before: State) -> Bool {
   every id: FolderId {
     if before.folders.row(id) is some(was) {
@@ -547,6 +526,34 @@ spec fn State.folders_follow(self, before: State) -> Bool {
     } else {
       @folders.row(id) is none
     }
+  }
+}
+
+// Whether each message that differs has raised its folder's revision.
+spec fn State.shows_changes_from(self, before: State) -> Bool {
+  every key: MessageKey {
+    @messages.row(key) == before.messages.row(key) or @revision(key.0) > before.revision(key.0)
+  }
+}
+
+// Whether each message that differs is a new one, with a fresh number, that was filed `now`.
+spec fn State.only_adds_mail_to(self, before: State, now: Moment) -> Bool {
+  every key: MessageKey {
+    @messages.row(key) == before.messages.row(key)
+      or (before.messages.row(key) is none
+        and @messages.row(key)?.filed_at == now
+        and before.next_uid(key.0) <= key.1 < @next_uid(key.0))
+  }
+}
+
+spec fn State.only_changes_flags_of(self, before: State) -> Bool {
+  every key: MessageKey {
+    @messages.row(key) == before.messages.row(key)
+      or (before.messages.row(key) is some(was)
+        and @messages.row(key) is some(now)
+        and now.content == was.content
+        and now.facts == was.facts
+        and now.filed_at == was.filed_at)
   }
 }
 

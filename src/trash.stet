@@ -42,15 +42,10 @@ pub fn State.purge_expired(edit self, id: FolderId, uids: [Uid], now: Moment) {
   }
 
   for at, uid in uids {
-    invariant @folders_follow(old self)
+    invariant @folders_follow(old self) and @shows_changes_from(old self)
     invariant every key: MessageKey {
       goes = key.0 == id and uids[..at].has(key.1) and (old self).is_expired(key, now)
       @messages.row(key) == if goes { none } else { (old self).messages.row(key) }
-    }
-
-    invariant every key: MessageKey {
-      @messages.row(key) == (old self).messages.row(key)
-        or @revision(key.0) > (old self).revision(key.0)
     }
 
     message = @message(id, uid) else continue

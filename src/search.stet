@@ -1,14 +1,14 @@
-// Finds the messages that meet a search's conditions.
+// Finds the messages that meet a search's conditions. It's proved to, given the texts that
+// searchable.stet makes of each message.
 part matching
 
 import time
 import extra/mime
-import ./addresses
-import ./conditions { Condition, folded, Period, Query, single_spaced }
+import ./conditions { Condition, Period, Query }
 import ./messages { Facts, Message, Uid }
 import ./notices { Entry }
 import ./number_sets { Span }
-import ./outlines { attached_message }
+import ./searchable { body_text_of, field_text_of, header_text_of }
 import ./sections { ByteRange }
 import ./selection { is_rising, Numbering, Selection, Targets }
 import ./state { State }
@@ -187,122 +187,4 @@ fn Candidate.header_has(edit self, text: Str) -> Bool {
 fn Candidate.body_has(edit self, text: Str) -> Bool {
   if @body_text is none { @body_text = body_text_of(@first_bytes(@message.facts.size)) }
   @body_text is some(body) and body.contains(text)
-}
-
-// ## A message's text, decoded and folded
-
-// It's empty only if the header has no such field.
-fn field_text_of(headers: mime.Headers, name: Str) -> Text {
-  var text = ""
-  for value in headers.get_all(name) { add_piece(mime.decode_header_text(value), edit text) }
-  add_addresses(headers, name, edit text)
-  folded(text)
-}
-
-fn add_addresses(headers: mime.Headers, name: Str, edit out: Text) {
-  for shown in take addresses.shown_in(headers, name) { add_piece(shown, edit out) }
-}
-
-// Adds one field, part or name. What's sought has no line break, so no match runs on into the next.
-fn add_piece(take piece: Text, edit out: Text) {
-  out.add(single_spaced(piece))
-  out.push('\n')
-}
-
-fn header_text_of(headers: mime.Headers) -> Text {
-  var text = ""
-  add_fields(headers, edit text)
-  folded(text)
-}
-
-fn body_text_of(bytes: [u8]) -> Text {
-  // A malformed message is searched as far as it can be read.
-  (root, _) = mime.parse(bytes, mime.Limits {})
-  var all_text = "", unopened = List<List<u8>>()
-  add_text_of(root, edit all_text, edit unopened)
-
-  // That's enough for base64 at any depth, since it shrinks at each level. Other encodings needn't.
-  var bytes_left = 4 * bytes.size
-  while unopened.pop() is some(message) {
-    if message.size > bytes_left {
-      add_piece(message.utf8_lossy(), edit all_text)
-      continue
-    }
-
-    bytes_left -= message.size
-    (inner, _) = mime.parse(message, mime.Limits {})
-    add_fields(inner.headers, edit all_text)
-    add_text_of(inner, edit all_text, edit unopened)
-  }
-
-  folded(all_text)
-}
-
-// Only a lookup by name converts a value from the message's charset, but each goes through the
-// whole header. So that's done just for the names that may need it, and for no more than this many.
-const max_lookups = 32
-
-fn add_fields(headers: mime.Headers, edit out: Text) {
-  var looked_up = Set<Text>()
-  for field in headers.fields() {
-    name = field.name.lower_ascii()
-    if looked_up.has(name) { continue }
-    is_plain = field.value.is_ascii() and not field.value.has(escape)
-    values: List<List<u8>> = if is_plain or looked_up.size == max_lookups {
-      [field.unfolded_value()]
-    } else {
-      looked_up.add(name)
-      headers.get_all(name)
-    }
-
-    for value in values {
-      add_piece("{field.name}: {mime.decode_header_text(value)}", edit out)
-    }
-  }
-
-  for name in addresses.field_names { add_addresses(headers, name, edit out) }
-}
-
-const escape: u8 = 0x1b  // with which ISO-2022-JP leaves ASCII
-
-// `Headers.file_name` would give just one of the two names, and would drop some of its text.
-fn add_file_names(headers: mime.Headers, edit out: Text) {
-  add_parameter(headers, "content-disposition", "filename", edit out)
-  add_parameter(headers, "content-type", "name", edit out)
-}
-
-fn add_parameter(headers: mime.Headers, field: Str, name: Str, edit out: Text) {
-  decoded = headers.param_strict(field, name) catch _ {
-    // Its charset is unknown or a section is missing, so the sections are added as they are.
-    for (key, section) in take headers.params(field) {
-      if key.cut('*').0 == name { add_piece(section, edit out) }
-    }
-
-    return
-  }
-
-  if decoded is some(value) { add_piece(value, edit out) }
-}
-
-// That's every text part, every file name and the headers of attached messages, but not what other
-// files hold. An attached message that the parser left whole, as it does if it's encoded, is
-// decoded into `unopened`.
-fn add_text_of(part: mime.Part, edit out: Text, edit unopened: List<List<u8>>) {
-  add_file_names(part.headers, edit out)
-  if attached_message(part) is some(inner) { add_fields(inner.headers, edit out) }
-  for inner in part.parts { add_text_of(inner, edit out, edit unopened) }
-  if not part.parts.is_empty() { return }
-
-  content_type = part.headers.content_type()
-  if content_type is "message/rfc822" | "message/global" {
-    unopened.push(part.decoded_body_lossy())
-  } else if is_searched_as_text(content_type) {
-    add_piece(part.text_lossy(), edit out)
-  }
-}
-
-// That's text, a multipart that couldn't be split, or the status part of a bounce.
-fn is_searched_as_text(content_type: Str) -> Bool {
-  content_type.cut('/').0 is "text" | "multipart"
-    or content_type is "message/delivery-status" | "message/global-delivery-status"
 }

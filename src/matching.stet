@@ -16,10 +16,8 @@ spec fn Subject.meets(self, condition: Condition, sets: [Targets]) -> Bool {
     :smaller(size) => facts.size < size
     :received(period) => falls_in(facts.received.date, period)
     :sent(period) => falls_in(facts.sent_on, period)
-    :field_has(name, text) => {
-      field = field_text_of(@texts.headers, name)
-      not field.is_empty() and field.contains(text)
-    }
+    :field_has(name, text) =>
+      field_text_of(@texts.headers, name) is some(field) and field.contains(text)
     :body_has(text) => @texts.body.contains(text)
     :message_has(text) => @texts.header.contains(text) or @texts.body.contains(text)
   }

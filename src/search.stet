@@ -152,7 +152,7 @@ type Candidate {
   uid: Uid,
   message: Message,
   headers: mime.Headers? = none,
-  field_texts: Map<Text, Text> = Map(),
+  field_texts: Map<Text, Text?> = Map(),
   header_text: Text? = none,
   body_text: Text? = none,
 }
@@ -176,7 +176,7 @@ fn Candidate.field_has(edit self, name: Str, text: Str) -> Bool {
     @field_texts[name] = field_text
   }
 
-  @field_texts.get(name) is some(field) and not field.is_empty() and field.contains(text)
+  @field_texts.get(name) is some(some(field)) and field.contains(text)
 }
 
 fn Candidate.header_has(edit self, text: Str) -> Bool {

@@ -5,24 +5,18 @@ import ./addresses
 import ./conditions { folded, single_spaced }
 import ./outlines { attached_message }
 
-// It's empty only if the header has no such field.
-pub fn field_text_of(headers: mime.Headers, name: Str) -> Text {
+// The values of the fields that have this name, without the name, as FROM or HEADER sees them. It's
+// none if the header has no such field.
+pub fn field_text_of(headers: mime.Headers, name: Str) -> Text? {
+  values = headers.get_all(name)
+  if values.is_empty() { return none }
   var text = ""
-  for value in headers.get_all(name) { add_piece(mime.decode_header_text(value), edit text) }
+  for value in values { add_line(mime.decode_header_text(value), edit text) }
   add_addresses(headers, name, edit text)
   folded(text)
 }
 
-fn add_addresses(headers: mime.Headers, name: Str, edit out: Text) {
-  for shown in take addresses.shown_in(headers, name) { add_piece(shown, edit out) }
-}
-
-// Adds one field, part or name. What's sought has no line break, so no match runs on into the next.
-fn add_piece(take piece: Text, edit out: Text) {
-  out.add(single_spaced(piece))
-  out.push('\n')
-}
-
+// Every field, with its name, as TEXT sees them.
 pub fn header_text_of(headers: mime.Headers) -> Text {
   var text = ""
   add_fields(headers, edit text)
@@ -39,7 +33,7 @@ pub fn body_text_of(bytes: [u8]) -> Text {
   var bytes_left = 4 * bytes.size
   while unopened.pop() is some(message) {
     if message.size > bytes_left {
-      add_piece(message.utf8_lossy(), edit all_text)
+      add_line(message.utf8_lossy(), edit all_text)
       continue
     }
 
@@ -52,10 +46,20 @@ pub fn body_text_of(bytes: [u8]) -> Text {
   folded(all_text)
 }
 
+// Adds one field, part or name. What's sought has no line break, so no match runs on into the next.
+fn add_line(take text: Text, edit out: Text) {
+  out.add(single_spaced(text))
+  out.push('\n')
+}
+
+// ## Headers
+
 // Only a lookup by name converts a value from the message's charset, but each goes through the
-// whole header. So that's done just for the names that may need it, and for no more than this many.
+// whole header. `field_text_of` needs just one, but one for each of a header's fields would take
+// quadratic time. So `add_fields` looks up just the names that may need it, and no more than this.
 const max_lookups = 32
 
+// Each line has a field's name as well as its value, so that TEXT finds "Subject: Lunch".
 fn add_fields(headers: mime.Headers, edit out: Text) {
   var looked_up = Set<Text>()
   for field in headers.fields() {
@@ -70,7 +74,7 @@ fn add_fields(headers: mime.Headers, edit out: Text) {
     }
 
     for value in values {
-      add_piece("{field.name}: {mime.decode_header_text(value)}", edit out)
+      add_line("{field.name}: {mime.decode_header_text(value)}", edit out)
     }
   }
 
@@ -79,24 +83,11 @@ fn add_fields(headers: mime.Headers, edit out: Text) {
 
 const escape: u8 = 0x1b  // with which ISO-2022-JP leaves ASCII
 
-// `Headers.file_name` would give just one of the two names, and would drop some of its text.
-fn add_file_names(headers: mime.Headers, edit out: Text) {
-  add_parameter(headers, "content-disposition", "filename", edit out)
-  add_parameter(headers, "content-type", "name", edit out)
+fn add_addresses(headers: mime.Headers, name: Str, edit out: Text) {
+  for shown in take addresses.shown_in(headers, name) { add_line(shown, edit out) }
 }
 
-fn add_parameter(headers: mime.Headers, field: Str, name: Str, edit out: Text) {
-  decoded = headers.param_strict(field, name) catch _ {
-    // Its charset is unknown or a section is missing, so the sections are added as they are.
-    for (key, section) in take headers.params(field) {
-      if key.cut('*').0 == name { add_piece(section, edit out) }
-    }
-
-    return
-  }
-
-  if decoded is some(value) { add_piece(value, edit out) }
-}
+// ## Parts
 
 // That's every text part, every file name and the headers of attached messages, but not what other
 // files hold. An attached message that the parser left whole, as it does if it's encoded, is
@@ -111,7 +102,7 @@ fn add_text_of(part: mime.Part, edit out: Text, edit unopened: List<List<u8>>) {
   if content_type is "message/rfc822" | "message/global" {
     unopened.push(part.decoded_body_lossy())
   } else if is_searched_as_text(content_type) {
-    add_piece(part.text_lossy(), edit out)
+    add_line(part.text_lossy(), edit out)
   }
 }
 
@@ -119,4 +110,23 @@ fn add_text_of(part: mime.Part, edit out: Text, edit unopened: List<List<u8>>) {
 fn is_searched_as_text(content_type: Str) -> Bool {
   content_type.cut('/').0 is "text" | "multipart"
     or content_type is "message/delivery-status" | "message/global-delivery-status"
+}
+
+// `Headers.file_name` would give just one of the two names, and would drop some of its text.
+fn add_file_names(headers: mime.Headers, edit out: Text) {
+  add_parameter(headers, "content-disposition", "filename", edit out)
+  add_parameter(headers, "content-type", "name", edit out)
+}
+
+fn add_parameter(headers: mime.Headers, field: Str, name: Str, edit out: Text) {
+  decoded = headers.param_strict(field, name) catch _ {
+    // Its charset is unknown or a section is missing, so the sections are added as they are.
+    for (key, section) in take headers.params(field) {
+      if key.cut('*').0 == name { add_line(section, edit out) }
+    }
+
+    return
+  }
+
+  if decoded is some(value) { add_line(value, edit out) }
 }

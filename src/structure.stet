@@ -1,47 +1,48 @@
-// ENVELOPE and BODYSTRUCTURE, with which a client lists a message without fetching all of it.
+// ENVELOPE and BODYSTRUCTURE, with which a client lists a message without fetching all of it. Every
+// piece of them is built as bytes, since an id needn't be UTF-8.
 import codec
 import extra/mime
 import ./addresses { groups_in }
 import ./outlines { attached_message }
-import ./syntax { quoted, quoted_bytes }
+import ./syntax { quoted_bytes }
 
 // ## Envelopes
 
 pub fn envelope(headers: mime.Headers) -> List<u8> {
-  from = address_list(headers, "from")
-  people = [
-    from else "NIL",
-    address_list(headers, "sender") else from else "NIL",
-    address_list(headers, "reply-to") else from else "NIL",
-    address_list(headers, "to") else "NIL",
-    address_list(headers, "cc") else "NIL",
-    address_list(headers, "bcc") else "NIL",
-  ]
-
+  from = address_list(headers, "from") else nil
   in_parentheses([
     structured_field(headers, "date"),
     text_field(headers, "subject"),
-    people.join(" ").into_bytes(),
+    from,
+    address_list(headers, "sender") else from,
+    address_list(headers, "reply-to") else from,
+    address_list(headers, "to") else nil,
+    address_list(headers, "cc") else nil,
+    address_list(headers, "bcc") else nil,
     structured_field(headers, "in-reply-to"),
     structured_field(headers, "message-id"),
   ])
 }
 
-fn address_list(headers: mime.Headers, name: Str) -> Text? {
-  var listed = ""
+fn address_list(headers: mime.Headers, name: Str) -> List<u8>? {
+  var listed = List<u8>()
   for group in groups_in(headers, name) {
     // A group is marked by two addresses that have no host.
-    if group.name is some(title) { listed.add("(NIL NIL {display_text(title)} NIL)") }
-    for mailbox in group.mailboxes {
-      (local_part, host) = mailbox.address.cut_last('@')
-      person = if mailbox.name.is_empty() { "NIL" } else { display_text(mailbox.name) }
-      listed.add("({person} NIL {quoted(local_part)} {quoted(host else "")})")
+    if group.name is some(title) {
+      listed.extend(in_parentheses([nil, nil, display_text(title), nil]))
     }
 
-    if group.name is not none { listed.add("(NIL NIL NIL NIL)") }
+    for mailbox in group.mailboxes { listed.extend(address(mailbox)) }
+    if group.name is not none { listed.extend(in_parentheses([nil, nil, nil, nil])) }
   }
 
-  if listed.is_empty() { none } else { "({listed})" }
+  if listed.is_empty() { none } else { in_parentheses([listed]) }
+}
+
+fn address(mailbox: mime.Mailbox) -> List<u8> {
+  (local_part, host) = mailbox.address.cut_last('@')
+  person = if mailbox.name.is_empty() { nil } else { display_text(mailbox.name) }
+  in_parentheses([person, nil, quoted_bytes(local_part), quoted_bytes(host else "")])
 }
 
 // ## Bodies
@@ -60,8 +61,8 @@ pub fn of_message(message: [u8], is_extended: Bool) -> List<u8> {
 
 fn of_part(part: mime.Part, is_extended: Bool, edit room: Int) -> List<u8> {
   if room <= 0 {
-    as_file = "(\"application\" \"octet-stream\" NIL NIL NIL {encoding(part)} {part.body.size})"
-    return as_file.into_bytes()
+    (main_type, subtype) = (quoted_bytes("application"), quoted_bytes("octet-stream"))
+    return in_parentheses([main_type, subtype, nil, nil, nil, encoding_and_size(part)])
   }
 
   full_type = described_type(part)
@@ -72,7 +73,8 @@ fn of_part(part: mime.Part, is_extended: Bool, edit room: Int) -> List<u8> {
     fields.push(part.parts.map(inner => of_part(inner, is_extended, edit room)).join(""))
   }
 
-  in_parentheses(fields + trailing)
+  fields.append(trailing)
+  in_parentheses(fields.map(field => field[..]))
 }
 
 // The fields that come before those of the parts within it.
@@ -82,10 +84,10 @@ fn leading_fields(part: mime.Part, full_type: Str) -> List<List<u8>> {
   var fields: List<List<u8>> = [
     quoted_bytes(main_type),
     quoted_bytes(subtype else ""),
-    parameters(part.headers, "content-type").into_bytes(),
+    parameters(part.headers, "content-type"),
     structured_field(part.headers, "content-id"),
     text_field(part.headers, "content-description"),
-    "{encoding(part)} {part.body.size}".into_bytes(),
+    encoding_and_size(part),
   ]
 
   if full_type == "message/rfc822" and attached_message(part) is some(inner) {
@@ -101,17 +103,17 @@ fn trailing_fields(part: mime.Part, full_type: Str, is_extended: Bool) -> List<L
   var fields = List<List<u8>>()
   if main_type == "multipart" { fields.push(quoted_bytes(subtype else "")) }
   if full_type == "message/rfc822" or main_type == "text" {
-    fields.push("{line_count(part.body)}".into_bytes())
+    fields.push(number(line_count(part.body)))
   }
 
   if is_extended {
     fields.append([
       if main_type == "multipart" {
-        parameters(headers, "content-type").into_bytes()
+        parameters(headers, "content-type")
       } else {
         structured_field(headers, "content-md5")
       },
-      disposition(headers).into_bytes(),
+      disposition(headers),
       structured_field(headers, "content-language"),
       text_field(headers, "content-location"),
     ])
@@ -140,24 +142,43 @@ fn line_count(body: [u8]) -> Int {
 }
 
 // A name that's longer than any real one is cut short, since a part with no room has this too.
-fn encoding(part: mime.Part) -> Text {
+fn encoding_and_size(part: mime.Part) -> List<u8> {
   name = first_word(part.headers, "content-transfer-encoding") else "7bit"
-  quoted(name.first_bytes(100))
+  concat([quoted_bytes(name.first_bytes(100)), " ", number(part.body.size)])
 }
 
-fn disposition(headers: mime.Headers) -> Text {
-  kind = first_word(headers, "content-disposition") else return "NIL"
-  "({quoted(kind)} {parameters(headers, "content-disposition")})"
+fn disposition(headers: mime.Headers) -> List<u8> {
+  kind = first_word(headers, "content-disposition") else return nil
+  in_parentheses([quoted_bytes(kind), parameters(headers, "content-disposition")])
 }
 
-fn parameters(headers: mime.Headers, name: Str) -> Text {
-  pairs = headers.params(name).map(((key, value)) => "{quoted(key)} {display_text(value)}")
-  if pairs.is_empty() { "NIL" } else { "({pairs.join(" ")})" }
+fn parameters(headers: mime.Headers, name: Str) -> List<u8> {
+  var fields = List<List<u8>>()
+  for (key, value) in headers.params(name) {
+    fields.append([quoted_bytes(key), display_text(value)])
+  }
+
+  if fields.is_empty() { nil } else { in_parentheses(fields.map(field => field[..])) }
 }
 
 // ## Values
 
-fn in_parentheses(fields: [List<u8>]) -> List<u8> { concat(["(", fields.join(" "), ")"]) }
+const nil: [u8] = "NIL"
+
+fn number(value: Int) -> List<u8> { "{value}".into_bytes() }
+
+fn in_parentheses(fields: [[u8]]) -> List<u8> {
+  var out = List<u8>()
+  out.reserve(fields.sum(field => field.size + 1) + 1)
+  out.push('(')
+  for at, field in fields {
+    if at > 0 { out.push(' ') }
+    out.extend(field)
+  }
+
+  out.push(')')
+  out
+}
 
 fn first_word(headers: mime.Headers, name: Str) -> Text? {
   value = without_comments(try headers.get(name)).utf8_lossy()
@@ -188,17 +209,16 @@ fn without_comments(value: [u8]) -> List<u8> {
 // A field that a person reads is passed on as it was sent, unless it has bytes that a header isn't
 // meant to.
 fn text_field(headers: mime.Headers, name: Str) -> List<u8> {
-  value = headers.get(name) else return copy "NIL".bytes
+  value = headers.get(name) else return nil
   text = if is_plain(value) { value.utf8_lossy() } else { mime.decode_header_text(value) }
-  display_text(text).into_bytes()
+  display_text(text)
 }
 
 // A field that a program reads, such as a date or an id, can't be encoded. Nor can it come from
 // `Headers.get`, which may convert it from the message's charset.
 fn structured_field(headers: mime.Headers, name: Str) -> List<u8> {
   fields = headers.fields()
-  field =
-    fields.first_where(field => field.name.equals_no_case_ascii(name)) else return copy "NIL".bytes
+  field = fields.first_where(field => field.name.equals_no_case_ascii(name)) else return nil
   value = field.unfolded_value()
   if is_plain(value) { return quoted_bytes(value) }
 
@@ -238,8 +258,8 @@ fn with_plain_comments(value: [u8]) -> List<u8> {
 fn is_plain(text: [u8]) -> Bool { text.all(byte => byte is ' '..='~' | '\t') }
 
 // Clients expect ASCII, so other text is sent as encoded words (RFC 2047).
-fn display_text(text: Str) -> Text {
-  if is_plain(text) { return quoted(text) }
+fn display_text(text: Str) -> List<u8> {
+  if is_plain(text) { return quoted_bytes(text) }
   var words = List<Text>(), rest = text[..]
   while not rest.is_empty() {
     word = rest.first_bytes(45)  // so that an encoded word has no more than 75 characters
@@ -247,5 +267,5 @@ fn display_text(text: Str) -> Text {
     rest = rest[word.size..]
   }
 
-  quoted(words.join(" "))
+  quoted_bytes(words.join(" "))
 }

@@ -49,7 +49,7 @@ test "however fields repeat, each adds its recipients in order, and otherwise th
 test "text that isn't ASCII is sent as encoded words" {
   expect envelope_of(["Subject: café"]) == `(NIL "=?utf-8?B?Y2Fmw6k=?="` + " NIL".repeat(8) + ")"
   long = "é€".repeat(30)
-  expect mime.decode_header_text(display_text(long).trim_chars(`"`)) == long
+  expect mime.decode_header_text(display_text(long).utf8_lossy().trim_chars(`"`)) == long
 }
 
 test "a date or an id isn't hidden by text that isn't ASCII" {

@@ -131,16 +131,23 @@ fn Reader.rest_of_quoted(edit self) -> List<u8> {
 // ## Writing
 
 // Returns a string as a response has it: in quotes if it can be, and otherwise as a literal.
-pub fn quoted(text: Str) -> Text {
-  if not text.bytes.all(byte => byte is ' '..='~') { return "\{{text.size}}\r\n{text}" }
-  escaped = text.replace(`\`, `\\`).replace(`"`, `\"`)
-  "\"{escaped}\""
+pub fn quoted_bytes(bytes: [u8]) -> List<u8> {
+  if not bytes.all(byte => byte is ' '..='~') { return concat(["\{{bytes.size}}\r\n", bytes]) }
+  var out = List<u8>()
+  out.reserve(bytes.size + 2)
+  out.push('"')
+  for byte in bytes {
+    if byte is '"' | '\\' { out.push('\\') }
+    out.push(byte)
+  }
+
+  out.push('"')
+  out
 }
 
-// Like `quoted`, for bytes that needn't be UTF-8.
-pub fn quoted_bytes(bytes: [u8]) -> List<u8> {
-  text = bytes.utf8() else return concat(["\{{bytes.size}}\r\n", bytes])
-  quoted(text).into_bytes()
+// The same, for a response that's built as text.
+pub fn quoted(text: Str) -> Text {
+  quoted_bytes(text).into_text() else panic("only ASCII was added")
 }
 
 // Like `quoted`, but leaves one plain word as it is.

@@ -3,6 +3,7 @@
 import codec
 import extra/mime
 import ./addresses { groups_in }
+import ./comments { is_plain, with_plain_comments, without_comments }
 import ./outlines { attached_message }
 import ./syntax { quoted_bytes }
 
@@ -186,26 +187,6 @@ fn first_word(headers: mime.Headers, name: Str) -> Text? {
   word.lower_ascii()
 }
 
-// A comment is in parentheses, which may nest, and counts as a space.
-fn without_comments(value: [u8]) -> List<u8> {
-  var kept = List<u8>(), depth = 0, is_escaped = false
-  for byte in value {
-    match byte {
-      _ if is_escaped => is_escaped = false
-      '(' => depth += 1
-      _ if depth == 0 => kept.push(byte)
-      '\\' => is_escaped = true
-      ')' => {
-        depth -= 1
-        kept.push(' ')
-      }
-      else => {}
-    }
-  }
-
-  kept
-}
-
 // A field that a person reads is passed on as it was sent, unless it has bytes that a header isn't
 // meant to.
 fn text_field(headers: mime.Headers, name: Str) -> List<u8> {
@@ -225,37 +206,6 @@ fn structured_field(headers: mime.Headers, name: Str) -> List<u8> {
   // Not even a literal may hold a NUL.
   quoted_bytes(with_plain_comments(value).filter(byte => byte != 0).trim())
 }
-
-// Makes a space of each comment that isn't plain. Parentheses in an id or in quotes aren't one.
-fn with_plain_comments(value: [u8]) -> List<u8> {
-  var kept = List<u8>(), start = 0, depth = 0, is_escaped = false, closer: u8? = none
-  for byte in value {
-    kept.push(byte)
-    match byte {
-      _ if is_escaped => is_escaped = false
-      '\\' if depth > 0 or closer == '"' => is_escaped = true
-      _ if closer is not none => if byte == closer { closer = none }
-      '<' if depth == 0 => closer = '>'
-      '"' if depth == 0 => closer = '"'
-      '(' => {
-        if depth == 0 { start = kept.size - 1 }
-        depth += 1
-      }
-      ')' if depth > 0 => {
-        depth -= 1
-        if depth == 0 and not is_plain(kept[start..]) {
-          kept.truncate(start)
-          kept.push(' ')
-        }
-      }
-      else => {}
-    }
-  }
-
-  kept
-}
-
-fn is_plain(text: [u8]) -> Bool { text.all(byte => byte is ' '..='~' | '\t') }
 
 // Clients expect ASCII, so other text is sent as encoded words (RFC 2047).
 fn display_text(text: Str) -> List<u8> {

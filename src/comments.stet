@@ -5,31 +5,34 @@
 // before that, so every parenthesis opens a comment. One that's never closed takes the rest of the
 // value, so that none of its words is mistaken for the keyword.
 pub fn without_comments(value: [u8]) -> List<u8> {
-  var kept = List<u8>(), rest = value[..]
-  while rest.find('(') is some(start) {
-    kept.extend(rest[..start])
-    kept.push(' ')
-    size = comment_size(rest[start..]) else return kept
-    rest = rest[start + size..]
+  var kept = List<u8>(), at = 0
+  while at < value.size {
+    if value[at] == '(' {
+      kept.push(' ')
+      at += comment_size(value[at..]) else return kept
+    } else {
+      kept.push(value[at])
+      at += 1
+    }
   }
 
-  kept.extend(rest)
   kept
 }
-
-const openers = ascii_set(`("<`)
 
 // For passing on a date or ids, none of which may be lost. So it takes out only comments that
 // aren't plain, parentheses in quotes or in an id aren't a comment, and whatever is never closed
 // stays as it is.
 pub fn with_plain_comments(value: [u8]) -> List<u8> {
   var kept = List<u8>(), rest = value[..]
-  while rest.find_in(openers) is some(start) {
-    size = enclosed_size(rest[start..]) else break
-    is_dropped = rest[start] == '(' and not is_plain(rest[start..start + size])
-    kept.extend(rest[..if is_dropped { start } else { start + size }])
-    if is_dropped { kept.push(' ') }
-    rest = rest[start + size..]
+  while not rest.is_empty() {
+    size = token_size(rest) else break
+    if rest[0] == '(' and not is_plain(rest[..size]) {
+      kept.push(' ')
+    } else {
+      kept.extend(rest[..size])
+    }
+
+    rest = rest[size..]
   }
 
   kept.extend(rest)
@@ -39,14 +42,18 @@ pub fn with_plain_comments(value: [u8]) -> List<u8> {
 // Whether it has only the bytes that a header is meant to.
 pub fn is_plain(text: [u8]) -> Bool { text.all(byte => byte is ' '..='~' | '\t') }
 
-// Each of the functions below gives the size of what the text begins with, or none if that's never
-// closed.
+const openers = ascii_set(`("<`)
 
-fn enclosed_size(text: [u8]) -> Size? {
+// Each of the functions below gives the size of what the text begins with, or none if nothing ends
+// it.
+
+// That's a comment, a quoted string, an id, or what comes before the next of those.
+fn token_size(text: [u8]) -> Size? {
   match text[0] {
     '(' => comment_size(text)
     '"' => quoted_size(text)
-    else => (try text.find('>')) + 1
+    '<' => (try text.find('>')) + 1
+    else => text.find_in(openers)
   }
 }
 

@@ -40,7 +40,7 @@ The server speaks IMAP4rev1 (RFC 3501), with LITERAL+, MOVE, UIDPLUS and UNSELEC
 | Signed in | SELECT, EXAMINE, LIST, LSUB, STATUS, CREATE, RENAME, DELETE, SUBSCRIBE, UNSUBSCRIBE, APPEND |
 | With a folder open | SEARCH, FETCH, STORE, COPY, MOVE and EXPUNGE, each also after UID; CHECK, CLOSE, UNSELECT |
 
-AUTHENTICATE, STARTTLS and ID get `NO [CANNOT]`, and any other command, such as IDLE, gets BAD. NOTES.md has the server's limits, and what it does where the RFC leaves a choice.
+AUTHENTICATE, STARTTLS and ID get `NO [CANNOT]`, and a command that the server doesn't know, such as IDLE, gets BAD. NOTES.md has the server's limits, and what it does where the RFC leaves a choice.
 
 A message has a *position* in its folder, which shifts as others are purged, and a *permanent number* (its UID). A client may remember permanent numbers for as long as the folder's UIDVALIDITY stays the same.
 
@@ -94,7 +94,7 @@ The server is written in Stet, whose compiler proves claims about the code for e
 
 Also, adding or removing flags leaves a message's other flags alone, and a byte range is cut at just the offsets that it names.
 
-That only `set-password` begins a store (rule 8), and that damaged mail never stops the server (rule 12), are only tested.
+That only `set-password` begins a store (rule 8), and that damaged mail never stops a running server (rule 12), are only tested.
 
 The proofs take these on trust:
 - The libraries check passwords, save each change whole or not at all, and keep two of a user's folders from sharing a name.
